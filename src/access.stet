@@ -1,0 +1,67 @@
+// Who is calling, and which rows they may reach. A statement takes each table from one of these
+// functions, and the library adds the owner's condition, so a handler can't forget it.
+
+import json { Json }
+import keys
+import sql { Row }
+import server/auth
+import server/http { SignedIn, Staff }
+import server/row_ids
+import server/tables
+
+// ## Callers
+// Any `SignedIn` caller works at the station. The library's `Staff` is our manager.
+
+// In order of rank, since the library knows a role by its number.
+pub type Role = nurse | manager
+pub Role is Json
+pub Role is Row
+
+// The first migration adds this account, which is a manager.
+const admin_id: Str = "1"
+
+data TokenOwner is Row { id: Int, role: Role }
+
+// The admin's token is a setting. Every other is stored, as its hash.
+pub fn sign_in(request: http.SignInRequest, admin_token: keys.Key) -> auth.SignIn<Text> {
+  proof = auth.verify_key("ADMIN_TOKEN", request.bearer(), admin_token) catch e {
+    return auth.key_unavailable(e)
+  }
+
+  if proof is not none {
+    return auth.by_proof_lookup(proof, _ => :found(copy admin_id, Int(Role.manager)))
+  }
+
+  auth.by_hash(request.bearer(), hash => {
+    owner = Accounts.whole().find_by_token<TokenOwner>("token_hash", hash) else return :unknown
+    :found("{owner.id}", Int(owner.role))
+  })
+}
+
+// ## Tables
+// There is one station, so all of its people share every table but the accounts.
+
+pub type Accounts {}
+
+Accounts is tables.OfMember {
+  name = "account"
+  member_column = "id"
+}
+
+pub fn accounts(manager: Staff<Text>) -> sql.Writable<Accounts, sql.Everyone> {
+  Accounts.whole().for_staff(manager)
+}
+
+pub type Supplies {}
+Supplies is tables.Shared { name = "supply" }
+
+// This allows an `Id<Supplies>`. A change that replies with a row's text needs one, so that the
+// reply isn't repeated after the row has been deleted.
+pub Supplies is row_ids.Table {
+  Key = Int
+  fn column() -> row_ids.Column { Supplies.whole().ids_in("id") }
+}
+
+pub fn supplies_to_change(_: Staff<Text>) -> sql.Writable<Supplies, sql.Everyone> {
+  Supplies.rows()
+}

@@ -1,0 +1,43 @@
+// The tables, and the rules that the database keeps whichever route writes to them.
+import server/db
+import server/idempotency_sql
+
+pub type Migrations {}
+
+// At startup the server runs any of these that it hasn't run before. To change a table, add a step
+// at the end, and never edit one that has run.
+pub Migrations is db.Schema {
+  steps = [
+    // Another app has another id, so neither starts on the other's database. Only change it if you
+    // copy this project to begin a new app.
+    db.app_id("30b06cc897d14208"),
+    idempotency_sql.create_table,
+    db.step(
+      "create_account",
+      """
+        create table account (
+          id bigserial primary key,
+          name text not null,
+          role text not null,
+          token_hash bytea unique);
+        insert into account (name, role) values ('admin', 'manager')
+        """,
+    ),
+    db.step(
+      "create_supply",
+      """
+        create table supply (
+          id bigserial primary key,
+          name text not null unique,
+          units_per_case bigint not null check (units_per_case > 0),
+          case_litres numeric(7, 2) not null check (case_litres > 0),
+          must_not_freeze boolean not null,
+          shelf_life_days bigint,
+          sea_freight numeric(8, 2) not null,
+          air_freight numeric(8, 2) not null,
+          estimated_monthly_use bigint,
+          is_discontinued boolean not null)
+        """,
+    ),
+  ]
+}

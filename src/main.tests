@@ -1,0 +1,74 @@
+// These tests run the real server beside an empty database, on a simulated network and clock.
+// The clock starts on 2027-03-01.
+import json
+import keys { FakeKeys }
+import server/db { Schema }
+import server/scenarios { Reply, TestClient, anonymous, as_user }
+import server/test_db
+
+with scenarios
+
+const admin_token: Str = "the admin's token for tests"
+
+// The test database accepts any client, so its password is empty.
+with Keys, KeyChecks =
+  FakeKeys.with_keys([("DATABASE_URL", "".bytes), ("ADMIN_TOKEN", admin_token.bytes)])
+
+fn with_server(scene: fn()) { test_db.run(main, database.Migrations.steps, scene) }
+
+// ## Accounts
+
+fn with_token(name: Str, token: Str) -> TestClient {
+  as_user(name).with_header("authorization", "Bearer {token}")
+}
+
+fn admin() -> TestClient { with_token("admin", admin_token) }
+
+fn add_nurse(name: Str) -> TestClient {
+  body = json.object().text("name", name).text("role", "nurse").finish()
+  id = admin().post("/accounts", body).int_at("id")
+  with_token(name, admin().post("/accounts/{id}/token", "").text_at("token"))
+}
+
+test "only a manager hands out tokens, and a new token ends the last one" {
+  with_server(() => {
+    ann = add_nurse("ann")
+    expect anonymous().post("/accounts/2/token", "").status() == 401
+    expect ann.post("/accounts/2/token", "").status() == 403
+    expect admin().post("/accounts/2/token", "").status() == 201
+    expect ann.post("/accounts/2/token", "").status() == 401
+  })
+}
+
+// ## Supplies
+
+const gloves: Str = """
+  \{"name": "Gloves", "units_per_case": 100, "case_litres": 20, "must_not_freeze": false,
+   "sea_freight": 5, "air_freight": 40}
+  """
+
+const saline: Str = """
+  \{"name": "Saline", "units_per_case": 10, "case_litres": 12.5, "must_not_freeze": true,
+   "shelf_life_days": 540, "sea_freight": 8, "air_freight": 120}
+  """
+
+test "a manager adds a supply, once" {
+  with_server(() => {
+    expect add_nurse("ann").post("/supplies", saline).status() == 403
+    added = admin().post("/supplies", saline)
+    expect added.status() == 201 and added.json_at("case_litres") == "12.50"
+    expect admin().post("/supplies", saline).text_at("code") == "name_taken"
+    expect admin().post("/supplies", gloves).int_at("units_per_case") == 100
+  })
+}
+
+test "a supply that can't be planned for is refused" {
+  with_server(() => {
+    for (good, bad) in [(": 10,", ": 0,"), ("12.5", "0"), ("540", "30"), ("120", "-1")] {
+      expect admin().post("/supplies", saline.replace(good, bad)).status() == 400
+    }
+
+    // A default here could leave saline out in the cold.
+    expect admin().post("/supplies", saline.replace(`"must_not_freeze": true,`, "")).status() == 400
+  })
+}

@@ -1,0 +1,46 @@
+// The catalogue of what the station keeps in stock.
+import error
+import format
+import json { Json }
+import sql { Row }
+import server/db { Tx }
+import server/http { Created, Staff }
+import server/row_ids { Id }
+import server/verbs { Verbs }
+import ./access { Supplies }
+import ./amounts { CaseLitres, Freight, MonthlyUse, ShelfLife, Units }
+
+pub fn add_routes(edit router: http.Router<Text>) { router.change("POST /supplies", add_supply) }
+
+pub type Name = Text where 1 <= it.char_count() <= 100 and not it.is_blank()
+
+// What a manager says about a supply.
+pub data Details is Json, Row {
+  name: Name,
+  units_per_case: Units,
+  case_litres: CaseLitres,
+  must_not_freeze: Bool,
+  shelf_life_days: ShelfLife? = none,  // From the day that it's delivered. None if it keeps.
+  sea_freight: Freight,                // For one case, as is air_freight.
+  air_freight: Freight,
+  estimated_monthly_use: MonthlyUse? = none,  // For months that have no history yet.
+  is_discontinued: Bool = false,
+}
+
+pub data Supply is Json, Row { id: Id<Supplies>, details: format.Flat<Details> }
+
+fn add_supply(manager: Staff<Text>, edit tx: Tx, new: Details) -> Created<Supply> {
+  Created(
+    tx.execute_one<Supply>("""
+      insert into {access.supplies_to_change(manager)}
+        (name, units_per_case, case_litres, must_not_freeze, shelf_life_days, sea_freight,
+         air_freight, estimated_monthly_use, is_discontinued)
+      values
+        ({new.name}, {new.units_per_case}, {new.case_litres}, {new.must_not_freeze},
+         {new.shelf_life_days}, {new.sea_freight}, {new.air_freight}, {new.estimated_monthly_use},
+         {new.is_discontinued})
+      on conflict (name) do nothing returning *
+      """)
+      else fail error.conflict("Another supply has that name.", code: "name_taken")
+  )
+}
