@@ -62,6 +62,8 @@ pub Supplies is row_ids.Table {
   fn column() -> row_ids.Column { Supplies.whole().ids_in("id") }
 }
 
+pub fn supplies(_: SignedIn<Text>) -> sql.Rows<Supplies> { Supplies.rows().read_only() }
+
 pub fn supplies_to_change(_: Staff<Text>) -> sql.Writable<Supplies, sql.Everyone> {
   Supplies.rows()
 }

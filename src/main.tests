@@ -52,6 +52,8 @@ const saline: Str = """
    "shelf_life_days": 540, "sea_freight": 8, "air_freight": 120}
   """
 
+fn add_supply(details: Str) -> Int { admin().post("/supplies", details).int_at("id") }
+
 test "a manager adds a supply, once" {
   with_server(() => {
     expect add_nurse("ann").post("/supplies", saline).status() == 403
@@ -70,5 +72,20 @@ test "a supply that can't be planned for is refused" {
 
     // A default here could leave saline out in the cold.
     expect admin().post("/supplies", saline.replace(`"must_not_freeze": true,`, "")).status() == 400
+  })
+}
+
+test "a nurse reads the supplies, and a manager changes only the fields that are sent" {
+  with_server(() => {
+    (ann, _, id) = (add_nurse("ann"), add_supply(gloves), add_supply(saline))
+    expect ann.patch("/supplies/{id}", `{"air_freight": 1}`).status() == 403
+    expect admin().patch("/supplies/{id}", `{"units_per_case": 0}`).status() == 400
+    expect admin().patch("/supplies/{id}", `{"name": "Gloves"}`).status() == 409
+    expect admin().patch("/supplies/{id}", `{"air_freight": 99.5}`).status() == 200
+
+    shown = ann.get("/supplies/{id}")
+    expect shown.json_at("air_freight") == "99.50" and shown.int_at("shelf_life_days") == 540
+    expect ann.get("/supplies").int_at("items.size") == 2
+    expect ann.get("/supplies/99").status() == 404 and anonymous().get("/supplies").status() == 401
   })
 }

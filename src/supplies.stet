@@ -3,14 +3,20 @@ import error
 import format
 import json { Json }
 import sql { Row }
-import server/db { Tx }
-import server/http { Created, Staff }
+import server/db { Page, Tx }
+import server/http { Created, SignedIn, Staff }
+import server/owned
 import server/row_ids { Id }
 import server/verbs { Verbs }
 import ./access { Supplies }
 import ./amounts { CaseLitres, Freight, MonthlyUse, ShelfLife, Units }
 
-pub fn add_routes(edit router: http.Router<Text>) { router.change("POST /supplies", add_supply) }
+pub fn add_routes(edit router: http.Router<Text>) {
+  router.change("POST /supplies", add_supply)
+  router.read("GET /supplies", list_supplies)
+  router.query("GET /supplies/:id", find)
+  router.change("PATCH /supplies/:id", change_supply)
+}
 
 pub type Name = Text where 1 <= it.char_count() <= 100 and not it.is_blank()
 
@@ -43,4 +49,21 @@ fn add_supply(manager: Staff<Text>, edit tx: Tx, new: Details) -> Created<Supply
       """)
       else fail error.conflict("Another supply has that name.", code: "name_taken")
   )
+}
+
+fn list_supplies(user: SignedIn<Text>, paging: owned.Wanted<100>) -> Page<Supply> {
+  db.page<Supply>(access.supplies(user), "id", paging.page())
+}
+
+// Fails with 404 if there's no such supply.
+pub fn find(user: SignedIn<Text>, edit tx: Tx, id: Int) -> Supply {
+  error.found(tx.find<Supply>(access.supplies(user), id))
+}
+
+fn change_supply(manager: Staff<Text>, edit tx: Tx, id: Int, patch: http.Patch<Details>) -> Supply {
+  rows = access.supplies_to_change(manager)
+  before = error.found(tx.find_for_update<Supply>(rows, id))
+  after = Supply { id: before.id, details: format.Flat(patch.applied_to(before.details.value)) }
+  tx.save(rows, before, after)
+  after
 }
