@@ -38,6 +38,10 @@ pub fn sign_in(request: http.SignInRequest, admin_token: keys.Key) -> auth.SignI
   })
 }
 
+pub fn account_id(user: SignedIn<Text>) -> Int {
+  user.id.to_int() else panic("sign_in names each caller by their account's id")
+}
+
 // ## Tables
 // There is one station, so all of its people share every table but the accounts.
 
@@ -67,3 +71,8 @@ pub fn supplies(_: SignedIn<Text>) -> sql.Rows<Supplies> { Supplies.rows().read_
 pub fn supplies_to_change(_: Staff<Text>) -> sql.Writable<Supplies, sql.Everyone> {
   Supplies.rows()
 }
+
+pub type Receipts {}
+Receipts is tables.Shared { name = "receipt" }
+
+pub fn receipts(_: SignedIn<Text>) -> sql.Writable<Receipts, sql.Everyone> { Receipts.rows() }

@@ -14,3 +14,4 @@ pub type CaseLitres = Litres where 0 < it <= 10_000
 
 pub type Money = Decimal(2)
 pub type Freight = Money where 0 <= it <= 100_000
+pub type FreightPaid = Money where 0 <= it <= 10_000_000

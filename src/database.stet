@@ -39,5 +39,22 @@ pub Migrations is db.Schema {
           is_discontinued boolean not null)
         """,
     ),
+    db.step(
+      "create_receipt",
+      """
+        create table receipt (
+          id bigserial primary key,
+          supply_id bigint not null references supply,
+          via text not null,
+          received_on date not null,
+          units bigint not null check (units > 0),
+          remaining bigint not null check (remaining between 0 and units),
+          expires_on date,
+          freight_paid numeric(10, 2),
+          recorded_by bigint not null references account);
+        create index receipt_by_supply on receipt (supply_id, received_on);
+        create index receipt_on_hand on receipt (supply_id) where remaining > 0
+        """,
+    ),
   ]
 }

@@ -11,11 +11,13 @@ import server/http
 import ./access { Role }
 import ./accounts
 import ./database
+import ./receipts
 import ./supplies
 
 fn add_routes(edit router: http.Router<Text>) {
   accounts.add_routes(edit router)
   supplies.add_routes(edit router)
+  receipts.add_routes(edit router)
   router.health("/healthz", () => true)
 }
 

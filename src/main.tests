@@ -89,3 +89,49 @@ test "a nurse reads the supplies, and a manager changes only the fields that are
     expect ann.get("/supplies/99").status() == 404 and anonymous().get("/supplies").status() == 401
   })
 }
+
+// ## Receipts
+
+fn receive(client: TestClient, id: Int, on: Str, units: Int, expires_on: Str? = none) -> Reply {
+  var body = json.object().text("via", "ship").text("on", on).int("units", units)
+  if expires_on is some(day) { body = body.text("expires_on", day) }
+  client.post("/supplies/{id}/receipts", body.finish())
+}
+
+fn usable(id: Int) -> Int { admin().get("/supplies/{id}/stock").int_at("usable") }
+
+test "receipts add to the stock, which is usable through its expiry date" {
+  with_server(() => {
+    (ann, id) = (add_nurse("ann"), add_supply(saline))
+    expect receive(ann, id, "2026-08-15", 30, "2027-03-01").int_at("recorded_by") == 2
+    expect receive(ann, id, "2026-08-15", 4, "2027-02-28").status() == 201
+
+    stock = ann.get("/supplies/{id}/stock")
+    expect stock.int_at("usable") == 30 and stock.int_at("expired") == 4
+    expect stock.text_at("lots.0.expires_on") == "2027-02-28"
+  })
+}
+
+test "a receipt needs a supply, a day that has come, and an expiry date if the supply expires" {
+  with_server(() => {
+    id = add_supply(saline)
+    expect receive(admin(), 99, "2027-03-01", 1, "2028-01-01").status() == 404
+    expect receive(admin(), id, "2027-03-03", 1, "2028-01-01").text_at("code") == "in_future"
+    expect receive(admin(), id, "2027-03-01", 0, "2028-01-01").status() == 400
+    expect receive(admin(), id, "2027-03-01", 1).text_at("field") == "expires_on"
+    expect usable(id) == 0
+  })
+}
+
+test "an emergency flight adds to the stock, and is listed with what it cost" {
+  with_server(() => {
+    (ann, id) = (add_nurse("ann"), add_supply(gloves))
+    _ = receive(ann, id, "2026-08-15", 100)
+    flight = `{"via": "emergency_flight", "on": "2027-02-10", "units": 200, "freight_paid": 1850}`
+    expect ann.post("/supplies/{id}/receipts", flight).status() == 201
+    expect usable(id) == 300
+
+    listed = ann.get("/receipts?via=emergency_flight&supply_id={id}")
+    expect listed.int_at("items.size") == 1 and listed.json_at("items.0.freight_paid") == "1850.00"
+  })
+}

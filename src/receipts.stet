@@ -1,0 +1,90 @@
+// Goods that come in, by ship or by air. Each receipt is one lot, with one expiry date, and keeps
+// a count of what remains of it.
+import error
+import json { Json }
+import sql { Row }
+import time { Date }
+import server/db { Page, Tx }
+import server/http { Created, SignedIn }
+import server/owned
+import server/row
+import server/verbs { Verbs }
+import ./access
+import ./amounts { FreightPaid, Money, Units }
+import ./dates
+import ./supplies
+
+pub fn add_routes(edit router: http.Router<Text>) {
+  router.change("POST /supplies/:id/receipts", add_receipt)
+  router.read("GET /receipts", list_receipts)
+  router.query("GET /supplies/:id/stock", show_stock)
+}
+
+// `count` is stock that's found on the shelf, as when the station first uses this service.
+type Via = count | ship | flight | emergency_flight
+Via is Json
+Via is Row
+
+data NewReceipt is Json {
+  via: Via,
+  on: Date,
+  units: Units,
+  expires_on: Date? = none,  // The last day on which it may be used.
+  freight_paid: FreightPaid? = none,
+}
+
+data Receipt is Json {
+  id: Int,
+  supply_id: Int,
+  via: Via,
+  on: Date,
+  units: Int,
+  remaining: Int,
+  expires_on: Date?,
+  freight_paid: Money?,
+  recorded_by: Int,
+}
+
+Receipt is Row { on as "received_on" }
+
+fn add_receipt(user: SignedIn<Text>, edit tx: Tx, id: Int, new: NewReceipt) -> Created<Receipt> {
+  supply = supplies.find(user, edit tx, id)
+  dates.check_has_happened(new.on)
+  if supply.details.value.shelf_life_days is not none {
+    _ = error.check_field("expires_on", new.expires_on, "is needed, since this supply expires")
+  }
+
+  Created(row.required(tx.execute_one<Receipt>("""
+    insert into {access.receipts(user)}
+      (supply_id, via, received_on, units, remaining, expires_on, freight_paid, recorded_by)
+    values
+      ({id}, {new.via}, {new.on}, {new.units}, {new.units}, {new.expires_on}, {new.freight_paid},
+       {access.account_id(user)})
+    returning *
+    """)))
+}
+
+data Filter is http.Query { supply_id: Int? = none, via: Via? = none }
+
+fn list_receipts(user: SignedIn<Text>, filter: Filter, paging: owned.Wanted<100>) -> Page<Receipt> {
+  var rows = access.receipts(user).read_only()
+  if filter.supply_id is some(supply_id) { rows = rows.where("supply_id = {supply_id}") }
+  if filter.via is some(via) { rows = rows.where("via = {via}") }
+  db.page<Receipt>(rows, "id", paging.page())
+}
+
+// `expired` is past its date, and is waiting to be written off.
+data Stock is Json { usable: Int, expired: Int, lots: List<Receipt> }
+
+fn show_stock(user: SignedIn<Text>, edit tx: Tx, id: Int) -> Stock {
+  _ = supplies.find(user, edit tx, id)
+  lots = tx.all<Receipt>("""
+    select * from {access.receipts(user)} where supply_id = {id} and remaining > 0
+    order by expires_on nulls last, id
+    """)
+
+  today = dates.today()
+  expired =
+    lots.filter(lot => lot.expires_on is some(day) and day < today).sum(lot => lot.remaining)
+  Stock { usable: lots.sum(lot => lot.remaining) - expired, expired, lots }
+}
