@@ -76,3 +76,13 @@ pub type Receipts {}
 Receipts is tables.Shared { name = "receipt" }
 
 pub fn receipts(_: SignedIn<Text>) -> sql.Writable<Receipts, sql.Everyone> { Receipts.rows() }
+
+pub type Removals {}
+Removals is tables.Shared { name = "removal" }
+
+pub fn removals(_: SignedIn<Text>) -> sql.Writable<Removals, sql.Everyone> { Removals.rows() }
+
+pub type Draws {}
+Draws is tables.Shared { name = "draw" }
+
+pub fn draws(_: SignedIn<Text>) -> sql.Writable<Draws, sql.Everyone> { Draws.rows() }

@@ -1,5 +1,6 @@
 // The tables, and the rules that the database keeps whichever route writes to them.
 import server/db
+import server/db_rules
 import server/idempotency_sql
 
 pub type Migrations {}
@@ -55,6 +56,36 @@ pub Migrations is db.Schema {
         create index receipt_by_supply on receipt (supply_id, received_on);
         create index receipt_on_hand on receipt (supply_id) where remaining > 0
         """,
+    ),
+    // A draw is the part of a removal that came out of one receipt's lot.
+    db.step(
+      "create_removal",
+      """
+        create table removal (
+          id bigserial primary key,
+          supply_id bigint not null references supply,
+          reason text not null,
+          removed_on date not null,
+          units bigint not null check (units > 0),
+          recorded_by bigint not null references account);
+        create index removal_by_supply on removal (supply_id, reason, removed_on);
+        create table draw (
+          removal_id bigint not null references removal,
+          receipt_id bigint not null references receipt,
+          units bigint not null check (units > 0),
+          primary key (removal_id, receipt_id));
+        create index draw_by_receipt on draw (receipt_id)
+        """,
+    ),
+    db_rules.always(
+      "receipt_adds_up",
+      "receipt",
+      "units - remaining = (select coalesce(sum(units), 0) from draw where receipt_id = receipt.id)",
+    ),
+    db_rules.always(
+      "removal_adds_up",
+      "removal",
+      "units = (select coalesce(sum(units), 0) from draw where removal_id = removal.id)",
     ),
   ]
 }

@@ -12,12 +12,14 @@ import ./access { Role }
 import ./accounts
 import ./database
 import ./receipts
+import ./removals
 import ./supplies
 
 fn add_routes(edit router: http.Router<Text>) {
   accounts.add_routes(edit router)
   supplies.add_routes(edit router)
   receipts.add_routes(edit router)
+  removals.add_routes(edit router)
   router.health("/healthz", () => true)
 }
 

@@ -2,6 +2,7 @@
 // The clock starts on 2027-03-01.
 import json
 import keys { FakeKeys }
+import tasks
 import server/db { Schema }
 import server/scenarios { Reply, TestClient, anonymous, as_user }
 import server/test_db
@@ -133,5 +134,84 @@ test "an emergency flight adds to the stock, and is listed with what it cost" {
 
     listed = ann.get("/receipts?via=emergency_flight&supply_id={id}")
     expect listed.int_at("items.size") == 1 and listed.json_at("items.0.freight_paid") == "1850.00"
+  })
+}
+
+// ## Removals
+
+fn remove(client: TestClient, id: Int, reason: Str, on: Str, units: Int) -> Reply {
+  body = json.object().text("reason", reason).text("on", on).int("units", units).finish()
+  client.post("/supplies/{id}/removals", body)
+}
+
+test "use comes out of the lot that expires soonest, unless it names one" {
+  with_server(() => {
+    (ann, id) = (add_nurse("ann"), add_supply(saline))
+    later = receive(ann, id, "2026-08-15", 30, "2028-01-31").int_at("id")
+    _ = receive(ann, id, "2026-09-15", 10, "2027-06-30")
+
+    named = `{"reason": "lost", "on": "2027-02-01", "units": 5, "receipt_id": ID}`
+    expect ann.post("/supplies/{id}/removals", named.replace("ID", "{later}")).status() == 201
+    expect remove(ann, id, "used", "2027-02-02", 12).status() == 201
+
+    stock = ann.get("/supplies/{id}/stock")
+    expect stock.int_at("lots.size") == 1 and stock.int_at("lots.0.id") == later
+    expect stock.int_at("usable") == 23
+    expect ann.get("/removals?supply_id={id}&reason=used").int_at("items.size") == 1
+
+    // That lot isn't gloves.
+    other = "/supplies/{add_supply(gloves)}/removals"
+    expect ann.post(other, named.replace("ID", "{later}")).status() == 409
+  })
+}
+
+test "stock is used between its receipt and its expiry, and written off after that" {
+  with_server(() => {
+    (ann, id) = (add_nurse("ann"), add_supply(saline))
+    _ = receive(ann, id, "2026-08-15", 10, "2027-01-31")
+    expect remove(ann, id, "used", "2026-08-14", 1).text_at("code") == "not_in_stock"
+    expect remove(ann, id, "used", "2027-02-01", 1).text_at("code") == "not_in_stock"
+    expect remove(ann, id, "expired", "2027-01-30", 1).text_at("code") == "not_in_stock"
+    expect remove(ann, id, "used", "2027-01-31", 11).text_at("code") == "not_in_stock"
+    expect remove(ann, id, "expired", "2027-03-03", 1).text_at("code") == "in_future"
+
+    expect remove(ann, id, "used", "2027-01-31", 4).status() == 201
+    expect remove(ann, id, "expired", "2027-02-01", 6).status() == 201
+    expect ann.get("/supplies/{id}/stock").int_at("lots.size") == 0
+  })
+}
+
+test "when three nurses reach for the last two boxes at once, two get one" {
+  with_server(() => {
+    (nurses, id) = ([add_nurse("ann"), add_nurse("bo"), add_nurse("cy")], add_supply(gloves))
+    _ = receive(admin(), id, "2026-08-15", 200)
+    statuses = tasks.map_index(3, i => remove(nurses[i], id, "used", "2027-03-01", 100).status())
+    expect statuses.sorted() == [201, 201, 409] and usable(id) == 0
+  })
+}
+
+// This runs many times, and loses a different reply inside `simulate` each time.
+test "use that's sent again counts once, even if a reply is lost" {
+  with_server(() => {
+    (ann, id) = (add_nurse("ann").with_header("idempotency-key", "k"), add_supply(gloves))
+    _ = receive(admin(), id, "2026-08-15", 100)
+    _ = simulate(only: [:lost_reply], () => remove(ann, id, "used", "2027-03-01", 30))
+    expect remove(ann, id, "used", "2027-03-01", 30).status() == 201
+    expect usable(id) == 70
+  })
+}
+
+test "the database refuses books that don't add up" {
+  with_server(() => {
+    id = add_supply(gloves)
+    _ = receive(admin(), id, "2026-08-15", 100)
+    _ = remove(admin(), id, "used", "2027-03-01", 30)
+    with db.Pool = db.new_pool(), db.Db = test_db.of_scene() {
+      expect db.transaction(tx => tx.execute("update receipt set remaining = 71")) fails _
+      expect db.transaction(tx => tx.execute("update removal set units = 29")) fails _
+      db.transaction(tx => tx.execute("update receipt set units = 101, remaining = 71"))
+    }
+
+    expect usable(id) == 71
   })
 }

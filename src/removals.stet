@@ -1,0 +1,79 @@
+// Goods that leave the shelf, because they were used, expired or were lost.
+import error
+import json { Json }
+import sql { Row }
+import time { Date }
+import server/db { Page, Tx }
+import server/http { Created, SignedIn }
+import server/owned
+import server/row
+import server/verbs { Verbs }
+import ./access
+import ./amounts { Units }
+import ./dates
+import ./picking { Reason }
+import ./supplies
+
+pub fn add_routes(edit router: http.Router<Text>) {
+  router.change("POST /supplies/:id/removals", add_removal)
+  router.read("GET /removals", list_removals)
+}
+
+data NewRemoval is Json {
+  reason: Reason,
+  on: Date,
+  units: Units,
+  receipt_id: Int? = none,  // Without it, the lots that expire soonest go first.
+}
+
+data Removal is Json {
+  id: Int,
+  supply_id: Int,
+  reason: Reason,
+  on: Date,
+  units: Int,
+  recorded_by: Int,
+}
+
+Removal is Row { on as "removed_on" }
+
+fn add_removal(user: SignedIn<Text>, edit tx: Tx, id: Int, new: NewRemoval) -> Created<Removal> {
+  _ = supplies.find(user, edit tx, id)
+  dates.check_has_happened(new.on)
+
+  var on_hand = access.receipts(user).where("supply_id = {id} and remaining > 0")
+  if new.receipt_id is some(receipt_id) { on_hand = on_hand.where("id = {receipt_id}") }
+  lots =
+    tx.all<picking.Lot>("select * from {on_hand} order by expires_on nulls last, id for update")
+  taken = picking.pick(lots, new.reason, new.on, new.units)
+    else fail error.conflict("There wasn't that much such stock on that day.", code: "not_in_stock")
+
+  removal = row.required(tx.execute_one<Removal>("""
+    insert into {access.removals(user)} (supply_id, reason, removed_on, units, recorded_by)
+    values ({id}, {new.reason}, {new.on}, {new.units}, {access.account_id(user)})
+    returning *
+    """))
+
+  for at, lot in lots {
+    units = taken[at]
+    if units == 0 { continue }
+    tx.execute("""
+      insert into {access.draws(user)} (removal_id, receipt_id, units)
+      values ({removal.id}, {lot.id}, {units})
+      """)
+    tx.must_change(
+      "update {access.receipts(user)} set remaining = remaining - {units} where id = {lot.id}"
+    )
+  }
+
+  Created(removal)
+}
+
+data Filter is http.Query { supply_id: Int? = none, reason: Reason? = none }
+
+fn list_removals(user: SignedIn<Text>, filter: Filter, paging: owned.Wanted<100>) -> Page<Removal> {
+  var rows = access.removals(user).read_only()
+  if filter.supply_id is some(supply_id) { rows = rows.where("supply_id = {supply_id}") }
+  if filter.reason is some(reason) { rows = rows.where("reason = {reason}") }
+  db.page<Removal>(rows, "id", paging.page())
+}
