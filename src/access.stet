@@ -1,6 +1,7 @@
 // Who is calling, and which rows they may reach. A statement takes each table from one of these
 // functions, and the library adds the owner's condition, so a handler can't forget it.
 
+import error
 import json { Json }
 import keys
 import sql { Row }
@@ -40,6 +41,13 @@ pub fn sign_in(request: http.SignInRequest, admin_token: keys.Key) -> auth.SignI
 
 pub fn account_id(user: SignedIn<Text>) -> Int {
   user.id.to_int() else panic("sign_in names each caller by their account's id")
+}
+
+// Fails with 403 unless the caller made the record, or is a manager.
+pub fn check_may_undo(user: SignedIn<Text>, recorded_by: Int) {
+  if account_id(user) != recorded_by and user.role < Int(Role.manager) {
+    fail error.forbidden("Only a manager may undo someone else's record.")
+  }
 }
 
 // ## Tables

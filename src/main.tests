@@ -215,3 +215,34 @@ test "the database refuses books that don't add up" {
     expect usable(id) == 71
   })
 }
+
+// ## Mistakes
+
+test "a record is undone by whoever made it or by a manager, and the stock goes back" {
+  with_server(() => {
+    (ann, bo, id) = (add_nurse("ann"), add_nurse("bo"), add_supply(saline))
+    first = receive(ann, id, "2026-08-15", 10, "2027-06-30").int_at("id")
+    _ = receive(ann, id, "2026-08-15", 10, "2028-06-30")
+    removal = remove(ann, id, "used", "2027-02-01", 15).int_at("id")
+
+    expect ann.delete("/receipts/{first}").text_at("code") == "drawn_on"
+    expect bo.delete("/removals/{removal}").status() == 403
+    expect ann.delete("/removals/{removal}").status() == 204
+    expect ann.get("/supplies/{id}/stock").int_at("lots.0.remaining") == 10 and usable(id) == 20
+
+    expect bo.delete("/receipts/{first}").status() == 403
+    expect admin().delete("/receipts/{first}").status() == 204
+    expect usable(id) == 10
+  })
+}
+
+test "a removal that two people undo at once is put back once" {
+  with_server(() => {
+    (people, id) = ([add_nurse("ann"), admin()], add_supply(gloves))
+    _ = receive(admin(), id, "2026-08-15", 100)
+    _ = remove(admin(), id, "used", "2027-02-01", 50)
+    removal = remove(people[0], id, "used", "2027-02-02", 20).int_at("id")
+    statuses = tasks.map_index(2, i => people[i].delete("/removals/{removal}").status())
+    expect statuses.sorted() == [204, 404] and usable(id) == 50
+  })
+}

@@ -17,6 +17,7 @@ import ./supplies
 pub fn add_routes(edit router: http.Router<Text>) {
   router.change("POST /supplies/:id/receipts", add_receipt)
   router.read("GET /receipts", list_receipts)
+  router.change("DELETE /receipts/:id", undo_receipt)
   router.query("GET /supplies/:id/stock", show_stock)
 }
 
@@ -62,6 +63,16 @@ fn add_receipt(user: SignedIn<Text>, edit tx: Tx, id: Int, new: NewReceipt) -> C
        {access.account_id(user)})
     returning *
     """)))
+}
+
+fn undo_receipt(user: SignedIn<Text>, edit tx: Tx, id: Int) {
+  receipt = error.found(tx.find_for_update<Receipt>(access.receipts(user), id))
+  access.check_may_undo(user, receipt.recorded_by)
+  if receipt.remaining < receipt.units {
+    fail error.conflict("Undo the removals that came out of it first.", code: "drawn_on")
+  }
+
+  tx.delete(access.receipts(user), receipt)
 }
 
 data Filter is http.Query { supply_id: Int? = none, via: Via? = none }

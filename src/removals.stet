@@ -17,6 +17,7 @@ import ./supplies
 pub fn add_routes(edit router: http.Router<Text>) {
   router.change("POST /supplies/:id/removals", add_removal)
   router.read("GET /removals", list_removals)
+  router.change("DELETE /removals/:id", undo_removal)
 }
 
 data NewRemoval is Json {
@@ -67,6 +68,26 @@ fn add_removal(user: SignedIn<Text>, edit tx: Tx, id: Int, new: NewRemoval) -> C
   }
 
   Created(removal)
+}
+
+data Draw is Row { receipt_id: Int, units: Int }
+
+// Puts the units back in the lots that they came from.
+fn undo_removal(user: SignedIn<Text>, edit tx: Tx, id: Int) {
+  removal = error.found(tx.find_for_update<Removal>(access.removals(user), id))
+  access.check_may_undo(user, removal.recorded_by)
+
+  draws = tx.execute_all<Draw>(
+    "delete from {access.draws(user)} where removal_id = {id} returning receipt_id, units"
+  )
+  for draw in draws {
+    tx.must_change("""
+      update {access.receipts(user)} set remaining = remaining + {draw.units}
+      where id = {draw.receipt_id}
+      """)
+  }
+
+  tx.delete(access.removals(user), removal)
 }
 
 data Filter is http.Query { supply_id: Int? = none, reason: Reason? = none }
