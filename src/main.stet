@@ -11,6 +11,7 @@ import server/http
 import ./access { Role }
 import ./accounts
 import ./database
+import ./forecasts
 import ./receipts
 import ./removals
 import ./supplies
@@ -20,6 +21,7 @@ fn add_routes(edit router: http.Router<Text>) {
   supplies.add_routes(edit router)
   receipts.add_routes(edit router)
   removals.add_routes(edit router)
+  forecasts.add_routes(edit router)
   router.health("/healthz", () => true)
 }
 

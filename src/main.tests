@@ -246,3 +246,40 @@ test "a removal that two people undo at once is put back once" {
     expect statuses.sorted() == [204, 404] and usable(id) == 50
   })
 }
+
+// ## Forecasts
+
+test "the forecast comes from use, and not from what expired or was lost" {
+  with_server(() => {
+    (id, other) = (add_supply(saline), add_supply(gloves))
+    _ = receive(admin(), id, "2026-01-01", 500, "2027-01-31")
+    for (reason, on, units) in [
+      ("used", "2026-01-01", 30),
+      ("used", "2026-01-31", 10),
+      ("used", "2026-07-15", 5),
+      ("lost", "2026-08-01", 50),
+      ("used", "2027-01-15", 60),
+      ("expired", "2027-02-01", 99),
+    ] {
+      expect remove(admin(), id, reason, on, units).status() == 201
+    }
+
+    expect admin().get("/supplies/{id}/forecast").body
+      == `{"basis":"history","by_month":[50,0,0,0,0,0,5,0,0,0,0,0]}`
+    expect admin().get("/supplies/{other}/forecast").text_at("basis") == "nothing"
+
+    _ = admin().patch("/supplies/{id}", `{"is_discontinued": true}`)
+    expect admin().get("/supplies/{id}/forecast").int_at("by_month.0") == 0
+  })
+}
+
+test "a month's use can't outgrow what a forecast can hold" {
+  with_server(() => {
+    id = add_supply(gloves)
+    for _ in 0..2 { _ = receive(admin(), id, "2027-01-01", 1_000_000) }
+    expect remove(admin(), id, "used", "2027-01-01", 1_000_000).status() == 201
+    expect remove(admin(), id, "used", "2027-01-31", 1).text_at("code") == "too_much_use"
+    expect remove(admin(), id, "used", "2027-02-01", 1).status() == 201
+    expect admin().get("/supplies/{id}/forecast").int_at("by_month.0") == 1_000_000
+  })
+}

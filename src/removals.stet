@@ -49,6 +49,8 @@ fn add_removal(user: SignedIn<Text>, edit tx: Tx, id: Int, new: NewRemoval) -> C
   taken = picking.pick(lots, new.reason, new.on, new.units)
     else fail error.conflict("There wasn't that much such stock on that day.", code: "not_in_stock")
 
+  if new.reason is :used { check_monthly_use(user, edit tx, id, new) }
+
   removal = row.required(tx.execute_one<Removal>("""
     insert into {access.removals(user)} (supply_id, reason, removed_on, units, recorded_by)
     values ({id}, {new.reason}, {new.on}, {new.units}, {access.account_id(user)})
@@ -68,6 +70,19 @@ fn add_removal(user: SignedIn<Text>, edit tx: Tx, id: Int, new: NewRemoval) -> C
   }
 
   Created(removal)
+}
+
+// Keeps each month's total within the range that a forecast works with.
+fn check_monthly_use(user: SignedIn<Text>, edit tx: Tx, supply_id: Int, new: NewRemoval) {
+  month = new.on.year_month()
+  so_far = row.required(tx.one<Int>("""
+    select coalesce(sum(units), 0)::bigint from {access.removals(user)}
+    where supply_id = {supply_id} and reason = 'used'
+      and removed_on between {month.first_day()} and {month.last_day()}
+    """))
+  if so_far > amounts.max_units - new.units {
+    fail error.conflict("That's over a million units in one month.", code: "too_much_use")
+  }
 }
 
 data Draw is Row { receipt_id: Int, units: Int }

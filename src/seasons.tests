@@ -1,0 +1,37 @@
+fn date(text: Str) -> Date { Date.parse(text) else panic("that's a date") }
+
+// The first entry is the first use.
+fn history(first_received_on: Str, used: [(Str, MonthlyUse)]) -> History {
+  History {
+    first_received_on: date(first_received_on),
+    first_used_on: date(used[0].0),
+    used: Map.of(used, entry => (date(entry.0).year_month(), entry.1)),
+  }
+}
+
+const today = date("2027-03-10")
+
+test "each month is averaged over the years, rounding up, and a month with no use counts" {
+  past = history("2025-01-01", [("2025-01-09", 10), ("2025-07-04", 3), ("2026-01-20", 21)])
+  expect forecast(past, 99, today)
+    == Forecast { basis: :history, by_month: [11, 0, 0, 0, 0, 0, 2, 0, 0, 0, 0, 0] }
+}
+
+test "only the last three years count" {
+  past = history("2020-01-01", [("2024-02-01", 900), ("2024-03-01", 30)])
+  expect forecast(past, none, today).by_month[1..3] == [0, 10]
+}
+
+test "this month and a first month that's only partly on record are left out" {
+  past = history("2027-01-28", [("2027-01-29", 2), ("2027-02-10", 20), ("2027-03-01", 1)])
+  expect forecast(past, none, today) == Forecast { basis: :part_of_a_year, by_month: [20; 12] }
+}
+
+test "the months between an old receipt and the first recorded use aren't taken for quiet ones" {
+  past = history("2026-08-15", [("2027-01-02", 10), ("2027-02-10", 21)])
+  expect forecast(past, none, today).by_month[..4] == [10, 21, 16, 16]
+  expect forecast(past, 50, today).by_month[..4] == [10, 21, 50, 50]
+}
+
+expect forecast(none, 7, today) == Forecast { basis: :estimate, by_month: [7; 12] }
+expect forecast(none, none, today) == Forecast { basis: :nothing, by_month: [0; 12] }
