@@ -1,0 +1,31 @@
+// Returns periods of 30 days, from day 0.
+fn months(needs: [MonthlyUse]) -> List<Period> {
+  List.filled_by(needs.size, at => Period {
+    first_day: at * 30,
+    last_day: at * 30 + 29,
+    need: needs[at],
+  })
+}
+
+const tens = Packing { units_per_case: 10, shelf_life_days: none }
+
+test "whole cases are flown when stock runs out, and the rest of one is kept" {
+  var lots: List<Lot> = [Lot { units: 12, good_through: end_of_time }]
+  balances = project(edit lots, months([8, 8, 5, 25]), tens)
+  expect balances.map(balance => balance.air_cases) == [0, 1, 0, 3]
+  expect balances.map(balance => balance.closing) == [4, 6, 1, 6]
+}
+
+test "a lot that expires in the middle of a month covers only the days before that" {
+  var lots: List<Lot> = [Lot { units: 100, good_through: 39 }]
+  expect project(edit lots, months([30, 30]), tens) == [
+    Balance { opening: 100, air_cases: 0, need: 30, expired: 0, closing: 70 },
+    Balance { opening: 70, air_cases: 2, need: 30, expired: 60, closing: 0 },
+  ]
+}
+
+test "what's flown expires too" {
+  var lots = List<Lot>()
+  balances = project(edit lots, months([1, 1, 1]), Packing { ..tens, shelf_life_days: 60 })
+  expect balances.map(balance => (balance.air_cases, balance.expired)) == [(1, 0), (0, 8), (1, 0)]
+}
