@@ -94,3 +94,10 @@ pub type Draws {}
 Draws is tables.Shared { name = "draw" }
 
 pub fn draws(_: SignedIn<Text>) -> sql.Writable<Draws, sql.Everyone> { Draws.rows() }
+
+pub type Stations {}
+Stations is tables.Shared { name = "station" }
+
+pub fn station(_: SignedIn<Text>) -> sql.Rows<Stations> { Stations.rows().read_only() }
+
+pub fn station_to_change(_: Staff<Text>) -> sql.Writable<Stations, sql.Everyone> { Stations.rows() }

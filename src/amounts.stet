@@ -11,6 +11,7 @@ pub type ShelfLife = Int where 31 <= it <= 3660
 
 pub type Litres = Decimal(2)
 pub type CaseLitres = Litres where 0 < it <= 10_000
+pub type Space = Litres where 0 <= it <= 1_000_000
 
 pub type Money = Decimal(2)
 pub type Freight = Money where 0 <= it <= 100_000

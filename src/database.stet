@@ -87,5 +87,15 @@ pub Migrations is db.Schema {
       "removal",
       "units = (select coalesce(sum(units), 0) from draw where removal_id = removal.id)",
     ),
+    db.step(
+      "create_station",
+      """
+        create table station (
+          id bigint primary key check (id = 1),
+          heated_litres numeric(9, 2) not null check (heated_litres >= 0),
+          ship_on date not null,
+          following_ship_on date not null check (following_ship_on > ship_on))
+        """,
+    ),
   ]
 }

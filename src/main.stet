@@ -14,6 +14,7 @@ import ./database
 import ./forecasts
 import ./receipts
 import ./removals
+import ./station
 import ./supplies
 
 fn add_routes(edit router: http.Router<Text>) {
@@ -22,6 +23,7 @@ fn add_routes(edit router: http.Router<Text>) {
   receipts.add_routes(edit router)
   removals.add_routes(edit router)
   forecasts.add_routes(edit router)
+  station.add_routes(edit router)
   router.health("/healthz", () => true)
 }
 

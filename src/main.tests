@@ -283,3 +283,32 @@ test "a month's use can't outgrow what a forecast can hold" {
     expect admin().get("/supplies/{id}/forecast").int_at("by_month.0") == 1_000_000
   })
 }
+
+// ## The station
+
+fn set_station(heated_litres: Int, ship_on: Str) -> Reply {
+  admin().put(
+    "/station",
+    json.object().int("heated_litres", heated_litres).text("ship_on", ship_on).finish(),
+  )
+}
+
+test "a manager sets the heated space and the ships' dates" {
+  with_server(() => {
+    ann = add_nurse("ann")
+    expect ann.get("/station").status() == 404
+    expect ann.put("/station", `{"heated_litres": 1, "ship_on": "2027-08-01"}`).status() == 403
+    expect set_station(500, "2027-08-01").status() == 200
+    expect set_station(400, "2028-02-29").status() == 200
+
+    for day in ["2027-02-28", "2207-08-01"] {
+      expect set_station(1, day).text_at("field") == "ship_on"
+    }
+
+    backward = `{"heated_litres": 1, "ship_on": "2027-08-01", "following_ship_on": "2027-08-01"}`
+    expect admin().put("/station", backward).text_at("field") == "following_ship_on"
+
+    expect ann.get("/station").body
+      == `{"heated_litres":400.00,"ship_on":"2028-02-29","following_ship_on":"2029-02-28"}`
+  })
+}
