@@ -12,6 +12,7 @@ import ./access { Role }
 import ./accounts
 import ./database
 import ./forecasts
+import ./outlook
 import ./receipts
 import ./removals
 import ./station
@@ -24,6 +25,7 @@ fn add_routes(edit router: http.Router<Text>) {
   removals.add_routes(edit router)
   forecasts.add_routes(edit router)
   station.add_routes(edit router)
+  outlook.add_routes(edit router)
   router.health("/healthz", () => true)
 }
 

@@ -4,7 +4,7 @@ import json
 import keys { FakeKeys }
 import tasks
 import server/db { Schema }
-import server/scenarios { Reply, TestClient, anonymous, as_user }
+import server/scenarios { Reply, TestClient, anonymous, as_user, day, kill, start, wait }
 import server/test_db
 
 with scenarios
@@ -95,7 +95,7 @@ test "a nurse reads the supplies, and a manager changes only the fields that are
 
 fn receive(client: TestClient, id: Int, on: Str, units: Int, expires_on: Str? = none) -> Reply {
   var body = json.object().text("via", "ship").text("on", on).int("units", units)
-  if expires_on is some(day) { body = body.text("expires_on", day) }
+  if expires_on is some(date) { body = body.text("expires_on", date) }
   client.post("/supplies/{id}/receipts", body.finish())
 }
 
@@ -301,8 +301,8 @@ test "a manager sets the heated space and the ships' dates" {
     expect set_station(500, "2027-08-01").status() == 200
     expect set_station(400, "2028-02-29").status() == 200
 
-    for day in ["2027-02-28", "2207-08-01"] {
-      expect set_station(1, day).text_at("field") == "ship_on"
+    for date in ["2027-02-28", "2207-08-01"] {
+      expect set_station(1, date).text_at("field") == "ship_on"
     }
 
     backward = `{"heated_litres": 1, "ship_on": "2027-08-01", "following_ship_on": "2027-08-01"}`
@@ -310,5 +310,46 @@ test "a manager sets the heated space and the ships' dates" {
 
     expect ann.get("/station").body
       == `{"heated_litres":400.00,"ship_on":"2028-02-29","following_ship_on":"2029-02-28"}`
+  })
+}
+
+// ## The outlook
+
+fn add_estimated(details: Str, monthly_use: Int) -> Int {
+  id = add_supply(details)
+  _ = admin()
+    .patch("/supplies/{id}", json.object().int("estimated_monthly_use", monthly_use).finish())
+  id
+}
+
+test "the outlook says what will be used, expire, be flown and be left by the ship's day" {
+  with_server(() => {
+    (gloves_id, saline_id) = (add_estimated(gloves, 62), add_estimated(saline, 15))
+    _ = set_station(1000, "2027-08-16")
+    _ = receive(admin(), gloves_id, "2026-08-15", 500)
+    _ = receive(admin(), saline_id, "2026-08-15", 20, "2028-01-01")
+    _ = receive(admin(), saline_id, "2026-08-15", 50, "2027-04-30")
+    _ = receive(admin(), saline_id, "2026-08-15", 99, "2027-02-28")
+
+    shown = admin().get("/outlook")
+    expect shown.json_at("supplies.0")
+      == `{"supply_id":1,"name":"Gloves","basis":"estimate","on_hand":500,"to_fly":0,`
+        + `"to_use":340,"to_expire":0,"left":160}`
+    expect shown.json_at("supplies.1")
+      == `{"supply_id":2,"name":"Saline","basis":"estimate","on_hand":70,"to_fly":40,`
+        + `"to_use":82,"to_expire":20,"left":8,"first_flight_on":"2027-06-01"}`
+  })
+}
+
+test "there's no outlook without a ship to come" {
+  with_server(() => {
+    expect admin().get("/outlook").text_at("code") == "no_ship"
+    _ = set_station(1000, "2027-03-01")
+    expect admin().get("/outlook").status() == 200
+
+    kill()
+    wait(day)
+    start([])
+    expect admin().get("/outlook").text_at("code") == "no_ship"
   })
 }

@@ -1,0 +1,63 @@
+// Everything that a projection starts from, read from the database at one moment.
+import error
+import sql { Row }
+import time { Date }
+import server/db { Tx }
+import server/http { SignedIn }
+import ./access
+import ./amounts { Units }
+import ./dates
+import ./forecasts
+import ./months
+import ./seasons { Forecast }
+import ./shelf { Day, Lot, Packing, Period }
+import ./station { Station }
+import ./supplies { Details, Supply }
+
+pub data Inventory { today: Date, station: Station, items: List<Item> }
+
+// `lots` has the stock that hasn't expired, starting with what will expire first.
+pub data Item { id: Int, details: Details, forecast: Forecast, lots: List<Lot> }
+
+pub fn Item.packing(self) -> Packing {
+  Packing { units_per_case: @details.units_per_case, shelf_life_days: @details.shelf_life_days }
+}
+
+// Returns its projected need from `start` up to the day before `end`.
+pub fn Item.need(self, start: Date, end: Date) -> List<Period> {
+  months.between(start.day_number(), end.day_number(), @forecast.by_month)
+}
+
+data OnHand is Row { supply_id: Int, remaining: Units, expires_on: Date? }
+
+// Fails with 409 if no ship is expected.
+pub fn load(user: SignedIn<Text>, edit tx: Tx) -> Inventory {
+  today = dates.today()
+  settings = station.find(user, edit tx) else fail no_ship()
+  if settings.ship_on < today { fail no_ship() }
+
+  catalogue = tx.all<Supply>("select * from {access.supplies(user)} order by id")
+  histories = forecasts.histories(user, edit tx, catalogue.map(supply => supply.id.value), today)
+  var lots = Map<Int, List<Lot>>()
+  for each in tx.all<OnHand>("""
+    select supply_id, remaining, expires_on from {access.receipts(user)}
+    where remaining > 0 and (expires_on is null or expires_on >= {today})
+    order by expires_on nulls last, id
+    """) {
+    good_through: Day = each.expires_on?.day_number() else shelf.end_of_time
+    lots.get_or_insert(each.supply_id, []).push(Lot { units: each.remaining, good_through })
+  }
+
+  items = catalogue.map(supply => Item {
+    id: supply.id.value,
+    details: supply.details.value,
+    forecast: forecasts.of(supply, histories.get(supply.id.value), today),
+    lots: lots.get(supply.id.value) else [],
+  })
+
+  Inventory { today, station: settings, items }
+}
+
+fn no_ship() -> error.Error {
+  error.conflict("Set the next ship's date first, with PUT /station.", code: "no_ship")
+}

@@ -1,0 +1,53 @@
+// What will be left when the ship arrives.
+import json { Json }
+import time { Date }
+import server/db
+import server/http { SignedIn }
+import server/verbs { Verbs }
+import ./inventory { Inventory, Item }
+import ./seasons { Basis }
+import ./shelf
+
+pub fn add_routes(edit router: http.Router<Text>) { router.read("GET /outlook", show_outlook) }
+
+data Outlook is Json { today: Date, ship_on: Date, supplies: List<Line> }
+
+// In units: on_hand + to_fly - to_use - to_expire = left.
+data Line is Json {
+  supply_id: Int,
+  name: Text,
+  basis: Basis,
+  on_hand: Int,
+  to_fly: Int,
+  to_use: Int,
+  to_expire: Int,
+  left: Int,
+  first_flight_on: Date?,  // None if the stock lasts until the ship.
+}
+
+fn show_outlook(user: SignedIn<Text>, request: http.Request) -> Outlook {
+  stock = db.snapshot(tx => inventory.load(user, edit tx))
+  request.compute(() => Outlook {
+    today: stock.today,
+    ship_on: stock.station.ship_on,
+    supplies: stock.items.map(item => line(item, stock.today, stock.station.ship_on)),
+  })
+}
+
+fn line(item: Item, today: Date, ship_on: Date) -> Line {
+  periods = item.need(today, ship_on)
+  var lots = item.lots
+  balances = shelf.project(edit lots, periods, item.packing())
+  first_flight = balances.find_where(balance => balance.air_cases > 0)
+  Line {
+    supply_id: item.id,
+    name: item.details.name,
+    basis: item.forecast.basis,
+    on_hand: item.lots.sum(lot => lot.units),
+    to_fly: balances.sum(balance => balance.air_cases) * item.details.units_per_case,
+    to_use: balances.sum(balance => balance.need),
+    to_expire: balances.sum(balance => balance.expired),
+    left: lots.sum(lot => lot.units),
+    first_flight_on: first_flight.map(at => Date.from_day_number(periods[at].first_day)),
+  }
+}
