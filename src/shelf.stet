@@ -1,5 +1,5 @@
 // Projects one supply's stock month by month, and flies in whole cases whenever it falls short.
-// Lots are used in the order that they're listed, and a delivery goes to the back.
+// Lots are listed, and used, starting with the one that expires first.
 import ./amounts { MonthlyUse, ShelfLife, Units }
 
 // A date's day number.
@@ -30,10 +30,6 @@ pub fn Period.need_through(self, day: Int) -> MonthlyUse {
   @need * (day - @first_day + 1) / (@last_day - @first_day + 1)
 }
 
-proof fn need_only_grows(period: Period, earlier: Day, later: Day) {
-  claim if earlier <= later { period.need_through(earlier) <= period.need_through(later) }
-}
-
 pub fn Packing.good_through(self, delivered_on: Day) -> Day {
   delivered_on + (@shelf_life_days else return end_of_time) - 1
 }
@@ -46,14 +42,7 @@ pub spec fn good_on(lots: [Lot], day: Int) -> Int {
 
 // Returns the books of each period, and leaves `lots` as they'll be after the last.
 pub fn project(edit lots: List<Lot>, periods: [Period], packing: Packing) -> List<Balance> {
-  claim result.size == periods.size
-  claim every at, period in periods { covers(result[at], period, packing) }
-
-  // Each period starts with just what the one before it left.
-  claim every at, balance in result {
-    balance.opening == if at == 0 { total(old lots) } else { result[at - 1].closing }
-  }
-
+  claim adds_up(result, periods, packing, total(old lots))
   claim total(lots) == if result.last() is some(last) { last.closing } else { total(old lots) }
 
   var balances = List<Balance>()
@@ -61,8 +50,16 @@ pub fn project(edit lots: List<Lot>, periods: [Period], packing: Packing) -> Lis
   balances
 }
 
+// Every period is covered, and each starts with just what the one before it left.
+pub spec fn adds_up(balances: [Balance], periods: [Period], packing: Packing, start: Int) -> Bool {
+  balances.size == periods.size and every at, balance in balances {
+    covers(balance, periods[at], packing)
+      and balance.opening == if at == 0 { start } else { balances[at - 1].closing }
+  }
+}
+
 // What's there at the start and what's flown in meet the need, with nothing made up or lost.
-pub spec fn covers(balance: Balance, period: Period, packing: Packing) -> Bool {
+spec fn covers(balance: Balance, period: Period, packing: Packing) -> Bool {
   balance.need == period.need
     and balance.opening + balance.air_cases * packing.units_per_case
       == period.need + balance.expired + balance.closing
@@ -82,29 +79,104 @@ fn run_period(edit lots: List<Lot>, period: Period, packing: Packing) -> Balance
   claim every lot in lots { lot.good_through > period.last_day }
 
   opening = lots.sum(lot => lot.units)
-  shortfall = period.need - use_stock(edit lots, period, period.need)
-  air_cases = shortfall.ceil_div(packing.units_per_case)
-  lots.push(Lot {
-    units: air_cases * packing.units_per_case - shortfall,
-    good_through: packing.good_through(period.first_day),
-  })
 
-  expired = lots.sum(lot => if lot.good_through <= period.last_day { lot.units } else { 0 })
-  lots.retain(lot => lot.units > 0 and lot.good_through > period.last_day)
+  // Stock that would outlast a flight's goods is used after them, as it is on the real shelf.
+  good_through = packing.good_through(period.first_day)
+  var fresher = remove_outlasting(edit lots, good_through)
+
+  unmet = period.need - use_stock(edit lots, period, period.last_day)
+  air_cases = max(unmet - fresher.sum(lot => lot.units), 0).ceil_div(packing.units_per_case)
+  fresher.insert(0, Lot { units: air_cases * packing.units_per_case, good_through })
+  use_units(edit fresher, unmet)
+  lots.append(fresher)
+  prove total(lots) == opening + air_cases * packing.units_per_case - period.need
+
+  expired = discard_expired(edit lots, period.last_day)
   Balance { opening, air_cases, need: period.need, expired, closing: lots.sum(lot => lot.units) }
 }
 
-// Meets as much of the period's first `wanted` units of need as the lots can, and returns how much.
-// A lot only serves the need that comes before it expires.
-fn use_stock(edit lots: List<Lot>, period: Period, wanted: MonthlyUse) -> MonthlyUse {
-  claim result <= wanted and total(lots) == total(old lots) - result
+// Removes and returns the lots that are still good after `day`.
+fn remove_outlasting(edit lots: List<Lot>, day: Day) -> List<Lot> {
+  claim total(lots) + total(result) == total(old lots)
+  claim every earlier: Day {
+    if earlier <= day { good_on(lots, earlier) + total(result) == good_on(old lots, earlier) }
+  }
+
+  var sooner = List<Lot>(), later = List<Lot>()
+  for lot in lots {
+    if lot.good_through > day { later.push(lot) } else { sooner.push(lot) }
+  }
+
+  lots = sooner
+  later
+}
+
+fn use_units(edit lots: List<Lot>, units: Size) {
+  proved require units <= total(lots)
+  claim total(lots) == total(old lots) - units
+
+  var wanted = units, rest = List<Lot>()
+  for at, lot in lots {
+    invariant wanted == max(units - total(lots[..at]), 0)
+    invariant total(rest) == total(lots[..at]) - (units - wanted)
+
+    share = min(lot.units, wanted)
+    rest.push(Lot { ..lot, units: lot.units - share })
+    wanted -= share
+  }
+
+  lots = rest
+}
+
+// Removes the lots that are empty or won't be good after `day`, and returns how much they held.
+fn discard_expired(edit lots: List<Lot>, day: Day) -> Size {
+  claim total(lots) == total(old lots) - result
+  claim total(lots) == good_on(old lots, day + 1)
+  claim every lot in lots { lot.good_through > day }
+
+  var kept = List<Lot>(), expired: Size = 0
+  for lot in lots {
+    if lot.good_through <= day { expired += lot.units } else if lot.units > 0 { kept.push(lot) }
+  }
+
+  lots = kept
+  expired
+}
+
+// Returns how much of the need through `day` these lots leave unmet.
+pub fn unmet_through(lots: [Lot], periods: [Period], day: Day) -> Size {
+  claim result == 0 or good_on(lots, day) + result <= need_through(periods, day)
+
+  var left = copy lots, unmet: Size = 0
+  for at, period in periods {
+    invariant unmet == 0 or good_on(left, day) == 0
+    invariant good_on(lots, day) - good_on(left, day) + unmet <= need_through(periods[..at], day)
+
+    if period.first_day > day { continue }
+    unmet += period.need_through(day) - use_stock(edit left, period, day)
+  }
+
+  unmet
+}
+
+pub spec fn need_through(periods: [Period], day: Day) -> Int {
+  periods.sum(period => period.need_through(day))
+}
+
+// Meets as much of the period's need through `until` as the lots can, and returns how much. A lot
+// only serves the need that comes before it expires.
+fn use_stock(edit lots: List<Lot>, period: Period, until: Day) -> MonthlyUse {
+  claim result <= period.need_through(until) and total(lots) == total(old lots) - result
   claim every day: Day {
     result <= period.need_through(day - 1) + good_on(old lots, day)
   }
 
+  claim 0 <= good_on(old lots, until) - good_on(lots, until) <= result
+  claim result == period.need_through(until) or good_on(lots, until) == 0
+
   var used: MonthlyUse = 0
   for at in 0..lots.size {
-    in_time = min(wanted, period.need_through(lots[at].good_through))
+    in_time = period.need_through(min(until, lots[at].good_through))
     share = min(lots[at].units, max(in_time - used, 0))
     lots[at].units -= share
     used += share

@@ -1,0 +1,79 @@
+// Splits one supply's need between the ship and flights.
+//
+// With nothing on the ship, cases are flown as the stock runs out. Each case that goes by sea takes
+// the place of the earliest of those after the ship's arrival, and leaves the rest as they were.
+// Only stock that outlasts the ship's goods can shift those, by changing what expires.
+import ./shelf { Balance, Day, Lot, Packing, Period, adds_up, good_on, need_through, total }
+
+pub data Demand {
+  packing: Packing,
+  lots: List<Lot>,  // Today's stock.
+  ship_day: Day,
+  before: List<Period>,  // From today until the ship.
+  year: List<Period>,    // From the ship until the following one.
+  later: List<Period>,   // From then until the ship's goods expire.
+}
+
+pub data Split {
+  before: List<Balance>,
+  left: List<Lot>,  // What the ship finds.
+  most_by_sea: Size,
+  sea_cases: Size,
+  year: List<Balance>,  // The first opens with the ship's cases.
+}
+
+// Ships as many cases as would save a flight and be used in time, up to `allowed`.
+pub fn split(demand: Demand, allowed: Int) -> Split {
+  require allowed >= 0
+  claim result.sea_cases == min(allowed, result.most_by_sea)
+  claim meets_need(result, demand)
+  claim ships_nothing_to_expire(result, demand)
+
+  packing = demand.packing
+  var left = demand.lots
+  before = shelf.project(edit left, demand.before, packing)
+  most_by_sea = most_worth_shipping(demand, left)
+  sea_cases = min(allowed, most_by_sea)
+
+  var lots = copy left
+  lots.push(Lot {
+    units: sea_cases * packing.units_per_case,
+    good_through: packing.good_through(demand.ship_day),
+  })
+
+  lots.sort_by(lot => lot.good_through)
+  year = shelf.project(edit lots, demand.year, packing)
+  Split { before, left, most_by_sea, sea_cases, year }
+}
+
+// The last case may be finished after the following ship has come, as long as it's still good.
+fn most_worth_shipping(demand: Demand, left: [Lot]) -> Size {
+  packing = demand.packing
+  var lots = copy left
+  flown = shelf.project(edit lots, demand.year, packing).sum(balance => balance.air_cases)
+  if packing.shelf_life_days is none { return flown }
+
+  last_good_day = packing.good_through(demand.ship_day)
+  usable = shelf.unmet_through(left, demand.year + demand.later, last_good_day)
+  min(flown, usable / packing.units_per_case)
+}
+
+// Today's stock, the ship's cases and the flights' cover every month until the following ship.
+pub spec fn meets_need(split: Split, demand: Demand) -> Bool {
+  packing = demand.packing
+  left = if split.before.last() is some(last) { last.closing } else { total(demand.lots) }
+  adds_up(split.before, demand.before, packing, total(demand.lots))
+    and total(split.left) == left
+    and adds_up(split.year, demand.year, packing, left + split.sea_cases * packing.units_per_case)
+}
+
+// The need during their shelf life is enough for the ship's goods, and also for any older stock
+// that will keep as long as they do.
+pub spec fn ships_nothing_to_expire(split: Split, demand: Demand) -> Bool {
+  shelf_life = demand.packing.shelf_life_days else return true
+  last_good_day = demand.ship_day + shelf_life - 1
+  shipped = split.sea_cases * demand.packing.units_per_case
+  shipped == 0
+    or shipped + good_on(split.left, last_good_day)
+      <= need_through(demand.year + demand.later, last_good_day)
+}

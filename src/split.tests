@@ -1,0 +1,137 @@
+import ./amounts { MonthlyUse, ShelfLife, Units }
+
+// Every month has 30 days, and today is day 0. The year is as long as `year`, and then repeats.
+fn demand(
+  before: [MonthlyUse],
+  year: [MonthlyUse],
+  units_per_case: Units,
+  shelf_life_days: ShelfLife?,
+  lots: [Lot] = [],
+) -> Demand {
+  needs = before + List.filled_by(year.size * 6, at => year[at % year.size])
+  periods = List.filled_by(needs.size, at => Period {
+    first_day: at * 30,
+    last_day: at * 30 + 29,
+    need: needs[at],
+  })
+
+  Demand {
+    packing: Packing { units_per_case, shelf_life_days },
+    lots: lots.sorted_by(lot => lot.good_through),
+    ship_day: before.size * 30,
+    before: periods[..before.size],
+    year: periods[before.size..before.size + year.size],
+    later: periods[before.size + year.size..],
+  }
+}
+
+fn flights(balances: [Balance]) -> List<Int> { balances.map(balance => Int(balance.air_cases)) }
+
+test "goods that keep all go by sea, less what's left" {
+  plan = split(demand([5], [10, 10, 10, 10], 10, none, [Lot { units: 20, good_through: 999 }]), 99)
+  expect plan.sea_cases == 3 and flights(plan.year) == [0, 0, 0, 0]
+}
+
+test "what wouldn't be used before it expires is flown later" {
+  plan = split(demand([], [10, 15, 10, 10], 10, 60), 99)
+  expect plan.sea_cases == 2 and flights(plan.year) == [0, 1, 1, 1]
+}
+
+test "the last case goes by sea only if next year will finish it in time" {
+  expect split(demand([], [6, 6], 10, 120), 99).sea_cases == 2
+  expect split(demand([], [6, 6], 10, 99), 99).sea_cases == 1
+}
+
+// ## Against a plain model
+
+type Few = Int where 0 <= it <= 12
+type CaseSize = Int where 1 <= it <= 5
+type ShortLife = Int where 31 <= it <= 200
+type Soon = Int where 0 <= it <= 300
+
+data Sample {
+  before: [Few; 2],
+  year: [Few; 4],
+  units_per_case: CaseSize,
+  shelf_life_days: ShortLife?,
+  lots: [(Few, Soon); 3],
+}
+
+fn Sample.demand(self) -> Demand {
+  demand(
+    @before.map(n => MonthlyUse(n)),
+    @year.map(n => MonthlyUse(n)),
+    @units_per_case,
+    @shelf_life_days,
+    @lots.map(((units, good_through)) => Lot { units, good_through }),
+  )
+}
+
+data Thing { good_through: Int, came_by_sea: Bool }
+
+// Lives through the plan a day and a unit at a time, as a nurse would, always taking the unit that
+// expires first, or in a tie the one that came first. She must never go without before the
+// following ship, and must never throw away anything from this one.
+fn live_through(plan: Split, wanted: Demand) {
+  var things = List<Thing>()
+  for lot in wanted.lots {
+    things.grow_by(lot.units, Thing { good_through: lot.good_through, came_by_sea: false })
+  }
+
+  flown = flights(plan.before + plan.year)
+  per_case = wanted.packing.units_per_case
+  for month, period in wanted.before + wanted.year + wanted.later {
+    good_through = period.first_day + (wanted.packing.shelf_life_days else 9999) - 1
+    if period.first_day == wanted.ship_day {
+      things.grow_by(plan.sea_cases * per_case, Thing { good_through, came_by_sea: true })
+    }
+
+    things.grow_by((flown.get(month) else 0) * per_case, Thing { good_through, came_by_sea: false })
+    things.sort_by(thing => thing.good_through)
+
+    for day in 0..30 {
+      for _ in period.need * day / 30..period.need * (day + 1) / 30 {
+        if things.is_empty() { expect month >= flown.size } else { _ = things.remove(0) }
+      }
+
+      while things.first() is some(thing) and thing.good_through <= period.first_day + day {
+        expect not thing.came_by_sea
+        _ = things.remove(0)
+      }
+    }
+  }
+}
+
+test "nobody goes without, and nothing from the ship expires" (sample: Sample, allowed: Few?) {
+  wanted = sample.demand()
+  live_through(split(wanted, allowed else 999), wanted)
+}
+
+test "a flight's goods are used before older stock that outlasts them" {
+  wanted = demand([2, 0], [0, 5, 0, 0], 3, 48, [Lot { units: 1, good_through: 95 }])
+  plan = split(wanted, 99)
+  expect plan.left == [Lot { units: 1, good_through: 95 }] and plan.sea_cases == 0
+  live_through(plan, wanted)
+}
+
+// The search for the best use of the heated space goes by this.
+test "each case by sea replaces the earliest flown case, and is held until then" (sample: Sample) {
+  wanted = sample.demand()
+  per_case = wanted.packing.units_per_case
+  by_air = split(wanted, 0)
+  ship_good_through = wanted.packing.good_through(wanted.ship_day)
+  if by_air.left.any(lot => lot.good_through > ship_good_through) { return }
+
+  for sea_cases in 1..=by_air.most_by_sea {
+    var unreplaced: Int = sea_cases
+    for at, balance in split(wanted, sea_cases).year {
+      without = by_air.year[at]
+      expect balance.opening == without.opening + unreplaced * per_case
+      replaced = min(unreplaced, without.air_cases)
+      expect balance.air_cases == without.air_cases - replaced
+      unreplaced -= replaced
+    }
+
+    expect unreplaced == 0
+  }
+}
