@@ -99,7 +99,9 @@ fn run_period(edit lots: List<Lot>, period: Period, packing: Packing) -> Balance
 fn remove_outlasting(edit lots: List<Lot>, day: Day) -> List<Lot> {
   claim total(lots) + total(result) == total(old lots)
   claim every earlier: Day {
-    if earlier <= day { good_on(lots, earlier) + total(result) == good_on(old lots, earlier) }
+    if earlier <= day {
+      good_on(lots, earlier) + total(result) == good_on(old lots, earlier)
+    }
   }
 
   var sooner = List<Lot>(), later = List<Lot>()
@@ -159,7 +161,7 @@ pub fn unmet_through(lots: [Lot], periods: [Period], day: Day) -> Size {
   unmet
 }
 
-pub spec fn need_through(periods: [Period], day: Day) -> Int {
+pub spec fn need_through(periods: [Period], day: Int) -> Int {
   periods.sum(period => period.need_through(day))
 }
 

@@ -1,29 +1,4 @@
-import ./amounts { MonthlyUse, ShelfLife, Units }
-
-// Every month has 30 days, and today is day 0. The year is as long as `year`, and then repeats.
-fn demand(
-  before: [MonthlyUse],
-  year: [MonthlyUse],
-  units_per_case: Units,
-  shelf_life_days: ShelfLife?,
-  lots: [Lot] = [],
-) -> Demand {
-  needs = before + List.filled_by(year.size * 6, at => year[at % year.size])
-  periods = List.filled_by(needs.size, at => Period {
-    first_day: at * 30,
-    last_day: at * 30 + 29,
-    need: needs[at],
-  })
-
-  Demand {
-    packing: Packing { units_per_case, shelf_life_days },
-    lots: lots.sorted_by(lot => lot.good_through),
-    ship_day: before.size * 30,
-    before: periods[..before.size],
-    year: periods[before.size..before.size + year.size],
-    later: periods[before.size + year.size..],
-  }
-}
+import ./samples { Few, Sample, demand }
 
 fn flights(balances: [Balance]) -> List<Int> { balances.map(balance => Int(balance.air_cases)) }
 
@@ -43,29 +18,6 @@ test "the last case goes by sea only if next year will finish it in time" {
 }
 
 // ## Against a plain model
-
-type Few = Int where 0 <= it <= 12
-type CaseSize = Int where 1 <= it <= 5
-type ShortLife = Int where 31 <= it <= 200
-type Soon = Int where 0 <= it <= 300
-
-data Sample {
-  before: [Few; 2],
-  year: [Few; 4],
-  units_per_case: CaseSize,
-  shelf_life_days: ShortLife?,
-  lots: [(Few, Soon); 3],
-}
-
-fn Sample.demand(self) -> Demand {
-  demand(
-    @before.map(n => MonthlyUse(n)),
-    @year.map(n => MonthlyUse(n)),
-    @units_per_case,
-    @shelf_life_days,
-    @lots.map(((units, good_through)) => Lot { units, good_through }),
-  )
-}
 
 data Thing { good_through: Int, came_by_sea: Bool }
 

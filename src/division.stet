@@ -1,0 +1,142 @@
+// Divides all of the supplies between the ship and flights, within the heated space.
+// Volumes are in hundredths of a litre, and savings in cents. Months count from this one, and the
+// one that the ship comes in counts as two unless it comes at the start.
+import ./heated { Candidate }
+import ./shelf { Balance }
+import ./split { Demand, Split, meets_need, ships_nothing_to_expire }
+
+pub data Goods {
+  demand: Demand,
+  must_not_freeze: Bool,
+  case_volume: Size,
+  case_saving: Int,  // Air freight less sea freight.
+}
+
+pub type Line { pub readonly goods: Goods, pub readonly split: Split }
+  claim meets_need(@split, @goods.demand)
+  claim ships_nothing_to_expire(@split, @goods.demand)
+
+fn Line.new(take goods: Goods, allowed: Int) -> Line {
+  planned = split.split(goods.demand, allowed)
+  Line { goods, split: planned }
+}
+
+pub fn Line.balance(self, month: Size) -> read Balance {
+  ship_month = @split.before.size
+  if month < ship_month { @split.before[month] } else { @split.year[month - ship_month] }
+}
+
+// The shelf is fullest just after a month's deliveries. An open case takes as much room as any.
+fn Line.heated_volume(self, month: Size) -> Int {
+  claim result == room_taken(self, month)
+
+  if not @goods.must_not_freeze { return 0 }
+  balance = @balance(month)
+  held = balance.opening.ceil_div(@goods.demand.packing.units_per_case) + balance.air_cases
+  held * @goods.case_volume
+}
+
+spec fn room_taken(line: Line, month: Int) -> Int {
+  balance = (line.split.before + line.split.year).get(month) else return 0
+  per_case = line.goods.demand.packing.units_per_case
+  cases = (balance.opening + per_case - 1) / per_case + balance.air_cases
+  if line.goods.must_not_freeze { cases * line.goods.case_volume } else { 0 }
+}
+
+// Returns the heated space that's taken in each month.
+fn heated_volumes(lines: [Line], months: Size) -> List<Int> {
+  claim result.size == months
+  claim every month, volume in result { volume == lines.sum(line => room_taken(line, month)) }
+
+  var volumes = List<Int>()
+  for month in 0..months {
+    var volume = 0
+    for at, line in lines {
+      invariant volume == lines[..at].sum(each => room_taken(each, month))
+
+      volume += line.heated_volume(month)
+    }
+
+    volumes.push(volume)
+  }
+
+  volumes
+}
+
+pub data Division { lines: List<Line>, heated_volumes: List<Int>, is_best: Bool }
+
+// Even with nothing on the ship, the fullest month takes this much.
+pub data TooLittleSpace { month: Size, volume: Int }
+
+pub fn divide(all: [Goods], space: Size, ship_month: Size, months: Size) -> Division {
+  require ship_month < months
+
+  claim if succeeds {
+    result.lines.size == all.size and every at, line in result.lines { line.goods == all[at] }
+  }
+
+  claim if succeeds {
+    every month in 0..months { result.lines.sum(line => room_taken(line, month)) <= space }
+  }
+
+  by_air = all.map(goods => Line(goods, 0))
+  least = heated_volumes(by_air, months)
+  fullest = least.find_max_by(volume => volume) else panic("the ship's month is one")
+  if least[fullest] > space {
+    fail TooLittleSpace { month: fullest, volume: least[fullest] }
+  }
+
+  proposal = propose(by_air, least[ship_month..].map(volume => space - volume))
+  var lines = List.filled_by(all.size, at => Line(all[at], proposal.cases[at]))
+  var is_best = proposal.is_best
+
+  // The search can misjudge a supply whose old stock outlasts the ship's goods. So the real
+  // projections decide, and cases come off the ship until every month fits.
+  loop {
+    invariant lines.size == all.size and every at, line in lines { line.goods == all[at] }
+
+    volumes = heated_volumes(lines, months)
+    month = volumes.find_where(volume => volume > space)
+      else return Division { lines, heated_volumes: volumes, is_best }
+
+    at = List
+        .filled_by(all.size, at => at)
+        .filter(at => lines[at].heated_volume(month) > by_air[at].heated_volume(month))
+        .min_by(at => F64(all[at].case_saving) / F64(all[at].case_volume))
+      else panic("this month fits with nothing on the ship")
+    lines[at] = Line(all[at], lines[at].split.sea_cases - 1)
+    is_best = false
+  }
+}
+
+// Returns how many cases of each supply to ship.
+fn propose(by_air: [Line], free: [Int]) -> heated.Shares {
+  var cases = List<Int>(), competing = List<Int>(), candidates = List<Candidate>()
+  for at, line in by_air {
+    is_cheaper_by_sea = line.goods.case_saving > 0
+    cases.push(if is_cheaper_by_sea { line.split.most_by_sea } else { 0 })
+    if is_cheaper_by_sea and line.goods.must_not_freeze {
+      competing.push(at)
+      candidates.push(line.candidate())
+    }
+  }
+
+  shares = heated.share(candidates, free)
+  for nth, at in competing { cases[at] = shares.cases[nth] }
+  heated.Shares { cases, is_best: shares.is_best }
+}
+
+fn Line.candidate(self) -> Candidate {
+  var flown_by = List<Size>(), flown: Size = 0
+  for balance in @split.year {
+    flown += balance.air_cases
+    flown_by.push(flown)
+  }
+
+  Candidate {
+    case_volume: @goods.case_volume,
+    case_saving: @goods.case_saving,
+    most_cases: @split.most_by_sea,
+    flown_by,
+  }
+}

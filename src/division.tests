@@ -1,0 +1,89 @@
+import ./amounts { MonthlyUse }
+import ./samples { Sample, demand }
+import ./shelf { Lot }
+
+// One unit to a case, which keeps.
+fn goods(year: [MonthlyUse], case_volume: Size, case_saving: Int, lots: [Lot] = []) -> Goods {
+  Goods { demand: demand([], year, 1, none, lots), must_not_freeze: true, case_volume, case_saving }
+}
+
+fn shipped(division: Division) -> List<Int> {
+  division.lines.map(line => Int(line.split.sea_cases))
+}
+
+test "the heated space goes to what saves most, and goods that may freeze take none of it" {
+  all = [
+    goods([1, 1, 1], 10, 20),
+    goods([1, 1, 1], 10, 90),
+    Goods { ..goods([1, 1, 1], 999, 1), must_not_freeze: false },
+  ]
+  division = divide(all, 45, 0, 3)
+  expect shipped(division) == [1, 3, 3] and division.heated_volumes == [40, 30, 20]
+}
+
+test "stock that's left over takes its room first" {
+  leftover = goods([0, 0, 0], 10, 1, [Lot { units: 2, good_through: 999 }])
+  expect shipped(divide([leftover, goods([1, 1, 1], 10, 5)], 40, 0, 3)) == [0, 2]
+}
+
+test "the ship leaves room for what has to be flown in winter" {
+  flown_in_winter = goods([0, 3, 0], 10, 0)
+  division = divide([flown_in_winter, goods([1, 1, 1], 10, 5)], 40, 0, 3)
+  expect shipped(division) == [0, 2] and division.heated_volumes == [20, 40, 10]
+}
+
+test "there's no order if a month's goods don't fit" {
+  expect divide([goods([1, 5, 4], 10, 5)], 39, 0, 3) fails TooLittleSpace { month: 1, volume: 50 }
+}
+
+test "a shipped case comes off if it would keep old stock on the shelf in a full month" {
+  // With the ship's goods used first, a unit of the old stock is still there in the last month.
+  outlasting = Goods {
+    ..goods([1], 1, 5),
+    demand: demand([], [2, 7, 0, 0], 2, 39, [Lot { units: 2, good_through: 90 }]),
+  }
+
+  all = [outlasting, goods([0, 0, 0, 9], 1, 0)]
+  expect shipped(divide(all, 10, 0, 4)) == [1, 0]
+
+  tight = divide(all, 9, 0, 4)
+  expect shipped(tight) == [0, 0] and not tight.is_best
+}
+
+type Small = Int where 1 <= it <= 9
+type Slack = Int where 0 <= it <= 60
+
+fn sampled(samples: [(Sample, Small, Small)]) -> List<Goods> {
+  samples.map(((sample, case_volume, case_saving)) => Goods {
+    demand: sample.demand(),
+    must_not_freeze: true,
+    case_volume,
+    case_saving,
+  })
+}
+
+fn peak(lines: [Line]) -> Int {
+  heated_volumes(lines, 6).max() else panic("there are six months")
+}
+
+fn saving(lines: [Line]) -> Int {
+  lines.sum(line => line.split.sea_cases * line.goods.case_saving)
+}
+
+test "goods that fit by air get an order, and no other that fits saves more" (
+  samples: [(Sample, Small, Small); 2],
+  slack: Slack,
+) {
+  all = sampled(samples)
+  space = peak(all.map(each => Line(each, 0))) + slack
+  division = divide(all, space, 2, 6)
+  expect peak(division.lines) <= space
+  if not division.is_best { return }
+
+  for first in 0..=division.lines[0].split.most_by_sea {
+    for second in 0..=division.lines[1].split.most_by_sea {
+      other = [Line(all[0], first), Line(all[1], second)]
+      if peak(other) <= space { expect saving(other) <= saving(division.lines) }
+    }
+  }
+}

@@ -1,0 +1,52 @@
+// Small demands, for tests.
+import ./amounts { MonthlyUse, ShelfLife, Units }
+import ./shelf { Lot, Packing, Period }
+import ./split { Demand }
+
+// Every month has 30 days, and today is day 0. The year is as long as `year`, and then repeats.
+pub fn demand(
+  before: [MonthlyUse],
+  year: [MonthlyUse],
+  units_per_case: Units,
+  shelf_life_days: ShelfLife?,
+  lots: [Lot] = [],
+) -> Demand {
+  needs = before + List.filled_by(year.size * 6, at => year[at % year.size])
+  periods = List.filled_by(needs.size, at => Period {
+    first_day: at * 30,
+    last_day: at * 30 + 29,
+    need: needs[at],
+  })
+
+  Demand {
+    packing: Packing { units_per_case, shelf_life_days },
+    lots: lots.sorted_by(lot => lot.good_through),
+    ship_day: before.size * 30,
+    before: periods[..before.size],
+    year: periods[before.size..before.size + year.size],
+    later: periods[before.size + year.size..],
+  }
+}
+
+pub type Few = Int where 0 <= it <= 12
+pub type CaseSize = Int where 1 <= it <= 5
+pub type ShortLife = Int where 31 <= it <= 200
+pub type Soon = Int where 0 <= it <= 300
+
+pub data Sample {
+  before: [Few; 2],
+  year: [Few; 4],
+  units_per_case: CaseSize,
+  shelf_life_days: ShortLife?,
+  lots: [(Few, Soon); 3],
+}
+
+pub fn Sample.demand(self) -> Demand {
+  demand(
+    @before.map(n => MonthlyUse(n)),
+    @year.map(n => MonthlyUse(n)),
+    @units_per_case,
+    @shelf_life_days,
+    @lots.map(((units, good_through)) => Lot { units, good_through }),
+  )
+}
