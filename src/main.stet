@@ -2,6 +2,8 @@
 // NOTES.md lists the rules that must always hold, and README.md says what checks each of them.
 
 import cores
+import error
+import json
 import keys
 import settings
 import system
@@ -12,6 +14,7 @@ import ./access { Role }
 import ./accounts
 import ./database
 import ./forecasts
+import ./orders
 import ./outlook
 import ./receipts
 import ./removals
@@ -26,7 +29,16 @@ fn add_routes(edit router: http.Router<Text>) {
   forecasts.add_routes(edit router)
   station.add_routes(edit router)
   outlook.add_routes(edit router)
+  orders.add_routes(edit router)
   router.health("/healthz", () => true)
+}
+
+// The library's reply leaves out an error's sentence, which has figures for the caller.
+fn error_reply(request: http.Request, e: error.Error) -> http.Response {
+  (template, values) = e.sentence() else return http.json_errors(request, e)
+  var sentence = template
+  for (name, value) in values { sentence = sentence.replace("\{{name}}", value) }
+  http.json(e.status, json.object().text("error", sentence).text("code", e.client_code()).finish())
 }
 
 // HOSTS lists the names that the server answers to, and DATABASE_URL names the database.
@@ -58,7 +70,7 @@ fn main() {
         port,
         http_config,
         request => access.sign_in(request, admin_token),
-        http.json_errors,
+        error_reply,
         add_routes,
       )
     }

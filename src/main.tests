@@ -1,6 +1,5 @@
 // These tests run the real server beside an empty database, on a simulated network and clock.
 // The clock starts on 2027-03-01.
-import json
 import keys { FakeKeys }
 import tasks
 import server/db { Schema }
@@ -351,5 +350,82 @@ test "there's no outlook without a ship to come" {
     wait(day)
     start([])
     expect admin().get("/outlook").text_at("code") == "no_ship"
+  })
+}
+
+// ## The order
+
+const test_strips: Str = """
+  \{"name": "Test strips", "units_per_case": 50, "case_litres": 2, "must_not_freeze": false,
+   "shelf_life_days": 122, "sea_freight": 1, "air_freight": 15}
+  """
+
+// The ship comes on 2027-08-01. The gloves outlast that, and the others run out just then.
+fn stock_the_station(heated_litres: Int) {
+  _ = set_station(heated_litres, "2027-08-01")
+  _ = receive(admin(), add_estimated(gloves, 100), "2026-08-01", 750)
+  _ = receive(admin(), add_estimated(saline, 20), "2026-08-01", 80, "2028-01-01")
+  _ = receive(admin(), add_estimated(test_strips, 50), "2027-03-01", 250, "2027-07-31")
+}
+
+test "the order ships what it can, and flies what would expire or not fit" {
+  with_server(() => {
+    stock_the_station(130)
+    shown = add_nurse("ann").get("/order")
+    expect shown.json_at("supplies.0")
+      == `{"supply_id":1,"name":"Gloves","basis":"estimate","units_per_case":100,`
+        + `"units_left_at_ship":250,"units_needed_in_year":1200,"sea_cases":10,`
+        + `"air_cases_before_ship":0,"air_cases_after_ship":0}`
+    expect shown.json_at("supplies.1")
+      == `{"supply_id":2,"name":"Saline","basis":"estimate","units_per_case":10,`
+        + `"units_left_at_ship":0,"units_needed_in_year":240,"sea_cases":10,`
+        + `"air_cases_before_ship":2,"air_cases_after_ship":14,"sea_limited_by":"heated_space"}`
+    expect shown.int_at("supplies.2.sea_cases") == 4
+    expect shown.text_at("supplies.2.sea_limited_by") == "expiry"
+
+    expect shown.int_at("calendar.size") == 17
+    expect shown.json_at("calendar.4")
+      == `{"from":"2027-07-01","through":"2027-07-31","heated_litres":25.00,`
+        + `"flight":[{"supply_id":2,"name":"Saline","cases":2,"freight":240.00}]}`
+    expect shown.json_at("calendar.5")
+      == `{"from":"2027-08-01","through":"2027-08-31","heated_litres":125.00,"flight":[]}`
+    expect shown.text_at("calendar.9.flight.0.name") == "Test strips"
+    expect shown.int_at("calendar.10.flight.size") == 2
+
+    expect shown.json_at("sea_freight") == "134.00" and shown.json_at("air_freight") == "2040.00"
+    expect shown.json_at("freight_saved") == "1526.00"
+    expect shown.json_at("is_best_use_of_space") == "true"
+  })
+}
+
+test "nothing is shipped that's no cheaper by sea, or that's discontinued" {
+  with_server(() => {
+    stock_the_station(1000)
+    _ = admin().patch("/supplies/1", `{"sea_freight": 40}`)
+    _ = admin().patch("/supplies/2", `{"is_discontinued": true}`)
+    shown = admin().get("/order")
+    expect shown.int_at("supplies.0.sea_cases") == 0 and shown.int_at("supplies.1.sea_cases") == 0
+    expect shown.text_at("supplies.0.sea_limited_by") == "sea_freight"
+
+    // The saline takes its room until it expires.
+    expect shown.json_at("calendar.10.heated_litres") == "100.00"
+    expect shown.json_at("calendar.11.heated_litres") == "0.00"
+  })
+}
+
+test "an order that can't fit is refused, with the space that it would take" {
+  with_server(() => {
+    stock_the_station(99)
+    refused = admin().get("/order")
+    expect refused.status() == 409 and refused.text_at("code") == "too_little_heated_space"
+    expect refused.text_at("error").ends_with("take 100.00 litres on 2027-03-01.")
+  })
+}
+
+test "a station with no supplies, whose ship comes today, gets an empty order" {
+  with_server(() => {
+    _ = set_station(0, "2027-03-01")
+    shown = admin().get("/order")
+    expect shown.int_at("supplies.size") == 0 and shown.int_at("calendar.size") == 12
   })
 }

@@ -16,10 +16,15 @@ pub data Demand {
 
 pub data Split {
   before: List<Balance>,
-  left: List<Lot>,  // What the ship finds.
+  left: List<Lot>,               // What the ship finds.
+  air_cases_with_no_ship: Size,  // During the year.
   most_by_sea: Size,
   sea_cases: Size,
   year: List<Balance>,  // The first opens with the ship's cases.
+}
+
+pub fn Split.air_cases_saved(self) -> Int {
+  @air_cases_with_no_ship - @year.sum(balance => balance.air_cases)
 }
 
 // Ships as many cases as would save a flight and be used in time, up to `allowed`.
@@ -32,7 +37,8 @@ pub fn split(demand: Demand, allowed: Int) -> Split {
   packing = demand.packing
   var left = demand.lots
   before = shelf.project(edit left, demand.before, packing)
-  most_by_sea = most_worth_shipping(demand, left)
+  air_cases_with_no_ship = air_cases_needed(demand, left)
+  most_by_sea = used_in_time(demand, left, air_cases_with_no_ship)
   sea_cases = min(allowed, most_by_sea)
 
   var lots = copy left
@@ -43,19 +49,23 @@ pub fn split(demand: Demand, allowed: Int) -> Split {
 
   lots.sort_by(lot => lot.good_through)
   year = shelf.project(edit lots, demand.year, packing)
-  Split { before, left, most_by_sea, sea_cases, year }
+  Split { before, left, air_cases_with_no_ship, most_by_sea, sea_cases, year }
 }
 
-// The last case may be finished after the following ship has come, as long as it's still good.
-fn most_worth_shipping(demand: Demand, left: [Lot]) -> Size {
-  packing = demand.packing
+fn air_cases_needed(demand: Demand, left: [Lot]) -> Size {
   var lots = copy left
-  flown = shelf.project(edit lots, demand.year, packing).sum(balance => balance.air_cases)
-  if packing.shelf_life_days is none { return flown }
+  shelf.project(edit lots, demand.year, demand.packing).sum(balance => balance.air_cases)
+}
+
+// Returns how many of these cases would be used up before they expire, if they came on the ship.
+// The last may be finished after the following ship has come.
+fn used_in_time(demand: Demand, left: [Lot], cases: Size) -> Size {
+  packing = demand.packing
+  if packing.shelf_life_days is none { return cases }
 
   last_good_day = packing.good_through(demand.ship_day)
   usable = shelf.unmet_through(left, demand.year + demand.later, last_good_day)
-  min(flown, usable / packing.units_per_case)
+  min(cases, usable / packing.units_per_case)
 }
 
 // Today's stock, the ship's cases and the flights' cover every month until the following ship.

@@ -1,0 +1,142 @@
+// Builds the order as people read it: the ship's load, and a calendar of flights for the rest.
+import error
+import json { Json }
+import time { Date }
+import ./amounts { Litres, Money }
+import ./division { Division, Goods, Line, TooLittleSpace }
+import ./inventory { Inventory, Item }
+import ./months
+import ./seasons { Basis }
+import ./split { Demand }
+import ./station { Station }
+
+pub data Order is Json {
+  made_on: Date,
+  station: Station,
+  sea_freight: Money,
+  air_freight: Money,
+  freight_saved: Money,        // Compared with flying everything.
+  is_best_use_of_space: Bool,  // False if a better one may exist.
+  supplies: List<SupplyOrder>,
+  calendar: List<Month>,
+}
+
+pub data SupplyOrder {
+  supply_id: Int,
+  name: Text,
+  basis: Basis,
+  units_per_case: Int,
+  units_left_at_ship: Int,
+  units_needed_in_year: Int,
+  sea_cases: Int,
+  air_cases_before_ship: Int,
+  air_cases_after_ship: Int,
+  sea_limited_by: Limit?,  // Why there are flights after the ship.
+}
+
+pub type Limit = expiry | heated_space | sea_freight
+
+// The ship's arrival cuts its month in two. The flight has to land by `from`.
+pub data Month { from: Date, through: Date, heated_litres: Litres, flight: List<Cargo> }
+
+pub data Cargo { supply_id: Int, name: Text, cases: Int, freight: Money }
+
+// Fails with 409 if the goods that must not freeze can't be made to fit.
+pub fn build(stock: Inventory) -> Order {
+  (today, ship) = (stock.today.day_number(), stock.station.ship_on.day_number())
+  before = months.between(today, ship, [0; 12])
+  periods = before + months.between(ship, stock.station.following_ship_on.day_number(), [0; 12])
+
+  all = stock.items.map(item => goods(item, stock.today, stock.station))
+  divided = division.divide(
+    all, stock.station.heated_litres.units, before.size, periods.size,
+  ) catch e {
+    fail too_little_space(Date.from_day_number(periods[e.month].first_day), e.volume)
+  }
+
+  calendar = List.filled_by(periods.size, month => Month {
+    from: Date.from_day_number(periods[month].first_day),
+    through: Date.from_day_number(periods[month].last_day),
+    heated_litres: Litres.units(divided.heated_volumes[month]),
+    flight: flight(stock.items, divided.lines, month),
+  })
+
+  var sea_freight: Money = 0, freight_saved: Money = 0
+  for at, line in divided.lines {
+    details = stock.items[at].details
+    freight = Money(details.sea_freight) * line.split.sea_cases
+    sea_freight += freight
+    freight_saved += Money(details.air_freight) * line.split.air_cases_saved() - freight
+  }
+
+  Order {
+    made_on: stock.today,
+    station: stock.station,
+    sea_freight,
+    air_freight: calendar.sum(month => month.flight.sum(cargo => cargo.freight)),
+    freight_saved,
+    is_best_use_of_space: divided.is_best,
+    supplies: List.filled_by(all.size, at => supply_order(stock.items[at], divided.lines[at])),
+    calendar,
+  }
+}
+
+fn goods(item: Item, today: Date, station: Station) -> Goods {
+  // Use after the following ship only matters for telling whether this one's goods will expire.
+  expired_on = station.ship_on.plus_days(item.details.shelf_life_days else 0)
+    else panic("the ship comes long before the calendar ends")
+  Goods {
+    demand: Demand {
+      packing: item.packing(),
+      lots: item.lots,
+      ship_day: station.ship_on.day_number(),
+      before: item.need(today, station.ship_on),
+      year: item.need(station.ship_on, station.following_ship_on),
+      later: item.need(station.following_ship_on, expired_on),
+    },
+    must_not_freeze: item.details.must_not_freeze,
+    case_volume: item.details.case_litres.units,
+    case_saving: item.details.air_freight.units - item.details.sea_freight.units,
+  }
+}
+
+fn too_little_space(on: Date, volume: Int) -> error.Error {
+  error.with_sentence(
+    error.conflict(code: "too_little_heated_space"),
+    `Even with nothing on the ship, goods that must not freeze take {litres} litres on {date}.`,
+    [("litres", "{Litres.units(volume)}"), ("date", "{on}")],
+  )
+}
+
+fn flight(items: [Item], lines: [Line], month: Size) -> List<Cargo> {
+  var load = List<Cargo>()
+  for at, item in items {
+    cases = lines[at].balance(month).air_cases
+    if cases == 0 { continue }
+    freight = Money(item.details.air_freight) * cases
+    load.push(Cargo { supply_id: item.id, name: item.details.name, cases, freight })
+  }
+
+  load
+}
+
+fn supply_order(item: Item, line: Line) -> SupplyOrder {
+  air_cases_after_ship = line.split.year.sum(balance => balance.air_cases)
+  SupplyOrder {
+    supply_id: item.id,
+    name: item.details.name,
+    basis: item.forecast.basis,
+    units_per_case: item.details.units_per_case,
+    units_left_at_ship: line.split.left.sum(lot => lot.units),
+    units_needed_in_year: line.split.year.sum(balance => balance.need),
+    sea_cases: line.split.sea_cases,
+    air_cases_before_ship: line.split.before.sum(balance => balance.air_cases),
+    air_cases_after_ship,
+    sea_limited_by: if air_cases_after_ship > 0 { limit(line) } else { none },
+  }
+}
+
+fn limit(line: Line) -> Limit {
+  if line.goods.case_saving <= 0 { return :sea_freight }
+  if line.split.sea_cases < line.split.most_by_sea { :heated_space } else { :expiry }
+}
