@@ -101,3 +101,10 @@ Stations is tables.Shared { name = "station" }
 pub fn station(_: SignedIn<Text>) -> sql.Rows<Stations> { Stations.rows().read_only() }
 
 pub fn station_to_change(_: Staff<Text>) -> sql.Writable<Stations, sql.Everyone> { Stations.rows() }
+
+pub type Orders {}
+Orders is tables.Shared { name = "saved_order" }
+
+pub fn orders(_: SignedIn<Text>) -> sql.Rows<Orders> { Orders.rows().read_only() }
+
+pub fn orders_to_change(_: Staff<Text>) -> sql.Writable<Orders, sql.Everyone> { Orders.rows() }

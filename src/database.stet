@@ -97,5 +97,17 @@ pub Migrations is db.Schema {
           following_ship_on date not null check (following_ship_on > ship_on))
         """,
     ),
+    // The document is the order's JSON, exactly as it was served.
+    db.step(
+      "create_saved_order",
+      """
+        create table saved_order (
+          id bigserial primary key,
+          made_on date not null,
+          ship_on date not null,
+          saved_by bigint not null references account,
+          document text not null)
+        """,
+    ),
   ]
 }

@@ -429,3 +429,21 @@ test "a station with no supplies, whose ship comes today, gets an empty order" {
     expect shown.int_at("supplies.size") == 0 and shown.int_at("calendar.size") == 12
   })
 }
+
+test "a saved order stays as it was, through new records and a restart" {
+  with_server(() => {
+    ann = add_nurse("ann")
+    stock_the_station(130)
+    drafted = ann.get("/order").body
+    expect ann.post("/orders", "").status() == 403
+    manager = admin().with_header("idempotency-key", "k")
+    id = manager.post("/orders", "").int_at("id")
+    expect manager.post("/orders", "").int_at("id") == id
+
+    _ = remove(ann, 1, "lost", "2027-03-01", 500)
+    kill()
+    start([])
+    expect ann.get("/order").body != drafted and ann.get("/orders/{id}").body == drafted
+    expect ann.get("/orders").int_at("items.size") == 1 and ann.get("/orders/99").status() == 404
+  })
+}
