@@ -48,11 +48,23 @@ data Receipt is Json {
 
 Receipt is Row { on as "received_on" }
 
+// An order is worked out in one request, from every lot that has anything left.
+const max_open_lots = 100
+
 fn add_receipt(user: SignedIn<Text>, edit tx: Tx, id: Int, new: NewReceipt) -> Created<Receipt> {
   supply = supplies.find(user, edit tx, id)
   dates.check_has_happened(new.on)
   if supply.details.value.shelf_life_days is not none {
     _ = error.check_field("expires_on", new.expires_on, "is needed, since this supply expires")
+  }
+
+  open_lots = row.required(
+    tx.one<Int>(
+      "select count(*) from {access.receipts(user)} where supply_id = {id} and remaining > 0"
+    )
+  )
+  if open_lots >= max_open_lots {
+    fail error.conflict("Use up or write off some of its lots first.", code: "too_many_lots")
   }
 
   Created(row.required(tx.execute_one<Receipt>("""

@@ -6,6 +6,7 @@ import sql { Row }
 import server/db { Page, Tx }
 import server/http { Created, SignedIn, Staff }
 import server/owned
+import server/row
 import server/row_ids { Id }
 import server/verbs { Verbs }
 import ./access { Supplies }
@@ -35,10 +36,18 @@ pub data Details is Json, Row {
 
 pub data Supply is Json, Row { id: Id<Supplies>, details: format.Flat<Details> }
 
+// An order is worked out in one request, from every supply.
+const max_supplies = 2000
+
 fn add_supply(manager: Staff<Text>, edit tx: Tx, new: Details) -> Created<Supply> {
+  rows = access.supplies_to_change(manager)
+  if row.required(tx.one<Int>("select count(*) from {rows}")) >= max_supplies {
+    fail error.conflict("The catalogue is full.", code: "too_many_supplies")
+  }
+
   Created(
     tx.execute_one<Supply>("""
-      insert into {access.supplies_to_change(manager)}
+      insert into {rows}
         (name, units_per_case, case_litres, must_not_freeze, shelf_life_days, sea_freight,
          air_freight, estimated_monthly_use, is_discontinued)
       values
