@@ -21,3 +21,45 @@
 5. The books match the shelf: no unit is taken twice, and a request that's sent again counts once.
 6. Only our own people see or change the records, and only a manager changes the supplies, the
    station's settings or the accounts.
+
+## Other rules
+
+Records
+
+- Today is the date in UTC. A record may be dated up to tomorrow, for stations east of Greenwich.
+- `expires_on` is a lot's last good day. It's used or lost from its receipt through that day, and
+  written off from that day on. A receipt needs the date if its supply has a shelf life.
+- A removal takes its lots when it's recorded, so enter old records in order of date. An earlier
+  one is refused if later ones have emptied the lots that it needs.
+- A receipt can't be undone while a removal has come out of it.
+- An emergency flight is a receipt. It changes the stock, and not the forecast.
+
+The forecast
+
+- A calendar month's need is its average use over the last 36 whole months, rounded up. Expired and
+  lost stock isn't use, and nor is need that went unmet while the shelf was empty.
+- History starts with the first whole month of stock, or the month of the first use if that's later.
+- A calendar month with no history gets the estimate, or else the average of the other months.
+- A month's need is spread evenly over its days. Today's share is taken to be still to come.
+- A discontinued supply has no need, but its stock still takes heated space.
+
+The order
+
+- It runs from today to the day before the following ship, so it includes flights before the ship.
+  Once the ship's day has passed, there's no order or outlook until the next one is set.
+- There's at most one flight a month, on its first day, and one more on the ship's day. The first is
+  today. A flight costs its cases' freight, and has no limit on its load.
+- A supply goes by sea only if that's cheaper, and only in place of a case that would be flown.
+  Its last case may be finished after the following ship, if it's still good then.
+- Stock that's left counts against the ship's order even if it would outlast the ship's goods.
+- Heated space is counted in whole cases of each supply, just after each delivery. Stock that has
+  expired by then is taken to have been thrown out.
+- An order doesn't count earlier saved ones. Goods count once their receipt is recorded.
+
+Limits
+
+- 2,000 supplies, and 100 lots of each with anything left.
+- A million units in a case, in a record, or in one month's use of a supply.
+- A shelf life of 31 to 3,660 days, since flights are monthly.
+- A case of up to 10,000 litres, with freight of up to 100,000, and a million litres of heated space.
+- The ship comes within two years, and the following one within two years of that.
