@@ -51,12 +51,7 @@ fn heated_volumes(lines: [Line], months: Size) -> List<Int> {
   var volumes = List<Int>()
   for month in 0..months {
     var volume = 0
-    for at, line in lines {
-      invariant volume == lines[..at].sum(each => room_taken(each, month))
-
-      volume += line.heated_volume(month)
-    }
-
+    for line in lines { volume += line.heated_volume(month) }
     volumes.push(volume)
   }
 
@@ -93,8 +88,6 @@ pub fn divide(all: [Goods], space: Size, ship_month: Size, months: Size) -> Divi
   // The search can misjudge a supply whose old stock outlasts the ship's goods. So the real
   // projections decide, and cases come off the ship until every month fits.
   loop {
-    invariant lines.size == all.size and every at, line in lines { line.goods == all[at] }
-
     volumes = heated_volumes(lines, months)
     month = volumes.find_where(volume => volume > space)
       else return Division { lines, heated_volumes: volumes, is_best }

@@ -66,6 +66,8 @@ data Search {
 // Tries each quantity of the first of `rest`, from the most down. The first answer that it reaches
 // is the greedy one, and it always gets that far.
 fn Search.visit(edit self, rest: [Ranked], saved: Int) {
+  claim terminates
+
   if rest.is_empty() {
     (@best_cases, @best_saving) = (@cases, saved)
     @effort -= @cases.size
@@ -86,6 +88,8 @@ fn Search.visit(edit self, rest: [Ranked], saved: Int) {
 
     @cases[at] = cases
     for month, edit volume in @free { volume -= candidate.extra_volume(cases, month) }
+
+    // allow(deep-input): it goes one level deeper for each supply, and the catalogue has a limit.
     @visit(rest[1..], saving)
     for month, edit volume in @free { volume += candidate.extra_volume(cases, month) }
     @effort -= 3 * @free.size

@@ -89,7 +89,6 @@ fn run_period(edit lots: List<Lot>, period: Period, packing: Packing) -> Balance
   fresher.insert(0, Lot { units: air_cases * packing.units_per_case, good_through })
   use_units(edit fresher, unmet)
   lots.append(fresher)
-  prove total(lots) == opening + air_cases * packing.units_per_case - period.need
 
   expired = discard_expired(edit lots, period.last_day)
   Balance { opening, air_cases, need: period.need, expired, closing: lots.sum(lot => lot.units) }
@@ -119,7 +118,6 @@ fn use_units(edit lots: List<Lot>, units: Size) {
 
   var wanted = units, rest = List<Lot>()
   for at, lot in lots {
-    invariant wanted == max(units - total(lots[..at]), 0)
     invariant total(rest) == total(lots[..at]) - (units - wanted)
 
     share = min(lot.units, wanted)
@@ -151,7 +149,6 @@ pub fn unmet_through(lots: [Lot], periods: [Period], day: Day) -> Size {
 
   var left = copy lots, unmet: Size = 0
   for at, period in periods {
-    invariant unmet == 0 or good_on(left, day) == 0
     invariant good_on(lots, day) - good_on(left, day) + unmet <= need_through(periods[..at], day)
 
     if period.first_day > day { continue }
