@@ -40,7 +40,8 @@ The forecast
   lost stock isn't use, and nor is need that went unmet while the shelf was empty.
 - History starts with the first whole month of stock, or the month of the first use if that's later.
 - A calendar month with no history gets the estimate, or else the average of the other months.
-- A month's need is spread evenly over its days. Today's share is taken to be still to come.
+- A month's need is spread evenly over its days, even where today or a ship cuts the month. Today's
+  share is taken to be still to come.
 - A discontinued supply has no need, but its stock still takes heated space.
 
 The order

@@ -1,9 +1,17 @@
 // Small demands, for tests.
 import ./amounts { MonthlyUse, ShelfLife, Units }
-import ./shelf { Lot, Packing, Period }
+import ./shelf { Lot, Month, Packing, Period }
 import ./split { Demand }
 
-// Every month has 30 days, and today is day 0. The year is as long as `year`, and then repeats.
+// Returns whole months of 30 days, from day 0.
+pub fn months(needs: [MonthlyUse]) -> List<Period> {
+  List.filled_by(needs.size, at => {
+    month = Month { first_day: at * 30, last_day: at * 30 + 29, need: needs[at] }
+    Period { first_day: month.first_day, last_day: month.last_day, month }
+  })
+}
+
+// Today is day 0. The year is as long as `year`, and then repeats.
 pub fn demand(
   before: [MonthlyUse],
   year: [MonthlyUse],
@@ -12,12 +20,7 @@ pub fn demand(
   lots: [Lot] = [],
 ) -> Demand {
   needs = before + List.filled_by(year.size * 6, at => year[at % year.size])
-  periods = List.filled_by(needs.size, at => Period {
-    first_day: at * 30,
-    last_day: at * 30 + 29,
-    need: needs[at],
-  })
-
+  periods = months(needs)
   Demand {
     packing: Packing { units_per_case, shelf_life_days },
     lots: lots.sorted_by(lot => lot.good_through),

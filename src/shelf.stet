@@ -8,9 +8,13 @@ pub type Day = Int where -end_of_time <= it <= end_of_time
 // This is later than any date, so goods that don't expire are good through it.
 pub const end_of_time = 10_000_000
 
-// A month, or the part of one that's before or after today or a ship's arrival.
-pub data Period { first_day: Day, last_day: Day, need: MonthlyUse }
+// A whole calendar month, and its forecast.
+pub data Month { first_day: Day, last_day: Day, need: MonthlyUse }
   where first_day <= last_day < first_day + 31
+
+// A month, or the part of one that's before or after today or a ship's arrival.
+pub data Period { first_day: Day, last_day: Day, month: Month }
+  where month.first_day <= first_day <= last_day <= month.last_day
 
 pub data Lot { units: Size, good_through: Day }
 
@@ -19,15 +23,26 @@ pub data Packing { units_per_case: Units, shelf_life_days: ShelfLife? }
 // One period's books, in units. The flight lands on its first day.
 pub data Balance { opening: Size, air_cases: Size, need: MonthlyUse, expired: Size, closing: Size }
 
-// Returns the need from the period's start through `day`. It's spread evenly over the days.
+// Returns the need from the month's start through `day`. It's spread evenly over the days.
+fn Month.need_through(self, day: Int) -> MonthlyUse {
+  require @first_day - 1 <= day <= @last_day
+
+  @need * (day - @first_day + 1) / (@last_day - @first_day + 1)
+}
+
+// Returns the need from the period's start through `day`. Each day has its share of the whole
+// month, so a day's need doesn't depend on where the month is cut.
 pub fn Period.need_through(self, day: Int) -> MonthlyUse {
-  claim result <= @need
+  claim result <= @need()
   claim if day < @first_day { result == 0 }
-  claim if day >= @last_day { result == @need }
+  claim if day >= @last_day { result == @need() }
 
   if day < @first_day { return 0 }
-  if day >= @last_day { return @need }
-  @need * (day - @first_day + 1) / (@last_day - @first_day + 1)
+  @month.need_through(min(day, @last_day)) - @month.need_through(@first_day - 1)
+}
+
+pub fn Period.need(self) -> MonthlyUse {
+  @month.need_through(@last_day) - @month.need_through(@first_day - 1)
 }
 
 pub fn Packing.good_through(self, delivered_on: Day) -> Day {
@@ -60,9 +75,9 @@ pub spec fn adds_up(balances: [Balance], periods: [Period], packing: Packing, st
 
 // What's there at the start and what's flown in meet the need, with nothing made up or lost.
 spec fn covers(balance: Balance, period: Period, packing: Packing) -> Bool {
-  balance.need == period.need
+  balance.need == period.need()
     and balance.opening + balance.air_cases * packing.units_per_case
-      == period.need + balance.expired + balance.closing
+      == period.need() + balance.expired + balance.closing
 }
 
 fn run_period(edit lots: List<Lot>, period: Period, packing: Packing) -> Balance {
@@ -71,7 +86,7 @@ fn run_period(edit lots: List<Lot>, period: Period, packing: Packing) -> Balance
 
   // Whatever the day, there's enough that's still good to last to the period's end.
   claim every day: Day {
-    period.need - period.need_through(day - 1)
+    period.need() - period.need_through(day - 1)
       <= good_on(old lots, day) + result.air_cases * packing.units_per_case
   }
 
@@ -84,14 +99,14 @@ fn run_period(edit lots: List<Lot>, period: Period, packing: Packing) -> Balance
   good_through = packing.good_through(period.first_day)
   var fresher = remove_outlasting(edit lots, good_through)
 
-  unmet = period.need - use_stock(edit lots, period, period.last_day)
+  unmet = period.need() - use_stock(edit lots, period, period.last_day)
   air_cases = max(unmet - fresher.sum(lot => lot.units), 0).ceil_div(packing.units_per_case)
   fresher.insert(0, Lot { units: air_cases * packing.units_per_case, good_through })
   use_units(edit fresher, unmet)
   lots.append(fresher)
 
   expired = discard_expired(edit lots, period.last_day)
-  Balance { opening, air_cases, need: period.need, expired, closing: lots.sum(lot => lot.units) }
+  Balance { opening, air_cases, need: period.need(), expired, closing: lots.sum(lot => lot.units) }
 }
 
 // Removes and returns the lots that are still good after `day`.

@@ -1,11 +1,4 @@
-// Returns periods of 30 days, from day 0.
-fn months(needs: [MonthlyUse]) -> List<Period> {
-  List.filled_by(needs.size, at => Period {
-    first_day: at * 30,
-    last_day: at * 30 + 29,
-    need: needs[at],
-  })
-}
+import ./samples { months }
 
 const tens = Packing { units_per_case: 10, shelf_life_days: none }
 
@@ -28,4 +21,11 @@ test "what's flown expires too" {
   var lots = List<Lot>()
   balances = project(edit lots, months([1, 1, 1]), Packing { ..tens, shelf_life_days: 60 })
   expect balances.map(balance => (balance.air_cases, balance.expired)) == [(1, 0), (0, 8), (1, 0)]
+}
+
+test "in part of a month, a lot covers the days on which the whole month's need falls" {
+  // A unit is needed on days 9, 19 and 29.
+  month = Month { first_day: 0, last_day: 29, need: 3 }
+  var lots: List<Lot> = [Lot { units: 1, good_through: 9 }]
+  expect project(edit lots, [Period { first_day: 8, last_day: 29, month }], tens)[0].expired == 0
 }

@@ -42,7 +42,7 @@ fn live_through(plan: Split, wanted: Demand) {
     things.sort_by(thing => thing.good_through)
 
     for day in 0..30 {
-      for _ in period.need * day / 30..period.need * (day + 1) / 30 {
+      for _ in period.need() * day / 30..period.need() * (day + 1) / 30 {
         if things.is_empty() { expect month >= flown.size } else { _ = things.remove(0) }
       }
 
