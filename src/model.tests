@@ -1,0 +1,95 @@
+// A slow, plain model of one supply's shelf, which goes a day and a unit at a time on the real
+// calendar. It's written from SPEC.md and NOTES.md, and must share no code with the projection.
+import time { Date }
+
+pub data Thing { good_through: Date, came_by_sea: Bool = false }
+
+pub data Supply {
+  by_month: List<Int>,
+  units_per_case: Int,
+  shelf_life_days: Int?,
+  stock: List<Thing>,
+}
+
+pub data Dates { today: Date, ship_on: Date, following_ship_on: Date }
+
+// What happened from one chance of a flight until the next.
+pub data Stretch { from: Date, cases_flown: Int, cases_held: Int, used: Int, expired: Int }
+
+pub data Life {
+  before: List<Stretch>,
+  left_at_ship: Int,
+  year: List<Stretch>,
+  wastes_sea_goods: Bool,
+}
+
+pub fn after(date: Date, days: Int) -> Date { date.plus_days(days) else panic("that's a date") }
+
+// Flies as few cases as will do in each month, by trying each number in turn.
+pub fn live(supply: Supply, dates: Dates, sea_cases: Int) -> Life {
+  var shelf = Shelf { things: supply.stock }
+  before = shelf.live_until(supply, dates.today, dates.ship_on)
+  left_at_ship = shelf.things.size
+  shelf.receive(supply, sea_cases, dates.ship_on, by_sea: true)
+  year = shelf.live_until(supply, dates.ship_on, dates.following_ship_on)
+
+  var day = dates.following_ship_on
+  while supply.shelf_life_days is not none and shelf.things.any(thing => thing.came_by_sea) {
+    shelf.pass(supply, day)
+    day = after(day, 1)
+  }
+
+  Life { before, left_at_ship, year, wastes_sea_goods: shelf.wastes_sea_goods }
+}
+
+data Shelf {
+  things: List<Thing>,
+  used: Int = 0,
+  expired: Int = 0,
+  ran_out: Bool = false,
+  wastes_sea_goods: Bool = false,
+}
+
+fn Shelf.live_until(edit self, supply: Supply, start: Date, end: Date) -> List<Stretch> {
+  var stretches = List<Stretch>()
+  for days in start.through(after(end, -1)).chunks_by(day => day.month) {
+    var cases_flown = 0
+    loop {
+      var tried = Shelf { ..self, used: 0, expired: 0 }
+      tried.receive(supply, cases_flown, days[0], by_sea: false)
+      cases_held = tried.things.size.ceil_div(supply.units_per_case)
+      for day in days { tried.pass(supply, day) }
+      if not tried.ran_out {
+        (used, expired) = (tried.used, tried.expired)
+        stretches.push(Stretch { from: days[0], cases_flown, cases_held, used, expired })
+        self = tried
+        break
+      }
+
+      cases_flown += 1
+    }
+  }
+
+  stretches
+}
+
+// A nurse takes the unit that expires first, or in a tie the one that came first.
+fn Shelf.receive(edit self, supply: Supply, cases: Int, on: Date, by_sea: Bool) {
+  good_through = after(on, (supply.shelf_life_days else 99_999) - 1)
+  @things.grow_by(cases * supply.units_per_case, Thing { good_through, came_by_sea: by_sea })
+  @things.sort_by(thing => thing.good_through)
+}
+
+fn Shelf.pass(edit self, supply: Supply, day: Date) {
+  (need, days) = (supply.by_month[day.month - 1], time.days_in_month(day.year, day.month))
+  for _ in need * (day.day - 1) / days..need * day.day / days {
+    if @things.is_empty() { @ran_out = true } else { _ = @things.remove(0) }
+    @used += 1
+  }
+
+  while @things.first() is some(thing) and not thing.good_through.is_after(day) {
+    if thing.came_by_sea { @wastes_sea_goods = true }
+    _ = @things.remove(0)
+    @expired += 1
+  }
+}

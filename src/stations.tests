@@ -1,0 +1,81 @@
+// Small stations on the real calendar, as both the program and the model take them.
+import arrays
+import time { Date }
+import ./amounts { Litres, Money, MonthlyUse }
+import ./inventory { Inventory, Item }
+import ./model { Dates, Thing, after }
+import ./samples { CaseSize, Few, ShortLife }
+import ./seasons { Forecast }
+import ./shelf { Lot }
+import ./station { Station }
+import ./supplies { Details }
+
+pub type DayOfYear = Int where 0 <= it <= 365
+pub type Wait = Int where 0 <= it <= 70
+pub type Gap = Int where 1 <= it <= 200
+pub type Price = Int where 0 <= it <= 9
+pub type Bulk = Int where 1 <= it <= 9
+pub type DaysLeft = Int where 0 <= it <= 400
+
+pub data When { start: DayOfYear, wait: Wait, gap: Gap }
+
+// Some of these take in 29 February 2028.
+pub fn When.dates(self) -> Dates {
+  today = after(Date { year: 2027, month: 6, day: 1 }, @start)
+  Dates { today, ship_on: after(today, @wait), following_ship_on: after(today, @wait + @gap) }
+}
+
+pub data Stocked {
+  by_month: [Few; 12],
+  units_per_case: CaseSize,
+  shelf_life_days: ShortLife?,
+  lots: [(Few, DaysLeft); 2],
+  must_not_freeze: Bool,
+  case_litres: Bulk,
+  sea_freight: Price,
+  air_freight: Price,
+}
+
+pub fn Stocked.for_model(self, today: Date) -> model.Supply {
+  var stock = List<Thing>()
+  for (units, days) in @lots {
+    stock.grow_by(units, Thing { good_through: after(today, days) })
+  }
+
+  model.Supply {
+    by_month: @by_month.map(need => Int(need)),
+    units_per_case: @units_per_case,
+    shelf_life_days: @shelf_life_days,
+    stock,
+  }
+}
+
+fn Stocked.item(self, id: Int, today: Date) -> Item {
+  lots = @lots.map(((units, days)) => Lot { units, good_through: today.day_number() + days })
+  Item {
+    id,
+    details: Details {
+      name: "Supply {id}",
+      units_per_case: @units_per_case,
+      case_litres: Litres(@case_litres),
+      must_not_freeze: @must_not_freeze,
+      shelf_life_days: @shelf_life_days,
+      sea_freight: Money(@sea_freight),
+      air_freight: Money(@air_freight),
+    },
+    forecast: Forecast { basis: :history, by_month: arrays.map(@by_month, n => MonthlyUse(n)) },
+    lots: lots.sorted_by(lot => lot.good_through),
+  }
+}
+
+pub fn inventory(all: [Stocked], dates: Dates, heated_litres: Int) -> Inventory {
+  Inventory {
+    today: dates.today,
+    station: Station {
+      heated_litres: Litres(heated_litres),
+      ship_on: dates.ship_on,
+      following_ship_on: dates.following_ship_on,
+    },
+    items: List.filled_by(all.size, at => all[at].item(at + 1, dates.today)),
+  }
+}
