@@ -26,6 +26,12 @@ pub fn Line.balance(self, month: Size) -> read Balance {
   if month < ship_month { @split.before[month] } else { @split.year[month - ship_month] }
 }
 
+fn Line.competes(self) -> Bool { @goods.must_not_freeze and @goods.case_saving > 0 }
+
+fn Line.wants_room(self) -> Bool { @competes() and @split.sea_cases < @split.most_by_sea }
+
+fn Line.may_be_misjudged(self) -> Bool { @competes() and @split.may_shift_flights(@goods.demand) }
+
 // The shelf is fullest just after a month's deliveries. An open case takes as much room as any.
 fn Line.heated_volume(self, month: Size) -> Int {
   claim result == room_taken(self, month)
@@ -83,7 +89,11 @@ pub fn divide(all: [Goods], space: Size, ship_month: Size, months: Size) -> Divi
 
   proposal = propose(by_air, least[ship_month..].map(volume => space - volume))
   var lines = List.filled_by(all.size, at => Line(all[at], proposal.cases[at]))
+
+  // The search takes each case to replace one flown case. Where that may be wrong, its answer is
+  // only known to be the best if it ships all that it may.
   var is_best = proposal.is_best
+    and (not lines.any(line => line.may_be_misjudged()) or not lines.any(line => line.wants_room()))
 
   // The search can misjudge a supply whose old stock outlasts the ship's goods. So the real
   // projections decide, and cases come off the ship until every month fits.
@@ -108,7 +118,7 @@ fn propose(by_air: [Line], free: [Int]) -> heated.Shares {
   for at, line in by_air {
     is_cheaper_by_sea = line.goods.case_saving > 0
     cases.push(if is_cheaper_by_sea { line.split.most_by_sea } else { 0 })
-    if is_cheaper_by_sea and line.goods.must_not_freeze {
+    if line.competes() {
       competing.push(at)
       candidates.push(line.candidate())
     }

@@ -50,6 +50,21 @@ test "a shipped case comes off if it would keep old stock on the shelf in a full
   expect shipped(tight) == [0, 0] and not tight.is_best
 }
 
+test "an order isn't called the best if a case that lost out would have saved two flights" {
+  outlasting = Goods {
+    ..goods([1], 1, 2),
+    demand: demand([], [1, 5, 0, 1], 4, 79, [Lot { units: 1, good_through: 240 }]),
+  }
+
+  all = [outlasting, goods([0, 0, 1, 0], 1, 3), goods([1, 0, 0, 0], 1, 0)]
+  tight = divide(all, 3, 0, 4)
+  expect shipped(tight) == [0, 1, 0] and not tight.is_best
+
+  roomy = divide(all, 4, 0, 4)
+  expect shipped(roomy) == [1, 1, 0] and roomy.is_best
+  expect roomy.lines[0].split.air_cases_saved() == 2
+}
+
 type Small = Int where 1 <= it <= 9
 type Slack = Int where 0 <= it <= 60
 

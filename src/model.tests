@@ -11,6 +11,10 @@ pub data Supply {
   stock: List<Thing>,
 }
 
+fn Supply.good_through(self, delivered_on: Date) -> Date {
+  after(delivered_on, (@shelf_life_days else 99_999) - 1)
+}
+
 pub data Dates { today: Date, ship_on: Date, following_ship_on: Date }
 
 // What happened from one chance of a flight until the next.
@@ -25,11 +29,24 @@ pub data Life {
 
 pub fn after(date: Date, days: Int) -> Date { date.plus_days(days) else panic("that's a date") }
 
-// Flies as few cases as will do in each month, by trying each number in turn.
-pub fn live(supply: Supply, dates: Dates, sea_cases: Int) -> Life {
+// Flies as few cases as will do in each month, by trying each number in turn. With
+// `uses_old_stock_first`, what the ship finds goes before its goods, even if it would outlast them.
+pub fn live(
+  supply: Supply,
+  dates: Dates,
+  sea_cases: Int,
+  uses_old_stock_first: Bool = false,
+) -> Life {
   var shelf = Shelf { things: supply.stock }
   before = shelf.live_until(supply, dates.today, dates.ship_on)
   left_at_ship = shelf.things.size
+  if uses_old_stock_first {
+    limit = supply.good_through(dates.ship_on)
+    for edit thing in shelf.things {
+      if thing.good_through.is_after(limit) { thing.good_through = limit }
+    }
+  }
+
   shelf.receive(supply, sea_cases, dates.ship_on, by_sea: true)
   year = shelf.live_until(supply, dates.ship_on, dates.following_ship_on)
 
@@ -75,7 +92,7 @@ fn Shelf.live_until(edit self, supply: Supply, start: Date, end: Date) -> List<S
 
 // A nurse takes the unit that expires first, or in a tie the one that came first.
 fn Shelf.receive(edit self, supply: Supply, cases: Int, on: Date, by_sea: Bool) {
-  good_through = after(on, (supply.shelf_life_days else 99_999) - 1)
+  good_through = supply.good_through(on)
   @things.grow_by(cases * supply.units_per_case, Thing { good_through, came_by_sea: by_sea })
   @things.sort_by(thing => thing.good_through)
 }

@@ -1,6 +1,7 @@
 // Checks whole orders against the model, which knows nothing of how they're worked out.
+import random
 import ./model { Dates, Life, Stretch }
-import ./stations { Stocked, When, inventory }
+import ./stations { Stocked, When, busy_supply, inventory, long_year }
 
 fn lived(supply: Stocked, dates: Dates, sea_cases: Int) -> Life {
   model.live(supply.for_model(dates.today), dates, sea_cases)
@@ -71,5 +72,83 @@ test "an order has the model's flights, litres and freight, and is refused only 
     expect build(inventory(all, dates, space)) fails error.Error { status: 409, .. }
   } else {
     check_figures(build(inventory(all, dates, space)), all, dates)
+  }
+}
+
+// ## The best use of the ship and the heated space
+
+// One quantity of a supply by sea, and all of the year's freight that it leads to.
+data Way { life: Life, freight: Int }
+
+// Returns every quantity that the spec allows by sea, from none up. It tries as many cases as the
+// whole year could use, and so doesn't rely on the program's limit.
+fn ways(supply: Stocked, dates: Dates) -> List<Way> {
+  unshipped = lived(supply, dates, 0)
+  most = unshipped.year.sum(stretch => stretch.used).ceil_div(supply.units_per_case)
+  var allowed = List<Way>()
+  for cases in 0..=if supply.sea_freight < supply.air_freight { most } else { 0 } {
+    life = lived(supply, dates, cases)
+    if life.wastes_sea_goods or cases > flown(unshipped.year) - flown(life.year) { break }
+
+    // Stock that's left counts against the ship even if it would outlast the ship's goods.
+    if cases > 0 and lived_oldest_first(supply, dates, cases).wastes_sea_goods { break }
+    freight = cases * supply.sea_freight + flown(life.year) * supply.air_freight
+    allowed.push(Way { life, freight })
+  }
+
+  allowed
+}
+
+fn lived_oldest_first(supply: Stocked, dates: Dates, sea_cases: Int) -> Life {
+  model.live(supply.for_model(dates.today), dates, sea_cases, uses_old_stock_first: true)
+}
+
+// Whether stock that's on hand today would outlast the ship's goods in the heated space.
+fn outlasts_the_ship(supply: Stocked, when: When) -> Bool {
+  shelf_life = supply.shelf_life_days else return false
+  supply.must_not_freeze and supply.lots.any(((_, days)) => days >= when.wait + shelf_life)
+}
+
+fn check_saving(all: [Stocked; 2], when: When, slack: Int) -> Order {
+  dates = when.dates()
+  (firsts, seconds) = (ways(all[0], dates), ways(all[1], dates))
+  space = peak(all, [firsts[0].life, seconds[0].life]) + slack
+  order = build(inventory(all, dates, space))
+  check_figures(order, all, dates)
+
+  (first, second) = (order.supplies[0].sea_cases, order.supplies[1].sea_cases)
+  expect first < firsts.size and second < seconds.size
+  expect order.is_best_use_of_space or all.any(supply => outlasts_the_ship(supply, when))
+
+  for a, one in firsts {
+    for b, other in seconds {
+      if peak(all, [one.life, other.life]) > space { continue }
+      if one.freight + other.freight >= firsts[first].freight + seconds[second].freight { continue }
+      expect not order.is_best_use_of_space
+
+      // Even then, no room is left that more of an ordinary supply could use.
+      expect b != second or outlasts_the_ship(all[0], when)
+      expect a != first or outlasts_the_ship(all[1], when)
+    }
+  }
+
+  order
+}
+
+type Room = Int where 0 <= it <= 60
+
+test "no other order that fits costs less, unless the order says that one may" (
+  all: [Stocked; 2],
+  when: When,
+  slack: Room,
+) {
+  _ = check_saving(all, when, slack)
+}
+
+test "nor does one at a busy station" (seed: u32) {
+  var rng = random.new(seed)
+  for _ in 0..50 {
+    all = [busy_supply(edit rng), busy_supply(edit rng)]
+    _ = check_saving(all, long_year(edit rng), rng.below(20))
   }
 }

@@ -27,6 +27,15 @@ pub fn Split.air_cases_saved(self) -> Int {
   @air_cases_with_no_ship - @year.sum(balance => balance.air_cases)
 }
 
+// Whether a case by sea may do more than replace one flown case. Old stock that outlasts the ship's
+// goods is used after them, so that less of it, or of a flight's goods, may expire during the year.
+pub fn Split.may_shift_flights(self, demand: Demand) -> Bool {
+  last_good_day = demand.packing.good_through(demand.ship_day)
+  @most_by_sea > 0
+    and @left.any(lot => lot.good_through > last_good_day)
+    and demand.year.any(period => period.first_day > last_good_day)
+}
+
 // Ships as many cases as would save a flight and be used in time, up to `allowed`.
 pub fn split(demand: Demand, allowed: Int) -> Split {
   require allowed >= 0

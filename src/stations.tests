@@ -1,5 +1,6 @@
 // Small stations on the real calendar, as both the program and the model take them.
 import arrays
+import random
 import time { Date }
 import ./amounts { Litres, Money, MonthlyUse }
 import ./inventory { Inventory, Item }
@@ -78,4 +79,28 @@ pub fn inventory(all: [Stocked], dates: Dates, heated_litres: Int) -> Inventory 
     },
     items: List.filled_by(all.size, at => all[at].item(at + 1, dates.today)),
   }
+}
+
+// Generated values lean toward zero, where little competes or expires. These are drawn evenly, and
+// most of them are heated, cheaper by sea, and expire within the order.
+pub fn busy_supply(edit rng: random.Rng) -> Stocked {
+  var by_month: [Few; 12] = [0; 12]
+  for edit need in by_month {
+    need = if rng.below(3) == 0 { rng.below(2) } else { rng.below(13) }
+  }
+
+  Stocked {
+    by_month,
+    units_per_case: 1 + rng.below(5),
+    shelf_life_days: if rng.below(5) == 0 { none } else { 31 + rng.below(100) },
+    lots: [(rng.below(13), rng.below(400)), (rng.below(5), rng.below(400))],
+    must_not_freeze: rng.below(8) > 0,
+    case_litres: 1 + rng.below(9),
+    sea_freight: rng.below(3),
+    air_freight: 2 + rng.below(8),
+  }
+}
+
+pub fn long_year(edit rng: random.Rng) -> When {
+  When { start: rng.below(366), wait: rng.below(40), gap: 100 + rng.below(101) }
 }
