@@ -21,6 +21,10 @@ fn Line.new(take goods: Goods, allowed: Int) -> Line {
   Line { goods, split: planned }
 }
 
+fn Line.change_sea_cases(edit self, change: Int) {
+  self = Line(copy @goods, @split.sea_cases + change)
+}
+
 pub fn Line.balance(self, month: Size) -> read Balance {
   ship_month = @split.before.size
   if month < ship_month { @split.before[month] } else { @split.year[month - ship_month] }
@@ -87,48 +91,73 @@ pub fn divide(all: [Goods], space: Size, ship_month: Size, months: Size) -> Divi
     fail TooLittleSpace { month: fullest, volume: least[fullest] }
   }
 
-  proposal = propose(by_air, least[ship_month..].map(volume => space - volume))
-  var lines = List.filled_by(all.size, at => Line(all[at], proposal.cases[at]))
+  // Goods that may freeze need no room, so all of them go by sea if that's cheaper.
+  var lines = by_air.map(line => {
+    is_free_to_ship = line.goods.case_saving > 0 and not line.goods.must_not_freeze
+    if is_free_to_ship { Line(line.goods, line.split.most_by_sea) } else { line }
+  })
+
+  is_search_done = fill(edit lines, least[ship_month..], space, _ => true)
 
   // The search takes each case to replace one flown case. Where that may be wrong, its answer is
   // only known to be the best if it ships all that it may.
-  var is_best = proposal.is_best
-    and (not lines.any(line => line.may_be_misjudged()) or not lines.any(line => line.wants_room()))
+  may_be_misjudged = lines.any(line => line.may_be_misjudged())
+  var volumes = unload_to_fit(edit lines, by_air, space, months)
+  is_best = is_search_done and not (may_be_misjudged and lines.any(line => line.wants_room()))
 
-  // The search can misjudge a supply whose old stock outlasts the ship's goods. So the real
-  // projections decide, and cases come off the ship until every month fits.
+  // Any room that a misjudged supply left goes to the others.
+  if may_be_misjudged {
+    _ = fill(edit lines, volumes[ship_month..], space, line => not line.may_be_misjudged())
+    volumes = unload_to_fit(edit lines, by_air, space, months)
+  }
+
+  Division { lines, heated_volumes: volumes, is_best }
+}
+
+// Searches for the best cases of these supplies to add to the ship. `taken` is the space that's in
+// use in each month from the ship's. Returns false if the search gave up.
+fn fill(edit lines: List<Line>, taken: [Int], space: Size, is_chosen: fn(Line) -> Bool) -> Bool {
+  claim has_same_goods(lines, old lines)
+
+  chosen = List
+    .filled_by(lines.size, at => at)
+    .filter(at => lines[at].wants_room() and is_chosen(lines[at]))
+  shares =
+    heated.share(chosen.map(at => lines[at].candidate()), taken.map(volume => space - volume))
+  for nth, at in chosen {
+    if shares.cases[nth] > 0 { lines[at].change_sea_cases(shares.cases[nth]) }
+  }
+
+  shares.is_best
+}
+
+// The search can misjudge a supply whose old stock outlasts the ship's goods. So the real
+// projections decide, and cases come off the ship until every month fits. Returns each month's
+// volume.
+fn unload_to_fit(edit lines: List<Line>, by_air: [Line], space: Size, months: Size) -> List<Int> {
+  claim has_same_goods(lines, old lines)
+  claim result.size == months
+  claim every month, volume in result {
+    volume == lines.sum(line => room_taken(line, month)) and volume <= space
+  }
+
   loop {
     volumes = heated_volumes(lines, months)
-    month = volumes.find_where(volume => volume > space)
-      else return Division { lines, heated_volumes: volumes, is_best }
-
+    month = volumes.find_where(volume => volume > space) else return volumes
     at = List
-        .filled_by(all.size, at => at)
+        .filled_by(lines.size, at => at)
         .filter(at => lines[at].heated_volume(month) > by_air[at].heated_volume(month))
-        .min_by(at => F64(all[at].case_saving) / F64(all[at].case_volume))
+        .min_by(at => F64(lines[at].goods.case_saving) / F64(lines[at].goods.case_volume))
       else panic("this month fits with nothing on the ship")
-    lines[at] = Line(all[at], lines[at].split.sea_cases - 1)
-    is_best = false
+    lines[at].change_sea_cases(-1)
   }
 }
 
-// Returns how many cases of each supply to ship.
-fn propose(by_air: [Line], free: [Int]) -> heated.Shares {
-  var cases = List<Int>(), competing = List<Int>(), candidates = List<Candidate>()
-  for at, line in by_air {
-    is_cheaper_by_sea = line.goods.case_saving > 0
-    cases.push(if is_cheaper_by_sea { line.split.most_by_sea } else { 0 })
-    if line.competes() {
-      competing.push(at)
-      candidates.push(line.candidate())
-    }
-  }
-
-  shares = heated.share(candidates, free)
-  for nth, at in competing { cases[at] = shares.cases[nth] }
-  heated.Shares { cases, is_best: shares.is_best }
+spec fn has_same_goods(lines: [Line], others: [Line]) -> Bool {
+  lines.size == others.size and every at, line in lines { line.goods == others[at].goods }
 }
 
+// What's left to ship of this supply.
 fn Line.candidate(self) -> Candidate {
   var flown_by = List<Size>(), flown: Size = 0
   for balance in @split.year {
@@ -139,7 +168,7 @@ fn Line.candidate(self) -> Candidate {
   Candidate {
     case_volume: @goods.case_volume,
     case_saving: @goods.case_saving,
-    most_cases: @split.most_by_sea,
+    most_cases: @split.most_by_sea - @split.sea_cases,
     flown_by,
   }
 }

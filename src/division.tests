@@ -50,6 +50,16 @@ test "a shipped case comes off if it would keep old stock on the shelf in a full
   expect shipped(tight) == [0, 0] and not tight.is_best
 }
 
+test "the room that such a case leaves goes to another supply" {
+  outlasting = Goods {
+    ..goods([1], 1, 5),
+    demand: demand([], [2, 7, 0, 0], 2, 39, [Lot { units: 2, good_through: 90 }]),
+  }
+
+  all = [outlasting, goods([7, 0, 0, 9], 1, 0), goods([0, 1, 0, 0], 1, 1)]
+  expect shipped(divide(all, 9, 0, 4)) == [0, 0, 1]
+}
+
 test "an order isn't called the best if a case that lost out would have saved two flights" {
   outlasting = Goods {
     ..goods([1], 1, 2),

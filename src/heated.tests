@@ -29,8 +29,8 @@ type Room = Int where 0 <= it <= 40
 
 data Sample { volume: Small, saving: Small, most: Cases, flown: [Cases; 3] }
 
-test "no other way that fits saves more" (samples: [Sample; 4], free: [Room; 3]) {
-  wanted = samples.map(each => {
+fn candidates(samples: [Sample]) -> List<Candidate> {
+  samples.map(each => {
     candidate(
       each.volume,
       each.saving,
@@ -38,15 +38,51 @@ test "no other way that fits saves more" (samples: [Sample; 4], free: [Room; 3])
       List.filled_by(3, at => Size(each.flown[..at + 1].sum())),
     )
   })
+}
 
+fn best_saving(samples: [Sample; 4], free: [Room]) -> Int {
   var best = 0
   for way in 0..625 {
     cases = List.filled_by(4, at => way / Int(5).pow(at) % 5)
     if saving_if_it_fits(samples, cases, free) is some(saving) { best = max(best, saving) }
   }
 
-  shares = share(wanted, free.map(room => Int(room)))
-  expect shares.is_best and saving_if_it_fits(samples, shares.cases, free) == best
+  best
+}
+
+test "no other way that fits saves more" (samples: [Sample; 4], free: [Room; 3]) {
+  shares = share(candidates(samples), free.map(room => Int(room)))
+  expect shares.is_best
+  expect saving_if_it_fits(samples, shares.cases, free) == best_saving(samples, free)
+}
+
+type Effort = Int where 0 <= it <= 200
+
+test "a search that gives up says so, and leaves no room for one more case" (
+  samples: [Sample; 4],
+  free: [Room; 3],
+  effort: Effort,
+) {
+  shares = share(candidates(samples), free.map(room => Int(room)), effort)
+  saving = saving_if_it_fits(samples, shares.cases, free) else panic("it doesn't fit")
+  best = best_saving(samples, free)
+  expect saving == best or not shares.is_best
+
+  for at in 0..4 {
+    var more = copy shares.cases
+    more[at] += 1
+    expect saving_if_it_fits(samples, more, free) is none
+  }
+}
+
+test "if the ship's month is the tightest, giving up costs less than one case's saving" (
+  samples: [Sample; 4],
+  room: Room,
+  effort: Effort,
+) {
+  shares = share(candidates(samples), [Int(room); 3], effort)
+  saving = saving_if_it_fits(samples, shares.cases, [room; 3]) else panic("it doesn't fit")
+  expect samples.any(sample => saving + sample.saving > best_saving(samples, [room; 3]))
 }
 
 fn saving_if_it_fits(samples: [Sample], cases: [Int], free: [Room]) -> Int? {
