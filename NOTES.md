@@ -53,6 +53,8 @@ The order
 - A supply goes by sea only if that's cheaper, and only in place of a case that would be flown.
   Its last case may be finished after the following ship, if it's still good then.
 - Stock that's left counts against the ship's order even if it would outlast the ship's goods.
+- Where it would, a case by sea can add or spare a later flight. A last case that saves no freight
+  isn't shipped, and if the supply needs heat, `is_best_use_of_space` may be false.
 - Heated space is counted in whole cases of each supply, just after each delivery. Stock that has
   expired by then is taken to have been thrown out.
 - An order doesn't count earlier saved ones. Goods count once their receipt is recorded.

@@ -10,18 +10,37 @@ pub data Goods {
   must_not_freeze: Bool,
   case_volume: Size,
   case_saving: Int,  // Air freight less sea freight.
+  sea_freight: Size = 0,
+}
+
+// What this split saves, compared with flying everything.
+fn Goods.saving(self, planned: Split) -> Int {
+  (@sea_freight + @case_saving) * planned.air_cases_saved() - @sea_freight * planned.sea_cases
 }
 
 pub type Line { pub readonly goods: Goods, pub readonly split: Split }
   claim meets_need(@split, @goods.demand)
   claim ships_nothing_to_expire(@split, @goods.demand)
+  claim @split.sea_cases == 0 or @goods.saving(@split) > 0
 
 fn Line.new(take goods: Goods, allowed: Int) -> Line {
-  planned = split.split(goods.demand, allowed)
+  claim result.goods == goods
+
+  var planned = split.split(goods.demand, allowed)
+
+  // If flights shift, a case by sea can add one later in the year, and cost more than it saves.
+  while planned.sea_cases > 0 and (planned.may_shift_flights or goods.saving(planned) <= 0) {
+    fewer = split.split(goods.demand, planned.sea_cases - 1)
+    if goods.saving(planned) > max(goods.saving(fewer), 0) { break }
+    planned = fewer
+  }
+
   Line { goods, split: planned }
 }
 
 fn Line.change_sea_cases(edit self, change: Int) {
+  claim @goods == old @goods
+
   self = Line(copy @goods, @split.sea_cases + change)
 }
 
@@ -34,7 +53,7 @@ fn Line.competes(self) -> Bool { @goods.must_not_freeze and @goods.case_saving >
 
 fn Line.wants_room(self) -> Bool { @competes() and @split.sea_cases < @split.most_by_sea }
 
-fn Line.may_be_misjudged(self) -> Bool { @competes() and @split.may_shift_flights(@goods.demand) }
+fn Line.may_be_misjudged(self) -> Bool { @competes() and @split.may_shift_flights }
 
 // The shelf is fullest just after a month's deliveries. An open case takes as much room as any.
 fn Line.heated_volume(self, month: Size) -> Int {
@@ -98,20 +117,17 @@ pub fn divide(all: [Goods], space: Size, ship_month: Size, months: Size) -> Divi
   })
 
   is_search_done = fill(edit lines, least[ship_month..], space, _ => true)
-
-  // The search takes each case to replace one flown case. Where that may be wrong, its answer is
-  // only known to be the best if it ships all that it may.
-  may_be_misjudged = lines.any(line => line.may_be_misjudged())
   var volumes = unload_to_fit(edit lines, by_air, space, months)
-  is_best = is_search_done and not (may_be_misjudged and lines.any(line => line.wants_room()))
 
-  // Any room that a misjudged supply left goes to the others.
+  // The search takes each case to replace one flown case. Where that may be wrong, a better order
+  // may exist, and any room that was left goes to the other supplies.
+  may_be_misjudged = lines.any(line => line.may_be_misjudged())
   if may_be_misjudged {
     _ = fill(edit lines, volumes[ship_month..], space, line => not line.may_be_misjudged())
     volumes = unload_to_fit(edit lines, by_air, space, months)
   }
 
-  Division { lines, heated_volumes: volumes, is_best }
+  Division { lines, heated_volumes: volumes, is_best: is_search_done and not may_be_misjudged }
 }
 
 // Searches for the best cases of these supplies to add to the ship. `taken` is the space that's in

@@ -71,8 +71,18 @@ test "an order isn't called the best if a case that lost out would have saved tw
   expect shipped(tight) == [0, 1, 0] and not tight.is_best
 
   roomy = divide(all, 4, 0, 4)
-  expect shipped(roomy) == [1, 1, 0] and roomy.is_best
-  expect roomy.lines[0].split.air_cases_saved() == 2
+  expect shipped(roomy) == [1, 1, 0] and roomy.lines[0].split.air_cases_saved() == 2
+}
+
+test "a case isn't shipped if it would save one flight and add another" {
+  outlasting = Goods {
+    ..goods([1], 1, 5),
+    demand: demand([], [1, 7, 3, 1, 1, 3], 4, 40, [Lot { units: 3, good_through: 240 }]),
+    sea_freight: 1,
+  }
+
+  expect split.split(outlasting.demand, 1).air_cases_saved() == 0
+  expect shipped(divide([outlasting], 99, 0, 6)) == [0]
 }
 
 type Small = Int where 1 <= it <= 9

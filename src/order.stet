@@ -97,6 +97,7 @@ fn goods(item: Item, today: Date, station: Station) -> Goods {
     must_not_freeze: item.details.must_not_freeze,
     case_volume: item.details.case_litres.units,
     case_saving: item.details.air_freight.units - item.details.sea_freight.units,
+    sea_freight: item.details.sea_freight.units,
   }
 }
 
@@ -138,5 +139,6 @@ fn supply_order(item: Item, line: Line) -> SupplyOrder {
 
 fn limit(line: Line) -> Limit {
   if line.goods.case_saving <= 0 { return :sea_freight }
-  if line.split.sea_cases < line.split.most_by_sea { :heated_space } else { :expiry }
+  is_held_back = line.goods.must_not_freeze and line.split.sea_cases < line.split.most_by_sea
+  if is_held_back { :heated_space } else { :expiry }
 }

@@ -26,6 +26,14 @@ fn peak(all: [Stocked], lives: [Life]) -> Int {
   litres(all, lives).max() else panic("the year has a day")
 }
 
+// Whether stock that's on hand today would outlast the ship's goods. Only then can a case by sea
+// change the later flights.
+fn outlasts_the_ship(supply: Stocked, dates: Dates) -> Bool {
+  shelf_life = supply.shelf_life_days else return false
+  wait = time.days_between(dates.today, dates.ship_on)
+  supply.lots.any(((_, days)) => days >= wait + shelf_life)
+}
+
 // Checks every figure in the order, given only how many cases it ships.
 fn check_figures(order: Order, all: [Stocked], dates: Dates) {
   lives = List.filled_by(all.size, at => lived(all[at], dates, order.supplies[at].sea_cases))
@@ -36,7 +44,9 @@ fn check_figures(order: Order, all: [Stocked], dates: Dates) {
   for at, supply in all {
     (line, life, unshipped) = (order.supplies[at], lives[at], lived(supply, dates, 0))
     expect not life.wastes_sea_goods
-    expect line.sea_cases <= flown(unshipped.year) - flown(life.year)
+    saved = flown(unshipped.year) - flown(life.year)
+    expect line.sea_cases <= saved or outlasts_the_ship(supply, dates)
+    expect line.sea_cases == 0 or line.sea_cases * supply.sea_freight < saved * supply.air_freight
     expect line.units_left_at_ship == life.left_at_ship
     expect line.units_needed_in_year == life.year.sum(stretch => stretch.used)
     expect line.air_cases_before_ship == flown(life.before)
@@ -88,7 +98,7 @@ fn ways(supply: Stocked, dates: Dates) -> List<Way> {
   var allowed = List<Way>()
   for cases in 0..=if supply.sea_freight < supply.air_freight { most } else { 0 } {
     life = lived(supply, dates, cases)
-    if life.wastes_sea_goods or cases > flown(unshipped.year) - flown(life.year) { break }
+    if life.wastes_sea_goods or cases > flown(unshipped.year) { break }
 
     // Stock that's left counts against the ship even if it would outlast the ship's goods.
     if cases > 0 and lived_oldest_first(supply, dates, cases).wastes_sea_goods { break }
@@ -103,12 +113,6 @@ fn lived_oldest_first(supply: Stocked, dates: Dates, sea_cases: Int) -> Life {
   model.live(supply.for_model(dates.today), dates, sea_cases, uses_old_stock_first: true)
 }
 
-// Whether stock that's on hand today would outlast the ship's goods in the heated space.
-fn outlasts_the_ship(supply: Stocked, when: When) -> Bool {
-  shelf_life = supply.shelf_life_days else return false
-  supply.must_not_freeze and supply.lots.any(((_, days)) => days >= when.wait + shelf_life)
-}
-
 fn check_saving(all: [Stocked; 2], when: When, slack: Int) -> Order {
   dates = when.dates()
   (firsts, seconds) = (ways(all[0], dates), ways(all[1], dates))
@@ -118,17 +122,23 @@ fn check_saving(all: [Stocked; 2], when: When, slack: Int) -> Order {
 
   (first, second) = (order.supplies[0].sea_cases, order.supplies[1].sea_cases)
   expect first < firsts.size and second < seconds.size
-  expect order.is_best_use_of_space or all.any(supply => outlasts_the_ship(supply, when))
+  expect order.is_best_use_of_space
+    or all.any(supply => supply.must_not_freeze and outlasts_the_ship(supply, dates))
 
+  // A supply's quantity has to be the best if it's an ordinary one, or if it takes heated space
+  // and the order says that that's put to its best use.
+  is_best = List.filled_by(2, at => {
+    not outlasts_the_ship(all[at], dates)
+      or (all[at].must_not_freeze and order.is_best_use_of_space)
+  })
+
+  freight = firsts[first].freight + seconds[second].freight
   for a, one in firsts {
     for b, other in seconds {
-      if peak(all, [one.life, other.life]) > space { continue }
-      if one.freight + other.freight >= firsts[first].freight + seconds[second].freight { continue }
-      expect not order.is_best_use_of_space
-
-      // Even then, no room is left that more of an ordinary supply could use.
-      expect b != second or outlasts_the_ship(all[0], when)
-      expect a != first or outlasts_the_ship(all[1], when)
+      if (a != first and not is_best[0]) or (b != second and not is_best[1]) { continue }
+      if peak(all, [one.life, other.life]) <= space {
+        expect one.freight + other.freight >= freight
+      }
     }
   }
 

@@ -21,19 +21,11 @@ pub data Split {
   most_by_sea: Size,
   sea_cases: Size,
   year: List<Balance>,  // The first opens with the ship's cases.
+  may_shift_flights: Bool,
 }
 
 pub fn Split.air_cases_saved(self) -> Int {
   @air_cases_with_no_ship - @year.sum(balance => balance.air_cases)
-}
-
-// Whether a case by sea may do more than replace one flown case. Old stock that outlasts the ship's
-// goods is used after them, so that less of it, or of a flight's goods, may expire during the year.
-pub fn Split.may_shift_flights(self, demand: Demand) -> Bool {
-  last_good_day = demand.packing.good_through(demand.ship_day)
-  @most_by_sea > 0
-    and @left.any(lot => lot.good_through > last_good_day)
-    and demand.year.any(period => period.first_day > last_good_day)
 }
 
 // Ships as many cases as would save a flight and be used in time, up to `allowed`.
@@ -46,7 +38,8 @@ pub fn split(demand: Demand, allowed: Int) -> Split {
   packing = demand.packing
   var left = demand.lots
   before = shelf.project(edit left, demand.before, packing)
-  air_cases_with_no_ship = air_cases_needed(demand, left)
+  by_air = year_by_air(demand, left)
+  air_cases_with_no_ship = by_air.sum(balance => balance.air_cases)
   most_by_sea = used_in_time(demand, left, air_cases_with_no_ship)
   sea_cases = min(allowed, most_by_sea)
 
@@ -58,12 +51,29 @@ pub fn split(demand: Demand, allowed: Int) -> Split {
 
   lots.sort_by(lot => lot.good_through)
   year = shelf.project(edit lots, demand.year, packing)
-  Split { before, left, air_cases_with_no_ship, most_by_sea, sea_cases, year }
+  Split {
+    before,
+    left,
+    air_cases_with_no_ship,
+    most_by_sea,
+    sea_cases,
+    year,
+    may_shift_flights: most_by_sea > 0 and may_shift_flights(demand, left, by_air),
+  }
 }
 
-fn air_cases_needed(demand: Demand, left: [Lot]) -> Size {
+fn year_by_air(demand: Demand, left: [Lot]) -> List<Balance> {
   var lots = copy left
-  shelf.project(edit lots, demand.year, demand.packing).sum(balance => balance.air_cases)
+  shelf.project(edit lots, demand.year, demand.packing)
+}
+
+// Whether a case by sea may do more than replace one flown case. Old stock that outlasts the ship's
+// goods is used after them, and so may be there in place of flown goods that would have expired.
+fn may_shift_flights(demand: Demand, left: [Lot], by_air: [Balance]) -> Bool {
+  last_good_day = demand.packing.good_through(demand.ship_day)
+  expiry = by_air.find_last_where(balance => balance.expired > 0) else return false
+  demand.year[expiry].last_day >= last_good_day
+    and left.any(lot => lot.good_through > last_good_day)
 }
 
 // Returns how many of these cases would be used up before they expire, if they came on the ship.

@@ -71,7 +71,7 @@ test "each case by sea replaces the earliest flown case, and is held until then"
   wanted = sample.demand()
   per_case = wanted.packing.units_per_case
   by_air = split(wanted, 0)
-  if by_air.may_shift_flights(wanted) { return }
+  if by_air.may_shift_flights { return }
 
   for sea_cases in 1..=by_air.most_by_sea {
     var unreplaced: Int = sea_cases
