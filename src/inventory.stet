@@ -10,14 +10,14 @@ import ./dates
 import ./forecasts
 import ./months
 import ./seasons { Forecast }
-import ./shelf { Day, Lot, Packing, Period }
+import ./shelf { Day, Lot, Packing, Period, Stock }
 import ./station { Station }
 import ./supplies { Details, Supply }
 
 pub data Inventory { today: Date, station: Station, items: List<Item> }
 
-// `lots` has the stock that hasn't expired, starting with what will expire first.
-pub data Item { id: Int, details: Details, forecast: Forecast, lots: List<Lot> }
+// `stock` leaves out what has expired.
+pub data Item { id: Int, details: Details, forecast: Forecast, stock: Stock }
 
 pub fn Item.packing(self) -> Packing {
   Packing { units_per_case: @details.units_per_case, shelf_life_days: @details.shelf_life_days }
@@ -42,7 +42,6 @@ pub fn load(user: SignedIn<Text>, edit tx: Tx) -> Inventory {
   for each in tx.all<OnHand>("""
     select supply_id, remaining, expires_on from {access.receipts(user)}
     where remaining > 0 and (expires_on is null or expires_on >= {today})
-    order by expires_on nulls last, id
     """) {
     good_through: Day = each.expires_on?.day_number() else shelf.end_of_time
     lots.get_or_insert(each.supply_id, []).push(Lot { units: each.remaining, good_through })
@@ -52,7 +51,7 @@ pub fn load(user: SignedIn<Text>, edit tx: Tx) -> Inventory {
     id: supply.id.value,
     details: supply.details.value,
     forecast: forecasts.of(supply, histories.get(supply.id.value), today),
-    lots: lots.get(supply.id.value) else [],
+    stock: Stock(lots.get(supply.id.value) else []),
   })
 
   Inventory { today, station: settings, items }

@@ -88,7 +88,7 @@ fn goods(item: Item, today: Date, station: Station) -> Goods {
   Goods {
     demand: Demand {
       packing: item.packing(),
-      lots: item.lots,
+      stock: item.stock,
       ship_day: station.ship_on.day_number(),
       before: item.need(today, station.ship_on),
       year: item.need(station.ship_on, station.following_ship_on),
@@ -128,7 +128,7 @@ fn supply_order(item: Item, line: Line) -> SupplyOrder {
     name: item.details.name,
     basis: item.forecast.basis,
     units_per_case: item.details.units_per_case,
-    units_left_at_ship: line.split.left.sum(lot => lot.units),
+    units_left_at_ship: line.split.left.units(),
     units_needed_in_year: line.split.year.sum(balance => balance.need),
     sea_cases: line.split.sea_cases,
     air_cases_before_ship: line.split.before.sum(balance => balance.air_cases),

@@ -6,7 +6,6 @@ import server/http { SignedIn }
 import server/verbs { Verbs }
 import ./inventory { Inventory, Item }
 import ./seasons { Basis }
-import ./shelf
 
 pub fn add_routes(edit router: http.Router<Text>) { router.read("GET /outlook", show_outlook) }
 
@@ -36,18 +35,18 @@ fn show_outlook(user: SignedIn<Text>, request: http.Request) -> Outlook {
 
 fn line(item: Item, today: Date, ship_on: Date) -> Line {
   periods = item.need(today, ship_on)
-  var lots = item.lots
-  balances = shelf.project(edit lots, periods, item.packing())
+  var stock = item.stock
+  balances = stock.project(periods, item.packing())
   first_flight = balances.find_where(balance => balance.air_cases > 0)
   Line {
     supply_id: item.id,
     name: item.details.name,
     basis: item.forecast.basis,
-    on_hand: item.lots.sum(lot => lot.units),
+    on_hand: item.stock.units(),
     to_fly: balances.sum(balance => balance.air_cases) * item.details.units_per_case,
     to_use: balances.sum(balance => balance.need),
     to_expire: balances.sum(balance => balance.expired),
-    left: lots.sum(lot => lot.units),
+    left: stock.units(),
     first_flight_on: first_flight.map(at => Date.from_day_number(periods[at].first_day)),
   }
 }

@@ -1,6 +1,6 @@
 // Small demands, for tests.
 import ./amounts { MonthlyUse, ShelfLife, Units }
-import ./shelf { Lot, Month, Packing, Period }
+import ./shelf { Lot, Month, Packing, Period, Stock }
 import ./split { Demand }
 
 // Returns whole months of 30 days, from day 0.
@@ -23,7 +23,7 @@ pub fn demand(
   periods = months(needs)
   Demand {
     packing: Packing { units_per_case, shelf_life_days },
-    lots: lots.sorted_by(lot => lot.good_through),
+    stock: Stock(copy lots),
     ship_day: before.size * 30,
     before: periods[..before.size],
     year: periods[before.size..before.size + year.size],

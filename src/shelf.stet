@@ -1,5 +1,5 @@
 // Projects one supply's stock month by month, and flies in whole cases whenever it falls short.
-// Lots are listed, and used, starting with the one that expires first.
+// Lots are used starting with the one that expires first.
 import ./amounts { MonthlyUse, ShelfLife, Units }
 
 // A date's day number.
@@ -17,6 +17,29 @@ pub data Period { first_day: Day, last_day: Day, month: Month }
   where month.first_day <= first_day <= last_day <= month.last_day
 
 pub data Lot { units: Size, good_through: Day }
+
+// Lots in order of expiry.
+pub type Stock { pub readonly lots: List<Lot> }
+  claim is_in_order(@lots)
+
+spec fn is_in_order(lots: [Lot]) -> Bool {
+  every later in 0..lots.size {
+    every sooner in 0..later { lots[sooner].good_through <= lots[later].good_through }
+  }
+}
+
+pub fn Stock.new(take lots: List<Lot>) -> Stock {
+  claim is_permutation(result.lots, old lots)
+
+  lots.sort_by(lot => lot.good_through)
+  Stock { lots }
+}
+
+pub fn Stock.units(self) -> Size {
+  claim result == total(@lots)
+
+  @lots.sum(lot => lot.units)
+}
 
 pub data Packing { units_per_case: Units, shelf_life_days: ShelfLife? }
 
@@ -55,13 +78,31 @@ pub spec fn good_on(lots: [Lot], day: Int) -> Int {
   lots.sum(lot => if lot.good_through >= day { lot.units } else { 0 })
 }
 
-// Returns the books of each period, and leaves `lots` as they'll be after the last.
-pub fn project(edit lots: List<Lot>, periods: [Period], packing: Packing) -> List<Balance> {
-  claim adds_up(result, periods, packing, total(old lots))
-  claim total(lots) == if result.last() is some(last) { last.closing } else { total(old lots) }
+// Adds the cases that are delivered `on` a day.
+pub fn Stock.receive(edit self, cases: Size, packing: Packing, on: Day) {
+  claim total(@lots) == total(old @lots) + cases * packing.units_per_case
+  claim every day: Int {
+    good_on(@lots, day) == good_on(old @lots, day) + delivered(cases, packing, on, day)
+  }
+
+  if cases == 0 { return }
+  @lots.push(Lot { units: cases * packing.units_per_case, good_through: packing.good_through(on) })
+  @lots.sort_by(lot => lot.good_through)
+}
+
+// How many units of a delivery are still good on `day`.
+pub spec fn delivered(cases: Int, packing: Packing, on: Int, day: Int) -> Int {
+  is_good = if packing.shelf_life_days is some(days) { day < on + days } else { day <= end_of_time }
+  if is_good { cases * packing.units_per_case } else { 0 }
+}
+
+// Returns the books of each period, and leaves the stock as it will be after the last.
+pub fn Stock.project(edit self, periods: [Period], packing: Packing) -> List<Balance> {
+  claim adds_up(result, periods, packing, total(old @lots))
+  claim total(@lots) == if result.last() is some(last) { last.closing } else { total(old @lots) }
 
   var balances = List<Balance>()
-  for period in periods { balances.push(run_period(edit lots, period, packing)) }
+  for period in periods { balances.push(@run_period(period, packing)) }
   balances
 }
 
@@ -80,121 +121,132 @@ spec fn covers(balance: Balance, period: Period, packing: Packing) -> Bool {
       == period.need() + balance.expired + balance.closing
 }
 
-fn run_period(edit lots: List<Lot>, period: Period, packing: Packing) -> Balance {
+fn Stock.run_period(edit self, period: Period, packing: Packing) -> Balance {
   claim covers(result, period, packing)
-  claim result.opening == total(old lots) and result.closing == total(lots)
+  claim result.opening == total(old @lots) and result.closing == total(@lots)
 
   // Whatever the day, there's enough that's still good to last to the period's end.
   claim every day: Day {
     period.need() - period.need_through(day - 1)
-      <= good_on(old lots, day) + result.air_cases * packing.units_per_case
+      <= good_on(old @lots, day) + result.air_cases * packing.units_per_case
   }
 
   // Nothing that has expired is carried into the next period.
-  claim every lot in lots { lot.good_through > period.last_day }
+  claim every lot in @lots { lot.good_through > period.last_day }
 
-  opening = lots.sum(lot => lot.units)
+  opening = @units()
+  air_cases = @unmet_through([period], period.last_day).ceil_div(packing.units_per_case)
+  @receive(air_cases, packing, period.first_day)
 
-  // Stock that would outlast a flight's goods is used after them, as it is on the real shelf.
-  good_through = packing.good_through(period.first_day)
-  var fresher = remove_outlasting(edit lots, good_through)
+  // The lots that end in this period go first, and the others meet the rest of its need.
+  ending = @remove_ending(period.last_day)
+  unmet = ending.unmet_through([period], period.last_day)
+  @use(unmet)
 
-  unmet = period.need() - use_stock(edit lots, period, period.last_day)
-  air_cases = max(unmet - fresher.sum(lot => lot.units), 0).ceil_div(packing.units_per_case)
-  fresher.insert(0, Lot { units: air_cases * packing.units_per_case, good_through })
-  use_units(edit fresher, unmet)
-  lots.append(fresher)
-
-  expired = discard_expired(edit lots, period.last_day)
-  Balance { opening, air_cases, need: period.need(), expired, closing: lots.sum(lot => lot.units) }
+  expired = ending.units() - (period.need() - unmet)
+  Balance { opening, air_cases, need: period.need(), expired, closing: @units() }
 }
 
-// Removes and returns the lots that are still good after `day`.
-fn remove_outlasting(edit lots: List<Lot>, day: Day) -> List<Lot> {
-  claim total(lots) + total(result) == total(old lots)
-  claim every earlier: Day {
-    if earlier <= day {
-      good_on(lots, earlier) + total(result) == good_on(old lots, earlier)
-    }
+// Removes and returns the lots that won't be good after `last_day`.
+fn Stock.remove_ending(edit self, last_day: Day) -> Stock {
+  claim total(@lots) + total(result.lots) == total(old @lots)
+  claim every lot in @lots { lot.good_through > last_day }
+  claim every lot in result.lots { lot.good_through <= last_day }
+  claim every day: Int {
+    good_on(@lots, day) + good_on(result.lots, day) == good_on(old @lots, day)
   }
 
-  var sooner = List<Lot>(), later = List<Lot>()
-  for lot in lots {
-    if lot.good_through > day { later.push(lot) } else { sooner.push(lot) }
-  }
-
-  lots = sooner
-  later
+  ending = @lots.filter(lot => lot.good_through <= last_day)
+  @lots.retain(lot => lot.good_through > last_day)
+  Stock { lots: ending }
 }
 
-fn use_units(edit lots: List<Lot>, units: Size) {
-  proved require units <= total(lots)
-  claim total(lots) == total(old lots) - units
+// Takes the units that expire first.
+fn Stock.use(edit self, units: Size) {
+  proved require units <= total(@lots)
+  claim total(@lots) == total(old @lots) - units
+  claim every day: Int {
+    good_on(@lots, day) == min(total(@lots), good_on(old @lots, day))
+  }
+
+  claim every lot in @lots {
+    any before in old @lots { lot.good_through == before.good_through }
+  }
 
   var wanted = units, rest = List<Lot>()
-  for at, lot in lots {
-    invariant total(rest) == total(lots[..at]) - (units - wanted)
+  for at, lot in @lots {
+    invariant total(rest) == total(@lots[..at]) - (units - wanted)
+    invariant wanted == 0 or rest.is_empty()
+    invariant is_in_order(rest)
+    invariant every kept in rest {
+      any before in 0..at { kept.good_through == @lots[before].good_through }
+    }
+
+    invariant every day: Int {
+      good_on(rest, day) == min(total(rest), good_on(@lots[..at], day))
+    }
 
     share = min(lot.units, wanted)
-    rest.push(Lot { ..lot, units: lot.units - share })
+    if share < lot.units { rest.push(Lot { ..lot, units: lot.units - share }) }
     wanted -= share
   }
 
-  lots = rest
+  @lots = rest
 }
 
-// Removes the lots that are empty or won't be good after `day`, and returns how much they held.
-fn discard_expired(edit lots: List<Lot>, day: Day) -> Size {
-  claim total(lots) == total(old lots) - result
-  claim total(lots) == good_on(old lots, day + 1)
-  claim every lot in lots { lot.good_through > day }
-
-  var kept = List<Lot>(), expired: Size = 0
-  for lot in lots {
-    if lot.good_through <= day { expired += lot.units } else if lot.units > 0 { kept.push(lot) }
+// Returns how much of the need through `until` this stock leaves unmet. That's the most by which
+// the need from any day on exceeds what's still good on that day.
+pub fn Stock.unmet_through(self, periods: [Period], until: Day) -> Size {
+  claim every day: Day {
+    need_between(periods, day, until) - good_on(@lots, day) <= result
   }
 
-  lots = kept
-  expired
+  claim result == 0 or any day: Day {
+    day <= until and need_between(periods, day, until) - good_on(@lots, day) == result
+  }
+
+  // A lot only serves the need that comes before it expires.
+  var used: Size = 0
+  spec var cut = -end_of_time
+  for at, lot in @lots {
+    invariant every day: Day {
+      used <= need_through(periods, min(day - 1, until)) + good_on(@lots[..at], day)
+    }
+
+    invariant used <= need_through(periods, until)
+    invariant -end_of_time <= cut <= end_of_time + 1
+    invariant used >= need_through(periods, min(cut - 1, until)) + good_on(@lots[..at], cut)
+
+    in_time = need_until(periods, min(until, lot.good_through))
+    spec cut = if used + lot.units > in_time { lot.good_through + 1 } else { cut }
+    used = min(used + lot.units, in_time)
+  }
+
+  need_until(periods, until) - used
 }
 
-// Returns how much of the need through `day` these lots leave unmet.
-pub fn unmet_through(lots: [Lot], periods: [Period], day: Day) -> Size {
-  claim result == 0 or good_on(lots, day) + result <= need_through(periods, day)
+fn need_until(periods: [Period], day: Day) -> Size {
+  claim result == need_through(periods, day)
 
-  var left = copy lots, unmet: Size = 0
-  for at, period in periods {
-    invariant good_on(lots, day) - good_on(left, day) + unmet <= need_through(periods[..at], day)
-
-    if period.first_day > day { continue }
-    unmet += period.need_through(day) - use_stock(edit left, period, day)
-  }
-
-  unmet
+  periods.sum(period => Int(period.need_through(day)))
 }
 
 pub spec fn need_through(periods: [Period], day: Int) -> Int {
   periods.sum(period => period.need_through(day))
 }
 
-// Meets as much of the period's need through `until` as the lots can, and returns how much. A lot
-// only serves the need that comes before it expires.
-fn use_stock(edit lots: List<Lot>, period: Period, until: Day) -> MonthlyUse {
-  claim result <= period.need_through(until) and total(lots) == total(old lots) - result
-  claim every day: Day {
-    result <= period.need_through(day - 1) + good_on(old lots, day)
-  }
+// The need from `first` through `last`.
+pub spec fn need_between(periods: [Period], first: Day, last: Int) -> Int {
+  need_through(periods, last) - need_through(periods, min(first - 1, last))
+}
 
-  claim 0 <= good_on(old lots, until) - good_on(lots, until) <= result
-  claim result == period.need_through(until) or good_on(lots, until) == 0
+proof fn need_only_grows(periods: [Period], sooner: Int, later: Int) {
+  about need_through(periods, sooner), need_through(periods, later)
 
-  var used: MonthlyUse = 0
-  for at in 0..lots.size {
-    in_time = period.need_through(min(until, lots[at].good_through))
-    share = min(lots[at].units, max(in_time - used, 0))
-    lots[at].units -= share
-    used += share
-  }
+  require -2 * end_of_time <= sooner <= later <= 2 * end_of_time
 
-  used
+  claim need_through(periods, sooner) <= need_through(periods, later)
+
+  prove every period in periods { period.need_through(sooner) <= period.need_through(later) }
+  sum_le(periods, period => period.need_through(sooner), period => period.need_through(later))
 }

@@ -3,11 +3,11 @@
 // With nothing on the ship, cases are flown as the stock runs out. Each case that goes by sea takes
 // the place of the earliest of those after the ship's arrival, and leaves the rest as they were.
 // Only stock that outlasts the ship's goods can shift those, by changing what expires.
-import ./shelf { Balance, Day, Lot, Packing, Period, adds_up, good_on, need_through, total }
+import ./shelf { Balance, Day, Packing, Period, Stock, adds_up, good_on, need_through, total }
 
 pub data Demand {
   packing: Packing,
-  lots: List<Lot>,  // Today's stock.
+  stock: Stock,  // Today's.
   ship_day: Day,
   before: List<Period>,  // From today until the ship.
   year: List<Period>,    // From the ship until the following one.
@@ -16,7 +16,7 @@ pub data Demand {
 
 pub data Split {
   before: List<Balance>,
-  left: List<Lot>,               // What the ship finds.
+  left: Stock,                   // What the ship finds.
   air_cases_with_no_ship: Size,  // During the year.
   most_by_sea: Size,
   sea_cases: Size,
@@ -36,21 +36,16 @@ pub fn split(demand: Demand, allowed: Int) -> Split {
   claim ships_nothing_to_expire(result, demand)
 
   packing = demand.packing
-  var left = demand.lots
-  before = shelf.project(edit left, demand.before, packing)
+  var left = demand.stock
+  before = left.project(demand.before, packing)
   by_air = year_by_air(demand, left)
   air_cases_with_no_ship = by_air.sum(balance => balance.air_cases)
   most_by_sea = used_in_time(demand, left, air_cases_with_no_ship)
   sea_cases = min(allowed, most_by_sea)
 
-  var lots = copy left
-  lots.push(Lot {
-    units: sea_cases * packing.units_per_case,
-    good_through: packing.good_through(demand.ship_day),
-  })
-
-  lots.sort_by(lot => lot.good_through)
-  year = shelf.project(edit lots, demand.year, packing)
+  var stock = copy left
+  stock.receive(sea_cases, packing, demand.ship_day)
+  year = stock.project(demand.year, packing)
   Split {
     before,
     left,
@@ -62,37 +57,44 @@ pub fn split(demand: Demand, allowed: Int) -> Split {
   }
 }
 
-fn year_by_air(demand: Demand, left: [Lot]) -> List<Balance> {
-  var lots = copy left
-  shelf.project(edit lots, demand.year, demand.packing)
+fn year_by_air(demand: Demand, left: Stock) -> List<Balance> {
+  var stock = copy left
+  stock.project(demand.year, demand.packing)
 }
 
 // Whether a case by sea may do more than replace one flown case. Old stock that outlasts the ship's
 // goods is used after them, and so may be there in place of flown goods that would have expired.
-fn may_shift_flights(demand: Demand, left: [Lot], by_air: [Balance]) -> Bool {
+fn may_shift_flights(demand: Demand, left: Stock, by_air: [Balance]) -> Bool {
   last_good_day = demand.packing.good_through(demand.ship_day)
   expiry = by_air.find_last_where(balance => balance.expired > 0) else return false
   demand.year[expiry].last_day >= last_good_day
-    and left.any(lot => lot.good_through > last_good_day)
+    and left.lots.any(lot => lot.good_through > last_good_day)
 }
 
 // Returns how many of these cases would be used up before they expire, if they came on the ship.
 // The last may be finished after the following ship has come.
-fn used_in_time(demand: Demand, left: [Lot], cases: Size) -> Size {
+fn used_in_time(demand: Demand, left: Stock, cases: Size) -> Size {
+  claim result <= cases
+  claim result == 0
+    or demand.packing.shelf_life_days is none
+    or result * demand.packing.units_per_case
+        + good_on(left.lots, demand.packing.good_through(demand.ship_day))
+      <= need_through(demand.year + demand.later, demand.packing.good_through(demand.ship_day))
+
   packing = demand.packing
   if packing.shelf_life_days is none { return cases }
 
   last_good_day = packing.good_through(demand.ship_day)
-  usable = shelf.unmet_through(left, demand.year + demand.later, last_good_day)
+  usable = left.unmet_through(demand.year + demand.later, last_good_day)
   min(cases, usable / packing.units_per_case)
 }
 
 // Today's stock, the ship's cases and the flights' cover every month until the following ship.
 pub spec fn meets_need(split: Split, demand: Demand) -> Bool {
   packing = demand.packing
-  left = if split.before.last() is some(last) { last.closing } else { total(demand.lots) }
-  adds_up(split.before, demand.before, packing, total(demand.lots))
-    and total(split.left) == left
+  left = if split.before.last() is some(last) { last.closing } else { total(demand.stock.lots) }
+  adds_up(split.before, demand.before, packing, total(demand.stock.lots))
+    and total(split.left.lots) == left
     and adds_up(split.year, demand.year, packing, left + split.sea_cases * packing.units_per_case)
 }
 
@@ -103,6 +105,6 @@ pub spec fn ships_nothing_to_expire(split: Split, demand: Demand) -> Bool {
   last_good_day = demand.ship_day + shelf_life - 1
   shipped = split.sea_cases * demand.packing.units_per_case
   shipped == 0
-    or shipped + good_on(split.left, last_good_day)
+    or shipped + good_on(split.left.lots, last_good_day)
       <= need_through(demand.year + demand.later, last_good_day)
 }

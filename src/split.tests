@@ -1,4 +1,5 @@
 import ./samples { Few, Sample, demand }
+import ./shelf { Lot }
 
 fn flights(balances: [Balance]) -> List<Int> { balances.map(balance => Int(balance.air_cases)) }
 
@@ -26,7 +27,7 @@ data Thing { good_through: Int, came_by_sea: Bool }
 // following ship, and must never throw away anything from this one.
 fn live_through(plan: Split, wanted: Demand) {
   var things = List<Thing>()
-  for lot in wanted.lots {
+  for lot in wanted.stock.lots {
     things.grow_by(lot.units, Thing { good_through: lot.good_through, came_by_sea: false })
   }
 
@@ -62,7 +63,7 @@ test "nobody goes without, and nothing from the ship expires" (sample: Sample, a
 test "a flight's goods are used before older stock that outlasts them" {
   wanted = demand([2, 0], [0, 5, 0, 0], 3, 48, [Lot { units: 1, good_through: 95 }])
   plan = split(wanted, 99)
-  expect plan.left == [Lot { units: 1, good_through: 95 }] and plan.sea_cases == 0
+  expect plan.left.lots == [Lot { units: 1, good_through: 95 }] and plan.sea_cases == 0
   live_through(plan, wanted)
 }
 

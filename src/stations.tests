@@ -7,7 +7,7 @@ import ./inventory { Inventory, Item }
 import ./model { Dates, Thing, after }
 import ./samples { CaseSize, Few, ShortLife }
 import ./seasons { Forecast }
-import ./shelf { Lot }
+import ./shelf { Lot, Stock }
 import ./station { Station }
 import ./supplies { Details }
 
@@ -65,7 +65,7 @@ fn Stocked.item(self, id: Int, today: Date) -> Item {
       air_freight: Money(@air_freight),
     },
     forecast: Forecast { basis: :history, by_month: arrays.map(@by_month, n => MonthlyUse(n)) },
-    lots: lots.sorted_by(lot => lot.good_through),
+    stock: Stock(lots),
   }
 }
 
