@@ -10,7 +10,7 @@ pub const end_of_time = 10_000_000
 
 // A whole calendar month, and its forecast.
 pub data Month { first_day: Day, last_day: Day, need: MonthlyUse }
-  where first_day <= last_day < first_day + 31
+  where first_day <= last_day < first_day + 31 and last_day < end_of_time
 
 // A month, or the part of one that's before or after today or a ship's arrival.
 pub data Period { first_day: Day, last_day: Day, month: Month }
@@ -44,7 +44,14 @@ pub fn Stock.units(self) -> Size {
 pub data Packing { units_per_case: Units, shelf_life_days: ShelfLife? }
 
 // One period's books, in units. The flight lands on its first day.
-pub data Balance { opening: Size, air_cases: Size, need: MonthlyUse, expired: Size, closing: Size }
+pub data Balance {
+  opening: Size,
+  air_cases: Size,
+  need: MonthlyUse,
+  expired: Size,
+  closing: Size,
+  carried: ProofOnly<List<Lot>>,  // The lots that make up `closing`.
+}
 
 // Returns the need from the month's start through `day`. It's spread evenly over the days.
 fn Month.need_through(self, day: Int) -> MonthlyUse {
@@ -98,62 +105,169 @@ pub spec fn delivered(cases: Int, packing: Packing, on: Int, day: Int) -> Int {
 
 // Returns the books of each period, and leaves the stock as it will be after the last.
 pub fn Stock.project(edit self, periods: [Period], packing: Packing) -> List<Balance> {
-  claim adds_up(result, periods, packing, total(old @lots))
-  claim total(@lots) == if result.last() is some(last) { last.closing } else { total(old @lots) }
+  claim is_projection(result, periods, packing, old @lots)
+  claim @lots == lots_before(result.size, result, old @lots)
 
   var balances = List<Balance>()
-  for period in periods { balances.push(@run_period(period, packing)) }
+  for at, period in periods {
+    invariant balances.size == at and @lots == lots_before(at, balances, old @lots)
+    invariant every done, balance in balances {
+      is_right(balance, periods[done], packing, lots_before(done, balances, old @lots))
+    }
+
+    balances.push(@run_period(period, packing))
+  }
+
   balances
 }
 
-// Every period is covered, and each starts with just what the one before it left.
-pub spec fn adds_up(balances: [Balance], periods: [Period], packing: Packing, start: Int) -> Bool {
+// Every period's books are right, and each starts with just the lots that the one before it left.
+pub spec fn is_projection(
+  balances: [Balance],
+  periods: [Period],
+  packing: Packing,
+  start: [Lot],
+) -> Bool {
   balances.size == periods.size and every at, balance in balances {
-    covers(balance, periods[at], packing)
-      and balance.opening == if at == 0 { start } else { balances[at - 1].closing }
+    is_right(balance, periods[at], packing, lots_before(at, balances, start))
   }
+}
+
+pub spec fn lots_before(at: Int, balances: [Balance], start: [Lot]) -> [Lot] {
+  if 0 < at <= balances.size { balances[at - 1].carried } else { start }
+}
+
+// Only one set of books is right for a period that starts with these lots.
+spec fn is_right(books: Balance, period: Period, packing: Packing, lots: [Lot]) -> Bool {
+  opaque
+
+  adds_up(books, period, packing, lots)
+    and never_runs_out(books.air_cases, period, packing, lots)
+    and (books.air_cases == 0 or not never_runs_out(books.air_cases - 1, period, packing, lots))
+    and carries_what_is_left(books, period, packing, lots)
 }
 
 // What's there at the start and what's flown in meet the need, with nothing made up or lost.
-spec fn covers(balance: Balance, period: Period, packing: Packing) -> Bool {
-  balance.need == period.need()
-    and balance.opening + balance.air_cases * packing.units_per_case
-      == period.need() + balance.expired + balance.closing
+spec fn adds_up(books: Balance, period: Period, packing: Packing, lots: [Lot]) -> Bool {
+  books.opening == total(lots)
+    and books.need == period.need()
+    and books.closing == total(books.carried)
+    and books.opening + books.air_cases * packing.units_per_case
+      == books.need + books.expired + books.closing
+}
+
+spec fn never_runs_out(air_cases: Int, period: Period, packing: Packing, lots: [Lot]) -> Bool {
+  every day: Day {
+    if day <= period.last_day { spare(day, air_cases, period, packing, lots) >= 0 }
+  }
+}
+
+// What would be left at the period's end, of the goods that are still good on `day`, if they had to
+// meet all of its need from that day on. Expired goods count for nothing.
+spec fn spare(day: Day, air_cases: Int, period: Period, packing: Packing, lots: [Lot]) -> Int {
+  good_on(lots, day)
+    + delivered(air_cases, packing, period.first_day, day)
+    - need_between([period], day, period.last_day)
+}
+
+// Just as much is carried over as using the oldest first leaves. It's the freshest of what there
+// was, with the same dates, and none of it has expired.
+spec fn carries_what_is_left(
+  books: Balance,
+  period: Period,
+  packing: Packing,
+  lots: [Lot],
+) -> Bool {
+  next_day = period.last_day + 1
+  (every lot in books.carried { lot.good_through >= next_day })
+    and (every day: Day {
+      if day <= next_day {
+        books.closing <= spare(day, books.air_cases, period, packing, lots)
+      }
+    })
+    and (any day: Day {
+      day <= next_day and books.closing == spare(day, books.air_cases, period, packing, lots)
+    })
+    and every day: Day {
+      if day >= next_day {
+        good_on(books.carried, day)
+          == min(books.closing, spare(day, books.air_cases, period, packing, lots))
+      }
+    }
 }
 
 fn Stock.run_period(edit self, period: Period, packing: Packing) -> Balance {
-  claim covers(result, period, packing)
-  claim result.opening == total(old @lots) and result.closing == total(@lots)
-
-  // Whatever the day, there's enough that's still good to last to the period's end.
-  claim every day: Day {
-    period.need() - period.need_through(day - 1)
-      <= good_on(old @lots, day) + result.air_cases * packing.units_per_case
-  }
-
-  // Nothing that has expired is carried into the next period.
-  claim every lot in @lots { lot.good_through > period.last_day }
+  claim is_right(result, period, packing, old @lots) and result.carried == @lots
 
   opening = @units()
   air_cases = @unmet_through([period], period.last_day).ceil_div(packing.units_per_case)
   @receive(air_cases, packing, period.first_day)
 
+  expired = @live_through(period)
+  books = Balance {
+    opening,
+    air_cases,
+    need: period.need(),
+    expired,
+    closing: @units(),
+    carried: proof_only(@lots),
+  }
+
+  prove adds_up(books, period, packing, old @lots)
+  prove never_runs_out(air_cases, period, packing, old @lots)
+  prove air_cases == 0 or not never_runs_out(air_cases - 1, period, packing, old @lots)
+  prove carries_what_is_left(books, period, packing, old @lots)
+  books
+}
+
+// Uses the period's need, throws out what has expired by its end, and returns how much that was.
+fn Stock.live_through(edit self, period: Period) -> Size {
+  proved require every day: Day {
+    need_between([period], day, period.last_day) <= good_on(@lots, day)
+  }
+
+  spec next_day = period.last_day + 1
+  claim total(old @lots) == period.need() + result + total(@lots)
+  claim every lot in @lots { lot.good_through >= next_day }
+  claim every day: Day {
+    if day <= next_day {
+      total(@lots) + need_between([period], day, period.last_day) <= good_on(old @lots, day)
+    }
+  }
+
+  claim any day: Day {
+    day <= next_day
+      and total(@lots) + need_between([period], day, period.last_day) == good_on(old @lots, day)
+  }
+
+  claim every day: Day {
+    if day >= next_day {
+      good_on(@lots, day) == min(total(@lots), good_on(old @lots, day))
+    }
+  }
+
   // The lots that end in this period go first, and the others meet the rest of its need.
   ending = @remove_ending(period.last_day)
   unmet = ending.unmet_through([period], period.last_day)
   @use(unmet)
+  prove if unmet == 0 {
+    total(@lots) + need_between([period], next_day, period.last_day) == good_on(old @lots, next_day)
+  }
 
-  expired = ending.units() - (period.need() - unmet)
-  Balance { opening, air_cases, need: period.need(), expired, closing: @units() }
+  ending.units() - (period.need() - unmet)
 }
 
 // Removes and returns the lots that won't be good after `last_day`.
 fn Stock.remove_ending(edit self, last_day: Day) -> Stock {
   claim total(@lots) + total(result.lots) == total(old @lots)
   claim every lot in @lots { lot.good_through > last_day }
-  claim every lot in result.lots { lot.good_through <= last_day }
-  claim every day: Int {
-    good_on(@lots, day) + good_on(result.lots, day) == good_on(old @lots, day)
+  claim total(@lots) == good_on(old @lots, last_day + 1)
+  claim every day: Day {
+    if day > last_day {
+      good_on(@lots, day) == good_on(old @lots, day)
+    } else {
+      good_on(result.lots, day) + total(@lots) == good_on(old @lots, day)
+    }
   }
 
   ending = @lots.filter(lot => lot.good_through <= last_day)

@@ -11,10 +11,9 @@ test "whole cases are flown when stock runs out, and the rest of one is kept" {
 
 test "a lot that expires in the middle of a month covers only the days before that" {
   var stock = Stock([Lot { units: 100, good_through: 39 }])
-  expect stock.project(months([30, 30]), tens) == [
-    Balance { opening: 100, air_cases: 0, need: 30, expired: 0, closing: 70 },
-    Balance { opening: 70, air_cases: 2, need: 30, expired: 60, closing: 0 },
-  ]
+  [first, second] = stock.project(months([30, 30]), tens) else panic("there are two months")
+  expect first is Balance { opening: 100, air_cases: 0, need: 30, expired: 0, closing: 70, .. }
+  expect second is Balance { opening: 70, air_cases: 2, need: 30, expired: 60, closing: 0, .. }
 }
 
 test "what's flown expires too" {

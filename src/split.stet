@@ -3,7 +3,10 @@
 // With nothing on the ship, cases are flown as the stock runs out. Each case that goes by sea takes
 // the place of the earliest of those after the ship's arrival, and leaves the rest as they were.
 // Only stock that outlasts the ship's goods can shift those, by changing what expires.
-import ./shelf { Balance, Day, Packing, Period, Stock, adds_up, good_on, need_through, total }
+import ./shelf {
+  Balance, Day, Lot, Packing, Period, Stock, delivered, good_on, is_projection, lots_before,
+  need_through, total,
+}
 
 pub data Demand {
   packing: Packing,
@@ -20,7 +23,8 @@ pub data Split {
   air_cases_with_no_ship: Size,  // During the year.
   most_by_sea: Size,
   sea_cases: Size,
-  year: List<Balance>,  // The first opens with the ship's cases.
+  landed: ProofOnly<List<Lot>>,  // What the ship leaves on the shelf.
+  year: List<Balance>,           // The first opens with the ship's cases.
   may_shift_flights: Bool,
 }
 
@@ -45,6 +49,7 @@ pub fn split(demand: Demand, allowed: Int) -> Split {
 
   var stock = copy left
   stock.receive(sea_cases, packing, demand.ship_day)
+  spec landed = stock.lots
   year = stock.project(demand.year, packing)
   Split {
     before,
@@ -52,6 +57,7 @@ pub fn split(demand: Demand, allowed: Int) -> Split {
     air_cases_with_no_ship,
     most_by_sea,
     sea_cases,
+    landed: proof_only(landed),
     year,
     may_shift_flights: most_by_sea > 0 and may_shift_flights(demand, left, by_air),
   }
@@ -92,10 +98,14 @@ fn used_in_time(demand: Demand, left: Stock, cases: Size) -> Size {
 // Today's stock, the ship's cases and the flights' cover every month until the following ship.
 pub spec fn meets_need(split: Split, demand: Demand) -> Bool {
   packing = demand.packing
-  left = if split.before.last() is some(last) { last.closing } else { total(demand.stock.lots) }
-  adds_up(split.before, demand.before, packing, total(demand.stock.lots))
-    and total(split.left.lots) == left
-    and adds_up(split.year, demand.year, packing, left + split.sea_cases * packing.units_per_case)
+  is_projection(split.before, demand.before, packing, demand.stock.lots)
+    and split.left.lots == lots_before(split.before.size, split.before, demand.stock.lots)
+    and is_projection(split.year, demand.year, packing, split.landed)
+    and total(split.landed) == total(split.left.lots) + split.sea_cases * packing.units_per_case
+    and every day: Day {
+      good_on(split.landed, day)
+        == good_on(split.left.lots, day) + delivered(split.sea_cases, packing, demand.ship_day, day)
+    }
 }
 
 // The need during their shelf life is enough for the ship's goods, and also for any older stock
