@@ -3,7 +3,7 @@
 // one that the ship comes in counts as two unless it comes at the start.
 import ./heated { Candidate }
 import ./shelf { Balance }
-import ./split { Demand, Split, meets_need, ships_nothing_to_expire }
+import ./split { Demand, Split, knows_most_by_sea, meets_need, ships_nothing_to_expire }
 
 pub data Goods {
   demand: Demand,
@@ -21,7 +21,14 @@ fn Goods.saving(self, planned: Split) -> Int {
 pub type Line { pub readonly goods: Goods, pub readonly split: Split }
   claim meets_need(@split, @goods.demand)
   claim ships_nothing_to_expire(@split, @goods.demand)
-  claim @split.sea_cases == 0 or @goods.saving(@split) > 0
+  claim knows_most_by_sea(@split, @goods.demand)
+  claim @split.sea_cases == 0 or is_cheaper_than_flying(@split, @goods)
+
+spec fn is_cheaper_than_flying(planned: Split, goods: Goods) -> Bool {
+  air_freight = goods.sea_freight + goods.case_saving
+  planned.sea_cases * goods.sea_freight + planned.year.sum(month => month.air_cases) * air_freight
+    < planned.air_cases_with_no_ship * air_freight
+}
 
 fn Line.new(take goods: Goods, allowed: Int) -> Line {
   claim result.goods == goods

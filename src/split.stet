@@ -5,7 +5,7 @@
 // Only stock that outlasts the ship's goods can shift those, by changing what expires.
 import ./shelf {
   Balance, Day, Lot, Packing, Period, Stock, delivered, good_on, is_projection, lots_before,
-  need_through, total,
+  need_between, total,
 }
 
 pub data Demand {
@@ -19,8 +19,9 @@ pub data Demand {
 
 pub data Split {
   before: List<Balance>,
-  left: Stock,                   // What the ship finds.
-  air_cases_with_no_ship: Size,  // During the year.
+  left: Stock,                             // What the ship finds.
+  with_no_ship: ProofOnly<List<Balance>>,  // The year, if everything is flown.
+  air_cases_with_no_ship: Size,            // During the year.
   most_by_sea: Size,
   sea_cases: Size,
   landed: ProofOnly<List<Lot>>,  // What the ship leaves on the shelf.
@@ -38,6 +39,7 @@ pub fn split(demand: Demand, allowed: Int) -> Split {
   claim result.sea_cases == min(allowed, result.most_by_sea)
   claim meets_need(result, demand)
   claim ships_nothing_to_expire(result, demand)
+  claim knows_most_by_sea(result, demand)
 
   packing = demand.packing
   var left = demand.stock
@@ -54,6 +56,7 @@ pub fn split(demand: Demand, allowed: Int) -> Split {
   Split {
     before,
     left,
+    with_no_ship: proof_only(by_air),
     air_cases_with_no_ship,
     most_by_sea,
     sea_cases,
@@ -64,6 +67,8 @@ pub fn split(demand: Demand, allowed: Int) -> Split {
 }
 
 fn year_by_air(demand: Demand, left: Stock) -> List<Balance> {
+  claim is_projection(result, demand.year, demand.packing, left.lots)
+
   var stock = copy left
   stock.project(demand.year, demand.packing)
 }
@@ -81,11 +86,8 @@ fn may_shift_flights(demand: Demand, left: Stock, by_air: [Balance]) -> Bool {
 // The last may be finished after the following ship has come.
 fn used_in_time(demand: Demand, left: Stock, cases: Size) -> Size {
   claim result <= cases
-  claim result == 0
-    or demand.packing.shelf_life_days is none
-    or result * demand.packing.units_per_case
-        + good_on(left.lots, demand.packing.good_through(demand.ship_day))
-      <= need_through(demand.year + demand.later, demand.packing.good_through(demand.ship_day))
+  claim every fewer in 1..=result { can_use_up(fewer, left.lots, demand) }
+  claim result == cases or not can_use_up(result + 1, left.lots, demand)
 
   packing = demand.packing
   if packing.shelf_life_days is none { return cases }
@@ -108,13 +110,28 @@ pub spec fn meets_need(split: Split, demand: Demand) -> Bool {
     }
 }
 
-// The need during their shelf life is enough for the ship's goods, and also for any older stock
-// that will keep as long as they do.
 pub spec fn ships_nothing_to_expire(split: Split, demand: Demand) -> Bool {
+  split.sea_cases == 0 or can_use_up(split.sea_cases, split.left.lots, demand)
+}
+
+// From some day until they expire, there's enough need for these cases and for all of the older
+// stock that's still good on that day. Flights bring nothing older, so they don't get in the way.
+spec fn can_use_up(cases: Int, left: [Lot], demand: Demand) -> Bool {
   shelf_life = demand.packing.shelf_life_days else return true
   last_good_day = demand.ship_day + shelf_life - 1
-  shipped = split.sea_cases * demand.packing.units_per_case
-  shipped == 0
-    or shipped + good_on(split.left.lots, last_good_day)
-      <= need_through(demand.year + demand.later, last_good_day)
+  any day: Day {
+    day <= last_good_day
+      and cases * demand.packing.units_per_case + good_on(left, day)
+        <= need_between(demand.year + demand.later, day, last_good_day)
+  }
+}
+
+// The limit is all of the cases that would otherwise be flown, unless one more couldn't be used up.
+pub spec fn knows_most_by_sea(split: Split, demand: Demand) -> Bool {
+  flown = split.with_no_ship.sum(balance => balance.air_cases)
+  is_projection(split.with_no_ship, demand.year, demand.packing, split.left.lots)
+    and split.air_cases_with_no_ship == flown
+    and split.sea_cases <= split.most_by_sea <= flown
+    and (split.most_by_sea == flown
+      or not can_use_up(split.most_by_sea + 1, split.left.lots, demand))
 }
