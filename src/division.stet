@@ -101,13 +101,18 @@ pub data TooLittleSpace { month: Size, volume: Int }
 
 pub fn divide(all: [Goods], space: Size, ship_month: Size, months: Size) -> Division {
   require ship_month < months
+  require all.all(goods => {
+    goods.demand.before.size == ship_month and goods.demand.year.size == months - ship_month
+  })
 
   claim if succeeds {
     result.lines.size == all.size and every at, line in result.lines { line.goods == all[at] }
   }
 
   claim if succeeds {
-    every month in 0..months { result.lines.sum(line => room_taken(line, month)) <= space }
+    result.heated_volumes.size == months and every month, volume in result.heated_volumes {
+      volume == result.lines.sum(line => room_taken(line, month)) and volume <= space
+    }
   }
 
   by_air = all.map(goods => Line(goods, 0))

@@ -43,6 +43,10 @@ pub data Cargo { supply_id: Int, name: Text, cases: Int, freight: Money }
 
 // Fails with 409 if the goods that must not freeze can't be made to fit.
 pub fn build(stock: Inventory) -> Order {
+  claim if succeeds {
+    every month in result.calendar { month.heated_litres <= stock.station.heated_litres }
+  }
+
   (today, ship) = (stock.today.day_number(), stock.station.ship_on.day_number())
   before = months.between(today, ship, [0; 12])
   periods = before + months.between(ship, stock.station.following_ship_on.day_number(), [0; 12])
@@ -82,6 +86,12 @@ pub fn build(stock: Inventory) -> Order {
 }
 
 fn goods(item: Item, today: Date, station: Station) -> Goods {
+  claim is_demand_for(result.demand, item, today, station)
+  claim result.must_not_freeze == item.details.must_not_freeze
+    and result.case_volume == item.details.case_litres.units
+    and result.sea_freight == item.details.sea_freight.units
+    and result.sea_freight + result.case_saving == item.details.air_freight.units
+
   // Use after the following ship only matters for telling whether this one's goods will expire.
   expired_on = station.ship_on.plus_days(item.details.shelf_life_days else 0)
     else panic("the ship comes long before the calendar ends")
@@ -99,6 +109,19 @@ fn goods(item: Item, today: Date, station: Station) -> Goods {
     case_saving: item.details.air_freight.units - item.details.sea_freight.units,
     sea_freight: item.details.sea_freight.units,
   }
+}
+
+// The months run on from today, through both ships, until the first one's goods have expired.
+spec fn is_demand_for(demand: Demand, item: Item, today: Date, station: Station) -> Bool {
+  (ship, following) = (station.ship_on.day_number(), station.following_ship_on.day_number())
+  (by_month, shelf_life) = (item.forecast.by_month, item.details.shelf_life_days)
+  demand.stock == item.stock
+    and demand.packing.units_per_case == item.details.units_per_case
+    and demand.packing.shelf_life_days == shelf_life
+    and demand.ship_day == ship
+    and months.is_calendar(demand.before, today.day_number(), ship, by_month)
+    and months.is_calendar(demand.year, ship, following, by_month)
+    and months.is_calendar(demand.later, following, ship + (shelf_life else 0), by_month)
 }
 
 fn too_little_space(on: Date, volume: Int) -> error.Error {
