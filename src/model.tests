@@ -1,5 +1,6 @@
-// A slow, plain model of one supply's shelf, which goes a day and a unit at a time on the real
-// calendar. It's written from SPEC.md and NOTES.md, and must share no code with the projection.
+// Slow, plain models of one supply's shelf and forecast. The shelf goes a day and a unit at a time
+// on the real calendar. They're written from SPEC.md and NOTES.md, and must share no code with the
+// program.
 import time { Date }
 
 pub data Thing { good_through: Date, came_by_sea: Bool = false }
@@ -109,4 +110,45 @@ fn Shelf.pass(edit self, supply: Supply, day: Date) {
     _ = @things.remove(0)
     @expired += 1
   }
+}
+
+// ## The forecast
+
+pub data Use { on: Date, units: Int }
+
+// Returns each calendar month's need from January, and how many months are on record.
+pub fn forecast(received_on: [Date], uses: [Use], estimate: Int?, today: Date) -> (List<Int>, Int) {
+  var on_record = List<(Int, Int)>()
+  for year in today.year - 3..=today.year {
+    for month in 1..=12 {
+      first_day = Date { year, month, day: 1 }
+      is_recent = 1 <= month_number(today) - month_number(first_day) <= 36
+      had_stock = received_on.any(day => not day.is_after(first_day))
+      had_use = uses.any(use => month_number(use.on) <= month_number(first_day))
+      if is_recent and had_stock and had_use {
+        used = uses.filter(use => month_number(use.on) == month_number(first_day))
+        on_record.push((month, used.sum(use => use.units)))
+      }
+    }
+  }
+
+  by_month = List.filled_by(12, at => {
+    same = on_record.filter(entry => entry.0 == at + 1)
+    if same.is_empty() {
+      estimate else least_that_covers(on_record)
+    } else {
+      least_that_covers(same)
+    }
+  })
+
+  (by_month, on_record.size)
+}
+
+fn month_number(date: Date) -> Int { date.year * 12 + date.month }
+
+// Returns the least monthly amount that would have covered all of these months' use.
+fn least_that_covers(months: [(Int, Int)]) -> Int {
+  var amount = 0
+  while amount * months.size < months.sum(entry => entry.1) { amount += 1 }
+  amount
 }

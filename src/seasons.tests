@@ -1,3 +1,5 @@
+import ./model { Use, after }
+
 fn date(text: Str) -> Date { Date.parse(text) else panic("that's a date") }
 
 // The first entry is the first use.
@@ -35,3 +37,49 @@ test "the months between an old receipt and the first recorded use aren't taken 
 
 expect forecast(none, 7, today) == Forecast { basis: :estimate, by_month: [7; 12] }
 expect forecast(none, none, today) == Forecast { basis: :nothing, by_month: [0; 12] }
+
+// ## Against a plain model
+
+type Amount = Int where 1 <= it <= 50
+type Shift = Int where 0 <= it <= 500
+
+// Some months before today, and a day of that month. The first and last days are the edges.
+data Past { months_ago: MonthsAgo, day: DayInMonth }
+type MonthsAgo = Int where 0 <= it <= 40
+
+table DayInMonth | number: Int {
+  first          | 1
+  second         | 2
+  middle         | 15
+  last           | 31
+}
+
+fn Past.date(self, now: Date) -> Date {
+  (now.plus_months(-@months_ago) else panic("that's a date")).with_day(@day.number)
+}
+
+test "the forecast agrees with a plain one" (
+  shift: Shift,
+  received: Past,
+  used: List<(Past, Amount)>,
+  estimate: Amount?,
+) {
+  now = after(today, shift)
+  uses = used.map(((when, units)) => Use { on: when.date(now), units })
+  receipts = uses.map(use => use.on) + [received.date(now)]
+
+  var known: History? = none
+  if uses.min_by(use => use.on) is some(first) {
+    var totals = Map<YearMonth, MonthlyUse>()
+    for use in uses { totals.get_or_insert(use.on.year_month(), 0) += use.units }
+    first_received_on = receipts.min() else panic("there's a receipt")
+    known = History { first_received_on, first_used_on: first.on, used: totals }
+  }
+
+  (by_month, months_on_record) = model.forecast(receipts, uses, estimate, now)
+  made = forecast(known, estimate, now)
+  expect made.by_month.map(need => Int(need)) == by_month
+  expect (made.basis is :history) == (months_on_record >= 12)
+  expect (made.basis is :part_of_a_year) == (1 <= months_on_record < 12)
+  expect (made.basis is :nothing) == (months_on_record == 0 and estimate is none)
+}
