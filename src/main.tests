@@ -1,11 +1,15 @@
 // These tests run the real server beside an empty database, on a simulated network and clock.
 // The clock starts on 2027-03-01.
 import keys { FakeKeys }
+import random
 import tasks
+import time { Date }
 import server/access_test { Customer }
 import server/db { Schema }
 import server/scenarios { Reply, TestClient, anonymous, as_user, day, kill, start, wait }
 import server/test_db
+import ./books { Books, Receipt, Removal }
+import ./picking { Reason }
 
 with scenarios
 
@@ -446,6 +450,95 @@ test "a saved order stays as it was, through new records and a restart" {
     start([])
     expect ann.get("/order").body != drafted and ann.get("/orders/{id}").body == drafted
     expect ann.get("/orders").int_at("items.size") == 1 and ann.get("/orders/99").status() == 404
+  })
+}
+
+// ## Against a plain list of records
+
+const first_day = Date { year: 2027, month: 3, day: 1 }
+
+// These are few, so that records often fall on one day, and lie at the edges of the history.
+const past_days: [Str; 9] = [
+  "2024-02-29", "2024-03-01", "2025-12-31", "2026-01-01", "2026-01-02", "2026-03-31", "2027-01-01",
+  "2027-02-28", "2027-03-01",
+]
+
+fn pick_day(edit rng: random.Rng) -> Date {
+  Date.parse(past_days[rng.below(past_days.size)]) else panic("that's a date")
+}
+
+fn receive_any(edit kept: Books, edit rng: random.Rng, supply_id: Int) {
+  (on, units) = (pick_day(edit rng), 1 + rng.below(40))
+  expires_on = if rng.below(3) == 0 { none } else { some(pick_day(edit rng)) }
+  expiry: Text? = expires_on.map(date => "{date}")
+  id = receive(admin(), supply_id, "{on}", units, expiry).int_at("id")
+  kept.receipts.push(Receipt { id, supply_id, on, expires_on, units })
+}
+
+fn remove_any(edit kept: Books, edit rng: random.Rng, supply_id: Int) {
+  reason = [Reason.used, :used, :used, :expired, :lost][rng.below(5)]
+  (on, units) = (pick_day(edit rng), 1 + rng.below(20))
+  reply = remove(admin(), supply_id, reason.name, "{on}", units)
+  sources = kept.sources(supply_id, reason, on)
+  if sources.size < units {
+    expect reply.text_at("code") == "not_in_stock"
+    return
+  }
+
+  id = reply.int_at("id")
+  kept.removals.push(Removal { id, supply_id, reason, on, sources: sources[..units] })
+}
+
+fn undo_any_receipt(edit kept: Books, edit rng: random.Rng) {
+  if kept.receipts.is_empty() { return }
+  at = rng.below(kept.receipts.size)
+  is_whole = kept.remaining(kept.receipts[at]) == kept.receipts[at].units
+  status = admin().delete("/receipts/{kept.receipts[at].id}").status()
+  expect status == if is_whole { 204 } else { 409 }
+  if is_whole { _ = kept.receipts.remove(at) }
+}
+
+fn undo_any_removal(edit kept: Books, edit rng: random.Rng) {
+  if kept.removals.is_empty() { return }
+  removal = kept.removals.remove(rng.below(kept.removals.size))
+  expect admin().delete("/removals/{removal.id}").status() == 204
+}
+
+fn compare_books(kept: Books, ids: [Int]) {
+  outlook = admin().get("/outlook")
+  for at, id in ids {
+    (stock, lots) = (admin().get("/supplies/{id}/stock"), kept.open_lots(id))
+    expect stock.int_at("lots.size") == lots.size
+    for nth, lot in lots {
+      expect stock.int_at("lots.{nth}.id") == lot.id
+      expect stock.int_at("lots.{nth}.remaining") == kept.remaining(lot)
+    }
+
+    by_month = kept.forecast(id, first_day)
+    expect admin().get("/supplies/{id}/forecast").json_at("by_month") == json.encode(by_month)
+    expect stock.int_at("usable") == kept.usable(id, first_day)
+    expect outlook.int_at("supplies.{at}.on_hand") == kept.usable(id, first_day)
+    expect outlook.int_at("supplies.{at}.to_use") == by_month.sum()
+  }
+}
+
+test "the stock, the forecast and the outlook agree with a plain list of records" (seed: u32) {
+  set_time_limit(120s)
+  with_server(() => {
+    ids = [add_supply(gloves), add_supply(gloves.replace("Gloves", "Masks"))]
+    _ = set_station(1000, "2028-03-01")
+    var kept = Books {}, rng = random.new(seed)
+    for step in 1..=60 {
+      supply_id = ids[rng.below(2)]
+      match rng.below(10) {
+        0..=2 => receive_any(edit kept, edit rng, supply_id)
+        3 => undo_any_receipt(edit kept, edit rng)
+        4 => undo_any_removal(edit kept, edit rng)
+        else => remove_any(edit kept, edit rng, supply_id)
+      }
+
+      if step % 20 == 0 { compare_books(kept, ids) }
+    }
   })
 }
 

@@ -37,6 +37,16 @@ pub fn pick(lots: [Lot], reason: Reason, on: Date, units: Units) -> List<Int>? {
     }
   }
 
+  // Nothing leaves before it came, or is written off while it's still good.
+  claim if result is some(taken) {
+    every at, lot in lots {
+      if taken[at] > 0 {
+        lot.received_on <= on
+          and (reason is not :expired or (lot.expires_on is some(last_day) and last_day <= on))
+      }
+    }
+  }
+
   var taken = List<Int>(), wanted: Int = units
   for at, lot in lots {
     invariant taken.size == at and taken.sum() + wanted == units
