@@ -61,7 +61,8 @@ The order
 
 Limits
 
-- 2,000 supplies, and 100 lots of each with anything left.
+- 2,000 supplies, and 100 lots of each with anything left. Undoing a removal is refused if it would
+  reopen more.
 - A million units in a case, in a record, or in one month's use of a supply.
 - A shelf life of 31 to 3,660 days, since flights are monthly.
 - A case of up to 10,000 litres, with freight of up to 100,000, and a million litres of heated space.

@@ -22,6 +22,11 @@ import ./station
 import ./supplies
 
 fn add_routes(edit router: http.Router<Text>) {
+  // Strangers can only ask whether the server is up.
+  claim before http.Router.adds(_, route, _) {
+    route.entry is :credential | :staff or route.text == "GET /healthz"
+  }
+
   accounts.add_routes(edit router)
   supplies.add_routes(edit router)
   receipts.add_routes(edit router)

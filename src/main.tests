@@ -251,6 +251,51 @@ test "a removal that two people undo at once is put back once" {
   })
 }
 
+test "a receipt that's undone just as it's used goes one way or the other" {
+  with_server(() => {
+    (ann, id) = (add_nurse("ann"), add_supply(gloves))
+    receipt = receive(admin(), id, "2026-08-15", 100).int_at("id")
+    statuses = simulate(only: [], () => tasks.map_index(2, i => {
+      if i == 0 {
+        admin().delete("/receipts/{receipt}").status()
+      } else {
+        remove(ann, id, "used", "2027-03-01", 30).status()
+      }
+    }))
+
+    expect (statuses, usable(id)) is ([204, 409], 0) | ([409, 201], 70)
+  })
+}
+
+test "a receipt or an undoing that's sent again counts once" {
+  with_server(() => {
+    (ann, id) = (add_nurse("ann"), add_supply(gloves))
+    receiver = ann.with_header("idempotency-key", "receive")
+    _ = tasks.map_index(2, _ => receive(receiver, id, "2026-08-15", 100))
+    expect receive(receiver, id, "2026-08-15", 100).status() == 201 and usable(id) == 100
+
+    removal = remove(ann, id, "used", "2027-03-01", 30).int_at("id")
+    undoer = ann.with_header("idempotency-key", "undo")
+    for _ in 0..2 { expect undoer.delete("/removals/{removal}").status() == 204 }
+    expect usable(id) == 100
+  })
+}
+
+test "undoing a removal can't open more lots than a supply may have" {
+  with_server(() => {
+    id = add_supply(gloves)
+    _ = receive(admin(), id, "2026-08-15", 1)
+    removal = remove(admin(), id, "used", "2027-03-01", 1).int_at("id")
+    for _ in 0..100 { expect receive(admin(), id, "2026-08-15", 1).status() == 201 }
+    expect receive(admin(), id, "2026-08-15", 1).text_at("code") == "too_many_lots"
+    expect admin().delete("/removals/{removal}").text_at("code") == "too_many_lots"
+    expect usable(id) == 100
+
+    _ = remove(admin(), id, "lost", "2027-03-01", 1)
+    expect admin().delete("/removals/{removal}").status() == 204 and usable(id) == 100
+  })
+}
+
 // ## Forecasts
 
 test "the forecast comes from use, and not from what expired or was lost" {
@@ -432,6 +477,18 @@ test "a station with no supplies, whose ship comes today, gets an empty order" {
     _ = set_station(0, "2027-03-01")
     shown = admin().get("/order")
     expect shown.int_at("supplies.size") == 0 and shown.int_at("calendar.size") == 12
+  })
+}
+
+test "records at the ends of the calendar don't stop an order" {
+  with_server(() => {
+    (id, _) = (add_estimated(saline, 10), set_station(1000, "2027-08-01"))
+
+    // There's no year 0.
+    expect receive(admin(), id, "0000-01-01", 1, "9999-12-31").status() == 400
+    expect receive(admin(), id, "0001-01-01", 21, "9999-12-31").status() == 201
+    expect remove(admin(), id, "used", "0001-01-01", 1).status() == 201
+    expect admin().get("/order").int_at("supplies.0.units_left_at_ship") == 20
   })
 }
 

@@ -58,23 +58,26 @@ fn add_receipt(user: SignedIn<Text>, edit tx: Tx, id: Int, new: NewReceipt) -> C
     _ = error.check_field("expires_on", new.expires_on, "is needed, since this supply expires")
   }
 
-  open_lots = row.required(
-    tx.one<Int>(
-      "select count(*) from {access.receipts(user)} where supply_id = {id} and remaining > 0"
-    )
-  )
-  if open_lots >= max_open_lots {
-    fail error.conflict("Use up or write off some of its lots first.", code: "too_many_lots")
-  }
-
-  Created(row.required(tx.execute_one<Receipt>("""
+  receipt = row.required(tx.execute_one<Receipt>("""
     insert into {access.receipts(user)}
       (supply_id, via, received_on, units, remaining, expires_on, freight_paid, recorded_by)
     values
       ({id}, {new.via}, {new.on}, {new.units}, {new.units}, {new.expires_on}, {new.freight_paid},
        {access.account_id(user)})
     returning *
-    """)))
+    """))
+  check_open_lots(user, edit tx, id)
+  Created(receipt)
+}
+
+// Call this after a change that may open a lot. It fails with 409, which undoes that change.
+pub fn check_open_lots(user: SignedIn<Text>, edit tx: Tx, supply_id: Int) {
+  open_lots = row.required(tx.one<Int>("""
+    select count(*) from {access.receipts(user)} where supply_id = {supply_id} and remaining > 0
+    """))
+  if open_lots > max_open_lots {
+    fail error.conflict("Use up or write off some of its lots first.", code: "too_many_lots")
+  }
 }
 
 fn undo_receipt(user: SignedIn<Text>, edit tx: Tx, id: Int) {

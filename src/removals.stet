@@ -12,6 +12,7 @@ import ./access
 import ./amounts { Units }
 import ./dates
 import ./picking { Reason }
+import ./receipts
 import ./supplies
 
 pub fn add_routes(edit router: http.Router<Text>) {
@@ -102,6 +103,7 @@ fn undo_removal(user: SignedIn<Text>, edit tx: Tx, id: Int) {
       """)
   }
 
+  receipts.check_open_lots(user, edit tx, removal.supply_id)
   tx.delete(access.removals(user), removal)
 }
 
