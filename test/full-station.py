@@ -1,7 +1,8 @@
 #!/usr/bin/env python3
 """Fills the built server's catalogue, asks for the longest order, and lives through it day by day.
 
-The check uses only what the API says, and none of the server's own projections."""
+It works out the forecast and the flights itself. From the server it takes only the lots on hand and
+the cases by sea. Its dates follow the real clock, so src/order.tests tries other days of the year."""
 import calendar
 import http.client
 import json
@@ -9,8 +10,11 @@ import os
 import random
 import subprocess
 import time
+from collections import Counter
 from datetime import date, datetime, timedelta, timezone
 from decimal import Decimal
+from functools import cache
+from itertools import groupby
 
 TOKEN = "a token for this script"
 DAY = timedelta(days=1)
@@ -68,64 +72,163 @@ def fill():
     assert receive(supplies[0], today, 5, ship, status=[409])["code"] == "too_many_lots"
 
     for supply in supplies[1:40]:
-        receive(supply, today - 400 * DAY, 4000, today + rng.randint(-10, 1500) * DAY)
-        for days_ago in range(20, 400, 30):
+        supply["first_received_on"] = today - rng.choice([100, 400, 1200]) * DAY
+        supply["used"] = Counter()
+        receive(supply, supply["first_received_on"], 9000, today + rng.randint(-10, 1500) * DAY)
+        for days_ago in range(20, (today - supply["first_received_on"]).days, 30):
             use = {"reason": "used", "on": today - days_ago * DAY, "units": rng.randint(1, 200)}
             call("POST", f"/supplies/{supply['id']}/removals", use)
+            supply["used"][month_number(use["on"])] += use["units"]
+
+    # Whatever today is, some lots expire in the months that today and the ships cut.
+    for supply in supplies[40:240]:
+        for cut in (today, ship, following_ship):
+            receive(supply, today, rng.randint(1, 60), cut + rng.randint(-15, 15) * DAY)
     return supplies
 
 
-def need_on(day, by_month):
-    need, days = by_month[day.month - 1], calendar.monthrange(day.year, day.month)[1]
-    return need * day.day // days - need * (day.day - 1) // days
+def month_number(day):
+    return day.year * 12 + day.month - 1
 
 
-def live_through(supply, sea_cases, flights, start):
-    """Checks that the need is met. Returns the cases on the shelf on the day of each flight."""
-    by_month = call("GET", f"/supplies/{supply['id']}/forecast")["by_month"]
-    per_case, life = supply["units_per_case"], supply.get("shelf_life_days")
-    lots = [
-        {"until": date.fromisoformat(lot["expires_on"]), "units": lot["remaining"], "sea": False}
-        for lot in call("GET", f"/supplies/{supply['id']}/stock")["lots"]
+def ceil_div(amount, size):
+    return -(-amount // size)
+
+
+def forecast(supply, start):
+    by_month = [supply["estimated_monthly_use"]] * 12
+    if "used" in supply:
+        first = max(month_number(supply["first_received_on"] - DAY) + 1, min(supply["used"]))
+        on_record = range(max(first, month_number(start) - 36), month_number(start))
+        for month in range(12):
+            if amounts := [supply["used"][each] for each in on_record if each % 12 == month]:
+                by_month[month] = ceil_div(sum(amounts), len(amounts))
+    return by_month
+
+
+@cache
+def daily_needs(year, month, need):
+    days = calendar.monthrange(year, month)[1]
+    return [need * (day + 1) // days - need * day // days for day in range(days)]
+
+
+def months(start, end):
+    """Returns the days from `start` until `end`, in a list for each month."""
+    days = (start + at * DAY for at in range((end - start).days))
+    return [list(group) for _, group in groupby(days, month_number)]
+
+
+class Shelf:
+    """Each lot is [last good day, units, came by sea], and the first to expire is first."""
+
+    def __init__(self, supply, by_month, lots):
+        self.supply, self.by_month, self.lots = supply, by_month, [list(lot) for lot in lots]
+        self.needed = self.unmet = self.expired = 0
+
+    def copy(self):
+        return Shelf(self.supply, self.by_month, self.lots)
+
+    def units(self):
+        return sum(units for _, units, _ in self.lots)
+
+    def receive(self, cases, day, by_sea=False):
+        life = self.supply.get("shelf_life_days")
+        until = day + (life - 1) * DAY if life else date.max
+        if cases:
+            self.lots.append([until, cases * self.supply["units_per_case"], by_sea])
+            self.lots.sort(key=lambda lot: lot[0])
+
+    def use(self, days):
+        lots = self.lots
+        needs = daily_needs(days[0].year, days[0].month, self.by_month[days[0].month - 1])
+        for day in days:
+            need = needs[day.day - 1]
+            self.needed += need
+            while need and lots:
+                used = min(need, lots[0][1])
+                lots[0][1] -= used
+                need -= used
+                if lots[0][1] == 0:
+                    del lots[0]
+            self.unmet += need
+            while lots and lots[0][0] <= day:
+                _, units, by_sea = lots.pop(0)
+                assert not by_sea, ("expired", day, self.supply)
+                self.expired += units
+
+    def live_through(self, months):
+        """Returns the fewest cases that each month's flight needs, and the cases then held."""
+        per_case, flown, held = self.supply["units_per_case"], [], []
+        for days in months:
+            trial = self.copy()
+            trial.use(days)
+            flown.append(ceil_div(trial.unmet, per_case))
+            self.receive(flown[-1], days[0])
+            held.append(ceil_div(self.units(), per_case))
+            self.use(days)
+        assert self.unmet == 0, ("ran out", self.supply)
+        return flown, held
+
+
+def check_outlook(shelf, before, shown):
+    """Lives until the ship, and returns what `live_through` does."""
+    on_hand = shelf.units()
+    flown, held = shelf.live_through(before)
+    expected = {
+        "on_hand": on_hand,
+        "to_fly": sum(flown) * shelf.supply["units_per_case"],
+        "to_use": shelf.needed,
+        "to_expire": shelf.expired,
+        "left": shelf.units(),
+        "first_flight_on": next((str(days[0]) for days, n in zip(before, flown) if n), None),
+    }
+    assert {name: shown.get(name) for name in expected} == expected, (shown, expected)
+    return flown, held
+
+
+def check(supplies, outlook, order, space):
+    start = date.fromisoformat(order["made_on"])
+    before, year = months(start, ship), months(ship, following_ship)
+    later = months(following_ship, ship + 3660 * DAY)
+    shown_months = order["calendar"]
+    assert [(month["from"], month["through"]) for month in shown_months] == [
+        (str(days[0]), str(days[-1])) for days in before + year
     ]
 
-    held, day = {}, start
-    while day < following_ship or (life and any(lot["sea"] for lot in lots)):
-        assert not any(lot["sea"] and lot["until"] < day for lot in lots), ("expired", supply)
-        lots = [lot for lot in lots if lot["until"] >= day]
-        if day in flights:
-            until = day + (life - 1) * DAY if life else date.max
-            if day == ship and sea_cases:
-                lots.append({"until": until, "units": sea_cases * per_case, "sea": True})
-            cases = flights[day].get(supply["id"], 0)
-            lots.append({"until": until, "units": cases * per_case, "sea": False})
-            lots.sort(key=lambda lot: lot["until"])
-            held[day] = -(-sum(lot["units"] for lot in lots) // per_case)
+    flights = [{cargo["supply_id"]: cargo for cargo in month["flight"]} for month in shown_months]
+    litres = [0] * len(flights)
+    sea_freight = air_freight = freight_with_no_ship = 0
+    for supply, shown, line in zip(supplies, outlook["supplies"], order["supplies"], strict=True):
+        lots = call("GET", f"/supplies/{supply['id']}/stock")["lots"]
+        lots = [(date.fromisoformat(lot["expires_on"]), lot["remaining"], False) for lot in lots]
+        shelf = Shelf(supply, forecast(supply, start), [lot for lot in lots if lot[0] >= start])
+        flown_before, held_before = check_outlook(shelf, before, shown)
+        assert line["units_left_at_ship"] == shelf.units(), line
+        flown_with_no_ship, _ = shelf.copy().live_through(year)
 
-        need = need_on(day, by_month)
-        for lot in lots:
-            used = min(need, lot["units"])
-            lot["units"] -= used
-            need -= used
-        assert need == 0 or day >= following_ship, ("ran out", day, supply)
-        lots = [lot for lot in lots if lot["units"]]
-        day += DAY
-    return held
+        shelf = shelf.copy()
+        shelf.receive(line["sea_cases"], ship, by_sea=True)
+        flown, held = shelf.live_through(year)
+        assert line["units_needed_in_year"] == shelf.needed, line
+        assert line["air_cases_before_ship"] == sum(flown_before), line
+        assert line["air_cases_after_ship"] == sum(flown), line
+        for days in later:
+            if supply.get("shelf_life_days") and any(by_sea for _, _, by_sea in shelf.lots):
+                shelf.use(days)
 
+        for month, (cases, cases_held) in enumerate(zip(flown_before + flown, held_before + held)):
+            cargo = flights[month].get(supply["id"], {"cases": 0, "freight": 0})
+            assert (cargo["cases"], cargo["freight"]) == (cases, cases * supply["air_freight"]), line
+            litres[month] += cases_held * supply["case_litres"] * supply["must_not_freeze"]
 
-def check(supplies, order, space):
-    flights = {
-        date.fromisoformat(month["from"]): {c["supply_id"]: c["cases"] for c in month["flight"]}
-        for month in order["calendar"]
-    }
-    litres = dict.fromkeys(flights, 0)
-    for supply, line in zip(supplies, order["supplies"], strict=True):
-        held = live_through(supply, line["sea_cases"], flights, date.fromisoformat(order["made_on"]))
-        for day, cases in held.items():
-            litres[day] += cases * supply["case_litres"] * supply["must_not_freeze"]
+        sea_freight += line["sea_cases"] * supply["sea_freight"]
+        air_freight += sum(flown_before + flown) * supply["air_freight"]
+        freight_with_no_ship += sum(flown_before + flown_with_no_ship) * supply["air_freight"]
 
-    assert space - 20 < max(litres.values()) <= space
-    assert list(litres.values()) == [month["heated_litres"] for month in order["calendar"]]
+    assert space - 20 < max(litres) <= space
+    assert litres == [month["heated_litres"] for month in shown_months]
+    assert (order["sea_freight"], order["air_freight"]) == (sea_freight, air_freight)
+    assert order["freight_saved"] == freight_with_no_ship - sea_freight - air_freight
 
 
 server = subprocess.Popen([os.environ["PROGRAM"]], env={**os.environ, "ADMIN_TOKEN": TOKEN})
@@ -135,12 +238,14 @@ try:
     space = 1_000_000
     call("PUT", "/station",
          {"heated_litres": space, "ship_on": ship, "following_ship_on": following_ship})
-    assert len(call("GET", "/outlook")["supplies"]) == 2000
+    outlook = call("GET", "/outlook")
 
     began = time.monotonic()
     order = call("GET", f"/orders/{call('POST', '/orders')['id']}")
     print(f"The order took {time.monotonic() - began:.1f} s.")
-    check(supplies, order, space)
+    if outlook["today"] != order["made_on"]:  # Midnight came between them.
+        outlook = call("GET", "/outlook")
+    check(supplies, outlook, order, space)
 finally:
     server.terminate()
     server.wait()
