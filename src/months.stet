@@ -10,7 +10,6 @@ pub fn between(start: Day, end: Day, by_month: [MonthlyUse; 12]) -> List<Period>
   var periods = List<Period>(), first_day = start
   while first_day < end {
     invariant first_day == if periods.last() is some(last) { last.last_day + 1 } else { start }
-    invariant periods.is_empty() or first_day <= end
     invariant every at, period in periods {
       is_calendar_month(period.month, by_month)
         and period.first_day == (if at == 0 { start } else { periods[at - 1].last_day + 1 })

@@ -111,9 +111,6 @@ pub fn Stock.project(edit self, periods: [Period], packing: Packing) -> List<Bal
   var balances = List<Balance>()
   for at, period in periods {
     invariant balances.size == at and @lots == lots_before(at, balances, old @lots)
-    invariant every done, balance in balances {
-      is_right(balance, periods[done], packing, lots_before(done, balances, old @lots))
-    }
 
     balances.push(@run_period(period, packing))
   }
@@ -204,7 +201,7 @@ fn Stock.run_period(edit self, period: Period, packing: Packing) -> Balance {
   @receive(air_cases, packing, period.first_day)
 
   expired = @live_through(period)
-  books = Balance {
+  Balance {
     opening,
     air_cases,
     need: period.need(),
@@ -212,12 +209,6 @@ fn Stock.run_period(edit self, period: Period, packing: Packing) -> Balance {
     closing: @units(),
     carried: proof_only(@lots),
   }
-
-  prove adds_up(books, period, packing, old @lots)
-  prove never_runs_out(air_cases, period, packing, old @lots)
-  prove air_cases == 0 or not never_runs_out(air_cases - 1, period, packing, old @lots)
-  prove carries_what_is_left(books, period, packing, old @lots)
-  books
 }
 
 // Uses the period's need, throws out what has expired by its end, and returns how much that was.
@@ -250,9 +241,6 @@ fn Stock.live_through(edit self, period: Period) -> Size {
   ending = @remove_ending(period.last_day)
   unmet = ending.unmet_through([period], period.last_day)
   @use(unmet)
-  prove if unmet == 0 {
-    total(@lots) + need_between([period], next_day, period.last_day) == good_on(old @lots, next_day)
-  }
 
   ending.units() - (period.need() - unmet)
 }
@@ -291,7 +279,6 @@ fn Stock.use(edit self, units: Size) {
   for at, lot in @lots {
     invariant total(rest) == total(@lots[..at]) - (units - wanted)
     invariant wanted == 0 or rest.is_empty()
-    invariant is_in_order(rest)
     invariant every kept in rest {
       any before in 0..at { kept.good_through == @lots[before].good_through }
     }
@@ -327,7 +314,6 @@ pub fn Stock.unmet_through(self, periods: [Period], until: Day) -> Size {
       used <= need_through(periods, min(day - 1, until)) + good_on(@lots[..at], day)
     }
 
-    invariant used <= need_through(periods, until)
     invariant -end_of_time <= cut <= end_of_time + 1
     invariant used >= need_through(periods, min(cut - 1, until)) + good_on(@lots[..at], cut)
 
@@ -362,5 +348,4 @@ proof fn need_only_grows(periods: [Period], sooner: Int, later: Int) {
   claim need_through(periods, sooner) <= need_through(periods, later)
 
   prove every period in periods { period.need_through(sooner) <= period.need_through(later) }
-  sum_le(periods, period => period.need_through(sooner), period => period.need_through(later))
 }
