@@ -132,6 +132,12 @@ fn check_saving(all: [Stocked; 2], when: When, slack: Int) -> Order {
       or (all[at].must_not_freeze and order.is_best_use_of_space)
   })
 
+  for at, most in [firsts.size - 1, seconds.size - 1] {
+    line = order.supplies[at]
+    if outlasts_the_ship(all[at], dates) { continue }
+    expect (line.sea_limited_by == :heated_space) == (line.sea_cases < most)
+  }
+
   freight = firsts[first].freight + seconds[second].freight
   for a, one in firsts {
     for b, other in seconds {
