@@ -1,5 +1,4 @@
 // Small stations on the real calendar, as both the program and the model take them.
-import arrays
 import random
 import time { Date }
 import ./amounts { Litres, Money, MonthlyUse }
@@ -53,6 +52,8 @@ pub fn Stocked.for_model(self, today: Date) -> model.Supply {
 
 fn Stocked.item(self, id: Int, today: Date) -> Item {
   lots = @lots.map(((units, days)) => Lot { units, good_through: today.day_number() + days })
+  var by_month: [MonthlyUse; 12] = [0; 12]
+  for at, need in @by_month { by_month[at] = need }
   Item {
     id,
     details: Details {
@@ -64,7 +65,7 @@ fn Stocked.item(self, id: Int, today: Date) -> Item {
       sea_freight: Money(@sea_freight),
       air_freight: Money(@air_freight),
     },
-    forecast: Forecast { basis: :history, by_month: arrays.map(@by_month, n => MonthlyUse(n)) },
+    forecast: Forecast { basis: :history, by_month },
     stock: Stock(lots),
   }
 }
