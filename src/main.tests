@@ -390,6 +390,27 @@ test "the outlook says what will be used, expire, be flown and be left by the sh
   })
 }
 
+test "undated stock expires once its supply is given a shelf life" {
+  with_server(() => {
+    (id, _) = (add_estimated(gloves, 100), set_station(1000, "2027-08-01"))
+    _ = receive(admin(), id, "2025-08-01", 5000)
+    _ = receive(admin(), id, "2027-01-01", 900)
+    expect admin().patch("/supplies/{id}", `{"shelf_life_days": 181}`).status() == 200
+
+    stock = admin().get("/supplies/{id}/stock")
+    expect stock.int_at("usable") == 900 and stock.int_at("expired") == 5000
+    expect stock.text_at("lots.1.expires_on") == "2027-06-30"
+    expect admin().get("/outlook").text_at("supplies.0.first_flight_on") == "2027-07-01"
+    expect admin().get("/order").int_at("supplies.0.units_left_at_ship") == 0
+    expect remove(admin(), id, "used", "2027-03-01", 901).text_at("code") == "not_in_stock"
+    expect remove(admin(), id, "expired", "2027-03-01", 1000).status() == 201
+
+    // If the shelf life was a mistake, taking it away brings the stock back.
+    _ = admin().patch("/supplies/{id}", `{"shelf_life_days": null}`)
+    expect usable(id) == 4900
+  })
+}
+
 test "there's no outlook without a ship to come" {
   with_server(() => {
     expect admin().get("/outlook").text_at("code") == "no_ship"
