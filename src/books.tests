@@ -8,7 +8,17 @@ pub data Receipt { id: Int, supply_id: Int, on: Date, expires_on: Date?, units: 
 // `sources` has the id of each unit's receipt.
 pub data Removal { id: Int, supply_id: Int, reason: Reason, on: Date, sources: List<Int> }
 
-pub data Books { receipts: List<Receipt> = [], removals: List<Removal> = [] }
+pub data Books {
+  receipts: List<Receipt> = [],
+  removals: List<Removal> = [],
+  shelf_life_days: Map<Int, Int> = Map(),  // For each supply that has one now.
+}
+
+// Returns the lot's last good day, or none if it keeps.
+pub fn Books.last_day(self, receipt: Receipt) -> Date? {
+  receipt.expires_on
+    else @shelf_life_days.get(receipt.supply_id).map(days => model.after(receipt.on, days - 1))
+}
 
 pub fn Books.remaining(self, receipt: Receipt) -> Int {
   receipt.units - @removals.sum(removal => removal.sources.count(id => id == receipt.id))
@@ -18,12 +28,12 @@ pub fn Books.remaining(self, receipt: Receipt) -> Int {
 pub fn Books.open_lots(self, supply_id: Int) -> List<Receipt> {
   @receipts
     .filter(receipt => receipt.supply_id == supply_id and @remaining(receipt) > 0)
-    .sorted_by(receipt => receipt.expires_on?.day_number() else Int.max_value())
+    .sorted_by(receipt => @last_day(receipt)?.day_number() else Int.max_value())
 }
 
 pub fn Books.usable(self, supply_id: Int, today: Date) -> Int {
   @open_lots(supply_id)
-    .filter(receipt => not (receipt.expires_on else today).is_before(today))
+    .filter(receipt => not (@last_day(receipt) else today).is_before(today))
     .sum(receipt => @remaining(receipt))
 }
 
@@ -31,7 +41,7 @@ pub fn Books.usable(self, supply_id: Int, today: Date) -> Int {
 pub fn Books.sources(self, supply_id: Int, reason: Reason, on: Date) -> List<Int> {
   var sources = List<Int>()
   for receipt in @open_lots(supply_id) {
-    days_left = receipt.expires_on.map(last_day => time.days_between(on, last_day)) else 1
+    days_left = @last_day(receipt).map(last_day => time.days_between(on, last_day)) else 1
     is_allowed = if reason is :expired { days_left <= 0 } else { days_left >= 0 }
     if is_allowed and not on.is_before(receipt.on) {
       sources.grow_by(@remaining(receipt), receipt.id)

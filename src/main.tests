@@ -549,8 +549,27 @@ fn receive_any(edit kept: Books, edit rng: random.Rng, supply_id: Int) {
   (on, units) = (pick_day(edit rng), 1 + rng.below(40))
   expires_on = if rng.below(3) == 0 { none } else { some(pick_day(edit rng)) }
   expiry: Text? = expires_on.map(date => "{date}")
-  id = receive(admin(), supply_id, "{on}", units, expiry).int_at("id")
-  kept.receipts.push(Receipt { id, supply_id, on, expires_on, units })
+  reply = receive(admin(), supply_id, "{on}", units, expiry)
+  if expires_on is none and kept.shelf_life_days.has(supply_id) {
+    expect reply.text_at("field") == "expires_on"
+    return
+  }
+
+  kept.receipts.push(Receipt { id: reply.int_at("id"), supply_id, on, expires_on, units })
+}
+
+// With these, what came on 2027-01-01 ends yesterday, today or next year.
+const shelf_lives: [Int; 3] = [59, 60, 425]
+
+fn change_any_shelf_life(edit kept: Books, edit rng: random.Rng, supply_id: Int) {
+  _ = kept.shelf_life_days.swap_remove(supply_id)
+  var body: Text = `{"shelf_life_days": null}`
+  if shelf_lives.get(rng.below(5)) is some(days) {
+    kept.shelf_life_days[supply_id] = days
+    body = json.object().int("shelf_life_days", days).finish()
+  }
+
+  expect admin().patch("/supplies/{supply_id}", body).status() == 200
 }
 
 fn remove_any(edit kept: Books, edit rng: random.Rng, supply_id: Int) {
@@ -590,6 +609,9 @@ fn compare_books(kept: Books, ids: [Int]) {
     for nth, lot in lots {
       expect stock.int_at("lots.{nth}.id") == lot.id
       expect stock.int_at("lots.{nth}.remaining") == kept.remaining(lot)
+      if kept.last_day(lot) is some(last_day) {
+        expect stock.text_at("lots.{nth}.expires_on") == "{last_day}"
+      }
     }
 
     by_month = kept.forecast(id, first_day)
@@ -606,16 +628,17 @@ test "the stock, the forecast and the outlook agree with a plain list of records
     ids = [add_supply(gloves), add_supply(gloves.replace("Gloves", "Masks"))]
     _ = set_station(1000, "2028-03-01")
     var kept = Books {}, rng = random.new(seed)
-    for step in 1..=60 {
+    for step in 1..=66 {
       supply_id = ids[rng.below(2)]
-      match rng.below(10) {
+      match rng.below(11) {
         0..=2 => receive_any(edit kept, edit rng, supply_id)
         3 => undo_any_receipt(edit kept, edit rng)
         4 => undo_any_removal(edit kept, edit rng)
+        5 => change_any_shelf_life(edit kept, edit rng, supply_id)
         else => remove_any(edit kept, edit rng, supply_id)
       }
 
-      if step % 20 == 0 { compare_books(kept, ids) }
+      if step % 22 == 0 { compare_books(kept, ids) }
     }
   })
 }
