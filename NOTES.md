@@ -29,6 +29,8 @@ Records
 - Today is the date in UTC. A record may be dated up to tomorrow, for stations east of Greenwich.
 - `expires_on` is a lot's last good day. It's used or lost from its receipt through that day, and
   written off from that day on. A receipt needs the date if its supply has a shelf life.
+- A shelf life is the days that goods last once they've reached the station, that day included. A
+  lot with no date, from before its supply was given one, lasts that long from its receipt.
 - A removal takes its lots when it's recorded, so enter old records in order of date. An earlier
   one is refused if later ones have emptied the lots that it needs.
 - A receipt can't be undone while a removal has come out of it.

@@ -9,6 +9,7 @@ import ./amounts { Units }
 import ./dates
 import ./forecasts
 import ./months
+import ./receipts
 import ./seasons { Forecast }
 import ./shelf { Day, Lot, Packing, Period, Stock }
 import ./station { Station }
@@ -40,8 +41,8 @@ pub fn load(user: SignedIn<Text>, edit tx: Tx) -> Inventory {
   histories = forecasts.histories(user, edit tx, catalogue.map(supply => supply.id.value), today)
   var lots = Map<Int, List<Lot>>()
   for each in tx.all<OnHand>("""
-    select supply_id, remaining, expires_on from {access.receipts(user)}
-    where remaining > 0 and (expires_on is null or expires_on >= {today})
+    select supply_id, remaining, expires_on from {receipts.open_lots(user)}
+    where expires_on is null or expires_on >= {today}
     """) {
     good_through: Day = each.expires_on?.day_number() else shelf.end_of_time
     lots.get_or_insert(each.supply_id, []).push(Lot { units: each.remaining, good_through })

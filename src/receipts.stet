@@ -34,7 +34,7 @@ data NewReceipt is Json {
   freight_paid: FreightPaid? = none,
 }
 
-data Receipt is Json {
+pub data Receipt is Json {
   id: Int,
   supply_id: Int,
   via: Via,
@@ -46,7 +46,18 @@ data Receipt is Json {
   recorded_by: Int,
 }
 
-Receipt is Row { on as "received_on" }
+pub Receipt is Row { on as "received_on" }
+
+// Returns the lots that have anything left. Read the stock through this, since a lot that came
+// before its supply was given a shelf life may have no date. It lasts that long from its receipt.
+pub fn open_lots(user: SignedIn<Text>) -> sql.Rows<Receipt> {
+  """
+    select receipt.id, supply_id, via, received_on, units, remaining, freight_paid, recorded_by,
+      coalesce(expires_on, received_on + shelf_life_days::int - 1) as expires_on
+    from {access.receipts(user)} join {access.supplies(user)} on supply.id = receipt.supply_id
+    where remaining > 0
+    """
+}
 
 // An order is worked out in one request, from every lot that has anything left.
 const max_open_lots = 100
@@ -72,10 +83,10 @@ fn add_receipt(user: SignedIn<Text>, edit tx: Tx, id: Int, new: NewReceipt) -> C
 
 // Call this after a change that may open a lot. It fails with 409, which undoes that change.
 pub fn check_open_lots(user: SignedIn<Text>, edit tx: Tx, supply_id: Int) {
-  open_lots = row.required(tx.one<Int>("""
-    select count(*) from {access.receipts(user)} where supply_id = {supply_id} and remaining > 0
-    """))
-  if open_lots > max_open_lots {
+  count = row.required(
+    tx.one<Int>("select count(*) from {open_lots(user)} where supply_id = {supply_id}")
+  )
+  if count > max_open_lots {
     fail error.conflict("Use up or write off some of its lots first.", code: "too_many_lots")
   }
 }
@@ -104,10 +115,9 @@ data Stock is Json { usable: Int, expired: Int, lots: List<Receipt> }
 
 fn show_stock(user: SignedIn<Text>, edit tx: Tx, id: Int) -> Stock {
   _ = supplies.find(user, edit tx, id)
-  lots = tx.all<Receipt>("""
-    select * from {access.receipts(user)} where supply_id = {id} and remaining > 0
-    order by expires_on nulls last, id
-    """)
+  lots = tx.all<Receipt>(
+    "select * from {open_lots(user)} where supply_id = {id} order by expires_on nulls last, id"
+  )
 
   today = dates.today()
   expired =
