@@ -45,6 +45,14 @@ test "only a manager hands out tokens, and a new token ends the last one" {
   })
 }
 
+test "the admin's account can't be given a second token" {
+  with_server(() => {
+    refused = admin().post("/accounts/1/token", "")
+    expect refused.status() == 409 and refused.text_at("code") == "token_is_a_setting"
+    expect admin().get("/supplies").status() == 200
+  })
+}
+
 // ## Supplies
 
 const gloves: Str = """
