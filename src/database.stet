@@ -109,5 +109,14 @@ pub Migrations is db.Schema {
           document text not null)
         """,
     ),
+    // The admin's token is a setting, and changing that has to shut out whoever had the last one.
+    db.step(
+      "forbid_stored_admin_token",
+      """
+        update account set token_hash = null where id = 1;
+        alter table account add constraint admin_has_no_stored_token
+          check (id <> 1 or token_hash is null)
+        """,
+    ).ignorable(),
   ]
 }

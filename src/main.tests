@@ -2,6 +2,7 @@
 // The clock starts on 2027-03-01.
 import keys { FakeKeys }
 import random
+import sql
 import tasks
 import time { Date }
 import server/access_test { Customer }
@@ -50,6 +51,23 @@ test "the admin's account can't be given a second token" {
     refused = admin().post("/accounts/1/token", "")
     expect refused.status() == 409 and refused.text_at("code") == "token_is_a_setting"
     expect admin().get("/supplies").status() == 200
+  })
+}
+
+test "an upgrade ends a token that's stored for the admin, and the database takes no other" {
+  stored: List<Sql> = [
+    "update account set token_hash = sha256('the admin''s other token')",
+    "insert into account (name, role, token_hash) values ('ann', 'nurse', sha256('ann''s token'))",
+  ]
+
+  test_db.run(main, database.Migrations.steps[..10], inserts: stored, () => {
+    expect with_token("admin", "the admin's other token").get("/supplies").status() == 401
+    expect with_token("ann", "ann's token").get("/supplies").status() == 200
+    with db.Pool = db.new_pool(), db.Db = test_db.of_scene() {
+      expect db.transaction(tx => {
+        tx.execute("update account set token_hash = sha256('a third') where id = 1")
+      }) fails _
+    }
   })
 }
 
