@@ -20,7 +20,7 @@
 4. The heated space goes to the goods that save the most freight.
 5. The books match the shelf: no unit is taken twice, and a request that's sent again counts once.
 6. Only our own people see or change the records, and only a manager changes the supplies, the
-   station's settings or the accounts.
+   station's settings or the accounts. An account has at most one token that works.
 
 ## Other rules
 
