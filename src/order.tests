@@ -168,3 +168,23 @@ test "nor does one at a busy station" (seed: u32) {
     _ = check_saving(all, long_year(edit rng), rng.below(20))
   }
 }
+
+test "a case that would save no freight isn't put down to heated space or expiry" {
+  supply = Stocked {
+    by_month: [10, 12, 0, 11, 7, 2, 9, 7, 7, 1, 0, 10],
+    units_per_case: 4,
+    shelf_life_days: 35,
+    lots: [(3, 324), (1, 255)],
+    must_not_freeze: each(true, false),
+    case_litres: 1,
+    sea_freight: 1,
+    air_freight: 4,
+  }
+
+  // One case would be used in time, but there would be just as many flights.
+  dates = When { start: 329, wait: 4, gap: 195 }.dates()
+  expect ways(supply, dates).map(way => way.freight) == [36, 37]
+
+  line = build(inventory([supply], dates, 1_000_000)).supplies[0]
+  expect line.sea_cases == 0 and line.sea_limited_by == :sea_freight
+}
