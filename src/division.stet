@@ -45,6 +45,8 @@ fn Line.new(take goods: Goods, allowed: Int) -> Line {
   Line { goods, split: planned }
 }
 
+pub fn Line.saving(self) -> Int { @goods.saving(@split) }
+
 fn Line.change_sea_cases(edit self, change: Int) {
   claim @goods == old @goods
 

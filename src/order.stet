@@ -161,6 +161,13 @@ fn supply_order(item: Item, line: Line) -> SupplyOrder {
 }
 
 fn limit(line: Line) -> Limit {
+  // Expiry is only blamed if the ship takes all that it may, and space only if room would pay.
+  claim if result is :expiry { line.split.sea_cases == line.split.most_by_sea }
+  claim if result is :heated_space {
+    line.goods.must_not_freeze
+      and any other: Line { other.goods == line.goods and other.saving() > line.saving() }
+  }
+
   if line.goods.case_saving <= 0 { return :sea_freight }
   is_held_back = line.goods.must_not_freeze and line.split.sea_cases < line.split.most_by_sea
   if is_held_back { :heated_space } else { :expiry }
