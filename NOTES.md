@@ -57,6 +57,8 @@ The order
 - Stock that's left counts against the ship's order even if it would outlast the ship's goods.
 - Where it would, a case by sea can add or spare a later flight. A last case that saves no freight
   isn't shipped, and if the supply needs heat, `is_best_use_of_space` may be false.
+- `sea_limited_by` says why a supply has flights after the ship: `sea_freight` if more by sea would
+  save nothing, `heated_space` if it would but there's no room, and otherwise `expiry`.
 - Heated space is counted in whole cases of each supply, just after each delivery. Stock that has
   expired by then is taken to have been thrown out.
 - An order doesn't count earlier saved ones. Goods count once their receipt is recorded.

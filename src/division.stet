@@ -30,7 +30,7 @@ spec fn is_cheaper_than_flying(planned: Split, goods: Goods) -> Bool {
     < planned.air_cases_with_no_ship * air_freight
 }
 
-fn Line.new(take goods: Goods, allowed: Int) -> Line {
+pub fn Line.new(take goods: Goods, allowed: Int) -> Line {
   claim result.goods == goods
 
   var planned = split.split(goods.demand, allowed)

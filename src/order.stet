@@ -169,6 +169,9 @@ fn limit(line: Line) -> Limit {
   }
 
   if line.goods.case_saving <= 0 { return :sea_freight }
-  is_held_back = line.goods.must_not_freeze and line.split.sea_cases < line.split.most_by_sea
-  if is_held_back { :heated_space } else { :expiry }
+  if line.split.sea_cases == line.split.most_by_sea { return :expiry }
+  if not line.goods.must_not_freeze { return :sea_freight }
+
+  with_room = Line(line.goods, line.split.most_by_sea)
+  if with_room.saving() > line.saving() { :heated_space } else { :sea_freight }
 }
