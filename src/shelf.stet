@@ -75,6 +75,23 @@ pub fn Period.need(self) -> MonthlyUse {
   @month.need_through(@last_day) - @month.need_through(@first_day - 1)
 }
 
+// The other claims take the need as given, and would all hold if it were always zero. It's less
+// than a unit away from the days' even share of the forecast, and so is exact for a whole month.
+claim every period: Period {
+  (days, days_in_month) =
+    (period.last_day - period.first_day + 1, period.month.last_day - period.month.first_day + 1)
+  (period.need() - 1) * days_in_month
+    < period.month.need * days
+    < (period.need() + 1) * days_in_month
+}
+
+// The same then goes for the need up to any day.
+claim every period: Period {
+  every day in period.first_day..=period.last_day {
+    period.need_through(day) == Period { ..period, last_day: day }.need()
+  }
+}
+
 pub fn Packing.good_through(self, delivered_on: Day) -> Day {
   delivered_on + (@shelf_life_days else return end_of_time) - 1
 }
