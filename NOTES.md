@@ -10,6 +10,19 @@
   would often be cheaper, but we follow the spec.
 - **Should there be a safety margin?** The spec gives none, so the order covers the projected need
   and no more. A late ship or a bad winter still takes an emergency flight.
+- **Will nurses use the ship's goods before older stock that keeps longer?** We don't count on it,
+  and that can be costly. Take 20 bags a month, a life of four months, and 80 long-dated bags left
+  at the ship. We ship none and fly 16 cases, though 8 could go by sea and be used first.
+- **Should a month with an empty shelf count as a quiet one?** It does. A supply that ran out in
+  June is forecast at zero for July to December, over its estimate, so too little is ordered again.
+  We could leave such months out of the history.
+- **Should the month of the first recorded use count as a whole one?** It does, if the stock's
+  receipt is dated before it. So three days' records at a month's end can pass for a month's use.
+  Leaving that month out would instead lose the first month of a seasonal supply.
+- **Should a late record be fitted in by its date?** It's refused if later use has emptied its lot,
+  and the nurse then has to undo the later records and enter them again in order.
+- **Should managers be able to list and close accounts?** They can't. To shut someone out, make them
+  a new token and throw it away. Nothing shows which accounts a departing manager has added.
 
 ## Rules that must always hold
 
