@@ -22,6 +22,14 @@ with Keys, KeyChecks =
 
 fn with_server(scene: fn()) { test_db.run(main, database.Migrations.steps, scene) }
 
+// Today is 2027-01-09.
+fn with_server_in_january(scene: fn()) {
+  with_server(() => {
+    scenarios.move_clock(day * -51)
+    scene()
+  })
+}
+
 // ## Accounts
 
 fn with_token(name: Str, token: Str) -> TestClient {
@@ -492,6 +500,37 @@ test "the order ships what it can, and flies what would expire or not fit" {
     expect shown.json_at("sea_freight") == "134.00" and shown.json_at("air_freight") == "2040.00"
     expect shown.json_at("freight_saved") == "1526.00"
     expect shown.json_at("is_best_use_of_space") == "true"
+  })
+}
+
+const short_lived_saline: Str = """
+  \{"name": "Saline", "units_per_case": 10, "case_litres": 15, "must_not_freeze": true,
+   "shelf_life_days": 130, "sea_freight": 9, "air_freight": 140, "estimated_monthly_use": 20}
+  """
+
+test "the ship's goods are used before stock that keeps longer, and so go by sea" {
+  with_server_in_january(() => {
+    id = add_supply(short_lived_saline)
+
+    // The ship's goods are good through 2027-05-18.
+    for (expires_on, heated_litres, by_sea, by_air, freight, reason) in [
+      ("2030-01-01", 1000, 8, 8, 1192, "expiry"),
+      ("2030-01-01", 180, 4, 12, 1716, "heated_space"),
+      ("2027-07-31", 1000, 5, 11, 1585, "sea_freight"),
+      ("2027-05-19", 1000, 0, 16, 2240, "sea_freight"),
+      ("2027-05-18", 1000, 0, 16, 2240, "expiry"),
+    ] {
+      _ = set_station(heated_litres, "2027-01-09")
+      receipt = receive(admin(), id, "2027-01-09", 80, expires_on).int_at("id")
+      shown = admin().get("/order")
+      expect shown.int_at("supplies.0.sea_cases") == by_sea
+      expect shown.int_at("supplies.0.air_cases_after_ship") == by_air
+      expect shown.text_at("supplies.0.sea_limited_by") == reason
+      expect shown.json_at("sea_freight") == "{by_sea * 9}.00"
+      expect shown.json_at("air_freight") == "{freight - by_sea * 9}.00"
+      expect shown.json_at("is_best_use_of_space") == "true"
+      _ = admin().delete("/receipts/{receipt}")
+    }
   })
 }
 
