@@ -30,23 +30,11 @@ pub data Life {
 
 pub fn after(date: Date, days: Int) -> Date { date.plus_days(days) else panic("that's a date") }
 
-// Flies as few cases as will do in each month, by trying each number in turn. With
-// `uses_old_stock_first`, what the ship finds goes before its goods, even if it would outlast them.
-pub fn live(
-  supply: Supply,
-  dates: Dates,
-  sea_cases: Int,
-  uses_old_stock_first: Bool = false,
-) -> Life {
+// Flies as few cases as will do in each month, by trying each number in turn.
+pub fn live(supply: Supply, dates: Dates, sea_cases: Int) -> Life {
   var shelf = Shelf { things: supply.stock }
   before = shelf.live_until(supply, dates.today, dates.ship_on)
   left_at_ship = shelf.things.size
-  if uses_old_stock_first {
-    limit = supply.good_through(dates.ship_on)
-    for edit thing in shelf.things {
-      if thing.good_through.is_after(limit) { thing.good_through = limit }
-    }
-  }
 
   shelf.receive(supply, sea_cases, dates.ship_on, by_sea: true)
   year = shelf.live_until(supply, dates.ship_on, dates.following_ship_on)

@@ -1,7 +1,7 @@
 // Checks whole orders against the model, which knows nothing of how they're worked out.
 import random
 import ./model { Dates, Life, Stretch }
-import ./stations { Stocked, When, busy_supply, inventory, long_year }
+import ./stations { Price, Stocked, When, busy_supply, inventory, long_year }
 
 fn lived(supply: Stocked, dates: Dates, sea_cases: Int) -> Life {
   model.live(supply.for_model(dates.today), dates, sea_cases)
@@ -90,18 +90,14 @@ test "an order has the model's flights, litres and freight, and is refused only 
 // One quantity of a supply by sea, and all of the year's freight that it leads to.
 data Way { life: Life, freight: Int }
 
-// Returns every quantity that the spec allows by sea, from none up. It tries as many cases as the
-// whole year could use, and so doesn't rely on the program's limit.
+// Returns every quantity that would be used before it expires, from none up. It tries more cases
+// than the whole year could use, at any price, and so doesn't rely on the program's limit.
 fn ways(supply: Stocked, dates: Dates) -> List<Way> {
-  unshipped = lived(supply, dates, 0)
-  most = unshipped.year.sum(stretch => stretch.used).ceil_div(supply.units_per_case)
+  need = lived(supply, dates, 0).year.sum(stretch => stretch.used)
   var allowed = List<Way>()
-  for cases in 0..=if supply.sea_freight < supply.air_freight { most } else { 0 } {
+  for cases in 0..=need.ceil_div(supply.units_per_case) + 1 {
     life = lived(supply, dates, cases)
-    if life.wastes_sea_goods or cases > flown(unshipped.year) { break }
-
-    // Stock that's left counts against the ship even if it would outlast the ship's goods.
-    if cases > 0 and lived_oldest_first(supply, dates, cases).wastes_sea_goods { break }
+    if life.wastes_sea_goods { break }
     freight = cases * supply.sea_freight + flown(life.year) * supply.air_freight
     allowed.push(Way { life, freight })
   }
@@ -109,39 +105,45 @@ fn ways(supply: Stocked, dates: Dates) -> List<Way> {
   allowed
 }
 
-fn lived_oldest_first(supply: Stocked, dates: Dates, sea_cases: Int) -> Life {
-  model.live(supply.for_model(dates.today), dates, sea_cases, uses_old_stock_first: true)
+// Checks one supply's quantity, and its reason for any flights. Returns whether it would have cost
+// less with more room.
+fn check_quantity(line: SupplyOrder, supply: Stocked, choices: [Way]) -> Bool {
+  freight = choices[line.sea_cases].freight
+  expect choices[..line.sea_cases].all(fewer => fewer.freight > freight)
+
+  wants_room = choices.any(other => other.freight < freight)
+  expect supply.must_not_freeze or not wants_room
+
+  could_take_more = line.sea_cases + 1 < choices.size
+  reason: Limit = if wants_room {
+    :heated_space
+  } else if could_take_more or supply.sea_freight >= supply.air_freight {
+    :sea_freight
+  } else {
+    :expiry
+  }
+
+  expect line.sea_limited_by == if line.air_cases_after_ship > 0 { some(reason) } else { none }
+  wants_room
 }
 
 fn check_saving(all: [Stocked; 2], when: When, slack: Int) -> Order {
   dates = when.dates()
-  (firsts, seconds) = (ways(all[0], dates), ways(all[1], dates))
-  space = peak(all, [firsts[0].life, seconds[0].life]) + slack
+  choices = all.map(supply => ways(supply, dates))
+  space = peak(all, choices.map(each => each[0].life)) + slack
   order = build(inventory(all, dates, space))
   check_figures(order, all, dates)
 
-  (first, second) = (order.supplies[0].sea_cases, order.supplies[1].sea_cases)
-  expect first < firsts.size and second < seconds.size
-  expect order.is_best_use_of_space
-    or all.any(supply => supply.must_not_freeze and outlasts_the_ship(supply, dates))
-
-  // A supply's quantity has to be the best if it's an ordinary one, or if it takes heated space
-  // and the order says that that's put to its best use.
-  is_best = List.filled_by(2, at => {
-    not outlasts_the_ship(all[at], dates)
-      or (all[at].must_not_freeze and order.is_best_use_of_space)
-  })
-
-  for at, most in [firsts.size - 1, seconds.size - 1] {
-    line = order.supplies[at]
-    if outlasts_the_ship(all[at], dates) { continue }
-    expect (line.sea_limited_by == :heated_space) == (line.sea_cases < most)
+  wants_room = List.filled_by(2, at => check_quantity(order.supplies[at], all[at], choices[at]))
+  if not order.is_best_use_of_space {
+    expect wants_room.has(true)
+    expect all.any(supply => supply.must_not_freeze and outlasts_the_ship(supply, dates))
+    return order
   }
 
-  freight = firsts[first].freight + seconds[second].freight
-  for a, one in firsts {
-    for b, other in seconds {
-      if (a != first and not is_best[0]) or (b != second and not is_best[1]) { continue }
+  freight = List.filled_by(2, at => choices[at][order.supplies[at].sea_cases].freight).sum()
+  for one in choices[0] {
+    for other in choices[1] {
       if peak(all, [one.life, other.life]) <= space {
         expect one.freight + other.freight >= freight
       }
@@ -169,22 +171,33 @@ test "nor does one at a busy station" (seed: u32) {
   }
 }
 
-test "a case that would save no freight isn't put down to heated space or expiry" {
-  supply = Stocked {
+// A first case by sea would be used in time, but there would be just as many flights. A second
+// spares one, which costs 4.
+fn slow_to_pay(must_not_freeze: Bool, sea_freight: Price) -> Stocked {
+  Stocked {
     by_month: [10, 12, 0, 11, 7, 2, 9, 7, 7, 1, 0, 10],
     units_per_case: 4,
     shelf_life_days: 35,
     lots: [(3, 324), (1, 255)],
-    must_not_freeze: each(true, false),
+    must_not_freeze,
     case_litres: 1,
-    sea_freight: 1,
+    sea_freight,
     air_freight: 4,
   }
+}
 
-  // One case would be used in time, but there would be just as many flights.
-  dates = When { start: 329, wait: 4, gap: 195 }.dates()
-  expect ways(supply, dates).map(way => way.freight) == [36, 37]
+const spring = When { start: 329, wait: 4, gap: 195 }
 
-  line = build(inventory([supply], dates, 1_000_000)).supplies[0]
+test "a case that would save no freight isn't put down to heated space or expiry" {
+  supply = slow_to_pay(each(true, false), 2)
+  expect ways(supply, spring.dates()).map(way => way.freight) == [36, 38, 36]
+
+  line = build(inventory([supply], spring.dates(), 1_000_000)).supplies[0]
   expect line.sea_cases == 0 and line.sea_limited_by == :sea_freight
+}
+
+test "two cases go by sea if they pay together, though one alone wouldn't" {
+  supply = slow_to_pay(each(true, false), 1)
+  expect ways(supply, spring.dates()).map(way => way.freight) == [36, 37, 34]
+  expect build(inventory([supply], spring.dates(), 1_000_000)).supplies[0].sea_cases == 2
 }

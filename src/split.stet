@@ -114,14 +114,16 @@ pub spec fn ships_nothing_to_expire(split: Split, demand: Demand) -> Bool {
   split.sea_cases == 0 or can_use_up(split.sea_cases, split.left.lots, demand)
 }
 
-// From some day until they expire, there's enough need for these cases and for all of the older
-// stock that's still good on that day. Flights bring nothing older, so they don't get in the way.
+// From some day until they expire, there's enough need for these cases and for what's used before
+// them, which is the stock that's still good on that day and expires no later than they do.
+// Flights bring nothing older, so they don't get in the way.
 spec fn can_use_up(cases: Int, left: [Lot], demand: Demand) -> Bool {
   shelf_life = demand.packing.shelf_life_days else return true
   last_good_day = demand.ship_day + shelf_life - 1
   any day: Day {
     day <= last_good_day
       and cases * demand.packing.units_per_case + good_on(left, day)
+        - good_on(left, last_good_day + 1)
         <= need_between(demand.year + demand.later, day, last_good_day)
   }
 }
