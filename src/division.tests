@@ -44,7 +44,7 @@ test "a shipped case comes off if it would keep old stock on the shelf in a full
   }
 
   all = [outlasting, goods([0, 0, 0, 9], 1, 0)]
-  expect shipped(divide(all, 10, 0, 4)) == [1, 0]
+  expect shipped(divide(all, 10, 0, 4)) == [2, 0]
 
   tight = divide(all, 9, 0, 4)
   expect shipped(tight) == [0, 0] and not tight.is_best

@@ -263,7 +263,7 @@ fn Stock.live_through(edit self, period: Period) -> Size {
 }
 
 // Removes and returns the lots that won't be good after `last_day`.
-fn Stock.remove_ending(edit self, last_day: Day) -> Stock {
+pub fn Stock.remove_ending(edit self, last_day: Day) -> Stock {
   claim total(@lots) + total(result.lots) == total(old @lots)
   claim every lot in @lots { lot.good_through > last_day }
   claim total(@lots) == good_on(old @lots, last_day + 1)

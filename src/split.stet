@@ -62,7 +62,7 @@ pub fn split(demand: Demand, allowed: Int) -> Split {
     sea_cases,
     landed: proof_only(landed),
     year,
-    may_shift_flights: most_by_sea > 0 and may_shift_flights(demand, left, by_air),
+    may_shift_flights: most_by_sea > 0 and may_shift_flights(demand, left),
   }
 }
 
@@ -73,13 +73,11 @@ fn year_by_air(demand: Demand, left: Stock) -> List<Balance> {
   stock.project(demand.year, demand.packing)
 }
 
-// Whether a case by sea may do more than replace one flown case. Old stock that outlasts the ship's
-// goods is used after them, and so may be there in place of flown goods that would have expired.
-fn may_shift_flights(demand: Demand, left: Stock, by_air: [Balance]) -> Bool {
-  last_good_day = demand.packing.good_through(demand.ship_day)
-  expiry = by_air.find_last_where(balance => balance.expired > 0) else return false
-  demand.year[expiry].last_day >= last_good_day
-    and left.lots.any(lot => lot.good_through > last_good_day)
+// Whether a case by sea may do anything but replace one flown case. Old stock that outlasts the
+// ship's goods is used after them. So it may expire, or be there in place of flown goods that
+// would.
+fn may_shift_flights(demand: Demand, left: Stock) -> Bool {
+  left.lots.any(lot => lot.good_through > demand.packing.good_through(demand.ship_day))
 }
 
 // Returns how many of these cases would be used up before they expire, if they came on the ship.
@@ -92,8 +90,11 @@ fn used_in_time(demand: Demand, left: Stock, cases: Size) -> Size {
   packing = demand.packing
   if packing.shelf_life_days is none { return cases }
 
+  // Stock that keeps longer waits until the ship's goods are gone.
   last_good_day = packing.good_through(demand.ship_day)
-  usable = left.unmet_through(demand.year + demand.later, last_good_day)
+  var stock = copy left
+  used_first = stock.remove_ending(last_good_day)
+  usable = used_first.unmet_through(demand.year + demand.later, last_good_day)
   min(cases, usable / packing.units_per_case)
 }
 
@@ -122,8 +123,9 @@ spec fn can_use_up(cases: Int, left: [Lot], demand: Demand) -> Bool {
   last_good_day = demand.ship_day + shelf_life - 1
   any day: Day {
     day <= last_good_day
-      and cases * demand.packing.units_per_case + good_on(left, day)
-        - good_on(left, last_good_day + 1)
+      and cases * demand.packing.units_per_case
+          + good_on(left, day)
+          - good_on(left, last_good_day + 1)
         <= need_between(demand.year + demand.later, day, last_good_day)
   }
 }
