@@ -66,24 +66,3 @@ test "a flight's goods are used before older stock that outlasts them" {
   expect plan.left.lots == [Lot { units: 1, good_through: 95 }] and plan.sea_cases == 0
   live_through(plan, wanted)
 }
-
-// The search for the best use of the heated space goes by this.
-test "each case by sea replaces the earliest flown case, and is held until then" (sample: Sample) {
-  wanted = sample.demand()
-  per_case = wanted.packing.units_per_case
-  by_air = split(wanted, 0)
-  if by_air.may_shift_flights { return }
-
-  for sea_cases in 1..=by_air.most_by_sea {
-    var unreplaced: Int = sea_cases
-    for at, balance in split(wanted, sea_cases).year {
-      without = by_air.year[at]
-      expect balance.opening == without.opening + unreplaced * per_case
-      replaced = min(unreplaced, without.air_cases)
-      expect balance.air_cases == without.air_cases - replaced
-      unreplaced -= replaced
-    }
-
-    expect unreplaced == 0
-  }
-}

@@ -1,0 +1,65 @@
+import random
+import ./amounts { MonthlyUse }
+import ./samples { Sample, demand }
+import ./shelf { Lot }
+
+// Compares the runs with a projection of every quantity.
+fn check_runs(wanted: Demand) {
+  unshipped = split.split(wanted, 0)
+  runs = find(wanted, unshipped)
+  var next = 0
+  for run in runs {
+    expect next == run.first <= run.last <= unshipped.most_by_sea
+    for cases in run.first..=run.last {
+      check_case(split.split(wanted, cases).year, run, cases, wanted.packing.units_per_case)
+    }
+
+    next = run.last + 1
+  }
+
+  // The quantities that are left out have the same flights as the last one, and no less to hold.
+  last = split.split(wanted, next - 1).year
+  for cases in next..=unshipped.most_by_sea {
+    for month, balance in split.split(wanted, cases).year {
+      expect balance.air_cases == last[month].air_cases and balance.opening >= last[month].opening
+    }
+  }
+}
+
+fn check_case(year: [Balance], run: Run, cases: Int, per_case: Int) {
+  var unreplaced = cases - run.first
+  for month, balance in year {
+    without = run.year[month]
+    expect balance.opening == without.opening + unreplaced * per_case
+    replaced = min(unreplaced, without.air_cases)
+    expect balance.air_cases == without.air_cases - replaced
+    unreplaced -= replaced
+  }
+
+  expect unreplaced == 0
+}
+
+test "each case in a run replaces the earliest flown case, and is held until then" (
+  sample: Sample,
+) {
+  check_runs(sample.demand())
+}
+
+// Flights only shift where busy months lie beside quiet ones, in which flown goods expire.
+test "so does each one of a seasonal supply with long-dated stock" (seed: u32) {
+  var rng = random.new(seed)
+  for _ in 0..100 {
+    year = List.filled_by(12, _ => MonthlyUse(rng.below(if rng.below(2) == 0 { 2 } else { 60 })))
+    lots = List.filled_by(4, _ => Lot { units: rng.below(30), good_through: rng.below(450) })
+    check_runs(demand([], year, 1 + rng.below(12), 31 + rng.below(200), lots))
+  }
+}
+
+test "millions of cases take a few runs for each month" {
+  lots = [Lot { units: 5_000_000, good_through: 299 }]
+  wanted = demand([], [MonthlyUse(1_000_000); 12], 1, 240, lots)
+  runs = find(wanted, split.split(wanted, 0))
+
+  // Five million by sea and the old stock last just until that expires.
+  expect runs.size <= 3 * 12 and runs.last()?.last == 5_000_000
+}
