@@ -10,9 +10,6 @@
   would often be cheaper, but we follow the spec.
 - **Should there be a safety margin?** The spec gives none, so the order covers the projected need
   and no more. A late ship or a bad winter still takes an emergency flight.
-- **Will nurses use the ship's goods before older stock that keeps longer?** We don't count on it,
-  and that can be costly. Take 20 bags a month, a life of four months, and 80 long-dated bags left
-  at the ship. We ship none and fly 16 cases, though 8 could go by sea and be used first.
 - **Should a month with an empty shelf count as a quiet one?** It does. A supply that ran out in
   June is forecast at zero for July to December, over its estimate, so too little is ordered again.
   We could leave such months out of the history.
@@ -26,11 +23,13 @@
 
 ## Rules that must always hold
 
-1. Nothing comes by sea beyond what we're projected to use before it expires.
+1. Nothing comes by sea beyond what we're projected to use before it expires, using the
+   soonest to expire first.
 2. Goods that must not freeze never exceed the heated space, in any month of an order.
 3. Sea and air quantities are whole cases, and with our stock they cover every month's projected
    need. Expired goods cover nothing.
-4. The heated space goes to the goods that save the most freight.
+4. The heated space goes to the goods that save the most freight. An order that says
+   `is_best_use_of_space: true` has no cheaper rival that keeps these rules, in any supply.
 5. The books match the shelf: no unit is taken twice, and a request that's sent again counts once.
 6. Only our own people see or change the records, and only a manager changes the supplies, the
    station's settings or the accounts. An account has at most one token that works.
@@ -65,13 +64,15 @@ The order
   Once the ship's day has passed, there's no order or outlook until the next one is set.
 - There's at most one flight a month, on its first day, and one more on the ship's day. The first is
   today. A flight costs its cases' freight, and has no limit on its load.
-- A supply goes by sea only if that's cheaper, and only in place of a case that would be flown.
-  Its last case may be finished after the following ship, if it's still good then.
-- Stock that's left counts against the ship's order even if it would outlast the ship's goods.
-- Where it would, a case by sea can add or spare a later flight. A last case that saves no freight
-  isn't shipped, and if the supply needs heat, `is_best_use_of_space` may be false.
-- `sea_limited_by` says why a supply has flights after the ship: `sea_freight` if more by sea would
-  save nothing, `heated_space` if it would but there's no room, and otherwise `expiry`.
+- Of the quantities by sea that would be used in time and fit, it takes those with the least freight
+  in all. A supply's last case may be finished after the following ship, if it's still good then.
+- Stock that expires on the same day as the ship's goods is used before them.
+- A quantity goes by sea only if it costs less than every smaller one. So a case stays off if it
+  would only push old stock past its date, or only make room for another supply. One that spares two
+  flights may go even if its sea freight is more than its air freight.
+- `sea_limited_by` says why a supply has flights after the ship. It's `heated_space` if more by sea
+  would save freight but there's no room. Otherwise it's `expiry` if a case is cheaper by sea and one
+  more wouldn't be used in time, and else `sea_freight`.
 - Heated space is counted in whole cases of each supply, just after each delivery. Stock that has
   expired by then is taken to have been thrown out.
 - An order doesn't count earlier saved ones. Goods count once their receipt is recorded.

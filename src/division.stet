@@ -1,7 +1,9 @@
 // Divides all of the supplies between the ship and flights, within the heated space.
 // Volumes are in hundredths of a litre, and savings in cents. Months count from this one, and the
 // one that the ship comes in counts as two unless it comes at the start.
-import ./heated { Candidate }
+import ./candidates { Candidate, Offer }
+import ./heated
+import ./runs { Run }
 import ./shelf { Balance }
 import ./split { Demand, Split, knows_most_by_sea, meets_need, ships_nothing_to_expire }
 
@@ -13,9 +15,14 @@ pub data Goods {
   sea_freight: Size = 0,
 }
 
-// What this split saves, compared with flying everything.
-fn Goods.saving(self, planned: Split) -> Int {
-  (@sea_freight + @case_saving) * planned.air_cases_saved() - @sea_freight * planned.sea_cases
+// What these cases by sea save, compared with flying everything.
+fn Goods.saving(self, sea_cases: Int, air_cases_saved: Int) -> Int {
+  (@sea_freight + @case_saving) * air_cases_saved - @sea_freight * sea_cases
+}
+
+// An open case takes as much room as any.
+fn Goods.cases_held(self, balance: Balance) -> Int {
+  balance.opening.ceil_div(@demand.packing.units_per_case) + balance.air_cases
 }
 
 pub type Line { pub readonly goods: Goods, pub readonly split: Split }
@@ -30,48 +37,31 @@ spec fn is_cheaper_than_flying(planned: Split, goods: Goods) -> Bool {
     < planned.air_cases_with_no_ship * air_freight
 }
 
-pub fn Line.new(take goods: Goods, allowed: Int) -> Line {
+// A quantity by sea has to save freight.
+pub fn Line.new(take goods: Goods, sea_cases: Int) -> Line {
   claim result.goods == goods
 
-  var planned = split.split(goods.demand, allowed)
-
-  // If flights shift, a case by sea can add one later in the year, and cost more than it saves.
-  while planned.sea_cases > 0 and (planned.may_shift_flights or goods.saving(planned) <= 0) {
-    fewer = split.split(goods.demand, planned.sea_cases - 1)
-    if goods.saving(planned) > max(goods.saving(fewer), 0) { break }
-    planned = fewer
+  planned = split.split(goods.demand, sea_cases)
+  if planned.sea_cases > 0 and goods.saving(planned.sea_cases, planned.air_cases_saved()) <= 0 {
+    panic("flying these cases would cost no more")
   }
 
   Line { goods, split: planned }
 }
 
-pub fn Line.saving(self) -> Int { @goods.saving(@split) }
-
-fn Line.change_sea_cases(edit self, change: Int) {
-  claim @goods == old @goods
-
-  self = Line(copy @goods, @split.sea_cases + change)
-}
+pub fn Line.saving(self) -> Int { @goods.saving(@split.sea_cases, @split.air_cases_saved()) }
 
 pub fn Line.balance(self, month: Size) -> read Balance {
   ship_month = @split.before.size
   if month < ship_month { @split.before[month] } else { @split.year[month - ship_month] }
 }
 
-fn Line.competes(self) -> Bool { @goods.must_not_freeze and @goods.case_saving > 0 }
-
-fn Line.wants_room(self) -> Bool { @competes() and @split.sea_cases < @split.most_by_sea }
-
-fn Line.may_be_misjudged(self) -> Bool { @competes() and @split.may_shift_flights }
-
-// The shelf is fullest just after a month's deliveries. An open case takes as much room as any.
+// The shelf is fullest just after a month's deliveries.
 fn Line.heated_volume(self, month: Size) -> Int {
   claim result == room_taken(self, month)
 
   if not @goods.must_not_freeze { return 0 }
-  balance = @balance(month)
-  held = balance.opening.ceil_div(@goods.demand.packing.units_per_case) + balance.air_cases
-  held * @goods.case_volume
+  @goods.cases_held(@balance(month)) * @goods.case_volume
 }
 
 spec fn room_taken(line: Line, month: Int) -> Int {
@@ -96,7 +86,12 @@ fn heated_volumes(lines: [Line], months: Size) -> List<Int> {
   volumes
 }
 
-pub data Division { lines: List<Line>, heated_volumes: List<Int>, is_best: Bool }
+pub data Division {
+  lines: List<Line>,
+  cheapest: List<Int>,  // Each supply's cases by sea, if there were room to spare.
+  heated_volumes: List<Int>,
+  is_best: Bool,
+}
 
 // Even with nothing on the ship, the fullest month takes this much.
 pub data TooLittleSpace { month: Size, volume: Int }
@@ -124,81 +119,36 @@ pub fn divide(all: [Goods], space: Size, ship_month: Size, months: Size) -> Divi
     fail TooLittleSpace { month: fullest, volume: least[fullest] }
   }
 
-  // Goods that may freeze need no room, so all of them go by sea if that's cheaper.
-  var lines = by_air.map(line => {
-    is_free_to_ship = line.goods.case_saving > 0 and not line.goods.must_not_freeze
-    if is_free_to_ship { Line(line.goods, line.split.most_by_sea) } else { line }
-  })
+  // Goods that may freeze need no room, so they get their cheapest quantity.
+  wanted = by_air.map(line => line.candidate())
+  cheapest = wanted.map(each => each.cheapest())
+  var sea_cases = copy cheapest
 
-  is_search_done = fill(edit lines, least[ship_month..], space, _ => true)
-  var volumes = unload_to_fit(edit lines, by_air, space, months)
+  indoors = List.filled_by(all.size, at => at).filter(at => all[at].must_not_freeze)
+  free = least[ship_month..].map(volume => space - volume)
+  shares = heated.share(indoors.map(at => wanted[at]), free)
+  for nth, at in indoors { sea_cases[at] = shares.cases[nth] }
 
-  // The search takes each case to replace one flown case. Where that may be wrong, a better order
-  // may exist, and any room that was left goes to the other supplies.
-  may_be_misjudged = lines.any(line => line.may_be_misjudged())
-  if may_be_misjudged {
-    _ = fill(edit lines, volumes[ship_month..], space, line => not line.may_be_misjudged())
-    volumes = unload_to_fit(edit lines, by_air, space, months)
-  }
-
-  Division { lines, heated_volumes: volumes, is_best: is_search_done and not may_be_misjudged }
+  lines = List.filled_by(all.size, at => Line(all[at], sea_cases[at]))
+  volumes = heated_volumes(lines, months)
+  if volumes.any(volume => volume > space) { panic("the search misjudged the room") }
+  Division { lines, cheapest, heated_volumes: volumes, is_best: shares.is_best }
 }
 
-// Searches for the best cases of these supplies to add to the ship. `taken` is the space that's in
-// use in each month from the ship's. Returns false if the search gave up.
-fn fill(edit lines: List<Line>, taken: [Int], space: Size, is_chosen: fn(Line) -> Bool) -> Bool {
-  claim has_same_goods(lines, old lines)
-
-  chosen = List
-    .filled_by(lines.size, at => at)
-    .filter(at => lines[at].wants_room() and is_chosen(lines[at]))
-  shares =
-    heated.share(chosen.map(at => lines[at].candidate()), taken.map(volume => space - volume))
-  for nth, at in chosen {
-    if shares.cases[nth] > 0 { lines[at].change_sea_cases(shares.cases[nth]) }
-  }
-
-  shares.is_best
-}
-
-// The search can misjudge a supply whose old stock outlasts the ship's goods. So the real
-// projections decide, and cases come off the ship until every month fits. Returns each month's
-// volume.
-fn unload_to_fit(edit lines: List<Line>, by_air: [Line], space: Size, months: Size) -> List<Int> {
-  claim has_same_goods(lines, old lines)
-  claim result.size == months
-  claim every month, volume in result {
-    volume == lines.sum(line => room_taken(line, month)) and volume <= space
-  }
-
-  loop {
-    volumes = heated_volumes(lines, months)
-    month = volumes.find_where(volume => volume > space) else return volumes
-    at = List
-        .filled_by(lines.size, at => at)
-        .filter(at => lines[at].heated_volume(month) > by_air[at].heated_volume(month))
-        .min_by(at => F64(lines[at].goods.case_saving) / F64(lines[at].goods.case_volume))
-      else panic("this month fits with nothing on the ship")
-    lines[at].change_sea_cases(-1)
-  }
-}
-
-spec fn has_same_goods(lines: [Line], others: [Line]) -> Bool {
-  lines.size == others.size and every at, line in lines { line.goods == others[at].goods }
-}
-
-// What's left to ship of this supply.
+// This and `offer` are for a line that has nothing on the ship.
 fn Line.candidate(self) -> Candidate {
-  var flown_by = List<Size>(), flown: Size = 0
-  for balance in @split.year {
+  offers = runs.find(@goods.demand, @split).map(run => @offer(run))
+  Candidate(@goods.case_volume, @goods.case_saving, offers)
+}
+
+fn Line.offer(self, run: Run) -> Offer {
+  var shift = List<Int>(), needed_by = List<Int>(), flown = 0
+  for month, balance in run.year {
     flown += balance.air_cases
-    flown_by.push(flown)
+    shift.push(@goods.cases_held(balance) - @goods.cases_held(@split.year[month]))
+    needed_by.push(run.first + flown)
   }
 
-  Candidate {
-    case_volume: @goods.case_volume,
-    case_saving: @goods.case_saving,
-    most_cases: @split.most_by_sea - @split.sea_cases,
-    flown_by,
-  }
+  saving = @goods.saving(run.first, @split.air_cases_with_no_ship - flown)
+  Offer { least: run.first, most: run.last, saving, shift, needed_by }
 }

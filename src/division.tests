@@ -36,7 +36,7 @@ test "there's no order if a month's goods don't fit" {
   expect divide([goods([1, 5, 4], 10, 5)], 39, 0, 3) fails TooLittleSpace { month: 1, volume: 50 }
 }
 
-test "a shipped case comes off if it would keep old stock on the shelf in a full month" {
+test "a case stays off the ship if it would keep old stock on the shelf in a full month" {
   // With the ship's goods used first, a unit of the old stock is still there in the last month.
   outlasting = Goods {
     ..goods([1], 1, 5),
@@ -47,7 +47,7 @@ test "a shipped case comes off if it would keep old stock on the shelf in a full
   expect shipped(divide(all, 10, 0, 4)) == [2, 0]
 
   tight = divide(all, 9, 0, 4)
-  expect shipped(tight) == [0, 0] and not tight.is_best
+  expect shipped(tight) == [0, 0] and tight.is_best
 }
 
 test "the room that such a case leaves goes to another supply" {
@@ -60,18 +60,36 @@ test "the room that such a case leaves goes to another supply" {
   expect shipped(divide(all, 9, 0, 4)) == [0, 0, 1]
 }
 
-test "an order isn't called the best if a case that lost out would have saved two flights" {
-  outlasting = Goods {
-    ..goods([1], 1, 2),
+fn spares_two_flights(case_saving: Int, sea_freight: Size) -> Goods {
+  Goods {
+    ..goods([1], 1, case_saving),
     demand: demand([], [1, 5, 0, 1], 4, 79, [Lot { units: 1, good_through: 240 }]),
+    sea_freight,
   }
+}
 
-  all = [outlasting, goods([0, 0, 1, 0], 1, 3), goods([1, 0, 0, 0], 1, 0)]
+test "a case that spares two flights gets the room before one that saves more on one" {
+  all = [spares_two_flights(2, 0), goods([0, 0, 1, 0], 1, 3), goods([1, 0, 0, 0], 1, 0)]
   tight = divide(all, 3, 0, 4)
-  expect shipped(tight) == [0, 1, 0] and not tight.is_best
+  expect shipped(tight) == [1, 0, 0] and tight.is_best
 
   roomy = divide(all, 4, 0, 4)
   expect shipped(roomy) == [1, 1, 0] and roomy.lines[0].split.air_cases_saved() == 2
+}
+
+test "such a case goes by sea even if that's dearer than one flight, but not than two" {
+  must_not_freeze = each(true, false)
+  expect shipped(divide([Goods { ..spares_two_flights(-1, 5), must_not_freeze }], 9, 0, 4)) == [1]
+  expect shipped(divide([Goods { ..spares_two_flights(-4, 8), must_not_freeze }], 9, 0, 4)) == [0]
+}
+
+test "millions of cases stop where more would only push old stock past its date" {
+  lots = [Lot { units: 5_000_000, good_through: 299 }]
+  bulk = Goods { ..goods([1], 1, 5), demand: demand([], [MonthlyUse(1_000_000); 12], 1, 240, lots) }
+  expect shipped(divide([bulk], 99_000_000, 0, 12)) == [5_000_000]
+
+  tight = divide([bulk], 7_654_321, 0, 12)
+  expect shipped(tight) == [2_654_321] and tight.is_best
 }
 
 test "a case isn't shipped if it would save one flight and add another" {
@@ -101,8 +119,15 @@ fn peak(lines: [Line]) -> Int {
   heated_volumes(lines, 6).max() else panic("there are six months")
 }
 
-fn saving(lines: [Line]) -> Int {
-  lines.sum(line => line.split.sea_cases * line.goods.case_saving)
+fn saving(lines: [Line]) -> Int { lines.sum(line => line.saving()) }
+
+// These goods go free by sea, so any quantity that spares a flight may be shipped.
+fn every_line(wanted: Goods) -> List<Line> {
+  most = split.split(wanted.demand, 0).most_by_sea
+  List
+    .filled_by(most + 1, cases => cases)
+    .filter(cases => cases == 0 or split.split(wanted.demand, cases).air_cases_saved() > 0)
+    .map(cases => Line(wanted, cases))
 }
 
 test "goods that fit by air get an order, and no other that fits saves more" (
@@ -115,9 +140,10 @@ test "goods that fit by air get an order, and no other that fits saves more" (
   expect peak(division.lines) <= space
   if not division.is_best { return }
 
-  for first in 0..=division.lines[0].split.most_by_sea {
-    for second in 0..=division.lines[1].split.most_by_sea {
-      other = [Line(all[0], first), Line(all[1], second)]
+  seconds = every_line(all[1])
+  for first in every_line(all[0]) {
+    for second in seconds {
+      other = [first, second]
       if peak(other) <= space { expect saving(other) <= saving(division.lines) }
     }
   }

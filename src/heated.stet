@@ -2,69 +2,82 @@
 //
 // This is a knapsack with a limit for each month, since the flights' goods need room too. It's
 // searched by branch and bound, starting from the goods that save the most for each litre.
+import ./candidates { Candidate }
 
-pub data Candidate {
-  case_volume: Int,
-  case_saving: Int,  // For each case that goes by sea and not by air.
-  most_cases: Size,
-  // For each month from the ship's, how many cases would have been flown by then with none shipped.
-  flown_by: List<Size>,
-} where case_volume > 0 and case_saving > 0
-
-// A shipped case takes extra room only until the month in which it would have been flown anyway.
-fn Candidate.extra_volume(self, cases: Int, month: Int) -> Int {
-  max(cases - @flown_by[month], 0) * @case_volume
-}
-
-fn Candidate.most_that_fit(self, free: [Int]) -> Int {
-  var most: Int = @most_cases
-  for month, volume in free { most = min(most, @flown_by[month] + volume / @case_volume) }
-  most
-}
-
-// `is_best` is false if the search gave up before it had ruled out every other way.
+// `is_best` is false if the search couldn't rule out every other way.
 pub data Shares { cases: List<Int>, is_best: Bool }
 
 // This many steps take a fraction of a second.
 const usual_effort = 50_000_000
 
 // `free` is the room that's left in each month from the ship's, if none of these is shipped.
-pub fn share(candidates: [Candidate], free: [Int], effort: Int = usual_effort) -> Shares {
+pub fn share(all: [Candidate], free: [Int], effort: Int = usual_effort) -> Shares {
   require not free.is_empty(), free.all(volume => volume >= 0)
 
-  var ranked = List.filled_by(candidates.size, at => Ranked.new(at, candidates[at], free))
-  ranked.sort_with((a, b) => a.candidate.saves_more_per_litre(b.candidate))
+  found = search(all, free, effort)
+  cases = found.best_cases
+  if cases == all.map(each => each.cheapest()) { return Shares { cases, is_best: true } }
+  if found.gave_up { return Shares { cases, is_best: false } }
 
-  var search = Search { free: copy free, cases: List.filled(candidates.size, 0), effort }
-  search.visit(ranked, 0)
-  Shares { cases: search.best_cases, is_best: not search.gave_up }
+  // The search doesn't count on one supply's cases making room for another's. If they can, its
+  // answer is only known to be the best if all of that room would save no more.
+  roomier = List.filled_by(free.size, month => free[month] + all.sum(each => each.may_free[month]))
+  if roomier == free { return Shares { cases, is_best: true } }
+  rival = search(all, roomier, effort)
+  Shares { cases, is_best: not rival.gave_up and rival.best_saving == found.best_saving }
 }
 
-fn Candidate.saves_more_per_litre(self, other: Candidate) -> Bool {
-  @case_saving * other.case_volume > other.case_saving * @case_volume
+fn search(all: [Candidate], free: [Int], effort: Int) -> Search {
+  var ranked = List
+    .filled_by(all.size, at => at)
+    .filter(at => all[at].cheapest() > 0)
+    .map(at => Ranked.new(at, all[at], free))
+  ranked.sort_with((a, b) => saves_more_per_litre(a.candidate, b.candidate))
+
+  var state = Search { free: copy free, cases: List.filled(all.size, 0), effort }
+  state.visit(ranked, ranked.sum(each => each.base))
+  state
 }
 
-// `least` cases would be flown on the ship's day anyway, so they take no extra room. `most` would
-// fit if nothing else were shipped.
-data Ranked { at: Int, candidate: Candidate, least: Int, most: Int }
+fn saves_more_per_litre(one: Candidate, other: Candidate) -> Bool {
+  one.case_saving * other.case_volume > other.case_saving * one.case_volume
+}
+
+// Returns what these cases would save beyond the least, if each replaced just one flown case.
+fn plain_saving(candidate: Candidate, cases: Int) -> Int {
+  (cases - candidate.offers[0].least) * max(candidate.case_saving, 0)
+}
+
+// A quantity that fits saves at most `base` plus its plain saving, and at most `base` plus `gain`.
+// A plain saving of `gain` takes at least `gain_volume` in the ship's month.
+data Ranked { at: Int, candidate: Candidate, base: Int, gain: Int, gain_volume: Int }
 
 fn Ranked.new(at: Int, candidate: Candidate, free: [Int]) -> Ranked {
-  least = min(candidate.most_cases, candidate.flown_by[0])
-  Ranked { at, candidate, least, most: candidate.most_that_fit(free) }
+  var base = 0, best = 0
+  for offer in candidate.offers {
+    most = candidate.most_that_fit(offer, free) else continue
+    base = max(base, offer.saving - plain_saving(candidate, offer.least))
+    best = candidate.saving(offer, most)
+  }
+
+  gain = best - base
+  gain_volume = if gain == 0 { 0 } else { gain * candidate.case_volume / candidate.case_saving }
+  Ranked { at, candidate, base, gain, gain_volume }
 }
 
-// Savings here leave out each candidate's `least`, which every answer has.
 data Search {
   free: List<Int>,
   cases: List<Int>,
   effort: Int,
   best_cases: List<Int> = [],
-  best_saving: Int = -1,
+  best_saving: Int? = none,
   gave_up: Bool = false,
 }
 
+fn Search.is_beaten_by(self, saving: Int) -> Bool { saving > (@best_saving else return true) }
+
 // Tries each quantity of the first of `rest`, from the most down. The first answer that it reaches
-// is the greedy one, and it always gets that far.
+// is the greedy one, and it always gets that far. `saved` includes the `base` of each of `rest`.
 fn Search.visit(edit self, rest: [Ranked], saved: Int) {
   claim terminates
 
@@ -74,37 +87,48 @@ fn Search.visit(edit self, rest: [Ranked], saved: Int) {
     return
   }
 
-  Ranked { at, candidate, least, most: _ } = rest[0]
-  for cases in reverse least..=candidate.most_that_fit(@free) {
-    if @effort <= 0 and @best_saving >= 0 {
-      @gave_up = true
-      return
+  Ranked { at, candidate, base, .. } = rest[0]
+  for offer in reverse candidate.offers {
+    most = candidate.most_that_fit(offer, @free) else {
+      @effort -= @free.size
+      continue
     }
 
-    // If this can't win, nor can fewer, since their room would go to goods that save less.
-    saving = saved + (cases - least) * candidate.case_saving
-    room = @free[0] - candidate.extra_volume(cases, 0)
-    if saving + @most_saved_by(rest[1..], room) <= @best_saving { return }
+    for cases in reverse offer.least..=most {
+      if @effort <= 0 and @best_saving is not none {
+        @gave_up = true
+        return
+      }
 
-    @cases[at] = cases
-    for month, edit volume in @free { volume -= candidate.extra_volume(cases, month) }
+      // If this can't win, nor can fewer, since their room would go to goods that save less.
+      room = @free[0] - candidate.extra_volume(offer, cases, 0)
+      by_others = saved + @most_saved_by(rest[1..], room)
+      if not @is_beaten_by(by_others + plain_saving(candidate, cases)) { return }
+      saving = candidate.saving(offer, cases) - base
+      if not @is_beaten_by(by_others + saving) { break }
 
-    // allow(deep-input): it goes one level deeper for each supply, and the catalogue has a limit.
-    @visit(rest[1..], saving)
-    for month, edit volume in @free { volume += candidate.extra_volume(cases, month) }
-    @effort -= 3 * @free.size
+      @cases[at] = cases
+      for month, edit volume in @free { volume -= candidate.extra_volume(offer, cases, month) }
+
+      // allow(deep-input): it goes one level deeper for each supply, and the catalogue has a limit.
+      @visit(rest[1..], saved + saving)
+      for month, edit volume in @free { volume += candidate.extra_volume(offer, cases, month) }
+      @effort -= 3 * @free.size
+    }
   }
 }
 
-// Returns what `rest` would save if a case could be split, and only the ship's month were tight.
+// Returns what `rest` would gain if a case could be split, and only the ship's month were tight.
 fn Search.most_saved_by(edit self, rest: [Ranked], room: Int) -> Int {
   var saving = 0, left = room
   for each in rest {
     @effort -= 1
-    (cases, volume) = (each.most - each.least, each.candidate.case_volume)
-    if cases * volume > left { return saving + left * each.candidate.case_saving / volume }
-    saving += cases * each.candidate.case_saving
-    left -= cases * volume
+    if each.gain_volume > left {
+      return saving + left * each.candidate.case_saving / each.candidate.case_volume
+    }
+
+    saving += each.gain
+    left -= each.gain_volume
   }
 
   saving

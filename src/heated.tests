@@ -1,5 +1,10 @@
-fn candidate(case_volume: Int, case_saving: Int, most_cases: Size, flown_by: [Size]) -> Candidate {
-  Candidate { case_volume, case_saving, most_cases, flown_by: copy flown_by }
+import random
+import ./candidates { Offer }
+
+// Each case replaces one flown case. `flown_by` is how many have come by each month, with no ship.
+fn candidate(case_volume: Int, case_saving: Int, most: Size, flown_by: [Size]) -> Candidate {
+  (shift, needed_by) = (flown_by.map(_ => 0), flown_by.map(cases => Int(cases)))
+  Candidate(case_volume, case_saving, [Offer { least: 0, most, saving: 0, shift, needed_by }])
 }
 
 test "the space goes to what saves the most for each litre, and not for each case" {
@@ -29,7 +34,7 @@ type Room = Int where 0 <= it <= 40
 
 data Sample { volume: Small, saving: Small, most: Cases, flown: [Cases; 3] }
 
-fn candidates(samples: [Sample]) -> List<Candidate> {
+fn drawn(samples: [Sample]) -> List<Candidate> {
   samples.map(each => {
     candidate(
       each.volume,
@@ -51,7 +56,7 @@ fn best_saving(samples: [Sample; 4], free: [Room]) -> Int {
 }
 
 test "no other way that fits saves more" (samples: [Sample; 4], free: [Room; 3]) {
-  shares = share(candidates(samples), free.map(room => Int(room)))
+  shares = share(drawn(samples), free.map(room => Int(room)))
   expect shares.is_best
   expect saving_if_it_fits(samples, shares.cases, free) == best_saving(samples, free)
 }
@@ -63,7 +68,7 @@ test "a search that gives up says so, and leaves no room for one more case" (
   free: [Room; 3],
   effort: Effort,
 ) {
-  shares = share(candidates(samples), free.map(room => Int(room)), effort)
+  shares = share(drawn(samples), free.map(room => Int(room)), effort)
   saving = saving_if_it_fits(samples, shares.cases, free) else panic("it doesn't fit")
   best = best_saving(samples, free)
   expect saving == best or not shares.is_best
@@ -80,7 +85,7 @@ test "if the ship's month is the tightest, giving up costs less than one case's 
   room: Room,
   effort: Effort,
 ) {
-  shares = share(candidates(samples), [Int(room); 3], effort)
+  shares = share(drawn(samples), [Int(room); 3], effort)
   saving = saving_if_it_fits(samples, shares.cases, [room; 3]) else panic("it doesn't fit")
   expect samples.any(sample => saving + sample.saving > best_saving(samples, [room; 3]))
 }
@@ -100,4 +105,80 @@ fn saving_if_it_fits(samples: [Sample], cases: [Int], free: [Room]) -> Int? {
   }
 
   saving
+}
+
+// ## Flights that shift
+
+// What one quantity of a supply saves, and the extra room that it takes in each of two months.
+data Way { saving: Int, volumes: [Int; 2] }
+
+// Returns a supply whose runs have any saving, and hold any amount after the ship's month. It also
+// returns each of its quantities, from none up.
+fn erratic(edit rng: random.Rng) -> (Candidate, List<Way>) {
+  (volume, case_saving, at_once) = (1 + rng.below(5), rng.below(10) - 2, rng.below(2))
+  var offers = List<Offer>(), ways = List<Way>()
+  for _ in 0..=rng.below(3) {
+    least = ways.size
+    most = max(least, at_once) + rng.below(2)
+    (luck, shift) = if least == 0 { (0, 0) } else { (rng.below(21) - 10, rng.below(4) - 1) }
+    needed = max(least, at_once) + rng.below(3)
+    offers.push(Offer {
+      least,
+      most,
+      saving: least * case_saving + luck,
+      shift: [max(least - at_once, 0), shift],
+      needed_by: [max(least, at_once), needed],
+    })
+
+    for cases in least..=most {
+      volumes = [max(cases - at_once, 0) * volume, (shift + max(cases - needed, 0)) * volume]
+      ways.push(Way { saving: cases * case_saving + luck, volumes })
+    }
+  }
+
+  (Candidate(volume, case_saving, offers), ways)
+}
+
+fn fit(chosen: [Way], free: [Int]) -> Bool {
+  [0, 1].all(month => chosen.sum(way => way.volumes[month]) <= free[month])
+}
+
+test "however flights shift, shares fit and pay, and are the best if they say so" (seed: u32) {
+  var rng = random.new(seed)
+  for _ in 0..100 {
+    all = List.filled_by(3, _ => erratic(edit rng))
+    free = [rng.below(25), rng.below(15)]
+    shares = share(all.map(each => each.0), free)
+    chosen = List.filled_by(3, at => all[at].1[shares.cases[at]])
+    expect fit(chosen, free)
+    for at, (_, ways) in all {
+      expect ways[..shares.cases[at]].all(fewer => fewer.saving < chosen[at].saving)
+    }
+
+    if not shares.is_best {
+      expect all.any(each => each.0.may_free[1] > 0)
+      continue
+    }
+
+    saving = chosen.sum(way => way.saving)
+    for first in all[0].1 {
+      for second in all[1].1 {
+        for third in all[2].1 {
+          other = [first, second, third]
+          if fit(other, free) { expect other.sum(way => way.saving) <= saving }
+        }
+      }
+    }
+  }
+}
+
+test "shares aren't called the best if a case that saves nothing would make room for a better one" {
+  makes_room = Candidate(1, 5, [
+    Offer { least: 0, most: 0, saving: 0, shift: [0, 0], needed_by: [0, 2] },
+    Offer { least: 1, most: 1, saving: -1, shift: [1, -1], needed_by: [1, 2] },
+  ])
+
+  wanted = [makes_room, candidate(1, 9, 1, [0, 0])]
+  expect share(wanted, [2, 0]) == Shares { cases: [0, 0], is_best: false }
+  expect share(wanted, [0, 0]) == Shares { cases: [0, 0], is_best: true }
 }

@@ -80,7 +80,10 @@ pub fn build(stock: Inventory) -> Order {
     air_freight: calendar.sum(month => month.flight.sum(cargo => cargo.freight)),
     freight_saved,
     is_best_use_of_space: divided.is_best,
-    supplies: List.filled_by(all.size, at => supply_order(stock.items[at], divided.lines[at])),
+    supplies: List.filled_by(
+      all.size,
+      at => supply_order(stock.items[at], divided.lines[at], divided.cheapest[at]),
+    ),
     calendar,
   }
 }
@@ -144,7 +147,7 @@ fn flight(items: [Item], lines: [Line], month: Size) -> List<Cargo> {
   load
 }
 
-fn supply_order(item: Item, line: Line) -> SupplyOrder {
+fn supply_order(item: Item, line: Line, cheapest: Int) -> SupplyOrder {
   air_cases_after_ship = line.split.year.sum(balance => balance.air_cases)
   SupplyOrder {
     supply_id: item.id,
@@ -156,22 +159,27 @@ fn supply_order(item: Item, line: Line) -> SupplyOrder {
     sea_cases: line.split.sea_cases,
     air_cases_before_ship: line.split.before.sum(balance => balance.air_cases),
     air_cases_after_ship,
-    sea_limited_by: if air_cases_after_ship > 0 { limit(line) } else { none },
+    sea_limited_by: if air_cases_after_ship > 0 { limit(line, cheapest) } else { none },
   }
 }
 
-fn limit(line: Line) -> Limit {
-  // Expiry is only blamed if the ship takes all that it may, and space only if room would pay.
-  claim if result is :expiry { line.split.sea_cases == line.split.most_by_sea }
+// `cheapest` is the supply's cases by sea if there were room to spare.
+fn limit(line: Line, cheapest: Int) -> Limit {
+  // Expiry is only blamed if one more case wouldn't be used up, and space only if room would pay.
+  claim if result is :expiry {
+    not split.can_use_up(line.split.sea_cases + 1, line.split.left.lots, line.goods.demand)
+  }
+
   claim if result is :heated_space {
     line.goods.must_not_freeze
       and any other: Line { other.goods == line.goods and other.saving() > line.saving() }
   }
 
+  is_held_back = line.goods.must_not_freeze and line.split.sea_cases < cheapest
+  if is_held_back and Line(line.goods, cheapest).saving() > line.saving() { return :heated_space }
   if line.goods.case_saving <= 0 { return :sea_freight }
-  if line.split.sea_cases == line.split.most_by_sea { return :expiry }
-  if not line.goods.must_not_freeze { return :sea_freight }
 
-  with_room = Line(line.goods, line.split.most_by_sea)
-  if with_room.saving() > line.saving() { :heated_space } else { :sea_freight }
+  one_more = line.split.sea_cases + 1
+  in_time = split.used_in_time(line.goods.demand, line.split.left, one_more)
+  if in_time < one_more { :expiry } else { :sea_freight }
 }

@@ -1,8 +1,7 @@
 // Splits one supply's need between the ship and flights.
 //
-// With nothing on the ship, cases are flown as the stock runs out. Each case that goes by sea takes
-// the place of the earliest of those after the ship's arrival, and leaves the rest as they were.
-// Only stock that outlasts the ship's goods can shift those, by changing what expires.
+// With nothing on the ship, cases are flown as the stock runs out. The ship never needs to bring
+// more than those, since with that many, further cases leave the flights as they are.
 import ./shelf {
   Balance, Day, Lot, Packing, Period, Stock, delivered, good_on, is_projection, lots_before,
   need_between, total,
@@ -26,14 +25,13 @@ pub data Split {
   sea_cases: Size,
   landed: ProofOnly<List<Lot>>,  // What the ship leaves on the shelf.
   year: List<Balance>,           // The first opens with the ship's cases.
-  may_shift_flights: Bool,
 }
 
 pub fn Split.air_cases_saved(self) -> Int {
   @air_cases_with_no_ship - @year.sum(balance => balance.air_cases)
 }
 
-// Ships as many cases as would save a flight and be used in time, up to `allowed`.
+// Ships as many cases as would otherwise be flown and would be used in time, up to `allowed`.
 pub fn split(demand: Demand, allowed: Int) -> Split {
   require allowed >= 0
   claim result.sea_cases == min(allowed, result.most_by_sea)
@@ -62,7 +60,6 @@ pub fn split(demand: Demand, allowed: Int) -> Split {
     sea_cases,
     landed: proof_only(landed),
     year,
-    may_shift_flights: most_by_sea > 0 and may_shift_flights(demand, left),
   }
 }
 
@@ -73,16 +70,9 @@ fn year_by_air(demand: Demand, left: Stock) -> List<Balance> {
   stock.project(demand.year, demand.packing)
 }
 
-// Whether a case by sea may do anything but replace one flown case. Old stock that outlasts the
-// ship's goods is used after them. So it may expire, or be there in place of flown goods that
-// would.
-fn may_shift_flights(demand: Demand, left: Stock) -> Bool {
-  left.lots.any(lot => lot.good_through > demand.packing.good_through(demand.ship_day))
-}
-
 // Returns how many of these cases would be used up before they expire, if they came on the ship.
 // The last may be finished after the following ship has come.
-fn used_in_time(demand: Demand, left: Stock, cases: Size) -> Size {
+pub fn used_in_time(demand: Demand, left: Stock, cases: Size) -> Size {
   claim result <= cases
   claim every fewer in 1..=result { can_use_up(fewer, left.lots, demand) }
   claim result == cases or not can_use_up(result + 1, left.lots, demand)
@@ -118,7 +108,7 @@ pub spec fn ships_nothing_to_expire(split: Split, demand: Demand) -> Bool {
 // From some day until they expire, there's enough need for these cases and for what's used before
 // them, which is the stock that's still good on that day and expires no later than they do.
 // Flights bring nothing older, so they don't get in the way.
-spec fn can_use_up(cases: Int, left: [Lot], demand: Demand) -> Bool {
+pub spec fn can_use_up(cases: Int, left: [Lot], demand: Demand) -> Bool {
   shelf_life = demand.packing.shelf_life_days else return true
   last_good_day = demand.ship_day + shelf_life - 1
   any day: Day {

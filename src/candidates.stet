@@ -1,0 +1,92 @@
+// The quantities of one supply that are worth shipping, with what each saves and the room it takes.
+// Months count from the ship's.
+
+// From `least` to `most` cases by sea. Each after the least takes the place of one flown case.
+pub data Offer {
+  least: Int,
+  most: Int,
+  saving: Int,  // With `least`, compared with flying everything.
+  // These are for each month. It holds `shift` more cases than it would with none by sea, and also
+  // any that are shipped beyond `needed_by`, since those would have been flown later.
+  shift: List<Int>,
+  needed_by: List<Int>,
+}
+
+fn Offer.extra_cases(self, cases: Int, month: Int) -> Int {
+  @shift[month] + max(cases - @needed_by[month], 0)
+}
+
+pub type Candidate {
+  pub readonly case_volume: Int,
+  pub readonly case_saving: Int,  // For each case that goes by sea and not by air.
+  // Each of their quantities saves more than any smaller one, and the least takes no extra room.
+  pub readonly offers: List<Offer>,
+  // For each month, the most room that shipping more can free, by shifting the flights.
+  pub readonly may_free: List<Int>,
+} where case_volume > 0
+
+// `all` has every quantity that may be shipped, from none up.
+pub fn Candidate.new(case_volume: Int, case_saving: Int, all: [Offer]) -> Candidate {
+  require not all.is_empty()
+
+  Candidate {
+    case_volume,
+    case_saving,
+    offers: worth_shipping(all, case_saving),
+    may_free: List.filled_by(all[0].shift.size, month => largest_drop(all, month) * case_volume),
+  }
+}
+
+fn worth_shipping(all: [Offer], case_saving: Int) -> List<Offer> {
+  // Cases that would be flown on the ship's day anyway take no extra room, so fewer are no use.
+  needed_at_once = min(all[0].needed_by[0], all[all.size - 1].most)
+  var offers = List<Offer>(), to_beat = max(needed_at_once * case_saving, 0) - 1
+  for each in all {
+    offer = if case_saving > 0 {
+      skipped = max((to_beat - each.saving).floor_div(case_saving) + 1, 0)
+      Offer { ..each, least: each.least + skipped, saving: each.saving + skipped * case_saving }
+    } else {
+      Offer { ..each, most: each.least }
+    }
+
+    if offer.least > offer.most or offer.saving <= to_beat { continue }
+    to_beat = offer.saving + (offer.most - offer.least) * case_saving
+    offers.push(offer)
+  }
+
+  offers
+}
+
+// Returns how many fewer cases this month can hold with a larger quantity than with a smaller one.
+fn largest_drop(all: [Offer], month: Int) -> Int {
+  var highest = 0, drop = 0
+  for offer in all {
+    drop = max(drop, highest - offer.extra_cases(offer.least, month))
+    highest = max(highest, offer.extra_cases(offer.most, month))
+  }
+
+  drop
+}
+
+// Returns the quantity with the least freight, or in a tie the smallest.
+pub fn Candidate.cheapest(self) -> Int { @offers[@offers.size - 1].most }
+
+pub fn Candidate.saving(self, offer: Offer, cases: Int) -> Int {
+  offer.saving + (cases - offer.least) * @case_saving
+}
+
+pub fn Candidate.extra_volume(self, offer: Offer, cases: Int, month: Int) -> Int {
+  offer.extra_cases(cases, month) * @case_volume
+}
+
+// `free` is the room that's left in each month.
+pub fn Candidate.most_that_fit(self, offer: Offer, free: [Int]) -> Int? {
+  var most = offer.most
+  for month, volume in free {
+    spare_cases = volume / @case_volume - offer.shift[month]
+    if spare_cases < 0 { return none }
+    most = min(most, offer.needed_by[month] + spare_cases)
+  }
+
+  if most >= offer.least { most } else { none }
+}
