@@ -356,6 +356,60 @@ test "the forecast comes from use, and not from what expired or was lost" {
   })
 }
 
+fn forecast_of(id: Int) -> Text { admin().get("/supplies/{id}/forecast").json_at("by_month") }
+
+// The gloves came on 2026-01-01, and were used on the 15th of each month from January to June.
+fn use_gloves_until_june(id: Int, received: Int, in_june: Int, expires_on: Str? = none) {
+  expect receive(admin(), id, "2026-01-01", received, expires_on).status() == 201
+  for month in 1..=6 {
+    units = if month == 6 { in_june } else { 100 }
+    expect remove(admin(), id, "used", "2026-0{month}-15", units).status() == 201
+  }
+}
+
+test "months with an empty shelf get the estimate, in the outlook and the order too" {
+  with_server_in_january(() => {
+    id = add_estimated(gloves, 90)
+    use_gloves_until_june(id, 600, 100)
+    expect admin().get("/supplies/{id}/forecast").body
+      == `{"basis":"history","by_month":[100,100,100,100,100,100,90,90,90,90,90,90]}`
+
+    _ = set_station(0, "2028-01-01")
+    expect admin().get("/outlook").int_at("supplies.0.to_use") == 1140 - 100 * 8 / 31
+    expect admin().get("/order").int_at("supplies.0.units_needed_in_year") == 1140
+  })
+}
+
+test "with no estimate they get the average of the sure months, and a busy one keeps its figure" {
+  with_server_in_january(() => {
+    id = add_supply(gloves)
+    use_gloves_until_june(id, 750, 250)
+    expect forecast_of(id) == "[100,100,100,100,100,250,100,100,100,100,100,100]"
+  })
+}
+
+test "a month with no use is a quiet one for as long as anything good is on the shelf" {
+  with_server_in_january(() => {
+    (keeps, expires) = (add_estimated(gloves, 90), add_estimated(test_strips, 90))
+    use_gloves_until_june(keeps, 601, 100)
+    use_gloves_until_june(expires, 601, 100, "2026-09-30")
+    expect forecast_of(keeps) == "[100,100,100,100,100,100,0,0,0,0,0,0]"
+    expect forecast_of(expires) == "[100,100,100,100,100,100,0,0,0,90,90,90]"
+  })
+}
+
+test "a few days' records at the start don't pass for a whole month's use" {
+  with_server_in_january(() => {
+    id = add_estimated(gloves.replace("Gloves", "Swabs"), 300)
+    _ = receive(admin(), id, "2026-11-01", 5000)
+    for date in 29..=31 { _ = remove(admin(), id, "used", "2026-12-{date}", 10) }
+    expect forecast_of(id) == json.encode(List.filled(12, 300))
+
+    _ = admin().patch("/supplies/{id}", `{"estimated_monthly_use": null}`)
+    expect forecast_of(id) == json.encode(List.filled(12, 30))
+  })
+}
+
 test "a month's use can't outgrow what a forecast can hold" {
   with_server(() => {
     id = add_supply(gloves)
