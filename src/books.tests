@@ -1,6 +1,6 @@
 // A plain list of the station's records, from NOTES.md, to compare the server's books with.
 import time { Date }
-import ./model { Use }
+import ./model { Shelved, Use }
 import ./picking { Reason }
 
 pub data Receipt { id: Int, supply_id: Int, on: Date, expires_on: Date?, units: Int }
@@ -51,10 +51,21 @@ pub fn Books.sources(self, supply_id: Int, reason: Reason, on: Date) -> List<Int
   sources
 }
 
-pub fn Books.forecast(self, supply_id: Int, today: Date) -> List<Int> {
-  received_on = @receipts.filter(each => each.supply_id == supply_id).map(each => each.on)
+fn Books.shelved(self, receipt: Receipt) -> Shelved {
+  var last_days = List<Date>()
+  if @last_day(receipt) is some(last_good_day) { last_days.push(last_good_day) }
+  removed_on = @removals.filter(each => each.sources.has(receipt.id)).map(each => each.on)
+  if @remaining(receipt) == 0 and removed_on.max() is some(emptied_on) {
+    last_days.push(emptied_on)
+  }
+
+  Shelved { received_on: receipt.on, last_days }
+}
+
+pub fn Books.forecast(self, supply_id: Int, estimate: Int?, today: Date) -> List<Int> {
+  lots = @receipts.filter(each => each.supply_id == supply_id).map(each => @shelved(each))
   uses = @removals
     .filter(each => each.supply_id == supply_id and each.reason is :used)
     .map(each => Use { on: each.on, units: each.sources.size })
-  model.forecast(received_on, uses, none, today).0
+  model.forecast(lots, uses, estimate, today).0
 }

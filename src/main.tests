@@ -720,6 +720,9 @@ fn undo_any_removal(edit kept: Books, edit rng: random.Rng) {
   expect admin().delete("/removals/{removal.id}").status() == 204
 }
 
+// The second supply's estimate is more than is ever used, so it shows in every doubtful month.
+const masks_estimate = 999
+
 fn compare_books(kept: Books, ids: [Int]) {
   outlook = admin().get("/outlook")
   for at, id in ids {
@@ -733,7 +736,7 @@ fn compare_books(kept: Books, ids: [Int]) {
       }
     }
 
-    by_month = kept.forecast(id, first_day)
+    by_month = kept.forecast(id, if at == 1 { masks_estimate } else { none }, first_day)
     expect admin().get("/supplies/{id}/forecast").json_at("by_month") == json.encode(by_month)
     expect stock.int_at("usable") == kept.usable(id, first_day)
     expect outlook.int_at("supplies.{at}.on_hand") == kept.usable(id, first_day)
@@ -744,7 +747,7 @@ fn compare_books(kept: Books, ids: [Int]) {
 test "the stock, the forecast and the outlook agree with a plain list of records" (seed: u32) {
   set_time_limit(120s)
   with_server(() => {
-    ids = [add_supply(gloves), add_supply(gloves.replace("Gloves", "Masks"))]
+    ids = [add_supply(gloves), add_estimated(gloves.replace("Gloves", "Masks"), masks_estimate)]
     _ = set_station(1000, "2028-03-01")
     var kept = Books {}, rng = random.new(seed)
     for step in 1..=66 {

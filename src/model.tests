@@ -104,32 +104,44 @@ fn Shelf.pass(edit self, supply: Supply, day: Date) {
 
 pub data Use { on: Date, units: Int }
 
+// A lot is on the shelf from its receipt through each of `last_days`.
+pub data Shelved { received_on: Date, last_days: List<Date> }
+
 // Returns each calendar month's need from January, and how many months are on record.
-pub fn forecast(received_on: [Date], uses: [Use], estimate: Int?, today: Date) -> (List<Int>, Int) {
-  var on_record = List<(Int, Int)>()
+pub fn forecast(lots: [Shelved], uses: [Use], estimate: Int?, today: Date) -> (List<Int>, Int) {
+  var on_record = List<(Int, Int)>(), beyond_doubt = List<(Int, Int)>()
   for year in today.year - 3..=today.year {
     for month in 1..=12 {
       first_day = Date { year, month, day: 1 }
       is_recent = 1 <= month_number(today) - month_number(first_day) <= 36
-      had_stock = received_on.any(day => not day.is_after(first_day))
+      had_stock = lots.any(lot => not lot.received_on.is_after(first_day))
       had_use = uses.any(use => month_number(use.on) <= month_number(first_day))
       if is_recent and had_stock and had_use {
         used = uses.filter(use => month_number(use.on) == month_number(first_day))
-        on_record.push((month, used.sum(use => use.units)))
+        entry = (month, used.sum(use => use.units))
+        on_record.push(entry)
+        if not is_doubtful(first_day, lots, uses) { beyond_doubt.push(entry) }
       }
     }
   }
 
   by_month = List.filled_by(12, at => {
-    same = on_record.filter(entry => entry.0 == at + 1)
-    if same.is_empty() {
-      estimate else least_that_covers(on_record)
-    } else {
-      least_that_covers(same)
-    }
+    max(need_in(at + 1, on_record, estimate), need_in(at + 1, beyond_doubt, estimate))
   })
 
   (by_month, on_record.size)
+}
+
+fn is_doubtful(first_day: Date, lots: [Shelved], uses: [Use]) -> Bool {
+  is_first = uses.all(use => month_number(use.on) >= month_number(first_day))
+  is_first or first_day.through(first_day.with_day(31)).any(day => {
+    lots.all(lot => day.is_before(lot.received_on) or lot.last_days.any(last => day.is_after(last)))
+  })
+}
+
+fn need_in(month: Int, months: [(Int, Int)], estimate: Int?) -> Int {
+  same = months.filter(entry => entry.0 == month)
+  if same.is_empty() { estimate else least_that_covers(months) } else { least_that_covers(same) }
 }
 
 fn month_number(date: Date) -> Int { date.year * 12 + date.month }

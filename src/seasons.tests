@@ -1,4 +1,4 @@
-import ./model { Use, after }
+import ./model { Shelved, Use, after }
 
 fn date(text: Str) -> Date { Date.parse(text) else panic("that's a date") }
 
@@ -76,7 +76,8 @@ test "the forecast agrees with a plain one" (
     known = History { first_received_on, first_used_on: first.on, used: totals }
   }
 
-  (by_month, months_on_record) = model.forecast(receipts, uses, estimate, now)
+  lots = receipts.map(received_on => Shelved { received_on, last_days: [] })
+  (by_month, months_on_record) = model.forecast(lots, uses, estimate, now)
   made = forecast(known, estimate, now)
   expect made.by_month.map(need => Int(need)) == by_month
   expect (made.basis is :history) == (months_on_record >= 12)
