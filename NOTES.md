@@ -10,12 +10,6 @@
   would often be cheaper, but we follow the spec.
 - **Should there be a safety margin?** The spec gives none, so the order covers the projected need
   and no more. A late ship or a bad winter still takes an emergency flight.
-- **Should a month with an empty shelf count as a quiet one?** It does. A supply that ran out in
-  June is forecast at zero for July to December, over its estimate, so too little is ordered again.
-  We could leave such months out of the history.
-- **Should the month of the first recorded use count as a whole one?** It does, if the stock's
-  receipt is dated before it. So three days' records at a month's end can pass for a month's use.
-  Leaving that month out would instead lose the first month of a seasonal supply.
 - **Should a late record be fitted in by its date?** It's refused if later use has emptied its lot,
   and the nurse then has to undo the later records and enter them again in order.
 - **Should managers be able to list and close accounts?** They can't. To shut someone out, make them
@@ -33,6 +27,8 @@
 5. The books match the shelf: no unit is taken twice, and a request that's sent again counts once.
 6. Only our own people see or change the records, and only a manager changes the supplies, the
    station's settings or the accounts. An account has at most one token that works.
+7. No forecast is lower than it would be with the doubtful months left out, unless the supply is
+   discontinued.
 
 ## Other rules
 
@@ -51,9 +47,15 @@ Records
 The forecast
 
 - A calendar month's need is its average use over the last 36 whole months, rounded up. Expired and
-  lost stock isn't use, and nor is need that went unmet while the shelf was empty.
+  lost stock isn't use.
 - History starts with the first whole month of stock, or the month of the first use if that's later.
-- A calendar month with no history gets the estimate, or else the average of the other months.
+- A calendar month with no history gets the estimate, or else the average of the other months,
+  or else zero.
+- That's worked out twice, with and without the doubtful months, and each calendar month takes the
+  larger figure. `basis` counts the doubtful months too.
+- A month is doubtful if it has the first recorded use, or a day with no lot on the shelf. A lot is
+  there from its receipt through its last good day or the day that its last unit was removed,
+  whichever is sooner. That goes by the records' own dates, as they stand after any undoing.
 - A month's need is spread evenly over its days, even where today or a ship cuts the month. Today's
   share is taken to be still to come.
 - A discontinued supply has no need, but its stock still takes heated space.

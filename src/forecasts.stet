@@ -7,7 +7,8 @@ import server/verbs { Verbs }
 import ./access
 import ./amounts { MonthlyUse }
 import ./dates
-import ./seasons { Forecast, History }
+import ./receipts
+import ./seasons { Forecast, History, Spell }
 import ./supplies { Supply }
 
 pub fn add_routes(edit router: http.Router<Text>) {
@@ -42,15 +43,15 @@ pub fn histories(user: SignedIn<Text>, edit tx: Tx, ids: [Int], today: Date) -> 
   for each in beginnings {
     first_received_on = each.first_received_on else continue
     first_used_on = each.first_used_on else continue
-    found[each.id] = History { first_received_on, first_used_on, used: Map() }
+    found[each.id] = History { first_received_on, first_used_on, used: Map(), stocked: [] }
   }
 
+  since = seasons.month_before(today, seasons.history_months).first_day()
   totals = tx.all<Total>("""
     select supply_id, date_trunc('month', removed_on::timestamp)::date as month,
       sum(units)::bigint as units
     from {access.removals(user)}
-    where supply_id = any({ids}) and reason = 'used'
-      and removed_on >= {seasons.month_before(today, seasons.history_months).first_day()}
+    where supply_id = any({ids}) and reason = 'used' and removed_on >= {since}
     group by 1, 2
     """)
   for total in totals {
@@ -58,5 +59,42 @@ pub fn histories(user: SignedIn<Text>, edit tx: Tx, ids: [Int], today: Date) -> 
     history.used[total.month.year_month()] = total.units
   }
 
+  for each in stocked(user, edit tx, found.keys(), since, today) {
+    edit history = found.get(each.supply_id) else panic("only these were asked for")
+    history.stocked.push(Spell { first_day: each.first_day, last_day: each.last_day })
+  }
+
   found
+}
+
+data Stocked is Row { supply_id: Int, first_day: Date, last_day: Date }
+
+// Returns the unbroken spells in which these supplies had a lot on the shelf, leaving out lots that
+// had gone before `since`. A lot is there from its receipt through its last good day, or the latest
+// date of its removals if they've emptied it.
+fn stocked(
+  user: SignedIn<Text>,
+  edit tx: Tx,
+  ids: [Int],
+  since: Date,
+  today: Date,
+) -> List<Stocked> {
+  // `offset 0` keeps Postgres from looking up each lot's removals twice.
+  tx.all<Stocked>("""
+    select supply_id, lower(spell) as first_day, upper(spell) - 1 as last_day
+    from (
+      select supply_id, unnest(range_agg(daterange(received_on, last_day, '[]'))) as spell
+      from (
+        select supply_id, received_on, least(expires_on, case when remaining > 0 then {today} else (
+            select max(removed_on)
+            from {access.draws(user)} join {access.removals(user)} on removal.id = draw.removal_id
+            where draw.receipt_id = lot.id
+          ) end) as last_day
+        from {receipts.all_lots(user)} lot where supply_id = any({ids})
+        offset 0
+      ) shelved
+      where last_day >= greatest(received_on, {since})
+      group by supply_id
+    ) spells
+    """)
 }

@@ -347,8 +347,9 @@ test "the forecast comes from use, and not from what expired or was lost" {
       expect remove(admin(), id, reason, on, units).status() == 201
     }
 
+    // The first January is doubtful, so it doesn't pull the second one down.
     expect admin().get("/supplies/{id}/forecast").body
-      == `{"basis":"history","by_month":[50,0,0,0,0,0,5,0,0,0,0,0]}`
+      == `{"basis":"history","by_month":[60,0,0,0,0,0,5,0,0,0,0,0]}`
     expect admin().get("/supplies/{other}/forecast").text_at("basis") == "nothing"
 
     _ = admin().patch("/supplies/{id}", `{"is_discontinued": true}`)
@@ -395,6 +396,31 @@ test "a month with no use is a quiet one for as long as anything good is on the 
     use_gloves_until_june(expires, 601, 100, "2026-09-30")
     expect forecast_of(keeps) == "[100,100,100,100,100,100,0,0,0,0,0,0]"
     expect forecast_of(expires) == "[100,100,100,100,100,100,0,0,0,90,90,90]"
+  })
+}
+
+test "one day with an empty shelf makes a month doubtful, by the records' dates as they stand" {
+  with_server_in_january(() => {
+    id = add_estimated(gloves, 90)
+    _ = receive(admin(), id, "2026-08-01", 30)
+    _ = remove(admin(), id, "used", "2026-08-01", 10)
+
+    // The lot's last unit goes on October 15, though that isn't the last record to be made.
+    emptied = remove(admin(), id, "lost", "2026-10-15", 10).int_at("id")
+    _ = remove(admin(), id, "used", "2026-09-10", 10)
+    _ = receive(admin(), id, "2026-10-17", 5)
+    expect forecast_of(id).ends_with(",90,10,90,0,0]")
+
+    just_in_time = receive(admin(), id, "2026-10-16", 5, "2026-10-16").int_at("id")
+    expect forecast_of(id).ends_with(",90,10,0,0,0]")
+    _ = admin().delete("/receipts/{just_in_time}")
+    expect forecast_of(id).ends_with(",90,10,90,0,0]")
+    _ = admin().delete("/removals/{emptied}")
+    expect forecast_of(id).ends_with(",90,10,0,0,0]")
+
+    // With a shelf life, the undated lots end on October 1 and December 17.
+    _ = admin().patch("/supplies/{id}", `{"shelf_life_days": 62}`)
+    expect forecast_of(id).ends_with(",90,10,90,0,90]")
   })
 }
 

@@ -48,15 +48,18 @@ pub data Receipt is Json {
 
 pub Receipt is Row { on as "received_on" }
 
-// Returns the lots that have anything left. Read the stock through this, since a lot that came
-// before its supply was given a shelf life may have no date. It lasts that long from its receipt.
-pub fn open_lots(user: SignedIn<Text>) -> sql.Rows<Receipt> {
+// Read the stock through this, since a lot that came before its supply was given a shelf life may
+// have no date. It lasts that long from its receipt.
+pub fn all_lots(user: SignedIn<Text>) -> sql.Rows<Receipt> {
   """
     select receipt.id, supply_id, via, received_on, units, remaining, freight_paid, recorded_by,
       coalesce(expires_on, received_on + shelf_life_days::int - 1) as expires_on
     from {access.receipts(user)} join {access.supplies(user)} on supply.id = receipt.supply_id
-    where remaining > 0
     """
+}
+
+pub fn open_lots(user: SignedIn<Text>) -> sql.Rows<Receipt> {
+  all_lots(user).where("remaining > 0")
 }
 
 // An order is worked out in one request, from every lot that has anything left.

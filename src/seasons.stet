@@ -10,7 +10,11 @@ pub data History {
   first_received_on: Date,
   first_used_on: Date,
   used: Map<YearMonth, MonthlyUse>,  // A month that's left out had no use.
+  stocked: List<Spell>,              // These don't touch or overlap.
 }
+
+// On each of these days, some lot was on the shelf.
+pub data Spell { first_day: Date, last_day: Date }
 
 // What a forecast mostly rests on. With `nothing`, it's all zeros, and someone should look at it.
 pub type Basis = history | part_of_a_year | estimate | nothing | discontinued
@@ -21,19 +25,43 @@ pub data Forecast is Json { basis: Basis, by_month: [MonthlyUse; 12] }
 
 pub const discontinued = Forecast { basis: :discontinued, by_month: [0; 12] }
 
-// Each calendar month gets its average over the years on record. One that isn't on record yet gets
-// the estimate, or else the average of those that are.
+// A doubtful month's use may be short of its need, so it can raise a forecast but not lower it.
 pub fn forecast(history: History?, estimate: MonthlyUse?, today: Date) -> Forecast {
   months = if history is some(known) { known.whole_months(today) } else { [] }
-  fallback = estimate else average(months.map(month => month.units))
+  Forecast { basis: basis(months.size, estimate is not none), by_month: needs(months, estimate) }
+}
 
-  var by_month: [MonthlyUse; 12] = [0; 12]
-  for at in 0..12 {
-    same_month = months.filter(month => month.of_year == at + 1).map(month => month.units)
-    by_month[at] = average(same_month) else fallback else 0
+fn needs(months: [MonthOnRecord], estimate: MonthlyUse?) -> [MonthlyUse; 12] {
+  claim every at, need in result { is_enough(need, at + 1, months, estimate) }
+  claim every at, need in result {
+    is_enough(need, at + 1, months.filter(month => not month.is_doubtful), estimate)
   }
 
-  Forecast { basis: basis(months.size, estimate is not none), by_month }
+  sure = months.filter(month => not month.is_doubtful)
+  var by_month: [MonthlyUse; 12] = [0; 12]
+  for at in 0..12 {
+    by_month[at] = max(need_in(at + 1, months, estimate), need_in(at + 1, sure, estimate))
+  }
+
+  by_month
+}
+
+// A calendar month gets its average over the years. One that isn't among these gets the estimate,
+// or else the average of those that are.
+fn need_in(of_year: Int, months: [MonthOnRecord], estimate: MonthlyUse?) -> MonthlyUse {
+  claim is_enough(result, of_year, months, estimate)
+
+  same_month = months.filter(month => month.of_year == of_year).map(month => month.units)
+  average(same_month) else estimate else average(months.map(month => month.units)) else 0
+}
+
+// That much each time would have covered this calendar month's use. If it has none on record, it
+// covers the estimate, or else the use of all of the months.
+spec fn is_enough(need: Int, of_year: Int, months: [MonthOnRecord], estimate: MonthlyUse?) -> Bool {
+  same = months.filter(month => month.of_year == of_year)
+  if not same.is_empty() { return same.sum(month => month.units) <= need * same.size }
+  if estimate is some(units) { return units <= need }
+  months.sum(month => month.units) <= need * months.size
 }
 
 table basis(months_on_record: Int, has_estimate: Bool) -> Basis {
@@ -43,7 +71,7 @@ table basis(months_on_record: Int, has_estimate: Bool) -> Basis {
   _      | false => :nothing
 }
 
-data MonthOnRecord { of_year: Int, units: MonthlyUse }
+data MonthOnRecord { of_year: Int, units: MonthlyUse, is_doubtful: Bool }
 
 // Returns the recent months whose use is all on record. Part of a month would pass for a quiet
 // one, and so would the months before anyone recorded use.
@@ -52,10 +80,18 @@ fn History.whole_months(self, today: Date) -> List<MonthOnRecord> {
   for ago in 1..=history_months {
     month = month_before(today, ago)
     if month.first_day() < @first_received_on or month.last_day() < @first_used_on { break }
-    months.push(MonthOnRecord { of_year: month.month, units: @used.get(month) else 0 })
+    units = @used.get(month) else 0
+    months.push(MonthOnRecord { of_year: month.month, units, is_doubtful: @is_doubtful(month) })
   }
 
   months
+}
+
+// Records may have begun partway through the first month of use, and an empty shelf shows no use.
+fn History.is_doubtful(self, month: YearMonth) -> Bool {
+  month == @first_used_on.year_month() or not @stocked.any(spell => {
+    spell.first_day <= month.first_day() and month.last_day() <= spell.last_day
+  })
 }
 
 pub fn month_before(today: Date, months: Int) -> YearMonth {

@@ -2,12 +2,13 @@ import ./model { Shelved, Use, after }
 
 fn date(text: Str) -> Date { Date.parse(text) else panic("that's a date") }
 
-// The first entry is the first use.
+// The first entry is the first use. The shelf is never empty.
 fn history(first_received_on: Str, used: [(Str, MonthlyUse)]) -> History {
   History {
     first_received_on: date(first_received_on),
     first_used_on: date(used[0].0),
     used: Map.of(used, entry => (date(entry.0).year_month(), entry.1)),
+    stocked: [Spell { first_day: date(first_received_on), last_day: today }],
   }
 }
 
@@ -31,8 +32,13 @@ test "this month and a first month that's only partly on record are left out" {
 
 test "the months between an old receipt and the first recorded use aren't taken for quiet ones" {
   past = history("2026-08-15", [("2027-01-02", 10), ("2027-02-10", 21)])
-  expect forecast(past, none, today).by_month[..4] == [10, 21, 16, 16]
-  expect forecast(past, 50, today).by_month[..4] == [10, 21, 50, 50]
+  expect forecast(past, none, today).by_month[..4] == [21, 21, 21, 21]
+  expect forecast(past, 50, today).by_month[..4] == [50, 21, 50, 50]
+}
+
+test "a busy first month counts toward the months with no history" {
+  past = history("2026-08-15", [("2027-01-02", 21), ("2027-02-10", 10)])
+  expect forecast(past, none, today).by_month[..4] == [21, 10, 16, 16]
 }
 
 expect forecast(none, 7, today) == Forecast { basis: :estimate, by_month: [7; 12] }
@@ -61,22 +67,35 @@ fn Past.date(self, now: Date) -> Date {
 test "the forecast agrees with a plain one" (
   shift: Shift,
   received: Past,
+  shortage: (Past, Past),
   used: List<(Past, Amount)>,
   estimate: Amount?,
 ) {
   now = after(today, shift)
   uses = used.map(((when, units)) => Use { on: when.date(now), units })
-  receipts = uses.map(use => use.on) + [received.date(now)]
+  first_received_on =
+    (uses.map(use => use.on) + [received.date(now)]).min() else panic("there's one")
+
+  // The shelf is empty between these days, if there are any.
+  (ran_out_on, restocked_on) = (shortage.0.date(now), shortage.1.date(now))
+  stocked: List<Spell> = if first_received_on <= ran_out_on
+      and after(ran_out_on, 1) < restocked_on {
+    [
+      Spell { first_day: first_received_on, last_day: ran_out_on },
+      Spell { first_day: restocked_on, last_day: after(now, 31) },
+    ]
+  } else {
+    [Spell { first_day: first_received_on, last_day: after(now, 31) }]
+  }
 
   var known: History? = none
   if uses.min_by(use => use.on) is some(first) {
     var totals = Map<YearMonth, MonthlyUse>()
     for use in uses { totals.get_or_insert(use.on.year_month(), 0) += use.units }
-    first_received_on = receipts.min() else panic("there's a receipt")
-    known = History { first_received_on, first_used_on: first.on, used: totals }
+    known = History { first_received_on, first_used_on: first.on, used: totals, stocked }
   }
 
-  lots = receipts.map(received_on => Shelved { received_on, last_days: [] })
+  lots = stocked.map(spell => Shelved { received_on: spell.first_day, last_days: [spell.last_day] })
   (by_month, months_on_record) = model.forecast(lots, uses, estimate, now)
   made = forecast(known, estimate, now)
   expect made.by_month.map(need => Int(need)) == by_month

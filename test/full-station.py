@@ -74,8 +74,11 @@ def fill():
     for supply in supplies[1:40]:
         supply["first_received_on"] = today - rng.choice([100, 400, 1200]) * DAY
         supply["used"] = Counter()
-        receive(supply, supply["first_received_on"], 9000, today + rng.randint(-10, 1500) * DAY)
-        for days_ago in range(20, (today - supply["first_received_on"]).days, 30):
+        # Its one lot is never used up, but may have expired some months ago.
+        days_left = rng.choice([rng.randint(-70, 0), rng.randint(0, 1500)])
+        supply["stocked_through"] = today + days_left * DAY
+        receive(supply, supply["first_received_on"], 9000, supply["stocked_through"])
+        for days_ago in range(max(20, -days_left), (today - supply["first_received_on"]).days, 30):
             use = {"reason": "used", "on": today - days_ago * DAY, "units": rng.randint(1, 200)}
             call("POST", f"/supplies/{supply['id']}/removals", use)
             supply["used"][month_number(use["on"])] += use["units"]
@@ -95,15 +98,29 @@ def ceil_div(amount, size):
     return -(-amount // size)
 
 
-def forecast(supply, start):
+def month_start(number):
+    return date(number // 12, number % 12 + 1, 1)
+
+
+def needs(supply, on_record):
     by_month = [supply["estimated_monthly_use"]] * 12
-    if "used" in supply:
-        first = max(month_number(supply["first_received_on"] - DAY) + 1, min(supply["used"]))
-        on_record = range(max(first, month_number(start) - 36), month_number(start))
-        for month in range(12):
-            if amounts := [supply["used"][each] for each in on_record if each % 12 == month]:
-                by_month[month] = ceil_div(sum(amounts), len(amounts))
+    for month in range(12):
+        if amounts := [supply["used"][each] for each in on_record if each % 12 == month]:
+            by_month[month] = ceil_div(sum(amounts), len(amounts))
     return by_month
+
+
+def forecast(supply, start):
+    if "used" not in supply:
+        return needs(supply, [])
+
+    first = max(month_number(supply["first_received_on"] - DAY) + 1, min(supply["used"]))
+    on_record = range(max(first, month_number(start) - 36), month_number(start))
+    sure = [
+        each for each in on_record
+        if each != min(supply["used"]) and month_start(each + 1) - DAY <= supply["stocked_through"]
+    ]
+    return [max(pair) for pair in zip(needs(supply, on_record), needs(supply, sure))]
 
 
 @cache
