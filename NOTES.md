@@ -12,8 +12,6 @@
   and no more. A late ship or a bad winter still takes an emergency flight.
 - **Should a late record be fitted in by its date?** It's refused if later use has emptied its lot,
   and the nurse then has to undo the later records and enter them again in order.
-- **Should managers be able to list and close accounts?** They can't. To shut someone out, make them
-  a new token and throw it away. Nothing shows which accounts a departing manager has added.
 
 ## Rules that must always hold
 
@@ -26,7 +24,8 @@
    `is_best_use_of_space: true` has no cheaper rival that keeps these rules, in any supply.
 5. The books match the shelf: no unit is taken twice, and a request that's sent again counts once.
 6. Only our own people see or change the records, and only a manager changes the supplies, the
-   station's settings or the accounts. An account has at most one token that works.
+   station's settings or the accounts. An account has at most one token that works, and one that has
+   been ended opens nothing.
 7. No forecast is lower than it would be with the doubtful months left out, unless the supply is
    discontinued.
 

@@ -1,19 +1,22 @@
-// Managers add accounts, and hand out their tokens.
+// Managers add and list accounts, and hand out and end their tokens.
 import error
 import json { Json }
 import sql { Row }
 import server/auth
-import server/db { Tx }
+import server/db { Page, Tx }
 import server/http { Created, Staff }
+import server/owned
 import server/row
 import server/verbs { Verbs }
 import ./access { Role }
 
 pub fn add_routes(edit router: http.Router<Text>) {
   router.change("POST /accounts", add_account)
+  router.read("GET /accounts", list_accounts)
 
   // A token is never stored, so a retry can't be sent the same one. It gets a new one.
   router.change("POST /accounts/:id/token", replace_token, key: :ignored)
+  router.change("DELETE /accounts/:id/token", end_token)
 }
 
 type Name = Text where 1 <= it.char_count() <= 100
@@ -28,13 +31,31 @@ fn add_account(manager: Staff<Text>, edit tx: Tx, new: NewAccount) -> Created<Ad
     """)))
 }
 
+data Account is Json, Row { id: Int, name: Text, role: Role, has_token: Bool }
+
+fn list_accounts(manager: Staff<Text>, paging: owned.Wanted<100>) -> Page<Account> {
+  rows: sql.Rows<Account> = """
+    select id, name, role, (id = {access.admin_id} or token_hash is not null) as has_token
+    from {access.accounts(manager)}
+    """
+  db.page<Account>(rows, "id", paging.page())
+}
+
 // The account's last token stops working. `must_change` fails with 404 if no row matches.
 fn replace_token(manager: Staff<Text>, edit tx: Tx, id: Int) -> http.Response {
-  if id == access.admin_id {
-    fail error.conflict("Change ADMIN_TOKEN and restart instead.", code: "token_is_a_setting")
-  }
-
+  check_token_is_stored(id)
   token = auth.new_token()
   tx.must_change("update {access.accounts(manager)} set token_hash = {token.hash} where id = {id}")
   http.json_with_token(201, "token", token)
+}
+
+fn end_token(manager: Staff<Text>, edit tx: Tx, id: Int) {
+  check_token_is_stored(id)
+  tx.must_change("update {access.accounts(manager)} set token_hash = null where id = {id}")
+}
+
+fn check_token_is_stored(id: Int) {
+  if id == access.admin_id {
+    fail error.conflict("Change ADMIN_TOKEN and restart instead.", code: "token_is_a_setting")
+  }
 }

@@ -79,6 +79,51 @@ test "an upgrade ends a token that's stored for the admin, and the database take
   })
 }
 
+test "a manager sees every account, a page at a time, and whether it has a token" {
+  with_server(() => {
+    expect admin().post("/accounts", `{"name": "Ann", "role": "nurse"}`).int_at("id") == 2
+    expect admin().get("/accounts").json_at("items")
+      == `[{"id":1,"name":"admin","role":"manager","has_token":true},`
+        + `{"id":2,"name":"Ann","role":"nurse","has_token":false}]`
+
+    _ = add_nurse("Bo")
+    ann = with_token("ann", admin().post("/accounts/2/token", "").text_at("token"))
+    expect ann.get("/accounts").status() == 403 and anonymous().get("/accounts").status() == 401
+
+    first = admin().get("/accounts?limit=2")
+    expect first.int_at("items.size") == 2
+    expect first.json_at("items.1") == `{"id":2,"name":"Ann","role":"nurse","has_token":true}`
+    expect admin().get("/accounts?after={first.text_at("next")}").json_at("items")
+      == `[{"id":3,"name":"Bo","role":"nurse","has_token":true}]`
+  })
+}
+
+test "an ended token opens nothing, and the account and its records stay" {
+  with_server(() => {
+    (ann, bo, id) = (add_nurse("ann"), add_nurse("bo"), add_supply(gloves))
+    receiver = ann.with_header("idempotency-key", "k")
+    expect receive(receiver, id, "2027-03-01", 100).status() == 201
+    expect ann.delete("/accounts/2/token").status() == 403
+
+    for _ in 0..2 { expect admin().delete("/accounts/2/token").status() == 204 }
+    expect admin().get("/accounts").json_at("items.1.has_token") == "false"
+    expect bo.get("/receipts").int_at("items.0.recorded_by") == 2
+    expect ann.get("/supplies").status() == 401
+    expect receive(receiver, id, "2027-03-01", 100).status() == 401
+
+    again = with_token("ann", admin().post("/accounts/2/token", "").text_at("token"))
+    expect again.get("/supplies").status() == 200 and ann.get("/supplies").status() == 401
+  })
+}
+
+test "the admin's token can't be ended, and nor can an unknown account's" {
+  with_server(() => {
+    refused = admin().delete("/accounts/1/token")
+    expect refused.status() == 409 and refused.text_at("code") == "token_is_a_setting"
+    expect admin().delete("/accounts/999/token").status() == 404
+  })
+}
+
 // ## Supplies
 
 const gloves: Str = """
