@@ -116,6 +116,28 @@ test "an ended token opens nothing, and the account and its records stay" {
   })
 }
 
+fn add_manager(name: Str) -> TestClient {
+  body = json.object().text("name", name).text("role", "manager").finish()
+  id = admin().post("/accounts", body).int_at("id")
+  with_token(name, admin().post("/accounts/{id}/token", "").text_at("token"))
+}
+
+test "a token that's ended just as its owner renews it stays ended" {
+  with_server(() => {
+    mo = add_manager("mo")
+    statuses = simulate(only: [], () => tasks.map_index(2, i => {
+      if i == 0 {
+        mo.post("/accounts/2/token", "").status()
+      } else {
+        admin().delete("/accounts/2/token").status()
+      }
+    }))
+
+    expect statuses is [201, 204] | [401, 204]
+    expect admin().get("/accounts").json_at("items.1.has_token") == "false"
+  })
+}
+
 test "the admin's token can't be ended, and nor can an unknown account's" {
   with_server(() => {
     refused = admin().delete("/accounts/1/token")
