@@ -43,6 +43,10 @@ Records
 - A receipt can't be undone while a removal has come out of it.
 - An emergency flight is a receipt. It changes the stock, and not the forecast.
 
+Accounts
+
+- A request whose transaction has begun when its token is ended may finish, as if it had come first.
+
 The forecast
 
 - A calendar month's need is its average use over the last 36 whole months, rounded up. Expired and

@@ -8,3 +8,6 @@ limits src/main.stet
   // One file says which rows a statement can reach. Plain SQL could reach any.
   only src/access may use server/tables
   nobody may use db.unchecked
+
+  // The library's callers don't check that a token still works when the handler's changes are made.
+  only src/access may use http.SignedIn.admit, http.Staff.admit

@@ -4,13 +4,13 @@ import json { Json }
 import sql { Row }
 import server/auth
 import server/db { Page, Tx }
-import server/http { Created, Staff }
+import server/http { Created }
 import server/owned
 import server/row
 import server/verbs { Verbs }
-import ./access { Role }
+import ./access { Manager, Person, Role }
 
-pub fn add_routes(edit router: http.Router<Text>) {
+pub fn add_routes(edit router: http.Router<Person>) {
   router.change("POST /accounts", add_account)
   router.read("GET /accounts", list_accounts)
 
@@ -24,7 +24,7 @@ type Name = Text where 1 <= it.char_count() <= 100
 data NewAccount is Json { name: Name, role: Role }
 data Added is Json, Row { id: Int }
 
-fn add_account(manager: Staff<Text>, edit tx: Tx, new: NewAccount) -> Created<Added> {
+fn add_account(manager: Manager, edit tx: Tx, new: NewAccount) -> Created<Added> {
   Created(row.required(tx.execute_one<Added>("""
     insert into {access.accounts(manager)} (name, role) values ({new.name}, {new.role})
     returning *
@@ -33,7 +33,7 @@ fn add_account(manager: Staff<Text>, edit tx: Tx, new: NewAccount) -> Created<Ad
 
 data Account is Json, Row { id: Int, name: Text, role: Role, has_token: Bool }
 
-fn list_accounts(manager: Staff<Text>, paging: owned.Wanted<100>) -> Page<Account> {
+fn list_accounts(manager: Manager, paging: owned.Wanted<100>) -> Page<Account> {
   rows: sql.Rows<Account> = """
     select id, name, role, (id = {access.admin_id} or token_hash is not null) as has_token
     from {access.accounts(manager)}
@@ -42,14 +42,14 @@ fn list_accounts(manager: Staff<Text>, paging: owned.Wanted<100>) -> Page<Accoun
 }
 
 // The account's last token stops working. `must_change` fails with 404 if no row matches.
-fn replace_token(manager: Staff<Text>, edit tx: Tx, id: Int) -> http.Response {
+fn replace_token(manager: Manager, edit tx: Tx, id: Int) -> http.Response {
   check_token_is_stored(id)
   token = auth.new_token()
   tx.must_change("update {access.accounts(manager)} set token_hash = {token.hash} where id = {id}")
   http.json_with_token(201, "token", token)
 }
 
-fn end_token(manager: Staff<Text>, edit tx: Tx, id: Int) {
+fn end_token(manager: Manager, edit tx: Tx, id: Int) {
   check_token_is_stored(id)
   tx.must_change("update {access.accounts(manager)} set token_hash = null where id = {id}")
 }

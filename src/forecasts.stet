@@ -2,20 +2,20 @@
 import sql { Row }
 import time { Date, YearMonth }
 import server/db { Tx }
-import server/http { SignedIn }
+import server/http
 import server/verbs { Verbs }
-import ./access
+import ./access { Person, User }
 import ./amounts { MonthlyUse }
 import ./dates
 import ./receipts
 import ./seasons { Forecast, History, Spell }
 import ./supplies { Supply }
 
-pub fn add_routes(edit router: http.Router<Text>) {
+pub fn add_routes(edit router: http.Router<Person>) {
   router.query("GET /supplies/:id/forecast", show_forecast)
 }
 
-fn show_forecast(user: SignedIn<Text>, edit tx: Tx, id: Int) -> Forecast {
+fn show_forecast(user: User, edit tx: Tx, id: Int) -> Forecast {
   (supply, today) = (supplies.find(user, edit tx, id), dates.today())
   of(supply, histories(user, edit tx, [id], today).get(id), today)
 }
@@ -30,7 +30,7 @@ data Beginning is Row { id: Int, first_received_on: Date?, first_used_on: Date? 
 data Total is Row { supply_id: Int, month: Date, units: MonthlyUse }
 
 // Returns the history of each of these supplies that has ever been used.
-pub fn histories(user: SignedIn<Text>, edit tx: Tx, ids: [Int], today: Date) -> Map<Int, History> {
+pub fn histories(user: User, edit tx: Tx, ids: [Int], today: Date) -> Map<Int, History> {
   var found = Map<Int, History>()
   beginnings = tx.all<Beginning>("""
     select id,
@@ -72,13 +72,7 @@ data Stocked is Row { supply_id: Int, first_day: Date, last_day: Date }
 // Returns the unbroken spells in which these supplies had a lot on the shelf, leaving out lots that
 // had gone before `since`. A lot is there from its receipt through its last good day, or the latest
 // date of its removals if they've emptied it.
-fn stocked(
-  user: SignedIn<Text>,
-  edit tx: Tx,
-  ids: [Int],
-  since: Date,
-  today: Date,
-) -> List<Stocked> {
+fn stocked(user: User, edit tx: Tx, ids: [Int], since: Date, today: Date) -> List<Stocked> {
   // `offset 0` keeps Postgres from looking up each lot's removals twice.
   tx.all<Stocked>("""
     select supply_id, lower(spell) as first_day, upper(spell) - 1 as last_day

@@ -3,8 +3,7 @@ import error
 import sql { Row }
 import time { Date }
 import server/db { Tx }
-import server/http { SignedIn }
-import ./access
+import ./access { User }
 import ./amounts { Units }
 import ./dates
 import ./forecasts
@@ -32,7 +31,7 @@ pub fn Item.need(self, start: Date, end: Date) -> List<Period> {
 data OnHand is Row { supply_id: Int, remaining: Units, expires_on: Date? }
 
 // Fails with 409 if no ship is expected.
-pub fn load(user: SignedIn<Text>, edit tx: Tx) -> Inventory {
+pub fn load(user: User, edit tx: Tx) -> Inventory {
   today = dates.today()
   settings = station.find(user, edit tx) else fail no_ship()
   if settings.ship_on < today { fail no_ship() }

@@ -10,7 +10,7 @@ import system
 import server/config
 import server/db { Db, Tx }
 import server/http
-import ./access { Role }
+import ./access { Person, Role }
 import ./accounts
 import ./database
 import ./forecasts
@@ -21,7 +21,7 @@ import ./removals
 import ./station
 import ./supplies
 
-fn add_routes(edit router: http.Router<Text>) {
+fn add_routes(edit router: http.Router<Person>) {
   // Strangers can only ask whether the server is up.
   claim before http.Router.adds(_, route, _) {
     route.entry is :credential | :staff or route.text == "GET /healthz"

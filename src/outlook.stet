@@ -2,12 +2,13 @@
 import json { Json }
 import time { Date }
 import server/db
-import server/http { SignedIn }
+import server/http
 import server/verbs { Verbs }
+import ./access { Person, User }
 import ./inventory { Inventory, Item }
 import ./seasons { Basis }
 
-pub fn add_routes(edit router: http.Router<Text>) { router.read("GET /outlook", show_outlook) }
+pub fn add_routes(edit router: http.Router<Person>) { router.read("GET /outlook", show_outlook) }
 
 data Outlook is Json { today: Date, ship_on: Date, supplies: List<Line> }
 
@@ -24,7 +25,7 @@ data Line is Json {
   first_flight_on: Date?,  // None if the stock lasts until the ship.
 }
 
-fn show_outlook(user: SignedIn<Text>, request: http.Request) -> Outlook {
+fn show_outlook(user: User, request: http.Request) -> Outlook {
   stock = db.snapshot(tx => inventory.load(user, edit tx))
   request.compute(() => Outlook {
     today: stock.today,

@@ -5,16 +5,16 @@ import json { Json }
 import sql { Row }
 import time { Date }
 import server/db { Page, Tx }
-import server/http { Created, SignedIn }
+import server/http { Created }
 import server/owned
 import server/row
 import server/verbs { Verbs }
-import ./access
+import ./access { Person, User }
 import ./amounts { FreightPaid, Money, Units }
 import ./dates
 import ./supplies
 
-pub fn add_routes(edit router: http.Router<Text>) {
+pub fn add_routes(edit router: http.Router<Person>) {
   router.change("POST /supplies/:id/receipts", add_receipt)
   router.read("GET /receipts", list_receipts)
   router.change("DELETE /receipts/:id", undo_receipt)
@@ -50,7 +50,7 @@ pub Receipt is Row { on as "received_on" }
 
 // Read the stock through this, since a lot that came before its supply was given a shelf life may
 // have no date. It lasts that long from its receipt.
-pub fn all_lots(user: SignedIn<Text>) -> sql.Rows<Receipt> {
+pub fn all_lots(user: User) -> sql.Rows<Receipt> {
   """
     select receipt.id, supply_id, via, received_on, units, remaining, freight_paid, recorded_by,
       coalesce(expires_on, received_on + shelf_life_days::int - 1) as expires_on
@@ -58,14 +58,12 @@ pub fn all_lots(user: SignedIn<Text>) -> sql.Rows<Receipt> {
     """
 }
 
-pub fn open_lots(user: SignedIn<Text>) -> sql.Rows<Receipt> {
-  all_lots(user).where("remaining > 0")
-}
+pub fn open_lots(user: User) -> sql.Rows<Receipt> { all_lots(user).where("remaining > 0") }
 
 // An order is worked out in one request, from every lot that has anything left.
 const max_open_lots = 100
 
-fn add_receipt(user: SignedIn<Text>, edit tx: Tx, id: Int, new: NewReceipt) -> Created<Receipt> {
+fn add_receipt(user: User, edit tx: Tx, id: Int, new: NewReceipt) -> Created<Receipt> {
   supply = supplies.find(user, edit tx, id)
   dates.check_has_happened(new.on)
   if supply.details.value.shelf_life_days is not none {
@@ -85,7 +83,7 @@ fn add_receipt(user: SignedIn<Text>, edit tx: Tx, id: Int, new: NewReceipt) -> C
 }
 
 // Call this after a change that may open a lot. It fails with 409, which undoes that change.
-pub fn check_open_lots(user: SignedIn<Text>, edit tx: Tx, supply_id: Int) {
+pub fn check_open_lots(user: User, edit tx: Tx, supply_id: Int) {
   count = row.required(
     tx.one<Int>("select count(*) from {open_lots(user)} where supply_id = {supply_id}")
   )
@@ -94,7 +92,7 @@ pub fn check_open_lots(user: SignedIn<Text>, edit tx: Tx, supply_id: Int) {
   }
 }
 
-fn undo_receipt(user: SignedIn<Text>, edit tx: Tx, id: Int) {
+fn undo_receipt(user: User, edit tx: Tx, id: Int) {
   receipt = error.found(tx.find_for_update<Receipt>(access.receipts(user), id))
   access.check_may_undo(user, receipt.recorded_by)
   if receipt.remaining < receipt.units {
@@ -106,7 +104,7 @@ fn undo_receipt(user: SignedIn<Text>, edit tx: Tx, id: Int) {
 
 data Filter is http.Query { supply_id: Int? = none, via: Via? = none }
 
-fn list_receipts(user: SignedIn<Text>, filter: Filter, paging: owned.Wanted<100>) -> Page<Receipt> {
+fn list_receipts(user: User, filter: Filter, paging: owned.Wanted<100>) -> Page<Receipt> {
   var rows = access.receipts(user).read_only()
   if filter.supply_id is some(supply_id) { rows = rows.where("supply_id = {supply_id}") }
   if filter.via is some(via) { rows = rows.where("via = {via}") }
@@ -116,7 +114,7 @@ fn list_receipts(user: SignedIn<Text>, filter: Filter, paging: owned.Wanted<100>
 // `expired` is past its date, and is waiting to be written off.
 data Stock is Json { usable: Int, expired: Int, lots: List<Receipt> }
 
-fn show_stock(user: SignedIn<Text>, edit tx: Tx, id: Int) -> Stock {
+fn show_stock(user: User, edit tx: Tx, id: Int) -> Stock {
   _ = supplies.find(user, edit tx, id)
   lots = tx.all<Receipt>(
     "select * from {open_lots(user)} where supply_id = {id} order by expires_on nulls last, id"

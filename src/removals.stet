@@ -4,18 +4,18 @@ import json { Json }
 import sql { Row }
 import time { Date }
 import server/db { Page, Tx }
-import server/http { Created, SignedIn }
+import server/http { Created }
 import server/owned
 import server/row
 import server/verbs { Verbs }
-import ./access
+import ./access { Person, User }
 import ./amounts { Units }
 import ./dates
 import ./picking { Reason }
 import ./receipts
 import ./supplies
 
-pub fn add_routes(edit router: http.Router<Text>) {
+pub fn add_routes(edit router: http.Router<Person>) {
   router.change("POST /supplies/:id/removals", add_removal)
   router.read("GET /removals", list_removals)
   router.change("DELETE /removals/:id", undo_removal)
@@ -39,7 +39,7 @@ data Removal is Json {
 
 Removal is Row { on as "removed_on" }
 
-fn add_removal(user: SignedIn<Text>, edit tx: Tx, id: Int, new: NewRemoval) -> Created<Removal> {
+fn add_removal(user: User, edit tx: Tx, id: Int, new: NewRemoval) -> Created<Removal> {
   _ = supplies.find(user, edit tx, id)
   dates.check_has_happened(new.on)
 
@@ -73,7 +73,7 @@ fn add_removal(user: SignedIn<Text>, edit tx: Tx, id: Int, new: NewRemoval) -> C
 }
 
 // Keeps each month's total within the range that a forecast works with.
-fn check_monthly_use(user: SignedIn<Text>, edit tx: Tx, supply_id: Int, new: NewRemoval) {
+fn check_monthly_use(user: User, edit tx: Tx, supply_id: Int, new: NewRemoval) {
   month = new.on.year_month()
   so_far = row.required(tx.one<Int>("""
     select coalesce(sum(units), 0)::bigint from {access.removals(user)}
@@ -88,7 +88,7 @@ fn check_monthly_use(user: SignedIn<Text>, edit tx: Tx, supply_id: Int, new: New
 data Draw is Row { receipt_id: Int, units: Int }
 
 // Puts the units back in the lots that they came from.
-fn undo_removal(user: SignedIn<Text>, edit tx: Tx, id: Int) {
+fn undo_removal(user: User, edit tx: Tx, id: Int) {
   removal = error.found(tx.find_for_update<Removal>(access.removals(user), id))
   access.check_may_undo(user, removal.recorded_by)
 
@@ -108,7 +108,7 @@ fn undo_removal(user: SignedIn<Text>, edit tx: Tx, id: Int) {
 
 data Filter is http.Query { supply_id: Int? = none, reason: Reason? = none }
 
-fn list_removals(user: SignedIn<Text>, filter: Filter, paging: owned.Wanted<100>) -> Page<Removal> {
+fn list_removals(user: User, filter: Filter, paging: owned.Wanted<100>) -> Page<Removal> {
   var rows = access.removals(user).read_only()
   if filter.supply_id is some(supply_id) { rows = rows.where("supply_id = {supply_id}") }
   if filter.reason is some(reason) { rows = rows.where("reason = {reason}") }

@@ -4,13 +4,13 @@ import json { Json }
 import sql { Row }
 import time { Date }
 import server/db { Tx }
-import server/http { SignedIn, Staff }
+import server/http
 import server/verbs { Verbs }
-import ./access
+import ./access { Manager, Person, User }
 import ./amounts { Space }
 import ./dates
 
-pub fn add_routes(edit router: http.Router<Text>) {
+pub fn add_routes(edit router: http.Router<Person>) {
   router.change("PUT /station", set_station)
   router.query("GET /station", show_station)
 }
@@ -22,7 +22,7 @@ data Settings is Json { heated_litres: Space, ship_on: Date, following_ship_on: 
 
 pub data Station is Json, Row { heated_litres: Space, ship_on: Date, following_ship_on: Date }
 
-fn set_station(manager: Staff<Text>, edit tx: Tx, new: Settings) -> Station {
+fn set_station(manager: Manager, edit tx: Tx, new: Settings) -> Station {
   if not (0 <= time.days_between(dates.today(), new.ship_on) <= max_wait_days) {
     fail error.with_field(error.bad_request("The ship must come in the next two years."), "ship_on")
   }
@@ -46,8 +46,8 @@ fn set_station(manager: Staff<Text>, edit tx: Tx, new: Settings) -> Station {
   Station { heated_litres: new.heated_litres, ship_on: new.ship_on, following_ship_on }
 }
 
-fn show_station(user: SignedIn<Text>, edit tx: Tx) -> Station { error.found(find(user, edit tx)) }
+fn show_station(user: User, edit tx: Tx) -> Station { error.found(find(user, edit tx)) }
 
-pub fn find(user: SignedIn<Text>, edit tx: Tx) -> Station? {
+pub fn find(user: User, edit tx: Tx) -> Station? {
   tx.one<Station>("select * from {access.station(user)}")
 }

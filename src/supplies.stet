@@ -4,15 +4,15 @@ import format
 import json { Json }
 import sql { Row }
 import server/db { Page, Tx }
-import server/http { Created, SignedIn, Staff }
+import server/http { Created }
 import server/owned
 import server/row
 import server/row_ids { Id }
 import server/verbs { Verbs }
-import ./access { Supplies }
+import ./access { Manager, Person, Supplies, User }
 import ./amounts { CaseLitres, Freight, MonthlyUse, ShelfLife, Units }
 
-pub fn add_routes(edit router: http.Router<Text>) {
+pub fn add_routes(edit router: http.Router<Person>) {
   router.change("POST /supplies", add_supply)
   router.read("GET /supplies", list_supplies)
   router.query("GET /supplies/:id", find)
@@ -39,7 +39,7 @@ pub data Supply is Json, Row { id: Id<Supplies>, details: format.Flat<Details> }
 // An order is worked out in one request, from every supply.
 const max_supplies = 2000
 
-fn add_supply(manager: Staff<Text>, edit tx: Tx, new: Details) -> Created<Supply> {
+fn add_supply(manager: Manager, edit tx: Tx, new: Details) -> Created<Supply> {
   rows = access.supplies_to_change(manager)
   if row.required(tx.one<Int>("select count(*) from {rows}")) >= max_supplies {
     fail error.conflict("The catalogue is full.", code: "too_many_supplies")
@@ -60,16 +60,16 @@ fn add_supply(manager: Staff<Text>, edit tx: Tx, new: Details) -> Created<Supply
   )
 }
 
-fn list_supplies(user: SignedIn<Text>, paging: owned.Wanted<100>) -> Page<Supply> {
+fn list_supplies(user: User, paging: owned.Wanted<100>) -> Page<Supply> {
   db.page<Supply>(access.supplies(user), "id", paging.page())
 }
 
 // Fails with 404 if there's no such supply.
-pub fn find(user: SignedIn<Text>, edit tx: Tx, id: Int) -> Supply {
+pub fn find(user: User, edit tx: Tx, id: Int) -> Supply {
   error.found(tx.find<Supply>(access.supplies(user), id))
 }
 
-fn change_supply(manager: Staff<Text>, edit tx: Tx, id: Int, patch: http.Patch<Details>) -> Supply {
+fn change_supply(manager: Manager, edit tx: Tx, id: Int, patch: http.Patch<Details>) -> Supply {
   rows = access.supplies_to_change(manager)
   before = error.found(tx.find_for_update<Supply>(rows, id))
   after = Supply { id: before.id, details: format.Flat(patch.applied_to(before.details.value)) }
