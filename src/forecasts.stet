@@ -73,19 +73,21 @@ data Stocked is Row { supply_id: Int, first_day: Date, last_day: Date }
 // had gone before `since`. A lot is there from its receipt through its last good day, or the latest
 // date of its removals if they've emptied it.
 fn stocked(user: User, edit tx: Tx, ids: [Int], since: Date, today: Date) -> List<Stocked> {
-  // `offset 0` keeps Postgres from looking up each lot's removals twice.
+  lots = receipts.all_lots(user).where("supply_id = any({ids})")
   tx.all<Stocked>("""
     select supply_id, lower(spell) as first_day, upper(spell) - 1 as last_day
     from (
       select supply_id, unnest(range_agg(daterange(received_on, last_day, '[]'))) as spell
       from (
-        select supply_id, received_on, least(expires_on, case when remaining > 0 then {today} else (
-            select max(removed_on)
-            from {access.draws(user)} join {access.removals(user)} on removal.id = draw.removal_id
-            where draw.receipt_id = lot.id
-          ) end) as last_day
-        from {receipts.all_lots(user)} lot where supply_id = any({ids})
-        offset 0
+        select supply_id, received_on, least(expires_on, {today}) as last_day
+        from {lots} lot where remaining > 0
+        union all
+        select lot.supply_id, received_on, least(expires_on, max(removed_on))
+        from {lots} lot
+          join {access.draws(user)} on draw.receipt_id = lot.id
+          join {access.removals(user)} on removal.id = draw.removal_id
+        where remaining = 0 and removed_on >= {since}
+        group by lot.id, lot.supply_id, received_on, expires_on
       ) shelved
       where last_day >= greatest(received_on, {since})
       group by supply_id
