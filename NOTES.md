@@ -2,22 +2,17 @@
 
 ## Open questions about the spec
 
-- **Do flown goods need heated space too?** The spec says "never exceed", so we take it that they
-  do. Stock on hand, the ship's load and each flight all count, in every month. If the goods don't
-  fit even with nothing on the ship, the order is refused, and says how much space it would take.
-- **Should a slow mover go by sea anyway?** If only part of a case would be used before it expires,
-  the spec keeps that case off the ship. It's flown, and the rest of it still expires. Shipping it
-  would often be cheaper, but we follow the spec.
-- **Should there be a safety margin?** The spec gives none, so the order covers the projected need
-  and no more. A late ship or a bad winter still takes an emergency flight.
-- **Should a late record be fitted in by its date?** It's refused if later use has emptied its lot,
-  and the nurse then has to undo the later records and enter them again in order.
+- **Should a case be flown before the stock runs out, to keep long-dated stock for later?** It
+  isn't. In rare cases that would spare a flight, since the old stock would outlast a quiet spell in
+  which flown goods expire. The best order is the best choice of cases by sea, with flights as late
+  as they can be.
 
 ## Rules that must always hold
 
-1. Nothing comes by sea beyond what we're projected to use before it expires, using the
-   soonest to expire first.
-2. Goods that must not freeze never exceed the heated space, in any month of an order.
+1. Nothing comes by sea beyond what we're projected to use before it expires, using the soonest to
+   expire first.
+2. Goods that must not freeze never exceed the heated space, in any month of an order. Stock on
+   hand, the ship's load and each flight all count.
 3. Sea and air quantities are whole cases, and with our stock they cover every month's projected
    need. Expired goods cover nothing.
 4. The heated space goes to the goods that save the most freight. An order that says
@@ -39,9 +34,9 @@ Records
 - A shelf life is the days that goods last once they've reached the station, that day included. A
   lot with no date, from before its supply was given one, lasts that long from its receipt.
 - A removal takes its lots when it's recorded, so enter old records in order of date. An earlier
-  one is refused if later ones have emptied the lots that it needs.
+  one is refused if later ones have emptied the lots that it needs, until those are undone.
 - A receipt can't be undone while a removal has come out of it.
-- An emergency flight is a receipt. It changes the stock, and not the forecast.
+- An emergency flight is a receipt like any other, and doesn't count as use.
 
 Accounts
 
@@ -67,6 +62,11 @@ The order
 
 - It runs from today to the day before the following ship, so it includes flights before the ship.
   Once the ship's day has passed, there's no order or outlook until the next one is set.
+- It has no safety margin, so a late ship or a bad winter still takes an emergency flight.
+- If the goods that must not freeze don't fit even with nothing on the ship, it's refused, and says
+  how much space it would take.
+- A slow mover is flown if only part of a case would be used before it expires, even though shipping
+  it would be cheaper.
 - There's at most one flight a month, on its first day, and one more on the ship's day. The first is
   today. A flight costs its cases' freight, and has no limit on its load.
 - Of the quantities by sea that would be used in time and fit, it takes those with the least freight
@@ -76,8 +76,8 @@ The order
   would only push old stock past its date, or only make room for another supply. One that spares two
   flights may go even if its sea freight is more than its air freight.
 - `sea_limited_by` says why a supply has flights after the ship. It's `heated_space` if more by sea
-  would save freight but there's no room. Otherwise it's `expiry` if a case is cheaper by sea and one
-  more wouldn't be used in time, and else `sea_freight`.
+  would save freight but there's no room. Otherwise it's `expiry` if a case is cheaper by sea and
+  one more wouldn't be used in time, and else `sea_freight`.
 - Heated space is counted in whole cases of each supply, just after each delivery. Stock that has
   expired by then is taken to have been thrown out.
 - An order doesn't count earlier saved ones. Goods count once their receipt is recorded.
