@@ -2,10 +2,7 @@
 
 ## Open questions about the spec
 
-- **Should a case be flown before the stock runs out, to keep long-dated stock for later?** It
-  isn't. In rare cases that would spare a flight, since the old stock would outlast a quiet spell in
-  which flown goods expire. The best order is the best choice of cases by sea, with flights as late
-  as they can be.
+None.
 
 ## Rules that must always hold
 
@@ -16,13 +13,18 @@
 3. Sea and air quantities are whole cases, and with our stock they cover every month's projected
    need. Expired goods cover nothing.
 4. The heated space goes to the goods that save the most freight. An order that says
-   `is_best_use_of_space: true` has no cheaper rival that keeps these rules, in any supply.
+   `is_best_use_of_space: true` has no cheaper rival that keeps these rules and has the same
+   reserves, in any supply.
 5. The books match the shelf: no unit is taken twice, and a request that's sent again counts once.
 6. Only our own people see or change the records, and only a manager changes the supplies, the
    station's settings or the accounts. An account has at most one token that works, and one that has
    been ended opens nothing.
 7. No forecast is lower than it would be with the doubtful months left out, unless the supply is
    discontinued.
+8. After any month's deliveries, each supply would last through that month and the reserve that the
+   order states, even if nothing more came.
+9. Asking for a reserve never gets an order refused, and never breaks rule 1 or 2.
+10. With no reserve, every figure is what it would be if there were no such setting.
 
 ## Other rules
 
@@ -58,13 +60,34 @@ The forecast
   share is taken to be still to come.
 - A discontinued supply has no need, but its stock still takes heated space.
 
+The reserve
+
+- A supply asks for its own `reserve_weeks`, even if that's 0, or else for the station's. The
+  station's can't be cleared, so a null for it gets 400.
+- A flight brings the fewest whole cases with which, if nothing more came, no day would run short
+  through its month and the reserve after it. A month is an entry of the order's calendar. So a
+  flight before the ship doesn't count on the ship, and the last reserve runs past the following one.
+- Flights are never earlier than that needs, even where an earlier one would spare another.
+- A supply gets at most its shelf life less 31 days, rounded down to whole weeks.
+- If the goods that must not freeze don't fit in every month with nothing on the ship, the station's
+  figure is lowered for them a week at a time, down to 0. Then their own figures are held to 12
+  weeks, 11, and so on. The first step that fits holds for the whole order, and cuts even a supply
+  that takes no room. If none fits, the outlook gives them no reserve. The settings never change.
+- `reserve_limited_by` is there if a supply gets less than it asked for. It's `heated_space` if it
+  gets less than its shelf life allows too, and else `shelf_life`.
+- Reserves are settled first, and the ship gets the heated space that they leave. The least freight,
+  `sea_limited_by` and `freight_saved` compare orders with the same reserves. `units_needed_in_year`
+  is use alone.
+- The outlook's flights are the order's flights before the ship. Its `runs_out_on` is the first day
+  before the ship's whose need today's stock alone can't meet.
+
 The order
 
 - It runs from today to the day before the following ship, so it includes flights before the ship.
   Once the ship's day has passed, there's no order or outlook until the next one is set.
-- It has no safety margin, so a late ship or a bad winter still takes an emergency flight.
-- If the goods that must not freeze don't fit even with nothing on the ship, it's refused, and says
-  how much space it would take.
+- The reserve is its only safety margin against a late ship or a bad winter.
+- If the goods that must not freeze don't fit with nothing on the ship, however far their reserves
+  are cut, it's refused, and says how much space it would take with no reserve.
 - A slow mover is flown if only part of a case would be used before it expires, even though shipping
   it would be cheaper.
 - There's at most one flight a month, on its first day, and one more on the ship's day. The first is
@@ -88,5 +111,6 @@ Limits
   reopen more.
 - A million units in a case, in a record, or in one month's use of a supply.
 - A shelf life of 31 to 3,660 days, since flights are monthly.
+- A reserve of 0 to 13 weeks.
 - A case of up to 10,000 litres, with freight of up to 100,000, and a million litres of heated space.
 - The ship comes within two years, and the following one within two years of that.
