@@ -9,6 +9,10 @@ pub type MonthlyUse = Int where 0 <= it <= max_units
 // Flights are planned by the month, so what one brings has to last for a month.
 pub type ShelfLife = Int where 31 <= it <= 3660
 
+// The weeks of use that a supply should still have in hand when a month ends.
+pub const max_reserve_weeks = 13
+pub type ReserveWeeks = Int where 0 <= it <= max_reserve_weeks
+
 pub type Litres = Decimal(2)
 pub type CaseLitres = Litres where 0 < it <= 10_000
 pub type Space = Litres where 0 <= it <= 1_000_000

@@ -118,5 +118,16 @@ pub Migrations is db.Schema {
           check (id <> 1 or token_hash is null)
         """,
     ).ignorable(),
+    db.step(
+      "add_station_reserve",
+      """
+        alter table station
+          add column reserve_weeks bigint not null default 0 check (reserve_weeks between 0 and 13)
+        """,
+    ),
+    db.step(
+      "add_supply_reserve",
+      "alter table supply add column reserve_weeks bigint check (reserve_weeks between 0 and 13)",
+    ),
   ]
 }

@@ -539,7 +539,8 @@ test "a manager sets the heated space and the ships' dates" {
     expect admin().put("/station", backward).text_at("field") == "following_ship_on"
 
     expect ann.get("/station").body
-      == `{"heated_litres":400.00,"ship_on":"2028-02-29","following_ship_on":"2029-02-28"}`
+      == `{"heated_litres":400.00,"ship_on":"2028-02-29","following_ship_on":"2029-02-28",`
+        + `"reserve_weeks":0}`
   })
 }
 
@@ -740,6 +741,89 @@ test "a saved order stays as it was, through new records and a restart" {
     start([])
     expect ann.get("/order").body != drafted and ann.get("/orders/{id}").body == drafted
     expect ann.get("/orders").int_at("items.size") == 1 and ann.get("/orders/99").status() == 404
+  })
+}
+
+// ## The reserve
+
+// `weeks` is JSON.
+fn with_reserve(body: Str, weeks: Str) -> Text {
+  body.replace(`}`, `, "reserve_weeks": ` + weeks + `}`)
+}
+
+fn station_with(heated_litres: Int, ship_on: Str, weeks: Str) -> Text {
+  body = json.object().int("heated_litres", heated_litres).text("ship_on", ship_on).finish()
+  with_reserve(body, weeks)
+}
+
+fn set_reserve(heated_litres: Int, ship_on: Str, weeks: Int) {
+  reply = admin().put("/station", station_with(heated_litres, ship_on, "{weeks}"))
+  expect reply.int_at("reserve_weeks") == weeks
+}
+
+test "the station's reserve starts at 0, and stays as it was if it's left out" {
+  with_server(() => {
+    expect set_station(1000, "2027-04-01").int_at("reserve_weeks") == 0
+    for weeks in [13, 0, 4] {
+      set_reserve(1000, "2027-04-01", weeks)
+      expect set_station(1000, "2027-05-01").int_at("reserve_weeks") == weeks
+      expect admin().get("/station").int_at("reserve_weeks") == weeks
+      expect admin().get("/order").int_at("station.reserve_weeks") == weeks
+    }
+  })
+}
+
+test "a reserve isn't lost if the ship's date is moved just as it's set" {
+  with_server(() => {
+    _ = set_station(1000, "2027-04-01")
+    _ = simulate(only: [], () => tasks.map_index(2, i => {
+      if i == 0 {
+        set_reserve(1000, "2027-04-01", 4)
+      } else {
+        expect set_station(1000, "2027-05-01").status() == 200
+      }
+    }))
+
+    expect admin().get("/station").int_at("reserve_weeks") == 4
+  })
+}
+
+test "a supply's own reserve stays until it's patched, and null clears it" {
+  with_server(() => {
+    expect admin().post("/supplies", with_reserve(gloves, "0")).int_at("reserve_weeks") == 0
+    expect admin().patch("/supplies/1", `{"reserve_weeks": 13}`).int_at("reserve_weeks") == 13
+    expect admin().patch("/supplies/1", `{"air_freight": 50}`).int_at("reserve_weeks") == 13
+    expect admin().get("/supplies").int_at("items.0.reserve_weeks") == 13
+    expect admin().patch("/supplies/1", `{"reserve_weeks": null}`).status() == 200
+    expect not admin().get("/supplies/1").contains("reserve_weeks")
+  })
+}
+
+test "a reserve is 0 to 13 whole weeks, and only a manager sets one" {
+  with_server(() => {
+    (ann, id) = (add_nurse("ann"), add_supply(gloves))
+    for bad in ["14", "-1", "1.5", `"4"`, "true"] {
+      expect admin().put("/station", station_with(1000, "2027-04-01", bad)).status() == 400
+      expect admin().post("/supplies", with_reserve(saline, bad)).status() == 400
+      expect admin().patch("/supplies/{id}", with_reserve(gloves, bad)).status() == 400
+    }
+
+    expect admin().put("/station", station_with(1000, "2027-04-01", "null")).status() == 400
+    expect ann.put("/station", station_with(1000, "2027-04-01", "4")).status() == 403
+    expect ann.patch("/supplies/{id}", `{"reserve_weeks": 6}`).status() == 403
+  })
+}
+
+test "a station and a supply from before there were reserves have none" {
+  stored: List<Sql> = [
+    "insert into station values (1, 1000, '2027-04-01', '2028-04-01')",
+    "insert into supply values (1, 'Gloves', 10, 15, false, null, 9, 140, 30, false)",
+  ]
+
+  test_db.run(main, database.Migrations.steps[..11], inserts: stored, () => {
+    expect admin().get("/station").int_at("reserve_weeks") == 0
+    expect not admin().get("/supplies/1").contains("reserve_weeks")
+    expect admin().get("/order").int_at("supplies.0.sea_cases") == 36
   })
 }
 
