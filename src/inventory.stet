@@ -20,7 +20,11 @@ pub data Inventory { today: Date, station: Station, items: List<Item> }
 pub data Item { id: Int, details: Details, forecast: Forecast, stock: Stock }
 
 pub fn Item.packing(self) -> Packing {
-  Packing { units_per_case: @details.units_per_case, shelf_life_days: @details.shelf_life_days }
+  Packing {
+    units_per_case: @details.units_per_case,
+    shelf_life_days: @details.shelf_life_days,
+    reserve_weeks: 0,
+  }
 }
 
 // Returns its projected need from `start` up to the day before `end`.

@@ -37,7 +37,7 @@ fn show_outlook(user: User, request: http.Request) -> Outlook {
 fn line(item: Item, today: Date, ship_on: Date) -> Line {
   periods = item.need(today, ship_on)
   var stock = item.stock
-  balances = stock.project(periods, item.packing())
+  balances = stock.project(periods, [], item.packing())
   first_flight = balances.find_where(balance => balance.air_cases > 0)
   Line {
     supply_id: item.id,

@@ -4,8 +4,9 @@
 // A case by sea usually takes the place of the earliest flown case, and changes nothing else. But
 // old stock that outlasts the ship's goods is used after them, which makes two exceptions:
 // - Once a flight has been put off, more of the old stock may be left after the next one. It can
-//   then stand in for flown goods that would have expired, and so shift the later flights. Less
-//   than a case is left after a flight, so only one further case by sea can make that difference.
+//   then stand in for flown goods that would have expired, and so shift the later flights. A
+//   flight leaves less than a case beyond its month and reserve, so only one further case by sea
+//   can make that difference.
 // - Beyond some quantity, a case only pushes old stock past its date. So do all further ones.
 import ./shelf { Balance }
 import ./split { Demand, Split }
@@ -40,7 +41,7 @@ pub fn find(demand: Demand, unshipped: Split) -> List<Run> {
 fn year_with(sea_cases: Size, demand: Demand, unshipped: Split) -> List<Balance> {
   var stock = unshipped.left
   stock.receive(sea_cases, demand.packing, demand.ship_day)
-  stock.project(demand.year, demand.packing)
+  stock.project(demand.year, demand.later, demand.packing)
 }
 
 fn flights(year: [Balance]) -> List<Size> { year.map(balance => balance.air_cases) }

@@ -1,5 +1,5 @@
 import random
-import ./amounts { MonthlyUse }
+import ./amounts { MonthlyUse, ReserveWeeks }
 import ./samples { Sample, demand }
 import ./shelf { Lot }
 
@@ -52,6 +52,21 @@ test "so does each one of a seasonal supply with long-dated stock" (seed: u32) {
     year = List.filled_by(12, _ => MonthlyUse(rng.below(if rng.below(2) == 0 { 2 } else { 60 })))
     lots = List.filled_by(4, _ => Lot { units: rng.below(30), good_through: rng.below(450) })
     check_runs(demand([], year, 1 + rng.below(12), 31 + rng.below(200), lots))
+  }
+}
+
+// With a reserve, flights land while the ship's goods and the old stock are still on the shelf.
+test "so does each one with a reserve, whether or not old stock outlasts the ship's goods" (
+  seed: u32,
+) {
+  var rng = random.new(seed)
+  for _ in 0..100 {
+    year = List.filled_by(12, _ => MonthlyUse(rng.below(if rng.below(2) == 0 { 2 } else { 60 })))
+    lots =
+      List.filled_by(rng.below(5), _ => Lot { units: rng.below(60), good_through: rng.below(500) })
+    weeks = ReserveWeeks(1 + rng.below(13))
+    shelf_life = 31 + 7 * weeks + rng.below(if rng.below(2) == 0 { 20 } else { 200 })
+    check_runs(demand(year[..rng.below(3)], year, 1 + rng.below(12), shelf_life, lots, weeks))
   }
 }
 

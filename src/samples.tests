@@ -1,5 +1,5 @@
 // Small demands, for tests.
-import ./amounts { MonthlyUse, ShelfLife, Units }
+import ./amounts { MonthlyUse, ReserveWeeks, ShelfLife, Units }
 import ./shelf { Lot, Month, Packing, Period, Stock }
 import ./split { Demand }
 
@@ -18,11 +18,12 @@ pub fn demand(
   units_per_case: Units,
   shelf_life_days: ShelfLife?,
   lots: [Lot] = [],
+  reserve_weeks: ReserveWeeks = 0,
 ) -> Demand {
   needs = before + List.filled_by(year.size * 6, at => year[at % year.size])
   periods = months(needs)
   Demand {
-    packing: Packing { units_per_case, shelf_life_days },
+    packing: Packing { units_per_case, shelf_life_days, reserve_weeks },
     stock: Stock(copy lots),
     ship_day: before.size * 30,
     before: periods[..before.size],
@@ -44,12 +45,14 @@ pub data Sample {
   lots: [(Few, Soon); 3],
 }
 
-pub fn Sample.demand(self) -> Demand {
+// The reserve is added to the shelf life, so that the goods outlast it.
+pub fn Sample.demand(self, reserve_weeks: ReserveWeeks = 0) -> Demand {
   demand(
     @before.map(n => MonthlyUse(n)),
     @year.map(n => MonthlyUse(n)),
     @units_per_case,
-    @shelf_life_days,
+    @shelf_life_days.map(days => ShelfLife(days + 7 * reserve_weeks)),
     @lots.map(((units, good_through)) => Lot { units, good_through }),
+    reserve_weeks,
   )
 }

@@ -1,6 +1,6 @@
-// Projects one supply's stock month by month, and flies in whole cases whenever it falls short.
-// Lots are used starting with the one that expires first.
-import ./amounts { MonthlyUse, ShelfLife, Units }
+// Projects one supply's stock month by month, and flies in whole cases whenever it wouldn't last
+// through the month and its reserve. Lots are used starting with the one that expires first.
+import ./amounts { MonthlyUse, ReserveWeeks, ShelfLife, Units }
 
 // A date's day number.
 pub type Day = Int where -end_of_time <= it <= end_of_time
@@ -41,7 +41,9 @@ pub fn Stock.units(self) -> Size {
   @lots.sum(lot => lot.units)
 }
 
-pub data Packing { units_per_case: Units, shelf_life_days: ShelfLife? }
+// What a delivery comes in and how long it keeps, which is long enough for a month and the reserve.
+pub data Packing { units_per_case: Units, shelf_life_days: ShelfLife?, reserve_weeks: ReserveWeeks }
+  where if shelf_life_days is some(days) { 31 + 7 * reserve_weeks <= days }
 
 // One period's books, in units. The flight lands on its first day.
 pub data Balance {
@@ -120,16 +122,23 @@ pub spec fn delivered(cases: Int, packing: Packing, on: Int, day: Int) -> Int {
   if is_good { cases * packing.units_per_case } else { 0 }
 }
 
-// Returns the books of each period, and leaves the stock as it will be after the last.
-pub fn Stock.project(edit self, periods: [Period], packing: Packing) -> List<Balance> {
-  claim is_projection(result, periods, packing, old @lots)
+// Returns the books of each period, and leaves the stock as it will be after the last. The
+// reserve runs on into `later`.
+pub fn Stock.project(
+  edit self,
+  periods: [Period],
+  later: [Period],
+  packing: Packing,
+) -> List<Balance> {
+  claim is_projection(result, periods, later, packing, old @lots)
   claim @lots == lots_before(result.size, result, old @lots)
 
+  calendar = periods + later
   var balances = List<Balance>()
   for at, period in periods {
     invariant balances.size == at and @lots == lots_before(at, balances, old @lots)
 
-    balances.push(@run_period(period, packing))
+    balances.push(@run_period(period, calendar[at + 1..], packing))
   }
 
   balances
@@ -139,11 +148,18 @@ pub fn Stock.project(edit self, periods: [Period], packing: Packing) -> List<Bal
 pub spec fn is_projection(
   balances: [Balance],
   periods: [Period],
+  later: [Period],
   packing: Packing,
   start: [Lot],
 ) -> Bool {
   balances.size == periods.size and every at, balance in balances {
-    is_right(balance, periods[at], packing, lots_before(at, balances, start))
+    is_right(
+      balance,
+      periods[at],
+      (periods + later)[at + 1..],
+      packing,
+      lots_before(at, balances, start),
+    )
   }
 }
 
@@ -151,13 +167,21 @@ pub spec fn lots_before(at: Int, balances: [Balance], start: [Lot]) -> [Lot] {
   if 0 < at <= balances.size { balances[at - 1].carried } else { start }
 }
 
-// Only one set of books is right for a period that starts with these lots.
-spec fn is_right(books: Balance, period: Period, packing: Packing, lots: [Lot]) -> Bool {
+// Only one set of books is right for a period that starts with these lots, and has the others
+// `ahead` of it.
+spec fn is_right(
+  books: Balance,
+  period: Period,
+  ahead: [Period],
+  packing: Packing,
+  lots: [Lot],
+) -> Bool {
   opaque
 
   adds_up(books, period, packing, lots)
-    and never_runs_out(books.air_cases, period, packing, lots)
-    and (books.air_cases == 0 or not never_runs_out(books.air_cases - 1, period, packing, lots))
+    and never_runs_out(books.air_cases, period, ahead, packing, lots)
+    and (books.air_cases == 0
+      or not never_runs_out(books.air_cases - 1, period, ahead, packing, lots))
     and carries_what_is_left(books, period, packing, lots)
 }
 
@@ -170,9 +194,21 @@ spec fn adds_up(books: Balance, period: Period, packing: Packing, lots: [Lot]) -
       == books.need + books.expired + books.closing
 }
 
-spec fn never_runs_out(air_cases: Int, period: Period, packing: Packing, lots: [Lot]) -> Bool {
+// If nothing more came, what's still good on any day would meet all of the need from then through
+// the period and the reserve after it.
+spec fn never_runs_out(
+  air_cases: Int,
+  period: Period,
+  ahead: [Period],
+  packing: Packing,
+  lots: [Lot],
+) -> Bool {
+  until = period.last_day + 7 * packing.reserve_weeks
   every day: Day {
-    if day <= period.last_day { spare(day, air_cases, period, packing, lots) >= 0 }
+    if day <= until {
+      need_between([period] + ahead, day, until)
+        <= good_on(lots, day) + delivered(air_cases, packing, period.first_day, day)
+    }
   }
 }
 
@@ -210,11 +246,15 @@ spec fn carries_what_is_left(
     }
 }
 
-fn Stock.run_period(edit self, period: Period, packing: Packing) -> Balance {
-  claim is_right(result, period, packing, old @lots) and result.carried == @lots
+fn Stock.run_period(edit self, period: Period, ahead: [Period], packing: Packing) -> Balance {
+  claim is_right(result, period, ahead, packing, old @lots) and result.carried == @lots
+
+  // There may be years ahead, and they'd be added up for each lot.
+  until: Day = period.last_day + 7 * packing.reserve_weeks
+  covered = [period] + ahead.filter(next => next.first_day <= until)
 
   opening = @units()
-  air_cases = @unmet_through([period], period.last_day).ceil_div(packing.units_per_case)
+  air_cases = @unmet_through(covered, until).ceil_div(packing.units_per_case)
   @receive(air_cases, packing, period.first_day)
 
   expired = @live_through(period)

@@ -1,6 +1,6 @@
 // Splits one supply's need between the ship and flights.
 //
-// With nothing on the ship, cases are flown as the stock runs out. The ship never needs to bring
+// With nothing on the ship, cases are flown as the stock runs low. The ship never needs to bring
 // more than those, since with that many, further cases leave the flights as they are.
 import ./shelf {
   Balance, Day, Lot, Packing, Period, Stock, delivered, good_on, is_projection, lots_before,
@@ -13,7 +13,7 @@ pub data Demand {
   ship_day: Day,
   before: List<Period>,  // From today until the ship.
   year: List<Period>,    // From the ship until the following one.
-  later: List<Period>,   // From then until the ship's goods expire.
+  later: List<Period>,   // From then until the ship's goods expire, and through any reserve.
 }
 
 pub data Split {
@@ -41,7 +41,7 @@ pub fn split(demand: Demand, allowed: Int) -> Split {
 
   packing = demand.packing
   var left = demand.stock
-  before = left.project(demand.before, packing)
+  before = left.project(demand.before, demand.year + demand.later, packing)
   by_air = year_by_air(demand, left)
   air_cases_with_no_ship = by_air.sum(balance => balance.air_cases)
   most_by_sea = used_in_time(demand, left, air_cases_with_no_ship)
@@ -50,7 +50,7 @@ pub fn split(demand: Demand, allowed: Int) -> Split {
   var stock = copy left
   stock.receive(sea_cases, packing, demand.ship_day)
   spec landed = stock.lots
-  year = stock.project(demand.year, packing)
+  year = stock.project(demand.year, demand.later, packing)
   Split {
     before,
     left,
@@ -64,10 +64,10 @@ pub fn split(demand: Demand, allowed: Int) -> Split {
 }
 
 fn year_by_air(demand: Demand, left: Stock) -> List<Balance> {
-  claim is_projection(result, demand.year, demand.packing, left.lots)
+  claim is_projection(result, demand.year, demand.later, demand.packing, left.lots)
 
   var stock = copy left
-  stock.project(demand.year, demand.packing)
+  stock.project(demand.year, demand.later, demand.packing)
 }
 
 // Returns how many of these cases would be used up before they expire, if they came on the ship.
@@ -91,9 +91,9 @@ pub fn used_in_time(demand: Demand, left: Stock, cases: Size) -> Size {
 // Today's stock, the ship's cases and the flights' cover every month until the following ship.
 pub spec fn meets_need(split: Split, demand: Demand) -> Bool {
   packing = demand.packing
-  is_projection(split.before, demand.before, packing, demand.stock.lots)
+  is_projection(split.before, demand.before, demand.year + demand.later, packing, demand.stock.lots)
     and split.left.lots == lots_before(split.before.size, split.before, demand.stock.lots)
-    and is_projection(split.year, demand.year, packing, split.landed)
+    and is_projection(split.year, demand.year, demand.later, packing, split.landed)
     and total(split.landed) == total(split.left.lots) + split.sea_cases * packing.units_per_case
     and every day: Day {
       good_on(split.landed, day)
@@ -123,7 +123,7 @@ pub spec fn can_use_up(cases: Int, left: [Lot], demand: Demand) -> Bool {
 // The limit is all of the cases that would otherwise be flown, unless one more couldn't be used up.
 pub spec fn knows_most_by_sea(split: Split, demand: Demand) -> Bool {
   flown = split.with_no_ship.sum(balance => balance.air_cases)
-  is_projection(split.with_no_ship, demand.year, demand.packing, split.left.lots)
+  is_projection(split.with_no_ship, demand.year, demand.later, demand.packing, split.left.lots)
     and split.air_cases_with_no_ship == flown
     and split.sea_cases <= split.most_by_sea <= flown
     and (split.most_by_sea == flown

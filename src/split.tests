@@ -1,3 +1,4 @@
+import ./amounts { ReserveWeeks }
 import ./samples { Few, Sample, demand }
 import ./shelf { Lot }
 
@@ -55,9 +56,14 @@ fn live_through(plan: Split, wanted: Demand) {
   }
 }
 
-test "nobody goes without, and nothing from the ship expires" (sample: Sample, allowed: Few?) {
-  wanted = sample.demand()
-  live_through(split(wanted, allowed else 999), wanted)
+test "nobody goes without, and nothing from the ship expires" (
+  sample: Sample,
+  allowed: Few?,
+  weeks: ReserveWeeks,
+) {
+  for wanted in [sample.demand(), sample.demand(weeks)] {
+    live_through(split(wanted, allowed else 999), wanted)
+  }
 }
 
 test "a flight's goods are used before older stock that outlasts them" {
