@@ -6,11 +6,13 @@ import server/db { Tx }
 import ./access { User }
 import ./amounts { Units }
 import ./dates
+import ./division { Goods }
 import ./forecasts
 import ./months
 import ./receipts
 import ./seasons { Forecast }
 import ./shelf { Day, Lot, Packing, Period, Stock }
+import ./split { Demand }
 import ./station { Station }
 import ./supplies { Details, Supply }
 
@@ -63,4 +65,43 @@ pub fn load(user: User, edit tx: Tx) -> Inventory {
 
 fn no_ship() -> error.Error {
   error.conflict("Set the next ship's date first, with PUT /station.", code: "no_ship")
+}
+
+pub fn goods(item: Item, today: Date, station: Station) -> Goods {
+  claim is_demand_for(result.demand, item, today, station)
+  claim result.must_not_freeze == item.details.must_not_freeze
+    and result.case_volume == item.details.case_litres.units
+    and result.sea_freight == item.details.sea_freight.units
+    and result.sea_freight + result.case_saving == item.details.air_freight.units
+
+  // Use after the following ship only matters for telling whether this one's goods will expire.
+  expired_on = station.ship_on.plus_days(item.details.shelf_life_days else 0)
+    else panic("the ship comes long before the calendar ends")
+  Goods {
+    demand: Demand {
+      packing: item.packing(),
+      stock: item.stock,
+      ship_day: station.ship_on.day_number(),
+      before: item.need(today, station.ship_on),
+      year: item.need(station.ship_on, station.following_ship_on),
+      later: item.need(station.following_ship_on, expired_on),
+    },
+    must_not_freeze: item.details.must_not_freeze,
+    case_volume: item.details.case_litres.units,
+    case_saving: item.details.air_freight.units - item.details.sea_freight.units,
+    sea_freight: item.details.sea_freight.units,
+  }
+}
+
+// The months run on from today, through both ships, until the first one's goods have expired.
+spec fn is_demand_for(demand: Demand, item: Item, today: Date, station: Station) -> Bool {
+  (ship, following) = (station.ship_on.day_number(), station.following_ship_on.day_number())
+  (by_month, shelf_life) = (item.forecast.by_month, item.details.shelf_life_days)
+  demand.stock == item.stock
+    and demand.packing.units_per_case == item.details.units_per_case
+    and demand.packing.shelf_life_days == shelf_life
+    and demand.ship_day == ship
+    and months.is_calendar(demand.before, today.day_number(), ship, by_month)
+    and months.is_calendar(demand.year, ship, following, by_month)
+    and months.is_calendar(demand.later, following, ship + (shelf_life else 0), by_month)
 }

@@ -3,11 +3,11 @@ import error
 import json { Json }
 import time { Date }
 import ./amounts { Litres, Money }
-import ./division { Division, Goods, Line, TooLittleSpace }
+import ./division { Line }
 import ./inventory { Inventory, Item }
 import ./months
 import ./seasons { Basis }
-import ./split { Demand }
+import ./split
 import ./station { Station }
 
 pub data Order is Json {
@@ -51,7 +51,7 @@ pub fn build(stock: Inventory) -> Order {
   before = months.between(today, ship, [0; 12])
   periods = before + months.between(ship, stock.station.following_ship_on.day_number(), [0; 12])
 
-  all = stock.items.map(item => goods(item, stock.today, stock.station))
+  all = stock.items.map(item => inventory.goods(item, stock.today, stock.station))
   divided = division.divide(
     all, stock.station.heated_litres.units, before.size, periods.size,
   ) catch e {
@@ -86,45 +86,6 @@ pub fn build(stock: Inventory) -> Order {
     ),
     calendar,
   }
-}
-
-fn goods(item: Item, today: Date, station: Station) -> Goods {
-  claim is_demand_for(result.demand, item, today, station)
-  claim result.must_not_freeze == item.details.must_not_freeze
-    and result.case_volume == item.details.case_litres.units
-    and result.sea_freight == item.details.sea_freight.units
-    and result.sea_freight + result.case_saving == item.details.air_freight.units
-
-  // Use after the following ship only matters for telling whether this one's goods will expire.
-  expired_on = station.ship_on.plus_days(item.details.shelf_life_days else 0)
-    else panic("the ship comes long before the calendar ends")
-  Goods {
-    demand: Demand {
-      packing: item.packing(),
-      stock: item.stock,
-      ship_day: station.ship_on.day_number(),
-      before: item.need(today, station.ship_on),
-      year: item.need(station.ship_on, station.following_ship_on),
-      later: item.need(station.following_ship_on, expired_on),
-    },
-    must_not_freeze: item.details.must_not_freeze,
-    case_volume: item.details.case_litres.units,
-    case_saving: item.details.air_freight.units - item.details.sea_freight.units,
-    sea_freight: item.details.sea_freight.units,
-  }
-}
-
-// The months run on from today, through both ships, until the first one's goods have expired.
-spec fn is_demand_for(demand: Demand, item: Item, today: Date, station: Station) -> Bool {
-  (ship, following) = (station.ship_on.day_number(), station.following_ship_on.day_number())
-  (by_month, shelf_life) = (item.forecast.by_month, item.details.shelf_life_days)
-  demand.stock == item.stock
-    and demand.packing.units_per_case == item.details.units_per_case
-    and demand.packing.shelf_life_days == shelf_life
-    and demand.ship_day == ship
-    and months.is_calendar(demand.before, today.day_number(), ship, by_month)
-    and months.is_calendar(demand.year, ship, following, by_month)
-    and months.is_calendar(demand.later, following, ship + (shelf_life else 0), by_month)
 }
 
 fn too_little_space(on: Date, volume: Int) -> error.Error {
