@@ -4,7 +4,7 @@ import sql { Row }
 import time { Date }
 import server/db { Tx }
 import ./access { User }
-import ./amounts { Units }
+import ./amounts { ReserveWeeks, Units }
 import ./dates
 import ./division { Goods }
 import ./forecasts
@@ -21,16 +21,8 @@ pub data Inventory { today: Date, station: Station, items: List<Item> }
 // `stock` leaves out what has expired.
 pub data Item { id: Int, details: Details, forecast: Forecast, stock: Stock }
 
-pub fn Item.packing(self) -> Packing {
-  Packing {
-    units_per_case: @details.units_per_case,
-    shelf_life_days: @details.shelf_life_days,
-    reserve_weeks: 0,
-  }
-}
-
 // Returns its projected need from `start` up to the day before `end`.
-pub fn Item.need(self, start: Date, end: Date) -> List<Period> {
+fn Item.need(self, start: Date, end: Date) -> List<Period> {
   months.between(start.day_number(), end.day_number(), @forecast.by_month)
 }
 
@@ -67,24 +59,31 @@ fn no_ship() -> error.Error {
   error.conflict("Set the next ship's date first, with PUT /station.", code: "no_ship")
 }
 
-pub fn goods(item: Item, today: Date, station: Station) -> Goods {
-  claim is_demand_for(result.demand, item, today, station)
+pub fn goods(item: Item, today: Date, station: Station, reserve_weeks: ReserveWeeks) -> Goods {
+  claim is_demand_for(result.demand, item, today, station, reserve_weeks)
   claim result.must_not_freeze == item.details.must_not_freeze
     and result.case_volume == item.details.case_litres.units
     and result.sea_freight == item.details.sea_freight.units
     and result.sea_freight + result.case_saving == item.details.air_freight.units
 
-  // Use after the following ship only matters for telling whether this one's goods will expire.
+  // Use after the following ship only matters for the last reserve, and for telling whether this
+  // one's goods will expire.
   expired_on = station.ship_on.plus_days(item.details.shelf_life_days else 0)
     else panic("the ship comes long before the calendar ends")
+  after_reserve =
+    station.following_ship_on.plus_days(7 * reserve_weeks) else panic("so does the following one")
   Goods {
     demand: Demand {
-      packing: item.packing(),
+      packing: Packing {
+        units_per_case: item.details.units_per_case,
+        shelf_life_days: item.details.shelf_life_days,
+        reserve_weeks,
+      },
       stock: item.stock,
       ship_day: station.ship_on.day_number(),
       before: item.need(today, station.ship_on),
       year: item.need(station.ship_on, station.following_ship_on),
-      later: item.need(station.following_ship_on, expired_on),
+      later: item.need(station.following_ship_on, max(expired_on, after_reserve)),
     },
     must_not_freeze: item.details.must_not_freeze,
     case_volume: item.details.case_litres.units,
@@ -93,15 +92,24 @@ pub fn goods(item: Item, today: Date, station: Station) -> Goods {
   }
 }
 
-// The months run on from today, through both ships, until the first one's goods have expired.
-spec fn is_demand_for(demand: Demand, item: Item, today: Date, station: Station) -> Bool {
+// The months run on from today, through both ships, until the first one's goods have expired and
+// the last reserve has ended.
+spec fn is_demand_for(
+  demand: Demand,
+  item: Item,
+  today: Date,
+  station: Station,
+  weeks: ReserveWeeks,
+) -> Bool {
   (ship, following) = (station.ship_on.day_number(), station.following_ship_on.day_number())
   (by_month, shelf_life) = (item.forecast.by_month, item.details.shelf_life_days)
+  end = max(ship + (shelf_life else 0), following + 7 * weeks)
   demand.stock == item.stock
     and demand.packing.units_per_case == item.details.units_per_case
     and demand.packing.shelf_life_days == shelf_life
+    and demand.packing.reserve_weeks == weeks
     and demand.ship_day == ship
     and months.is_calendar(demand.before, today.day_number(), ship, by_month)
     and months.is_calendar(demand.year, ship, following, by_month)
-    and months.is_calendar(demand.later, following, ship + (shelf_life else 0), by_month)
+    and months.is_calendar(demand.later, following, end, by_month)
 }

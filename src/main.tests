@@ -9,6 +9,7 @@ import server/access_test { Customer }
 import server/db { Schema }
 import server/scenarios { Reply, TestClient, anonymous, as_user, day, kill, start, wait }
 import server/test_db
+import ./amounts { Money }
 import ./books { Books, Receipt, Removal }
 import ./picking { Reason }
 
@@ -565,10 +566,10 @@ test "the outlook says what will be used, expire, be flown and be left by the sh
     shown = admin().get("/outlook")
     expect shown.json_at("supplies.0")
       == `{"supply_id":1,"name":"Gloves","basis":"estimate","on_hand":500,"to_fly":0,`
-        + `"to_use":340,"to_expire":0,"left":160}`
+        + `"to_use":340,"to_expire":0,"left":160,"reserve_weeks":0}`
     expect shown.json_at("supplies.1")
       == `{"supply_id":2,"name":"Saline","basis":"estimate","on_hand":70,"to_fly":40,`
-        + `"to_use":82,"to_expire":20,"left":8,"first_flight_on":"2027-06-01"}`
+        + `"to_use":82,"to_expire":20,"left":8,"first_flight_on":"2027-06-01","reserve_weeks":0}`
   })
 }
 
@@ -628,11 +629,12 @@ test "the order ships what it can, and flies what would expire or not fit" {
     expect shown.json_at("supplies.0")
       == `{"supply_id":1,"name":"Gloves","basis":"estimate","units_per_case":100,`
         + `"units_left_at_ship":250,"units_needed_in_year":1200,"sea_cases":10,`
-        + `"air_cases_before_ship":0,"air_cases_after_ship":0}`
+        + `"air_cases_before_ship":0,"air_cases_after_ship":0,"reserve_weeks":0}`
     expect shown.json_at("supplies.1")
       == `{"supply_id":2,"name":"Saline","basis":"estimate","units_per_case":10,`
         + `"units_left_at_ship":0,"units_needed_in_year":240,"sea_cases":10,`
-        + `"air_cases_before_ship":2,"air_cases_after_ship":14,"sea_limited_by":"heated_space"}`
+        + `"air_cases_before_ship":2,"air_cases_after_ship":14,"sea_limited_by":"heated_space",`
+        + `"reserve_weeks":0}`
     expect shown.int_at("supplies.2.sea_cases") == 4
     expect shown.text_at("supplies.2.sea_limited_by") == "expiry"
 
@@ -824,6 +826,128 @@ test "a station and a supply from before there were reserves have none" {
     expect admin().get("/station").int_at("reserve_weeks") == 0
     expect not admin().get("/supplies/1").contains("reserve_weeks")
     expect admin().get("/order").int_at("supplies.0.sea_cases") == 36
+  })
+}
+
+const usual: Str = """
+  \{"name": "Gloves", "units_per_case": 10, "case_litres": 15, "must_not_freeze": false,
+   "sea_freight": 9, "air_freight": 140, "estimated_monthly_use": 30}
+  """
+
+fn change_supply(id: Int, field: Str, value: Int) {
+  expect admin().patch("/supplies/{id}", json.object().int(field, value).finish()).status() == 200
+}
+
+// Returns the cases on each month's flight, at a station with one supply.
+fn flights(order: Reply) -> List<Int> {
+  List.filled_by(order.int_at("calendar.size"), month => {
+    flight = "calendar.{month}.flight"
+    if order.int_at("{flight}.size") == 0 { 0 } else { order.int_at("{flight}.0.cases") }
+  })
+}
+
+fn freight_in_all(order: Reply) -> Money {
+  json.decode<Money>(order.json_at("sea_freight"))
+    + json.decode<Money>(order.json_at("air_freight"))
+}
+
+// Returns a supply's weeks in an order or an outlook, and what limited them, if anything did.
+fn reserve_in(shown: Reply, at: Int) -> Text {
+  weeks = shown.int_at("supplies.{at}.reserve_weeks")
+  line = shown.json_at("supplies.{at}")
+  limit = json.parse(line).at("reserve_limited_by").opt_text() else return "{weeks}"
+  "{weeks} {limit}"
+}
+
+test "a flight before the ship brings the reserve, and doesn't count on the ship" {
+  with_server_in_january(() => {
+    set_reserve(1000, "2027-04-01", 4)
+    id = add_supply(usual)
+    _ = receive(admin(), id, "2027-01-09", 60)
+    order = admin().get("/order")
+    expect flights(order) == [0, 2, 4] + List.filled(12, 0)
+    expect order.int_at("supplies.0.sea_cases") == 36
+    expect admin().get("/outlook").json_at("supplies.0")
+      == `{"supply_id":1,"name":"Gloves","basis":"estimate","on_hand":60,"to_fly":60,"to_use":83,`
+        + `"to_expire":0,"left":37,"first_flight_on":"2027-02-01","reserve_weeks":4}`
+
+    change_supply(id, "reserve_weeks", 0)
+    expect flights(admin().get("/order")) == [0, 0, 3] + List.filled(12, 0)
+    expect admin().get("/outlook").int_at("supplies.0.left") == 7
+  })
+}
+
+test "the ship carries the reserve that runs past the following one" {
+  with_server_in_january(() => {
+    _ = add_supply(usual)
+    for (weeks, by_sea, saved) in [(0, 36, "4716.00"), (4, 39, "5109.00")] {
+      set_reserve(1000, "2027-01-09", weeks)
+      order = admin().get("/order")
+      expect order.int_at("supplies.0.sea_cases") == by_sea and flights(order).sum() == 0
+      expect order.int_at("supplies.0.units_needed_in_year") == 360
+      expect order.json_at("freight_saved") == saved
+    }
+  })
+}
+
+test "the ship carries no reserve that would expire" {
+  with_server_in_january(() => {
+    change_supply(add_supply(usual), "shelf_life_days", 130)
+    for (weeks, through_may, by_air, freight) in [
+      (0, [0, 0, 0, 0, 2], 23, 3337),
+      (4, [0, 0, 0, 1, 4], 26, 3757),
+    ] {
+      set_reserve(1000, "2027-01-09", weeks)
+      order = admin().get("/order")
+      expect order.int_at("supplies.0.sea_cases") == 13
+      expect order.text_at("supplies.0.sea_limited_by") == "expiry"
+      expect flights(order)[..5] == through_may and flights(order).sum() == by_air
+      expect freight_in_all(order) == Money(freight)
+    }
+  })
+}
+
+test "stock that will have expired is no reserve" {
+  with_server_in_january(() => {
+    set_reserve(1000, "2027-04-01", 4)
+    id = add_supply(usual)
+    change_supply(id, "shelf_life_days", 540)
+    _ = receive(admin(), id, "2027-01-09", 100, "2027-02-10")
+    expect flights(admin().get("/order"))[..3] == [2, 3, 3]
+    expect admin().get("/outlook").int_at("supplies.0.left") == 30
+  })
+}
+
+test "a reserve is at most the shelf life less 31 days, in whole weeks" {
+  with_server_in_january(() => {
+    set_reserve(1000, "2027-01-09", 4)
+    id = add_supply(usual)
+    for (days, reserve, by_sea, by_air) in [
+      (59, "4", 6, 35),
+      (58, "3 shelf_life", 5, 34),
+      (37, "0 shelf_life", 3, 34),
+    ] {
+      change_supply(id, "shelf_life_days", days)
+      order = admin().get("/order")
+      expect reserve_in(order, 0) == reserve and reserve_in(admin().get("/outlook"), 0) == reserve
+      expect order.int_at("supplies.0.sea_cases") == by_sea and flights(order).sum() == by_air
+    }
+  })
+}
+
+test "a supply's own reserve replaces the station's, and neither changes a saved order" {
+  with_server_in_january(() => {
+    (id, _) = (add_supply(usual), set_station(1000, "2027-04-01"))
+    saved = "/orders/{admin().post("/orders", "").int_at("id")}"
+    before = admin().get(saved).body
+
+    set_reserve(1000, "2027-04-01", 4)
+    _ = set_station(1000, "2027-05-01")
+    change_supply(id, "reserve_weeks", 6)
+    expect reserve_in(admin().get("/order"), 0) == "6"
+    _ = admin().patch("/supplies/{id}", `{"reserve_weeks": null}`)
+    expect reserve_in(admin().get("/order"), 0) == "4"
+    expect admin().get(saved).body == before
   })
 }
 

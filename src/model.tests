@@ -10,6 +10,13 @@ pub data Supply {
   units_per_case: Int,
   shelf_life_days: Int?,
   stock: List<Thing>,
+  weeks_asked: Int,
+}
+
+pub fn Supply.reserve_weeks(self) -> Int {
+  var weeks = @weeks_asked
+  while @shelf_life_days is some(days) and 31 + 7 * weeks > days { weeks -= 1 }
+  weeks
 }
 
 fn Supply.good_through(self, delivered_on: Date) -> Date {
@@ -65,7 +72,7 @@ fn Shelf.live_until(edit self, supply: Supply, start: Date, end: Date) -> List<S
       tried.receive(supply, cases_flown, days[0], by_sea: false)
       cases_held = tried.things.size.ceil_div(supply.units_per_case)
       for day in days { tried.pass(supply, day) }
-      if not tried.ran_out {
+      if not tried.runs_out_in_reserve(supply, days[days.size - 1]) {
         (used, expired) = (tried.used, tried.expired)
         stretches.push(Stretch { from: days[0], cases_flown, cases_held, used, expired })
         self = tried
@@ -77,6 +84,12 @@ fn Shelf.live_until(edit self, supply: Supply, start: Date, end: Date) -> List<S
   }
 
   stretches
+}
+
+fn Shelf.runs_out_in_reserve(self, supply: Supply, month_end: Date) -> Bool {
+  var alone = copy self
+  for days in 1..=7 * supply.reserve_weeks() { alone.pass(supply, after(month_end, days)) }
+  alone.ran_out
 }
 
 // A nurse takes the unit that expires first, or in a tie the one that came first.

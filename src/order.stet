@@ -6,6 +6,7 @@ import ./amounts { Litres, Money }
 import ./division { Line }
 import ./inventory { Inventory, Item }
 import ./months
+import ./reserves { Reserve, ReserveLimit }
 import ./seasons { Basis }
 import ./split
 import ./station { Station }
@@ -32,6 +33,8 @@ pub data SupplyOrder {
   air_cases_before_ship: Int,
   air_cases_after_ship: Int,
   sea_limited_by: Limit?,  // Why there are flights after the ship.
+  reserve_weeks: Int,
+  reserve_limited_by: ReserveLimit?,
 }
 
 pub type Limit = expiry | heated_space | sea_freight
@@ -51,7 +54,11 @@ pub fn build(stock: Inventory) -> Order {
   before = months.between(today, ship, [0; 12])
   periods = before + months.between(ship, stock.station.following_ship_on.day_number(), [0; 12])
 
-  all = stock.items.map(item => inventory.goods(item, stock.today, stock.station))
+  settled = reserves.settle(stock)
+  all = List.filled_by(stock.items.size, at => {
+    inventory.goods(stock.items[at], stock.today, stock.station, settled[at].weeks)
+  })
+
   divided = division.divide(
     all, stock.station.heated_litres.units, before.size, periods.size,
   ) catch e {
@@ -82,7 +89,7 @@ pub fn build(stock: Inventory) -> Order {
     is_best_use_of_space: divided.is_best,
     supplies: List.filled_by(
       all.size,
-      at => supply_order(stock.items[at], divided.lines[at], divided.cheapest[at]),
+      at => supply_order(stock.items[at], settled[at], divided.lines[at], divided.cheapest[at]),
     ),
     calendar,
   }
@@ -108,7 +115,7 @@ fn flight(items: [Item], lines: [Line], month: Size) -> List<Cargo> {
   load
 }
 
-fn supply_order(item: Item, line: Line, cheapest: Int) -> SupplyOrder {
+fn supply_order(item: Item, reserve: Reserve, line: Line, cheapest: Int) -> SupplyOrder {
   air_cases_after_ship = line.split.year.sum(balance => balance.air_cases)
   SupplyOrder {
     supply_id: item.id,
@@ -121,6 +128,8 @@ fn supply_order(item: Item, line: Line, cheapest: Int) -> SupplyOrder {
     air_cases_before_ship: line.split.before.sum(balance => balance.air_cases),
     air_cases_after_ship,
     sea_limited_by: if air_cases_after_ship > 0 { limit(line, cheapest) } else { none },
+    reserve_weeks: reserve.weeks,
+    reserve_limited_by: reserve.limited_by,
   }
 }
 

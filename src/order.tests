@@ -43,6 +43,7 @@ fn check_figures(order: Order, all: [Stocked], dates: Dates) {
   var by_sea = 0, by_air = 0, with_no_ship = 0
   for at, supply in all {
     (line, life, unshipped) = (order.supplies[at], lives[at], lived(supply, dates, 0))
+    expect line.reserve_weeks == supply.for_model(dates.today).reserve_weeks()
     expect not life.wastes_sea_goods
     saved = flown(unshipped.year) - flown(life.year)
     expect line.sea_cases <= saved or outlasts_the_ship(supply, dates)
@@ -91,9 +92,12 @@ test "an order has the model's flights, litres and freight, and is refused only 
 data Way { life: Life, freight: Int }
 
 // Returns every quantity that would be used before it expires, from none up. It tries more cases
-// than the whole year could use, at any price, and so doesn't rely on the program's limit.
+// than the whole year and its reserve could use, at any price, and so doesn't rely on the program's
+// limit.
 fn ways(supply: Stocked, dates: Dates) -> List<Way> {
-  need = lived(supply, dates, 0).year.sum(stretch => stretch.used)
+  end = model.after(dates.following_ship_on, 7 * supply.for_model(dates.today).reserve_weeks())
+  need =
+    lived(supply, Dates { ..dates, following_ship_on: end }, 0).year.sum(stretch => stretch.used)
   var allowed = List<Way>()
   for cases in 0..=need.ceil_div(supply.units_per_case) + 1 {
     life = lived(supply, dates, cases)
@@ -167,6 +171,15 @@ test "nor does one at a busy station" (seed: u32) {
   var rng = random.new(seed)
   for _ in 0..50 {
     all = [busy_supply(edit rng), busy_supply(edit rng)]
+    _ = check_saving(all, long_year(edit rng), rng.below(20))
+  }
+}
+
+test "nor does one with the same reserves" (seed: u32) {
+  var rng = random.new(seed)
+  for _ in 0..20 {
+    var all = [busy_supply(edit rng), busy_supply(edit rng)]
+    for edit supply in all { supply.reserve_weeks = 1 + rng.below(13) }
     _ = check_saving(all, long_year(edit rng), rng.below(20))
   }
 }

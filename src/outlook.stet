@@ -6,7 +6,9 @@ import server/http
 import server/verbs { Verbs }
 import ./access { Person, User }
 import ./inventory { Inventory, Item }
+import ./reserves { Reserve, ReserveLimit }
 import ./seasons { Basis }
+import ./station { Station }
 
 pub fn add_routes(edit router: http.Router<Person>) { router.read("GET /outlook", show_outlook) }
 
@@ -22,22 +24,32 @@ data Line is Json {
   to_use: Int,
   to_expire: Int,
   left: Int,
-  first_flight_on: Date?,  // None if the stock lasts until the ship.
+  first_flight_on: Date?,  // None if nothing is flown before the ship.
+  reserve_weeks: Int,
+  reserve_limited_by: ReserveLimit?,
 }
 
 fn show_outlook(user: User, request: http.Request) -> Outlook {
   stock = db.snapshot(tx => inventory.load(user, edit tx))
-  request.compute(() => Outlook {
-    today: stock.today,
-    ship_on: stock.station.ship_on,
-    supplies: stock.items.map(item => line(item, stock.today, stock.station.ship_on)),
-  })
+  request.compute(() => build(stock))
 }
 
-fn line(item: Item, today: Date, ship_on: Date) -> Line {
-  periods = item.need(today, ship_on)
+fn build(stock: Inventory) -> Outlook {
+  settled = reserves.settle(stock)
+  Outlook {
+    today: stock.today,
+    ship_on: stock.station.ship_on,
+    supplies: List.filled_by(
+      stock.items.size,
+      at => line(stock.items[at], stock.today, stock.station, settled[at]),
+    ),
+  }
+}
+
+fn line(item: Item, today: Date, station: Station, reserve: Reserve) -> Line {
+  demand = inventory.goods(item, today, station, reserve.weeks).demand
   var stock = item.stock
-  balances = stock.project(periods, [], item.packing())
+  balances = stock.project(demand.before, demand.year + demand.later, demand.packing)
   first_flight = balances.find_where(balance => balance.air_cases > 0)
   Line {
     supply_id: item.id,
@@ -48,6 +60,8 @@ fn line(item: Item, today: Date, ship_on: Date) -> Line {
     to_use: balances.sum(balance => balance.need),
     to_expire: balances.sum(balance => balance.expired),
     left: stock.units(),
-    first_flight_on: first_flight.map(at => Date.from_day_number(periods[at].first_day)),
+    first_flight_on: first_flight.map(at => Date.from_day_number(demand.before[at].first_day)),
+    reserve_weeks: reserve.weeks,
+    reserve_limited_by: reserve.limited_by,
   }
 }

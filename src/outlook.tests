@@ -5,11 +5,12 @@ test "the outlook has the model's figures" (supply: Stocked, when: When) {
   dates = when.dates()
   plain = supply.for_model(dates.today)
   life = model.live(plain, dates, 0)
-  shown = line(stations.inventory([supply], dates, 0).items[0], dates.today, dates.ship_on)
+  shown = build(stations.inventory([supply], dates, 1_000_000)).supplies[0]
 
   expect shown.on_hand == plain.stock.size and shown.left == life.left_at_ship
   expect shown.to_fly == life.before.sum(each => each.cases_flown) * supply.units_per_case
   expect shown.to_use == life.before.sum(each => each.used)
   expect shown.to_expire == life.before.sum(each => each.expired)
   expect shown.first_flight_on == life.before.first_where(each => each.cases_flown > 0)?.from
+  expect shown.reserve_weeks == plain.reserve_weeks()
 }

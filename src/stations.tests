@@ -1,7 +1,7 @@
 // Small stations on the real calendar, as both the program and the model take them.
 import random
 import time { Date }
-import ./amounts { Litres, Money, MonthlyUse }
+import ./amounts { Litres, Money, MonthlyUse, ReserveWeeks }
 import ./inventory { Inventory, Item }
 import ./model { Dates, Thing, after }
 import ./samples { CaseSize, Few, ShortLife }
@@ -34,8 +34,10 @@ pub data Stocked {
   case_litres: Bulk,
   sea_freight: Price,
   air_freight: Price,
+  reserve_weeks: ReserveWeeks? = none,
 }
 
+// This is at a station that asks for no reserve.
 pub fn Stocked.for_model(self, today: Date) -> model.Supply {
   var stock = List<Thing>()
   for (units, days) in @lots {
@@ -47,6 +49,7 @@ pub fn Stocked.for_model(self, today: Date) -> model.Supply {
     units_per_case: @units_per_case,
     shelf_life_days: @shelf_life_days,
     stock,
+    weeks_asked: @reserve_weeks else 0,
   }
 }
 
@@ -64,6 +67,7 @@ fn Stocked.item(self, id: Int, today: Date) -> Item {
       shelf_life_days: @shelf_life_days,
       sea_freight: Money(@sea_freight),
       air_freight: Money(@air_freight),
+      reserve_weeks: @reserve_weeks,
     },
     forecast: Forecast { basis: :history, by_month },
     stock: Stock(lots),
