@@ -25,6 +25,13 @@ fn Goods.cases_held(self, balance: Balance) -> Int {
   balance.opening.ceil_div(@demand.packing.units_per_case) + balance.air_cases
 }
 
+// Returns the room that these goods take in each month, with nothing on the ship.
+pub fn Goods.volumes_by_air(self) -> List<Int> {
+  var stock = @demand.stock
+  balances = stock.project(@demand.before + @demand.year, @demand.later, @demand.packing)
+  balances.map(balance => @cases_held(balance) * @case_volume)
+}
+
 pub type Line { pub readonly goods: Goods, pub readonly split: Split }
   claim meets_need(@split, @goods.demand)
   claim ships_nothing_to_expire(@split, @goods.demand)

@@ -935,6 +935,55 @@ test "a reserve is at most the shelf life less 31 days, in whole weeks" {
   })
 }
 
+fn add_gloves_saline_and_insulin() {
+  heated = usual.replace("false", "true")
+  _ = add_supply(usual)
+  _ = add_supply(heated.replace("Gloves", "Saline"))
+  insulin = add_estimated(with_reserve(heated.replace("Gloves", "Insulin"), "8"), 10)
+  change_supply(insulin, "case_litres", 1)
+}
+
+test "heated goods give up the station's reserve and then their own, until they fit" {
+  with_server_in_january(() => {
+    add_gloves_saline_and_insulin()
+    for (litres, reserves, by_sea, freight) in [
+      (200, ["4", "4", "8"], [36, 8, 12], 8484),
+      (109, ["4", "4", "8"], [36, 2, 2], 10_580),
+      (108, ["4", "3 heated_space", "8"], [36, 3, 12], 8999),
+      (64, ["4", "1 heated_space", "8"], [36, 3, 1], 10_160),
+      (63, ["4", "0 heated_space", "5 heated_space"], [36, 3, 1], 10_020),
+      (62, ["4", "0 heated_space", "1 heated_space"], [36, 3, 1], 9880),
+    ] {
+      set_reserve(litres, "2027-04-01", 4)
+      (order, outlook) = (admin().get("/order"), admin().get("/outlook"))
+      for at, reserve in reserves {
+        expect reserve_in(order, at) == reserve and reserve_in(outlook, at) == reserve
+        expect order.int_at("supplies.{at}.sea_cases") == by_sea[at]
+        expect outlook.int_at("supplies.{at}.to_fly")
+          == 10 * order.int_at("supplies.{at}.air_cases_before_ship")
+      }
+
+      expect freight_in_all(order) == Money(freight)
+    }
+  })
+}
+
+test "if no reserve fits, the order is refused, the outlook goes on, and the settings stay" {
+  with_server_in_january(() => {
+    add_gloves_saline_and_insulin()
+    set_reserve(61, "2027-04-01", 4)
+    refused = admin().get("/order")
+    expect refused.status() == 409 and refused.text_at("code") == "too_little_heated_space"
+    expect refused.text_at("error").contains("take 62.00 litres")
+
+    outlook = admin().get("/outlook")
+    expect List.filled_by(3, at => reserve_in(outlook, at))
+      == ["4", "0 heated_space", "0 heated_space"]
+    expect admin().get("/station").int_at("reserve_weeks") == 4
+    expect admin().get("/supplies/3").int_at("reserve_weeks") == 8
+  })
+}
+
 test "a supply's own reserve replaces the station's, and neither changes a saved order" {
   with_server_in_january(() => {
     (id, _) = (add_supply(usual), set_station(1000, "2027-04-01"))

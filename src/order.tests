@@ -1,30 +1,9 @@
 // Checks whole orders against the model, which knows nothing of how they're worked out.
 import random
 import ./model { Dates, Life, Stretch }
-import ./stations { Price, Stocked, When, busy_supply, inventory, long_year }
-
-fn lived(supply: Stocked, dates: Dates, sea_cases: Int) -> Life {
-  model.live(supply.for_model(dates.today), dates, sea_cases)
-}
+import ./stations { Price, Stocked, When, busy_supply, inventory, litres, lived, long_year, peak }
 
 fn flown(stretches: [Stretch]) -> Int { stretches.sum(stretch => stretch.cases_flown) }
-
-// Returns the heated litres that are taken just after each delivery.
-fn litres(all: [Stocked], lives: [Life]) -> List<Int> {
-  var taken = List.filled(lives[0].before.size + lives[0].year.size, 0)
-  for at, supply in all {
-    if not supply.must_not_freeze { continue }
-    for month, stretch in lives[at].before + lives[at].year {
-      taken[month] += stretch.cases_held * supply.case_litres
-    }
-  }
-
-  taken
-}
-
-fn peak(all: [Stocked], lives: [Life]) -> Int {
-  litres(all, lives).max() else panic("the year has a day")
-}
 
 // Whether stock that's on hand today would outlast the ship's goods. Only then can a case by sea
 // change the later flights.
@@ -72,10 +51,11 @@ fn check_figures(order: Order, all: [Stocked], dates: Dates) {
 type Slack = Int where -3 <= it <= 60
 
 test "an order has the model's flights, litres and freight, and is refused only if it can't fit" (
-  all: [Stocked; 2],
+  drawn: [Stocked; 2],
   when: When,
   slack: Slack,
 ) {
+  all = drawn.map(supply => Stocked { ..supply, reserve_weeks: none })
   dates = when.dates()
   least = peak(all, all.map(supply => lived(supply, dates, 0)))
   space = max(least + slack, 0)
@@ -83,6 +63,15 @@ test "an order has the model's flights, litres and freight, and is refused only 
     expect build(inventory(all, dates, space)) fails error.Error { status: 409, .. }
   } else {
     check_figures(build(inventory(all, dates, space)), all, dates)
+
+    // Asking for reserves doesn't get it refused, and it keeps those that it states.
+    order = build(inventory(drawn, dates, space))
+    stated = List.filled_by(2, at => Stocked {
+      ..all[at],
+      reserve_weeks: order.supplies[at].reserve_weeks,
+    })
+
+    check_figures(order, stated, dates)
   }
 }
 
@@ -213,4 +202,54 @@ test "two cases go by sea if they pay together, though one alone wouldn't" {
   supply = slow_to_pay(each(true, false), 1)
   expect ways(supply, spring.dates()).map(way => way.freight) == [36, 37, 34]
   expect build(inventory([supply], spring.dates(), 1_000_000)).supplies[0].sea_cases == 2
+}
+
+// ## Reserves that don't fit
+
+test "an order has the first reserves that fit, and is refused only if it would be with none" (
+  seed: u32,
+) {
+  var rng = random.new(seed)
+  for _ in 0..5 {
+    tight = stations.tight(edit rng)
+    if not tight.fits {
+      _ = build(tight.stock) catch e {
+        (_, values) = e.sentence() else panic("it says how much space it would take")
+        least = peak(
+          tight.cut,
+          tight.cut.map(supply => lived(Stocked { ..supply, reserve_weeks: 0 }, tight.dates, 0)),
+        )
+        expect e.status == 409 and values[0].1 == "{least}.00"
+        continue
+      }
+
+      panic("it doesn't fit")
+    }
+
+    order = build(tight.stock)
+    check_figures(order, tight.cut, tight.dates)
+    expect order.supplies.map(line => line.reserve_limited_by) == tight.limits
+  }
+}
+
+test "a reserve is kept if it fits, though a smaller one wouldn't" {
+  // July's use begins on the 8th. With a reserve, its case is flown on June 1 and expires with
+  // July. Without one it's flown on July 1, and the rest of it is still there in August.
+  july = Stocked {
+    by_month: [0, 0, 0, 0, 0, 0, 4, 0, 0, 0, 0, 0],
+    units_per_case: 5,
+    shelf_life_days: 61,
+    lots: [(0, 0), (0, 0)],
+    must_not_freeze: true,
+    case_litres: 1,
+    sea_freight: 1,
+    air_freight: 1,
+  }
+
+  august = Stocked { ..july, by_month: [0, 0, 0, 0, 0, 0, 0, 5, 0, 0, 0, 0] }
+  dates = When { start: 0, wait: 0, gap: 92 }.dates()
+  expect build(inventory([july, august], dates, 1)) fails error.Error { status: 409, .. }
+
+  all = [Stocked { ..july, reserve_weeks: 2 }, august]
+  check_figures(build(inventory(all, dates, 1)), all, dates)
 }

@@ -1,11 +1,10 @@
-import ./model
+import random
+import ./model { Dates }
 import ./stations { Stocked, When }
 
-test "the outlook has the model's figures" (supply: Stocked, when: When) {
-  dates = when.dates()
+fn check_line(shown: Line, supply: Stocked, dates: Dates) {
   plain = supply.for_model(dates.today)
   life = model.live(plain, dates, 0)
-  shown = build(stations.inventory([supply], dates, 1_000_000)).supplies[0]
 
   expect shown.on_hand == plain.stock.size and shown.left == life.left_at_ship
   expect shown.to_fly == life.before.sum(each => each.cases_flown) * supply.units_per_case
@@ -13,4 +12,20 @@ test "the outlook has the model's figures" (supply: Stocked, when: When) {
   expect shown.to_expire == life.before.sum(each => each.expired)
   expect shown.first_flight_on == life.before.first_where(each => each.cases_flown > 0)?.from
   expect shown.reserve_weeks == plain.reserve_weeks()
+}
+
+test "the outlook has the model's figures" (supply: Stocked, when: When) {
+  dates = when.dates()
+  check_line(build(stations.inventory([supply], dates, 1_000_000)).supplies[0], supply, dates)
+}
+
+test "it has the first reserves that fit, or none for heated goods if nothing does" (seed: u32) {
+  var rng = random.new(seed)
+  for _ in 0..5 {
+    tight = stations.tight(edit rng)
+    for at, shown in build(tight.stock).supplies {
+      check_line(shown, tight.cut[at], tight.dates)
+      expect shown.reserve_limited_by == tight.limits[at]
+    }
+  }
 }

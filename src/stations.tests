@@ -3,7 +3,8 @@ import random
 import time { Date }
 import ./amounts { Litres, Money, MonthlyUse, ReserveWeeks }
 import ./inventory { Inventory, Item }
-import ./model { Dates, Thing, after }
+import ./model { Dates, Life, Thing, after }
+import ./reserves { ReserveLimit }
 import ./samples { CaseSize, Few, ShortLife }
 import ./seasons { Forecast }
 import ./shelf { Lot, Stock }
@@ -51,6 +52,27 @@ pub fn Stocked.for_model(self, today: Date) -> model.Supply {
     stock,
     weeks_asked: @reserve_weeks else 0,
   }
+}
+
+pub fn lived(supply: Stocked, dates: Dates, sea_cases: Int) -> Life {
+  model.live(supply.for_model(dates.today), dates, sea_cases)
+}
+
+// Returns the heated litres that are taken just after each delivery.
+pub fn litres(all: [Stocked], lives: [Life]) -> List<Int> {
+  var taken = List.filled(lives[0].before.size + lives[0].year.size, 0)
+  for at, supply in all {
+    if not supply.must_not_freeze { continue }
+    for month, stretch in lives[at].before + lives[at].year {
+      taken[month] += stretch.cases_held * supply.case_litres
+    }
+  }
+
+  taken
+}
+
+pub fn peak(all: [Stocked], lives: [Life]) -> Int {
+  litres(all, lives).max() else panic("the year has a day")
 }
 
 fn Stocked.item(self, id: Int, today: Date) -> Item {
@@ -108,4 +130,61 @@ pub fn busy_supply(edit rng: random.Rng) -> Stocked {
 
 pub fn long_year(edit rng: random.Rng) -> When {
   When { start: rng.below(366), wait: rng.below(40), gap: 100 + rng.below(101) }
+}
+
+// A station whose heated space is just enough for some step of cuts, or a litre short. `cut` has
+// its supplies with the reserves that they should get as their own.
+pub data Tight {
+  stock: Inventory,
+  dates: Dates,
+  fits: Bool,
+  cut: List<Stocked>,
+  limits: List<ReserveLimit?>,
+}
+
+pub fn tight(edit rng: random.Rng) -> Tight {
+  (dates, station_weeks) = (long_year(edit rng).dates(), rng.below(14))
+  var all = List.filled_by(3, _ => busy_supply(edit rng))
+  for edit supply in all {
+    if rng.below(2) == 0 { supply.reserve_weeks = rng.below(14) }
+  }
+
+  steps = cuts(all, station_weeks)
+  peaks = steps.map(step => peak(step, step.map(supply => lived(supply, dates, 0))))
+  space = max(peaks[rng.below(peaks.size)] - rng.below(2), 0)
+  first = peaks.find_where(taken => taken <= space)
+  cut = steps[first else (steps.size - 1)]
+
+  var stock = inventory(all, dates, space)
+  stock.station.reserve_weeks = station_weeks
+  limits = List.filled_by(
+    3,
+    at => limit(steps[0][at].for_model(dates.today), cut[at].for_model(dates.today)),
+  )
+  Tight { stock, dates, fits: first is not none, cut, limits }
+}
+
+// Returns the supplies as they're asked for and after each step, each with a figure of its own.
+fn cuts(all: [Stocked], station_weeks: Int) -> List<List<Stocked>> {
+  var steps = List<List<Stocked>>(), lowered = station_weeks, held_to = 13
+  while held_to >= 0 {
+    steps.push(all.map(supply => {
+      weeks = if supply.must_not_freeze {
+        min(supply.reserve_weeks else lowered, held_to)
+      } else {
+        supply.reserve_weeks else station_weeks
+      }
+
+      Stocked { ..supply, reserve_weeks: weeks }
+    }))
+
+    if lowered > 0 { lowered -= 1 } else { held_to -= 1 }
+  }
+
+  steps
+}
+
+fn limit(asked: model.Supply, cut: model.Supply) -> ReserveLimit? {
+  if cut.reserve_weeks() == asked.weeks_asked { return none }
+  if cut.reserve_weeks() < asked.reserve_weeks() { :heated_space } else { :shelf_life }
 }
