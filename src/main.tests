@@ -569,7 +569,8 @@ test "the outlook says what will be used, expire, be flown and be left by the sh
         + `"to_use":340,"to_expire":0,"left":160,"reserve_weeks":0}`
     expect shown.json_at("supplies.1")
       == `{"supply_id":2,"name":"Saline","basis":"estimate","on_hand":70,"to_fly":40,`
-        + `"to_use":82,"to_expire":20,"left":8,"first_flight_on":"2027-06-01","reserve_weeks":0}`
+        + `"to_use":82,"to_expire":20,"left":8,"first_flight_on":"2027-06-01",`
+        + `"runs_out_on":"2027-06-12","reserve_weeks":0}`
   })
 }
 
@@ -869,11 +870,14 @@ test "a flight before the ship brings the reserve, and doesn't count on the ship
     expect order.int_at("supplies.0.sea_cases") == 36
     expect admin().get("/outlook").json_at("supplies.0")
       == `{"supply_id":1,"name":"Gloves","basis":"estimate","on_hand":60,"to_fly":60,"to_use":83,`
-        + `"to_expire":0,"left":37,"first_flight_on":"2027-02-01","reserve_weeks":4}`
+        + `"to_expire":0,"left":37,"first_flight_on":"2027-02-01","runs_out_on":"2027-03-09",`
+        + `"reserve_weeks":4}`
 
     change_supply(id, "reserve_weeks", 0)
     expect flights(admin().get("/order")) == [0, 0, 3] + List.filled(12, 0)
-    expect admin().get("/outlook").int_at("supplies.0.left") == 7
+    outlook = admin().get("/outlook")
+    expect outlook.int_at("supplies.0.left") == 7
+    expect outlook.text_at("supplies.0.runs_out_on") == "2027-03-09"
   })
 }
 
@@ -886,6 +890,8 @@ test "the ship carries the reserve that runs past the following one" {
       expect order.int_at("supplies.0.sea_cases") == by_sea and flights(order).sum() == 0
       expect order.int_at("supplies.0.units_needed_in_year") == 360
       expect order.json_at("freight_saved") == saved
+      outlook = admin().get("/outlook")
+      expect outlook.status() == 200 and not outlook.contains("runs_out_on")
     }
   })
 }
@@ -914,7 +920,9 @@ test "stock that will have expired is no reserve" {
     change_supply(id, "shelf_life_days", 540)
     _ = receive(admin(), id, "2027-01-09", 100, "2027-02-10")
     expect flights(admin().get("/order"))[..3] == [2, 3, 3]
-    expect admin().get("/outlook").int_at("supplies.0.left") == 30
+    outlook = admin().get("/outlook")
+    expect outlook.int_at("supplies.0.left") == 30
+    expect outlook.text_at("supplies.0.runs_out_on") == "2027-02-11"
   })
 }
 

@@ -55,6 +55,16 @@ pub fn live(supply: Supply, dates: Dates, sea_cases: Int) -> Life {
   Life { before, left_at_ship, year, wastes_sea_goods: shelf.wastes_sea_goods }
 }
 
+pub fn runs_out_on(supply: Supply, dates: Dates) -> Date? {
+  var shelf = Shelf { things: supply.stock.sorted_by(thing => thing.good_through) }
+  for day in dates.today.through(after(dates.ship_on, -1)) {
+    shelf.pass(supply, day)
+    if shelf.ran_out { return day }
+  }
+
+  none
+}
+
 data Shelf {
   things: List<Thing>,
   used: Int = 0,

@@ -25,6 +25,7 @@ data Line is Json {
   to_expire: Int,
   left: Int,
   first_flight_on: Date?,  // None if nothing is flown before the ship.
+  runs_out_on: Date?,      // None if today's stock alone lasts until the ship's day.
   reserve_weeks: Int,
   reserve_limited_by: ReserveLimit?,
 }
@@ -61,6 +62,7 @@ fn line(item: Item, today: Date, station: Station, reserve: Reserve) -> Line {
     to_expire: balances.sum(balance => balance.expired),
     left: stock.units(),
     first_flight_on: first_flight.map(at => Date.from_day_number(demand.before[at].first_day)),
+    runs_out_on: item.stock.runs_out_on(demand.before).map(day => Date.from_day_number(day)),
     reserve_weeks: reserve.weeks,
     reserve_limited_by: reserve.limited_by,
   }

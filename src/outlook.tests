@@ -11,6 +11,7 @@ fn check_line(shown: Line, supply: Stocked, dates: Dates) {
   expect shown.to_use == life.before.sum(each => each.used)
   expect shown.to_expire == life.before.sum(each => each.expired)
   expect shown.first_flight_on == life.before.first_where(each => each.cases_flown > 0)?.from
+  expect shown.runs_out_on == model.runs_out_on(plain, dates)
   expect shown.reserve_weeks == plain.reserve_weeks()
 }
 

@@ -382,6 +382,20 @@ pub fn Stock.unmet_through(self, periods: [Period], until: Day) -> Size {
   need_until(periods, until) - used
 }
 
+// Returns the first day of these periods whose need this stock can't meet.
+pub fn Stock.runs_out_on(self, periods: [Period]) -> Day? {
+  var short = (try periods.last()).last_day
+  if @unmet_through(periods, short) == 0 { return none }
+
+  var met = periods[0].first_day - 1
+  while short - met > 1 {
+    middle: Day = (met + short) / 2
+    if @unmet_through(periods, middle) == 0 { met = middle } else { short = middle }
+  }
+
+  short
+}
+
 fn need_until(periods: [Period], day: Day) -> Size {
   claim result == need_through(periods, day)
 
