@@ -1,8 +1,9 @@
 #!/usr/bin/env python3
 """Fills the built server's catalogue, asks for the longest order, and lives through it day by day.
 
-It works out the forecast and the flights itself. From the server it takes only the lots on hand and
-the cases by sea. Its dates follow the real clock, so src/order.tests tries other days of the year."""
+It does that with no reserve, and then with more than the heated space can hold. It works out the
+forecast and the flights itself. From the server it takes only the lots on hand and the cases by sea.
+Its dates follow the real clock, so src/order.tests tries other days of the year."""
 import calendar
 import http.client
 import json
@@ -129,6 +130,7 @@ def daily_needs(year, month, need):
     return [need * (day + 1) // days - need * day // days for day in range(days)]
 
 
+@cache
 def months(start, end):
     """Returns the days from `start` until `end`, in a list for each month."""
     days = (start + at * DAY for at in range((end - start).days))
@@ -173,12 +175,14 @@ class Shelf:
                 assert not by_sea, ("expired", day, self.supply)
                 self.expired += units
 
-    def live_through(self, months):
+    def live_through(self, periods):
         """Returns the fewest cases that each month's flight needs, and the cases then held."""
         per_case, flown, held = self.supply["units_per_case"], [], []
-        for days in months:
+        for days in periods:
             trial = self.copy()
-            trial.use(days)
+            after = days[-1] + DAY
+            for part in [days] + months(after, after + 7 * self.supply["weeks"] * DAY):
+                trial.use(part)
             flown.append(ceil_div(trial.unmet, per_case))
             self.receive(flown[-1], days[0])
             held.append(ceil_div(self.units(), per_case))
@@ -187,9 +191,43 @@ class Shelf:
         return flown, held
 
 
+def settle(supplies, station_weeks, lowered_to):
+    for supply in supplies:
+        asked = supply.get("reserve_weeks", station_weeks)
+        weeks = allowed = min(asked, (supply.get("shelf_life_days", 9999) - 31) // 7)
+        if supply["must_not_freeze"] and "reserve_weeks" not in supply:
+            weeks = min(allowed, lowered_to)
+        limit = "heated_space" if weeks < allowed else "shelf_life" if weeks < asked else None
+        supply.update(weeks=weeks, limit=limit)
+
+
+def shelf_on(start, supply):
+    lots = call("GET", f"/supplies/{supply['id']}/stock")["lots"]
+    lots = [(date.fromisoformat(lot["expires_on"]), lot["remaining"], False) for lot in lots]
+    return Shelf(supply, forecast(supply, start), [lot for lot in lots if lot[0] >= start])
+
+
+def litres_with_no_ship(supplies):
+    litres = Counter()
+    for supply in supplies:
+        if supply["must_not_freeze"]:
+            shelf = shelf_on(today, supply)
+            _, held = shelf.live_through(months(today, ship) + months(ship, following_ship))
+            litres.update({at: cases * supply["case_litres"] for at, cases in enumerate(held)})
+    return max(litres.values())
+
+
+def runs_out_on(shelf, before):
+    for days in before:
+        for day in days:
+            shelf.use([day])
+            if shelf.unmet:
+                return str(day)
+
+
 def check_outlook(shelf, before, shown):
     """Lives until the ship, and returns what `live_through` does."""
-    on_hand = shelf.units()
+    on_hand, runs_out = shelf.units(), runs_out_on(shelf.copy(), before)
     flown, held = shelf.live_through(before)
     expected = {
         "on_hand": on_hand,
@@ -198,6 +236,7 @@ def check_outlook(shelf, before, shown):
         "to_expire": shelf.expired,
         "left": shelf.units(),
         "first_flight_on": next((str(days[0]) for days, n in zip(before, flown) if n), None),
+        "runs_out_on": runs_out,
     }
     assert {name: shown.get(name) for name in expected} == expected, (shown, expected)
     return flown, held
@@ -216,9 +255,10 @@ def check(supplies, outlook, order, space):
     litres = [0] * len(flights)
     sea_freight = air_freight = freight_with_no_ship = 0
     for supply, shown, line in zip(supplies, outlook["supplies"], order["supplies"], strict=True):
-        lots = call("GET", f"/supplies/{supply['id']}/stock")["lots"]
-        lots = [(date.fromisoformat(lot["expires_on"]), lot["remaining"], False) for lot in lots]
-        shelf = Shelf(supply, forecast(supply, start), [lot for lot in lots if lot[0] >= start])
+        for each in (shown, line):
+            reserve = (each["reserve_weeks"], each.get("reserve_limited_by"))
+            assert reserve == (supply["weeks"], supply["limit"]), each
+        shelf = shelf_on(start, supply)
         flown_before, held_before = check_outlook(shelf, before, shown)
         assert line["units_left_at_ship"] == shelf.units(), line
         flown_with_no_ship, _ = shelf.copy().live_through(year)
@@ -248,13 +288,9 @@ def check(supplies, outlook, order, space):
     assert order["freight_saved"] == freight_with_no_ship - sea_freight - air_freight
 
 
-server = subprocess.Popen([os.environ["PROGRAM"]], env={**os.environ, "ADMIN_TOKEN": TOKEN})
-try:
-    wait_for_server()
-    supplies = fill()
-    space = 1_000_000
-    call("PUT", "/station",
-         {"heated_litres": space, "ship_on": ship, "following_ship_on": following_ship})
+def order_and_check(supplies, space, reserve_weeks):
+    call("PUT", "/station", {"heated_litres": space, "reserve_weeks": reserve_weeks,
+                             "ship_on": ship, "following_ship_on": following_ship})
     outlook = call("GET", "/outlook")
 
     began = time.monotonic()
@@ -263,6 +299,21 @@ try:
     if outlook["today"] != order["made_on"]:  # Midnight came between them.
         outlook = call("GET", "/outlook")
     check(supplies, outlook, order, space)
+
+
+server = subprocess.Popen([os.environ["PROGRAM"]], env={**os.environ, "ADMIN_TOKEN": TOKEN})
+try:
+    wait_for_server()
+    supplies = fill()
+    settle(supplies, station_weeks=0, lowered_to=0)
+    order_and_check(supplies, 1_000_000, reserve_weeks=0)
+
+    for supply in supplies[::5]:
+        own = {"reserve_weeks": rng.randint(0, 13)}
+        supply.update(call("PATCH", f"/supplies/{supply['id']}", own))
+    # A third week would take tens of thousands of litres more.
+    settle(supplies, station_weeks=6, lowered_to=2)
+    order_and_check(supplies, int(litres_with_no_ship(supplies)) + 1000, reserve_weeks=6)
 finally:
     server.terminate()
     server.wait()
