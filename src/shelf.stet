@@ -363,6 +363,8 @@ pub fn Stock.unmet_through(self, periods: [Period], until: Day) -> Size {
     day <= until and need_between(periods, day, until) - good_on(@lots, day) == result
   }
 
+  need = need_until(periods, until)
+
   // A lot only serves the need that comes before it expires.
   var used: Size = 0
   spec var cut = -end_of_time
@@ -374,12 +376,12 @@ pub fn Stock.unmet_through(self, periods: [Period], until: Day) -> Size {
     invariant -end_of_time <= cut <= end_of_time + 1
     invariant used >= need_through(periods, min(cut - 1, until)) + good_on(@lots[..at], cut)
 
-    in_time = need_until(periods, min(until, lot.good_through))
+    in_time = if lot.good_through < until { need_until(periods, lot.good_through) } else { need }
     spec cut = if used + lot.units > in_time { lot.good_through + 1 } else { cut }
     used = min(used + lot.units, in_time)
   }
 
-  need_until(periods, until) - used
+  need - used
 }
 
 // Returns the first day of these periods whose need this stock can't meet.
