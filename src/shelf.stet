@@ -252,10 +252,21 @@ fn Stock.run_period(edit self, period: Period, ahead: [Period], packing: Packing
   // There may be years ahead, and they'd be added up for each lot.
   until: Day = period.last_day + 7 * packing.reserve_weeks
   covered = [period] + ahead.filter(next => next.first_day <= until)
+  prove every day: Int {
+    if day <= until {
+      need_through(covered, day) == need_through([period] + ahead, day)
+    }
+  }
 
   opening = @units()
   air_cases = @unmet_through(covered, until).ceil_div(packing.units_per_case)
   @receive(air_cases, packing, period.first_day)
+
+  prove every day: Day {
+    need_between([period], day, period.last_day) <= need_between(covered, day, until)
+  } by {
+    reserve_only_adds(period, ahead, day, until)
+  }
 
   expired = @live_through(period)
   Balance {
@@ -386,16 +397,32 @@ pub fn Stock.unmet_through(self, periods: [Period], until: Day) -> Size {
 
 // Returns the first day of these periods whose need this stock can't meet.
 pub fn Stock.runs_out_on(self, periods: [Period]) -> Day? {
+  claim if result is some(day) {
+    not lasts_through(@lots, periods, day)
+      and (day <= periods[0].first_day or lasts_through(@lots, periods, day - 1))
+  }
+
+  claim if result is none and periods.last() is some(last) {
+    lasts_through(@lots, periods, last.last_day)
+  }
+
   var short = (try periods.last()).last_day
   if @unmet_through(periods, short) == 0 { return none }
 
   var met = periods[0].first_day - 1
   while short - met > 1 {
+    invariant not lasts_through(@lots, periods, short)
+    invariant met < periods[0].first_day or lasts_through(@lots, periods, met)
+
     middle: Day = (met + short) / 2
     if @unmet_through(periods, middle) == 0 { met = middle } else { short = middle }
   }
 
   short
+}
+
+spec fn lasts_through(lots: [Lot], periods: [Period], until: Int) -> Bool {
+  every day: Day { need_between(periods, day, until) <= good_on(lots, day) }
 }
 
 fn need_until(periods: [Period], day: Day) -> Size {
@@ -421,4 +448,12 @@ proof fn need_only_grows(periods: [Period], sooner: Int, later: Int) {
   claim need_through(periods, sooner) <= need_through(periods, later)
 
   prove every period in periods { period.need_through(sooner) <= period.need_through(later) }
+}
+
+proof fn reserve_only_adds(period: Period, ahead: [Period], day: Day, until: Day) {
+  require period.last_day <= until
+
+  claim need_between([period], day, period.last_day) <= need_between([period] + ahead, day, until)
+
+  need_only_grows(ahead, min(day - 1, until), until)
 }
