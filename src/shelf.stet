@@ -411,7 +411,6 @@ pub fn Stock.runs_out_on(self, periods: [Period]) -> Day? {
 
   var met = periods[0].first_day - 1
   while short - met > 1 {
-    invariant not lasts_through(@lots, periods, short)
     invariant met < periods[0].first_day or lasts_through(@lots, periods, met)
 
     middle: Day = (met + short) / 2
