@@ -73,6 +73,7 @@ The reserve
   figure is lowered for them a week at a time, down to 0. Then their own figures are held to 12
   weeks, 11, and so on. The first step that fits holds for the whole order, and cuts even a supply
   that takes no room. If none fits, the outlook gives them no reserve. The settings never change.
+- A reserve moves flights earlier, so in rare cases an order fits with one and is refused without.
 - `reserve_limited_by` is there if a supply gets less than it asked for. It's `heated_space` if it
   gets less than its shelf life allows too, and else `shelf_life`.
 - Reserves are settled first, and the ship gets the heated space that they leave. The least freight,
