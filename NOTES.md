@@ -25,6 +25,9 @@ None.
    order states, even if nothing more came.
 9. Asking for a reserve never gets an order refused, and never breaks rule 1 or 2.
 10. With no reserve, every figure is what it would be if there were no such setting.
+11. A supply goes by sea in whole crates or not at all.
+12. With every supply at one case to the crate, every figure is what it would be if there were no
+    such setting.
 
 ## Other rules
 
@@ -89,19 +92,25 @@ The order
 - The reserve is its only safety margin against a late ship or a bad winter.
 - If the goods that must not freeze don't fit with nothing on the ship, however far their reserves
   are cut, it's refused, and says how much space it would take with no reserve.
-- A slow mover is flown if only part of a case would be used before it expires, even though shipping
-  it would be cheaper.
+- A slow mover is flown if only part of a crate would be used before it expires, even though
+  shipping it would be cheaper.
+- A supply doesn't go by sea if one crate is more than twice the cases that would be flown from the
+  ship's day on with nothing on the ship. Those include the flights for the reserve that it gets.
+- Crates are unpacked when they land. Flights, freight, heated space and stock go by the case or the
+  unit, and crates don't change the reserves or the outlook.
 - There's at most one flight a month, on its first day, and one more on the ship's day. The first is
   today. A flight costs its cases' freight, and has no limit on its load.
-- Of the quantities by sea that would be used in time and fit, it takes those with the least freight
-  in all. A supply's last case may be finished after the following ship, if it's still good then.
+- Of the whole crates by sea that would be used in time and fit, it takes those with the least
+  freight in all, which may round a supply up or down. Its last crate may be finished after the
+  following ship, if it's still good then, and takes heated space meanwhile.
 - Stock that expires on the same day as the ship's goods is used before them.
-- A quantity goes by sea only if it costs less than every smaller one. So a case stays off if it
-  would only push old stock past its date, or only make room for another supply. One that spares two
-  flights may go even if its sea freight is more than its air freight.
-- `sea_limited_by` says why a supply has flights after the ship. It's `heated_space` if more by sea
-  would save freight but there's no room. Otherwise it's `expiry` if a case is cheaper by sea and
-  one more wouldn't be used in time, and else `sea_freight`.
+- A supply's crates go by sea only if they cost less than any fewer of them would. So a crate stays
+  off in a tie, or if it would only push old stock past its date, or only make room for another
+  supply. A case that spares two flights may go even if its sea freight is more than its air freight.
+- `sea_limited_by` says why a supply has flights after the ship. It's `crate_size` if the crate is
+  too large to go at all. Otherwise it's `heated_space` if more crates would save freight but there's
+  no room. Otherwise it's `expiry` if a case is cheaper by sea and one more crate wouldn't be used in
+  time, whatever that crate would cost. Else it's `sea_freight`.
 - Heated space is counted in whole cases of each supply, just after each delivery. Stock that has
   expired by then is taken to have been thrown out.
 - An order doesn't count earlier saved ones. Goods count once their receipt is recorded.
@@ -113,5 +122,6 @@ Limits
 - A million units in a case, in a record, or in one month's use of a supply.
 - A shelf life of 31 to 3,660 days, since flights are monthly.
 - A reserve of 0 to 13 weeks.
+- A crate of 1 to 1,000 cases.
 - A case of up to 10,000 litres, with freight of up to 100,000, and a million litres of heated space.
 - The ship comes within two years, and the following one within two years of that.
