@@ -6,6 +6,9 @@ pub const max_units = 1_000_000
 pub type Units = Int where 1 <= it <= max_units
 pub type MonthlyUse = Int where 0 <= it <= max_units
 
+// The cases in a crate. A supply only goes by sea in full ones.
+pub type CrateSize = Int where 1 <= it <= 1000
+
 // Flights are planned by the month, so what one brings has to last for a month.
 pub type ShelfLife = Int where 31 <= it <= 3660
 

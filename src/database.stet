@@ -129,5 +129,12 @@ pub Migrations is db.Schema {
       "add_supply_reserve",
       "alter table supply add column reserve_weeks bigint check (reserve_weeks between 0 and 13)",
     ),
+    db.step(
+      "add_supply_crate",
+      """
+        alter table supply add column
+          cases_per_crate bigint not null default 1 check (cases_per_crate between 1 and 1000)
+        """,
+    ),
   ]
 }

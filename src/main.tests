@@ -1008,6 +1008,47 @@ test "a supply's own reserve replaces the station's, and neither changes a saved
   })
 }
 
+// ## Crates
+
+// `cases` is JSON.
+fn with_crate(body: Str, cases: Str) -> Text {
+  body.replace(`}`, `, "cases_per_crate": ` + cases + `}`)
+}
+
+test "a crate is one case unless a manager says otherwise, and stays until it's patched" {
+  with_server(() => {
+    expect admin().post("/supplies", gloves).int_at("cases_per_crate") == 1
+    expect admin().post("/supplies", with_crate(saline, "1000")).int_at("cases_per_crate") == 1000
+    expect admin().patch("/supplies/1", `{"cases_per_crate": 10}`).int_at("cases_per_crate") == 10
+    expect admin().patch("/supplies/1", `{"name": "Mitts"}`).int_at("cases_per_crate") == 10
+    expect admin().get("/supplies/1").int_at("cases_per_crate") == 10
+    expect admin().get("/supplies").int_at("items.1.cases_per_crate") == 1000
+  })
+}
+
+test "a crate is 1 to 1,000 whole cases, and only a manager sets it" {
+  with_server(() => {
+    (ann, id) = (add_nurse("ann"), add_supply(with_crate(gloves, "10")))
+    for bad in ["0", "-1", "1001", "2.5", "null", `"4"`, "true"] {
+      expect admin().post("/supplies", with_crate(saline, bad)).status() == 400
+      expect admin().patch("/supplies/{id}", with_crate(gloves, bad)).status() == 400
+    }
+
+    expect ann.patch("/supplies/{id}", `{"cases_per_crate": 12}`).status() == 403
+    expect ann.get("/supplies/{id}").int_at("cases_per_crate") == 10
+  })
+}
+
+test "a supply from before there were crates has one case to the crate" {
+  stored: List<Sql> = [
+    "insert into supply values (1, 'Gloves', 10, 15, false, null, 9, 140, 30, false, 4)",
+  ]
+
+  test_db.run(main, database.Migrations.steps[..13], inserts: stored, () => {
+    expect admin().get("/supplies/1").int_at("cases_per_crate") == 1
+  })
+}
+
 // ## Against a plain list of records
 
 const first_day = Date { year: 2027, month: 3, day: 1 }

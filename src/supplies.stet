@@ -10,7 +10,7 @@ import server/row
 import server/row_ids { Id }
 import server/verbs { Verbs }
 import ./access { Manager, Person, Supplies, User }
-import ./amounts { CaseLitres, Freight, MonthlyUse, ReserveWeeks, ShelfLife, Units }
+import ./amounts { CaseLitres, CrateSize, Freight, MonthlyUse, ReserveWeeks, ShelfLife, Units }
 
 pub fn add_routes(edit router: http.Router<Person>) {
   router.change("POST /supplies", add_supply)
@@ -33,6 +33,7 @@ pub data Details is Json, Row {
   estimated_monthly_use: MonthlyUse? = none,  // For months that have no history yet.
   is_discontinued: Bool = false,
   reserve_weeks: ReserveWeeks? = none,  // In place of the station's.
+  cases_per_crate: CrateSize = 1,
 }
 
 pub data Supply is Json, Row { id: Id<Supplies>, details: format.Flat<Details> }
@@ -50,11 +51,11 @@ fn add_supply(manager: Manager, edit tx: Tx, new: Details) -> Created<Supply> {
     tx.execute_one<Supply>("""
       insert into {rows}
         (name, units_per_case, case_litres, must_not_freeze, shelf_life_days, sea_freight,
-         air_freight, estimated_monthly_use, is_discontinued, reserve_weeks)
+         air_freight, estimated_monthly_use, is_discontinued, reserve_weeks, cases_per_crate)
       values
         ({new.name}, {new.units_per_case}, {new.case_litres}, {new.must_not_freeze},
          {new.shelf_life_days}, {new.sea_freight}, {new.air_freight}, {new.estimated_monthly_use},
-         {new.is_discontinued}, {new.reserve_weeks})
+         {new.is_discontinued}, {new.reserve_weeks}, {new.cases_per_crate})
       on conflict (name) do nothing returning *
       """)
       else fail error.conflict("Another supply has that name.", code: "name_taken")
