@@ -1,5 +1,6 @@
 // The quantities of one supply that are worth shipping, with what each saves and the room it takes.
 // Months count from the ship's.
+import ./amounts { CrateSize }
 
 // From `least` to `most` cases by sea. Each after the least takes the place of one flown case.
 pub data Offer {
@@ -12,11 +13,19 @@ pub data Offer {
   needed_by: List<Int>,
 }
 
-fn Offer.extra_cases(self, cases: Int, month: Int) -> Int {
+pub fn Offer.extra_cases(self, cases: Int, month: Int) -> Int {
   @shift[month] + max(cases - @needed_by[month], 0)
 }
 
+// Narrows it to the whole crates in it, if there are any.
+fn Offer.in_crates(self, cases_per_crate: CrateSize, case_saving: Int) -> Offer? {
+  (least, most) = (@least.round_up(cases_per_crate), @most - @most % cases_per_crate)
+  if least > most { return none }
+  Offer { ..self, least, most, saving: @saving + (least - @least) * case_saving }
+}
+
 pub type Candidate {
+  pub readonly cases_per_crate: CrateSize,  // Its offers only stand for the multiples of this.
   pub readonly case_volume: Int,
   pub readonly case_saving: Int,  // For each case that goes by sea and not by air.
   // Each of their quantities saves more than any smaller one, and the least takes no extra room.
@@ -26,24 +35,33 @@ pub type Candidate {
 } where case_volume > 0
 
 // `all` has every quantity that may be shipped, from none up.
-pub fn Candidate.new(case_volume: Int, case_saving: Int, all: [Offer]) -> Candidate {
+pub fn Candidate.new(
+  case_volume: Int,
+  case_saving: Int,
+  all: [Offer],
+  cases_per_crate: CrateSize,
+) -> Candidate {
   require not all.is_empty()
 
+  crated = all.filter_map(offer => offer.in_crates(cases_per_crate, case_saving))
   Candidate {
+    cases_per_crate,
     case_volume,
     case_saving,
-    offers: worth_shipping(all, case_saving),
-    may_free: List.filled_by(all[0].shift.size, month => largest_drop(all, month) * case_volume),
+    offers: worth_shipping(crated, case_saving, cases_per_crate),
+    may_free: List.filled_by(all[0].shift.size, month => largest_drop(crated, month) * case_volume),
   }
 }
 
-fn worth_shipping(all: [Offer], case_saving: Int) -> List<Offer> {
-  // Cases that would be flown on the ship's day anyway take no extra room, so fewer are no use.
-  needed_at_once = min(all[0].needed_by[0], all[all.size - 1].most)
+fn worth_shipping(all: [Offer], case_saving: Int, cases_per_crate: CrateSize) -> List<Offer> {
+  // Crates that would be flown on the ship's day anyway take no extra room, so fewer are no use.
+  first_flight = all[0].needed_by[0]
+  needed_at_once = min(first_flight - first_flight % cases_per_crate, all[all.size - 1].most)
   var offers = List<Offer>(), to_beat = max(needed_at_once * case_saving, 0) - 1
   for each in all {
     offer = if case_saving > 0 {
-      skipped = max((to_beat - each.saving).floor_div(case_saving) + 1, 0)
+      too_few = max((to_beat - each.saving).floor_div(case_saving) + 1, 0)
+      skipped = too_few.round_up(cases_per_crate)
       Offer { ..each, least: each.least + skipped, saving: each.saving + skipped * case_saving }
     } else {
       Offer { ..each, most: each.least }
@@ -88,5 +106,5 @@ pub fn Candidate.most_that_fit(self, offer: Offer, free: [Int]) -> Int? {
     most = min(most, offer.needed_by[month] + spare_cases)
   }
 
-  if most >= offer.least { most } else { none }
+  if most >= offer.least { most - most % @cases_per_crate } else { none }
 }

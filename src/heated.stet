@@ -2,7 +2,7 @@
 //
 // This is a knapsack with a limit for each month, since the flights' goods need room too. It's
 // searched by branch and bound, starting from the goods that save the most for each litre.
-import ./candidates { Candidate }
+import ./candidates { Candidate, Offer }
 
 // `is_best` is false if the search couldn't rule out every other way.
 pub data Shares { cases: List<Int>, is_best: Bool }
@@ -43,9 +43,10 @@ fn saves_more_per_litre(one: Candidate, other: Candidate) -> Bool {
   one.case_saving * other.case_volume > other.case_saving * one.case_volume
 }
 
-// Returns what these cases would save beyond the least, if each replaced just one flown case.
-fn plain_saving(candidate: Candidate, cases: Int) -> Int {
-  (cases - candidate.offers[0].least) * max(candidate.case_saving, 0)
+// Returns what the cases that need room in the ship's month would save, if each replaced just one
+// flown case.
+fn plain_saving(candidate: Candidate, offer: Offer, cases: Int) -> Int {
+  offer.extra_cases(cases, 0) * max(candidate.case_saving, 0)
 }
 
 // A quantity that fits saves at most `base` plus its plain saving, and at most `base` plus `gain`.
@@ -56,8 +57,8 @@ fn Ranked.new(at: Int, candidate: Candidate, free: [Int]) -> Ranked {
   var base = 0, best = 0
   for offer in candidate.offers {
     most = candidate.most_that_fit(offer, free) else continue
-    base = max(base, offer.saving - plain_saving(candidate, offer.least))
     best = candidate.saving(offer, most)
+    base = max(base, best - plain_saving(candidate, offer, most))
   }
 
   gain = best - base
@@ -94,16 +95,17 @@ fn Search.visit(edit self, rest: [Ranked], saved: Int) {
       continue
     }
 
-    for cases in reverse offer.least..=most {
+    for dropped in 0..=(most - offer.least) / candidate.cases_per_crate {
       if @effort <= 0 and @best_saving is not none {
         @gave_up = true
         return
       }
 
       // If this can't win, nor can fewer, since their room would go to goods that save less.
+      cases = most - dropped * candidate.cases_per_crate
       room = @free[0] - candidate.extra_volume(offer, cases, 0)
       by_others = saved + @most_saved_by(rest[1..], room)
-      if not @is_beaten_by(by_others + plain_saving(candidate, cases)) { return }
+      if not @is_beaten_by(by_others + plain_saving(candidate, offer, cases)) { return }
       saving = candidate.saving(offer, cases) - base
       if not @is_beaten_by(by_others + saving) { break }
 

@@ -1,10 +1,18 @@
 import random
+import ./amounts { CrateSize }
 import ./candidates { Offer }
 
 // Each case replaces one flown case. `flown_by` is how many have come by each month, with no ship.
-fn candidate(case_volume: Int, case_saving: Int, most: Size, flown_by: [Size]) -> Candidate {
+fn candidate(
+  case_volume: Int,
+  case_saving: Int,
+  most: Size,
+  flown_by: [Size],
+  cases_per_crate: CrateSize = 1,
+) -> Candidate {
   (shift, needed_by) = (flown_by.map(_ => 0), flown_by.map(cases => Int(cases)))
-  Candidate(case_volume, case_saving, [Offer { least: 0, most, saving: 0, shift, needed_by }])
+  offers = [Offer { least: 0, most, saving: 0, shift, needed_by }]
+  Candidate(case_volume, case_saving, offers, cases_per_crate)
 }
 
 test "the space goes to what saves the most for each litre, and not for each case" {
@@ -24,6 +32,11 @@ test "room is left for a later month's flights" {
 
 test "with no room, only what would be flown on the ship's day is shipped" {
   expect share([candidate(1, 1, 9, [2, 5])], [0, 0]).cases == [2]
+}
+
+test "a crate only needs room for the cases that wouldn't be flown on the ship's day" {
+  wanted = [candidate(1, 1, 30, [13], cases_per_crate: 10)]
+  expect [0, 6, 7, 16, 17].map(room => share(wanted, [room]).cases[0]) == [10, 10, 20, 20, 30]
 }
 
 expect share([], [5]) == Shares { cases: [], is_best: true }
@@ -113,13 +126,14 @@ fn saving_if_it_fits(samples: [Sample], cases: [Int], free: [Room]) -> Int? {
 data Way { saving: Int, volumes: [Int; 2] }
 
 // Returns a supply whose runs have any saving, and hold any amount after the ship's month. It also
-// returns each of its quantities, from none up.
-fn erratic(edit rng: random.Rng) -> (Candidate, List<Way>) {
-  (volume, case_saving, at_once) = (1 + rng.below(5), rng.below(10) - 2, rng.below(2))
+// returns the way for each number of crates, from none up.
+fn erratic(edit rng: random.Rng, cases_per_crate: CrateSize) -> (Candidate, List<Way>) {
+  (volume, case_saving) = (1 + rng.below(5), rng.below(10) - 2)
+  at_once = rng.below(2 * cases_per_crate)
   var offers = List<Offer>(), ways = List<Way>()
   for _ in 0..=rng.below(3) {
     least = ways.size
-    most = max(least, at_once) + rng.below(2)
+    most = max(least, at_once) + rng.below(2 * cases_per_crate)
     (luck, shift) = if least == 0 { (0, 0) } else { (rng.below(21) - 10, rng.below(4) - 1) }
     needed = max(least, at_once) + rng.below(3)
     offers.push(Offer {
@@ -136,7 +150,10 @@ fn erratic(edit rng: random.Rng) -> (Candidate, List<Way>) {
     }
   }
 
-  (Candidate(volume, case_saving, offers), ways)
+  (
+    Candidate(volume, case_saving, offers, cases_per_crate),
+    ways.chunks(cases_per_crate).map(crate => crate[0]),
+  )
 }
 
 fn fit(chosen: [Way], free: [Int]) -> Bool {
@@ -144,15 +161,23 @@ fn fit(chosen: [Way], free: [Int]) -> Bool {
 }
 
 test "however flights shift, shares fit and pay, and are the best if they say so" (seed: u32) {
+  check_erratic(seed, largest_crate: 1)
+}
+
+test "so do shares in crates" (seed: u32) { check_erratic(seed, largest_crate: 4) }
+
+fn check_erratic(seed: u32, largest_crate: Int) {
   var rng = random.new(seed)
   for _ in 0..100 {
-    all = List.filled_by(3, _ => erratic(edit rng))
-    free = [rng.below(25), rng.below(15)]
+    all = List.filled_by(3, _ => erratic(edit rng, 1 + rng.below(largest_crate)))
+    free = [rng.below(25 * largest_crate), rng.below(15 * largest_crate)]
     shares = share(all.map(each => each.0), free)
-    chosen = List.filled_by(3, at => all[at].1[shares.cases[at]])
+    crates = List.filled_by(3, at => shares.cases[at] / all[at].0.cases_per_crate)
+    chosen = List.filled_by(3, at => all[at].1[crates[at]])
     expect fit(chosen, free)
-    for at, (_, ways) in all {
-      expect ways[..shares.cases[at]].all(fewer => fewer.saving < chosen[at].saving)
+    for at, (wanted, ways) in all {
+      expect shares.cases[at] == crates[at] * wanted.cases_per_crate
+      expect ways[..crates[at]].all(fewer => fewer.saving < chosen[at].saving)
     }
 
     if not shares.is_best {
@@ -173,11 +198,12 @@ test "however flights shift, shares fit and pay, and are the best if they say so
 }
 
 test "shares aren't called the best if a case that saves nothing would make room for a better one" {
-  makes_room = Candidate(1, 5, [
+  offers = [
     Offer { least: 0, most: 0, saving: 0, shift: [0, 0], needed_by: [0, 2] },
     Offer { least: 1, most: 1, saving: -1, shift: [1, -1], needed_by: [1, 2] },
-  ])
+  ]
 
+  makes_room = Candidate(1, 5, offers, 1)
   wanted = [makes_room, candidate(1, 9, 1, [0, 0])]
   expect share(wanted, [2, 0]) == Shares { cases: [0, 0], is_best: false }
   expect share(wanted, [0, 0]) == Shares { cases: [0, 0], is_best: true }
