@@ -145,7 +145,7 @@ pub fn divide(all: [Goods], space: Size, ship_month: Size, months: Size) -> Divi
 // This and `offer` are for a line that has nothing on the ship.
 fn Line.candidate(self) -> Candidate {
   offers = runs.find(@goods.demand, @split).map(run => @offer(run))
-  Candidate(@goods.case_volume, @goods.case_saving, offers, 1)
+  Candidate(@goods.case_volume, @goods.case_saving, offers, @goods.demand.cases_per_crate)
 }
 
 fn Line.offer(self, run: Run) -> Offer {

@@ -79,6 +79,7 @@ pub fn goods(item: Item, today: Date, station: Station, reserve_weeks: ReserveWe
         shelf_life_days: item.details.shelf_life_days,
         reserve_weeks,
       },
+      cases_per_crate: item.details.cases_per_crate,
       stock: item.stock,
       ship_day: station.ship_on.day_number(),
       before: item.need(today, station.ship_on),
@@ -108,6 +109,7 @@ spec fn is_demand_for(
     and demand.packing.units_per_case == item.details.units_per_case
     and demand.packing.shelf_life_days == shelf_life
     and demand.packing.reserve_weeks == weeks
+    and demand.cases_per_crate == item.details.cases_per_crate
     and demand.ship_day == ship
     and months.is_calendar(demand.before, today.day_number(), ship, by_month)
     and months.is_calendar(demand.year, ship, following, by_month)

@@ -629,11 +629,11 @@ test "the order ships what it can, and flies what would expire or not fit" {
     shown = add_nurse("ann").get("/order")
     expect shown.json_at("supplies.0")
       == `{"supply_id":1,"name":"Gloves","basis":"estimate","units_per_case":100,`
-        + `"units_left_at_ship":250,"units_needed_in_year":1200,"sea_cases":10,`
+        + `"units_left_at_ship":250,"units_needed_in_year":1200,"sea_cases":10,"sea_crates":10,`
         + `"air_cases_before_ship":0,"air_cases_after_ship":0,"reserve_weeks":0}`
     expect shown.json_at("supplies.1")
       == `{"supply_id":2,"name":"Saline","basis":"estimate","units_per_case":10,`
-        + `"units_left_at_ship":0,"units_needed_in_year":240,"sea_cases":10,`
+        + `"units_left_at_ship":0,"units_needed_in_year":240,"sea_cases":10,"sea_crates":10,`
         + `"air_cases_before_ship":2,"air_cases_after_ship":14,"sea_limited_by":"heated_space",`
         + `"reserve_weeks":0}`
     expect shown.int_at("supplies.2.sea_cases") == 4
@@ -1046,6 +1046,111 @@ test "a supply from before there were crates has one case to the crate" {
 
   test_db.run(main, database.Migrations.steps[..13], inserts: stored, () => {
     expect admin().get("/supplies/1").int_at("cases_per_crate") == 1
+  })
+}
+
+// Returns the first supply's cases and crates by sea, and what limited them, if anything did.
+fn sea_load(order: Reply) -> Text {
+  shipped = "{order.int_at("supplies.0.sea_cases")} in {order.int_at("supplies.0.sea_crates")}"
+  line = order.json_at("supplies.0")
+  limit = json.parse(line).at("sea_limited_by").opt_text() else return shipped
+  "{shipped} {limit}"
+}
+
+fn order_in_crates_of(cases: Int) -> Reply {
+  change_supply(1, "cases_per_crate", cases)
+  admin().get("/order")
+}
+
+test "a need that fills its crates goes by sea as it is" {
+  with_server_in_january(() => {
+    (_, _) = (add_supply(usual), set_station(1000, "2027-01-09"))
+    (loose, crated) = (admin().get("/order"), order_in_crates_of(12))
+    expect sea_load(loose) == "36 in 36" and sea_load(crated) == "36 in 3"
+    for order in [loose, crated] {
+      expect flights(order).sum() == 0 and order.json_at("sea_freight") == "324.00"
+    }
+  })
+}
+
+test "an order rounds up or down to whole crates, whichever costs less" {
+  with_server_in_january(() => {
+    (_, _) = (add_supply(usual), set_station(1000, "2027-01-09"))
+    up = order_in_crates_of(10)
+    expect sea_load(up) == "40 in 4" and flights(up).sum() == 0
+    expect up.json_at("sea_freight") == "360.00" and up.json_at("freight_saved") == "4680.00"
+    expect up.int_at("supplies.0.units_needed_in_year") == 360
+
+    down = order_in_crates_of(35)
+    expect sea_load(down) == "35 in 1 sea_freight" and freight_in_all(down) == Money(455)
+    expect flights(down) == List.filled(11, 0) + [1, 0]
+    expect down.text_at("calendar.11.from") == "2027-12-01"
+  })
+}
+
+test "in a tie it takes fewer crates" {
+  with_server_in_january(() => {
+    _ = set_station(1000, "2027-01-09")
+    change_supply(add_supply(usual), "sea_freight", 20)
+    tied = order_in_crates_of(7)
+    expect sea_load(tied) == "35 in 5 sea_freight" and freight_in_all(tied) == Money(840)
+
+    _ = admin().patch("/supplies/1", `{"sea_freight": 19.99}`)
+    cheaper = admin().get("/order")
+    expect sea_load(cheaper) == "42 in 6" and flights(cheaper).sum() == 0
+    expect "{freight_in_all(cheaper)}" == "839.58"
+  })
+}
+
+test "crates change neither the flights before the ship nor the outlook" {
+  with_server_in_january(() => {
+    set_reserve(1000, "2027-04-01", 4)
+    _ = receive(admin(), add_supply(usual), "2027-01-09", 60)
+    loose = admin().get("/outlook")
+    order = order_in_crates_of(10)
+    expect sea_load(order) == "40 in 4" and flights(order) == [0, 2, 4] + List.filled(12, 0)
+    expect admin().get("/outlook").body == loose.body
+    expect loose.int_at("supplies.0.to_fly") == 60 and loose.int_at("supplies.0.left") == 37
+  })
+}
+
+test "crates carry the reserve too" {
+  with_server_in_january(() => {
+    set_reserve(1000, "2027-01-09", 4)
+    _ = add_supply(usual)
+    (exact, up) = (order_in_crates_of(13), order_in_crates_of(12))
+    expect sea_load(exact) == "39 in 3" and flights(exact).sum() == 0
+    expect sea_load(up) == "48 in 4" and flights(up).sum() == 0
+    expect up.json_at("sea_freight") == "432.00"
+  })
+}
+
+test "the last crate stays off if the rest of it would expire, or wouldn't fit in the heated space" {
+  with_server_in_january(() => {
+    (id, _) = (add_supply(usual.replace("false", "true")), set_station(600, "2027-01-09"))
+    roomy = order_in_crates_of(10)
+    expect sea_load(roomy) == "40 in 4" and roomy.json_at("calendar.0.heated_litres") == "600.00"
+    expect roomy.json_at("calendar.12.heated_litres") == "75.00"
+
+    _ = set_station(599, "2027-01-09")
+    expect sea_load(admin().get("/order")) == "30 in 3 heated_space"
+
+    // The four hundredth glove is needed on 2028-02-17.
+    _ = set_station(600, "2027-01-09")
+    for (days, shipped) in [(405, "40 in 4"), (404, "30 in 3 expiry")] {
+      change_supply(id, "shelf_life_days", days)
+      expect sea_load(admin().get("/order")) == shipped
+    }
+  })
+}
+
+test "a change of crate leaves a saved order as it was" {
+  with_server_in_january(() => {
+    (_, _) = (add_supply(usual), set_station(1000, "2027-01-09"))
+    saved = "/orders/{admin().post("/orders", "").int_at("id")}"
+    before = admin().get(saved)
+    expect sea_load(before) == "36 in 36" and sea_load(order_in_crates_of(10)) == "40 in 4"
+    expect admin().get(saved).body == before.body
   })
 }
 

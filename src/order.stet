@@ -30,6 +30,7 @@ pub data SupplyOrder {
   units_left_at_ship: Int,
   units_needed_in_year: Int,
   sea_cases: Int,
+  sea_crates: Int,
   air_cases_before_ship: Int,
   air_cases_after_ship: Int,
   sea_limited_by: Limit?,  // Why there are flights after the ship.
@@ -125,6 +126,7 @@ fn supply_order(item: Item, reserve: Reserve, line: Line, cheapest: Int) -> Supp
     units_left_at_ship: line.split.left.units(),
     units_needed_in_year: line.split.year.sum(balance => balance.need),
     sea_cases: line.split.sea_cases,
+    sea_crates: line.split.sea_cases / item.details.cases_per_crate,
     air_cases_before_ship: line.split.before.sum(balance => balance.air_cases),
     air_cases_after_ship,
     sea_limited_by: if air_cases_after_ship > 0 { limit(line, cheapest) } else { none },
@@ -135,9 +137,10 @@ fn supply_order(item: Item, reserve: Reserve, line: Line, cheapest: Int) -> Supp
 
 // `cheapest` is the supply's cases by sea if there were room to spare.
 fn limit(line: Line, cheapest: Int) -> Limit {
-  // Expiry is only blamed if one more case wouldn't be used up, and space only if room would pay.
+  // Expiry is only blamed if one more crate wouldn't be used up, and space only if room would pay.
+  spec crate = line.goods.demand.cases_per_crate
   claim if result is :expiry {
-    not split.can_use_up(line.split.sea_cases + 1, line.split.left.lots, line.goods.demand)
+    not split.can_use_up(line.split.sea_cases + crate, line.split.left.lots, line.goods.demand)
   }
 
   claim if result is :heated_space {
@@ -149,7 +152,7 @@ fn limit(line: Line, cheapest: Int) -> Limit {
   if is_held_back and Line(line.goods, cheapest).saving() > line.saving() { return :heated_space }
   if line.goods.case_saving <= 0 { return :sea_freight }
 
-  one_more = line.split.sea_cases + 1
+  one_more = line.split.sea_cases + line.goods.demand.cases_per_crate
   in_time = split.used_in_time(line.goods.demand, line.split.left, one_more)
   if in_time < one_more { :expiry } else { :sea_freight }
 }

@@ -1,4 +1,5 @@
 // Checks whole orders against the model, which knows nothing of how they're worked out.
+import arrays
 import random
 import ./model { Dates, Life, Stretch }
 import ./stations { Price, Stocked, When, busy_supply, inventory, litres, lived, long_year, peak }
@@ -25,7 +26,8 @@ fn check_figures(order: Order, all: [Stocked], dates: Dates) {
     expect line.reserve_weeks == supply.for_model(dates.today).reserve_weeks()
     expect not life.wastes_sea_goods
     saved = flown(unshipped.year) - flown(life.year)
-    expect line.sea_cases <= saved or outlasts_the_ship(supply, dates)
+    expect line.sea_cases == line.sea_crates * supply.cases_per_crate
+    expect line.sea_cases < saved + supply.cases_per_crate or outlasts_the_ship(supply, dates)
     expect line.sea_cases == 0 or line.sea_cases * supply.sea_freight < saved * supply.air_freight
     expect line.units_left_at_ship == life.left_at_ship
     expect line.units_needed_in_year == life.year.sum(stretch => stretch.used)
@@ -80,7 +82,7 @@ test "an order has the model's flights, litres and freight, and is refused only 
 // One quantity of a supply by sea, and all of the year's freight that it leads to.
 data Way { life: Life, freight: Int }
 
-// Returns every quantity that would be used before it expires, from none up. It tries more cases
+// Returns every number of crates that would be used before it expires, from none up. It tries more
 // than the whole year and its reserve could use, at any price, and so doesn't rely on the program's
 // limit.
 fn ways(supply: Stocked, dates: Dates) -> List<Way> {
@@ -88,7 +90,8 @@ fn ways(supply: Stocked, dates: Dates) -> List<Way> {
   need =
     lived(supply, Dates { ..dates, following_ship_on: end }, 0).year.sum(stretch => stretch.used)
   var allowed = List<Way>()
-  for cases in 0..=need.ceil_div(supply.units_per_case) + 1 {
+  for crates in 0..=need.ceil_div(supply.units_per_case * supply.cases_per_crate) + 1 {
+    cases = crates * supply.cases_per_crate
     life = lived(supply, dates, cases)
     if life.wastes_sea_goods { break }
     freight = cases * supply.sea_freight + flown(life.year) * supply.air_freight
@@ -101,13 +104,13 @@ fn ways(supply: Stocked, dates: Dates) -> List<Way> {
 // Checks one supply's quantity, and its reason for any flights. Returns whether it would have cost
 // less with more room.
 fn check_quantity(line: SupplyOrder, supply: Stocked, choices: [Way]) -> Bool {
-  freight = choices[line.sea_cases].freight
-  expect choices[..line.sea_cases].all(fewer => fewer.freight > freight)
+  freight = choices[line.sea_crates].freight
+  expect choices[..line.sea_crates].all(fewer => fewer.freight > freight)
 
   wants_room = choices.any(other => other.freight < freight)
   expect supply.must_not_freeze or not wants_room
 
-  could_take_more = line.sea_cases + 1 < choices.size
+  could_take_more = line.sea_crates + 1 < choices.size
   reason: Limit = if wants_room {
     :heated_space
   } else if could_take_more or supply.sea_freight >= supply.air_freight {
@@ -134,7 +137,7 @@ fn check_saving(all: [Stocked; 2], when: When, slack: Int) -> Order {
     return order
   }
 
-  freight = List.filled_by(2, at => choices[at][order.supplies[at].sea_cases].freight).sum()
+  freight = List.filled_by(2, at => choices[at][order.supplies[at].sea_crates].freight).sum()
   for one in choices[0] {
     for other in choices[1] {
       if peak(all, [one.life, other.life]) <= space {
@@ -154,6 +157,7 @@ test "no other order that fits costs less, unless the order says that one may" (
   slack: Room,
 ) {
   _ = check_saving(all, when, slack)
+  _ = check_saving(arrays.map(all, supply => Stocked { ..supply, cases_per_crate: 1 }), when, slack)
 }
 
 test "nor does one at a busy station" (seed: u32) {
@@ -170,6 +174,21 @@ test "nor does one with the same reserves" (seed: u32) {
     var all = [busy_supply(edit rng), busy_supply(edit rng)]
     for edit supply in all { supply.reserve_weeks = 1 + rng.below(13) }
     _ = check_saving(all, long_year(edit rng), rng.below(20))
+  }
+}
+
+test "nor does one in crates" (seed: u32) {
+  var rng = random.new(seed)
+  for _ in 0..40 {
+    var all = [busy_supply(edit rng), busy_supply(edit rng)]
+    for edit supply in all {
+      supply.cases_per_crate = 1 + rng.below(if rng.below(2) == 0 { 4 } else { 12 })
+      supply.reserve_weeks = rng.below(2) * rng.below(14)
+      if rng.below(2) == 0 { supply.shelf_life_days = 200 }
+      if rng.below(3) == 0 { supply.shelf_life_days = none }
+    }
+
+    _ = check_saving(all, long_year(edit rng), rng.below(100))
   }
 }
 

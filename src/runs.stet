@@ -15,12 +15,22 @@ import ./split { Demand, Split }
 // place of the earliest flown case, and is held until then.
 pub data Run { first: Size, last: Size, year: List<Balance> }
 
-// Returns the runs in order, from no cases up. They stop at the limit by sea, or where further
-// cases would leave the flights as they are.
+// Returns the runs in order, from no cases up. If they end partway through a crate, one more has
+// just the quantity that fills it.
 pub fn find(demand: Demand, unshipped: Split) -> List<Run> {
+  runs = by_the_case(demand, unshipped)
+  last = runs[runs.size - 1].last
+  filled = last.round_up(demand.cases_per_crate)
+  if filled == last { return runs }
+  runs + [Run { first: filled, last: filled, year: year_with(filled, demand, unshipped) }]
+}
+
+// These stop at the limit by sea, or where further cases would leave the flights as they are.
+fn by_the_case(demand: Demand, unshipped: Split) -> List<Run> {
   last_good_day = demand.packing.good_through(demand.ship_day)
   if unshipped.left.lots.all(lot => lot.good_through <= last_good_day) {
-    return [Run { first: 0, last: unshipped.most_by_sea, year: unshipped.year }]
+    last = min(unshipped.most_by_sea, unshipped.air_cases_with_no_ship)
+    return [Run { first: 0, last, year: unshipped.year }]
   }
 
   at_limit = flights(year_with(unshipped.most_by_sea, demand, unshipped))

@@ -70,6 +70,39 @@ test "so does each one with a reserve, whether or not old stock outlasts the shi
   }
 }
 
+test "every number of crates is in a run, until more would leave the flights as they are" (
+  seed: u32,
+) {
+  var rng = random.new(seed)
+  for _ in 0..100 {
+    year = List.filled_by(12, _ => MonthlyUse(rng.below(if rng.below(2) == 0 { 2 } else { 60 })))
+    lots =
+      List.filled_by(rng.below(5), _ => Lot { units: rng.below(60), good_through: rng.below(500) })
+    weeks = ReserveWeeks(rng.below(2) * rng.below(14))
+    loose = demand([], year, 1 + rng.below(12), 31 + 7 * weeks + rng.below(400), lots, weeks)
+    check_crates(Demand { ..loose, cases_per_crate: 2 + rng.below(20) })
+  }
+}
+
+fn check_crates(wanted: Demand) {
+  unshipped = split.split(wanted, 0)
+  runs = find(wanted, unshipped)
+  end = runs[runs.size - 1].last
+  expect end <= unshipped.most_by_sea and end % wanted.cases_per_crate == 0
+
+  last = split.split(wanted, end).year
+  for crates in 0..=unshipped.most_by_sea / wanted.cases_per_crate {
+    cases = crates * wanted.cases_per_crate
+    year = split.split(wanted, cases).year
+    if runs.first_where(run => run.first <= cases <= run.last) is some(run) {
+      check_case(year, run, cases, wanted.packing.units_per_case)
+    } else {
+      expect cases > end and flights(year) == flights(last)
+      for month, balance in year { expect balance.opening >= last[month].opening }
+    }
+  }
+}
+
 test "millions of cases take a few runs for each month" {
   lots = [Lot { units: 5_000_000, good_through: 299 }]
   wanted = demand([], [MonthlyUse(1_000_000); 12], 1, 240, lots)

@@ -24,6 +24,7 @@ pub fn demand(
   periods = months(needs)
   Demand {
     packing: Packing { units_per_case, shelf_life_days, reserve_weeks },
+    cases_per_crate: 1,
     stock: Stock(copy lots),
     ship_day: before.size * 30,
     before: periods[..before.size],
@@ -34,6 +35,7 @@ pub fn demand(
 
 pub type Few = Int where 0 <= it <= 12
 pub type CaseSize = Int where 1 <= it <= 5
+pub type SmallCrate = Int where 1 <= it <= 12
 pub type ShortLife = Int where 31 <= it <= 200
 pub type Soon = Int where 0 <= it <= 300
 

@@ -1,7 +1,9 @@
 // Splits one supply's need between the ship and flights.
 //
 // With nothing on the ship, cases are flown as the stock runs low. The ship never needs to bring
-// more than those, since with that many, further cases leave the flights as they are.
+// more crates than would hold those, since with that many, further cases leave the flights as they
+// are.
+import ./amounts { CrateSize }
 import ./shelf {
   Balance, Day, Lot, Packing, Period, Stock, delivered, good_on, is_projection, lots_before,
   need_between, total,
@@ -9,7 +11,8 @@ import ./shelf {
 
 pub data Demand {
   packing: Packing,
-  stock: Stock,  // Today's.
+  cases_per_crate: CrateSize,  // By sea. Flights bring single cases.
+  stock: Stock,                // Today's.
   ship_day: Day,
   before: List<Period>,  // From today until the ship.
   year: List<Period>,    // From the ship until the following one.
@@ -31,21 +34,23 @@ pub fn Split.air_cases_saved(self) -> Int {
   @air_cases_with_no_ship - @year.sum(balance => balance.air_cases)
 }
 
-// Ships as many cases as would otherwise be flown and would be used in time, up to `allowed`.
+// Ships as many crates as would hold the cases that would otherwise be flown, and would be used in
+// time, up to `allowed` cases.
 pub fn split(demand: Demand, allowed: Int) -> Split {
   require allowed >= 0
-  claim result.sea_cases == min(allowed, result.most_by_sea)
+  claim result.sea_cases == min(allowed - allowed % demand.cases_per_crate, result.most_by_sea)
   claim meets_need(result, demand)
   claim ships_nothing_to_expire(result, demand)
   claim knows_most_by_sea(result, demand)
 
-  packing = demand.packing
+  (packing, crate) = (demand.packing, demand.cases_per_crate)
   var left = demand.stock
   before = left.project(demand.before, demand.year + demand.later, packing)
   by_air = year_by_air(demand, left)
   air_cases_with_no_ship = by_air.sum(balance => balance.air_cases)
-  most_by_sea = used_in_time(demand, left, air_cases_with_no_ship)
-  sea_cases = min(allowed, most_by_sea)
+  in_time = used_in_time(demand, left, air_cases_with_no_ship.round_up(crate))
+  most_by_sea = in_time - in_time % crate
+  sea_cases = min(allowed - allowed % crate, most_by_sea)
 
   var stock = copy left
   stock.receive(sea_cases, packing, demand.ship_day)
@@ -120,12 +125,15 @@ pub spec fn can_use_up(cases: Int, left: [Lot], demand: Demand) -> Bool {
   }
 }
 
-// The limit is all of the cases that would otherwise be flown, unless one more couldn't be used up.
+// The limit is the fewest crates that hold all of the cases that would otherwise be flown, unless
+// one more crate couldn't be used up.
 pub spec fn knows_most_by_sea(split: Split, demand: Demand) -> Bool {
   flown = split.with_no_ship.sum(balance => balance.air_cases)
+  crate = demand.cases_per_crate
   is_projection(split.with_no_ship, demand.year, demand.later, demand.packing, split.left.lots)
     and split.air_cases_with_no_ship == flown
-    and split.sea_cases <= split.most_by_sea <= flown
-    and (split.most_by_sea == flown
-      or not can_use_up(split.most_by_sea + 1, split.left.lots, demand))
+    and split.most_by_sea % crate == 0
+    and split.sea_cases <= split.most_by_sea < flown + crate
+    and (split.most_by_sea >= flown
+      or not can_use_up(split.most_by_sea + crate, split.left.lots, demand))
 }

@@ -1,5 +1,5 @@
 import ./amounts { ReserveWeeks }
-import ./samples { Few, Sample, demand }
+import ./samples { Few, Sample, SmallCrate, demand }
 import ./shelf { Lot }
 
 fn flights(balances: [Balance]) -> List<Int> { balances.map(balance => Int(balance.air_cases)) }
@@ -17,6 +17,15 @@ test "what wouldn't be used before it expires is flown later" {
 test "the last case goes by sea only if next year will finish it in time" {
   expect split(demand([], [6, 6], 10, 120), 99).sea_cases == 2
   expect split(demand([], [6, 6], 10, 99), 99).sea_cases == 1
+}
+
+test "so does the last crate, and part of one is never shipped" {
+  in_threes = Demand { ..demand([], [10, 10, 10, 10], 10, 180), cases_per_crate: 3 }
+  expect [2, 5, 99].map(allowed => Int(split(in_threes, allowed).sea_cases)) == [0, 3, 6]
+  expect split(
+    Demand { ..in_threes, packing: Packing { ..in_threes.packing, shelf_life_days: 179 } },
+    99,
+  ).sea_cases == 3
 }
 
 // ## Against a plain model
@@ -60,8 +69,10 @@ test "nobody goes without, and nothing from the ship expires" (
   sample: Sample,
   allowed: Few?,
   weeks: ReserveWeeks,
+  cases_per_crate: SmallCrate,
 ) {
-  for wanted in [sample.demand(), sample.demand(weeks)] {
+  crated = Demand { ..sample.demand(weeks), cases_per_crate }
+  for wanted in [sample.demand(), sample.demand(weeks), crated] {
     live_through(split(wanted, allowed else 999), wanted)
   }
 }

@@ -5,7 +5,7 @@ import ./amounts { Litres, Money, MonthlyUse, ReserveWeeks }
 import ./inventory { Inventory, Item }
 import ./model { Dates, Life, Thing, after }
 import ./reserves { ReserveLimit }
-import ./samples { CaseSize, Few, ShortLife }
+import ./samples { CaseSize, Few, ShortLife, SmallCrate }
 import ./seasons { Forecast }
 import ./shelf { Lot, Stock }
 import ./station { Station }
@@ -36,6 +36,7 @@ pub data Stocked {
   sea_freight: Price,
   air_freight: Price,
   reserve_weeks: ReserveWeeks? = none,
+  cases_per_crate: SmallCrate = 1,
 }
 
 // This is at a station that asks for no reserve.
@@ -90,6 +91,7 @@ fn Stocked.item(self, id: Int, today: Date) -> Item {
       sea_freight: Money(@sea_freight),
       air_freight: Money(@air_freight),
       reserve_weeks: @reserve_weeks,
+      cases_per_crate: @cases_per_crate,
     },
     forecast: Forecast { basis: :history, by_month },
     stock: Stock(lots),
