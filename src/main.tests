@@ -1102,6 +1102,36 @@ test "in a tie it takes fewer crates" {
   })
 }
 
+test "a crate of more than twice what would be flown doesn't go by sea" {
+  with_server_in_january(() => {
+    (id, _) = (add_supply(usual), set_station(1000, "2027-01-09"))
+    change_supply(id, "estimated_monthly_use", 1)
+    twice = order_in_crates_of(4)
+    expect sea_load(twice) == "4 in 1" and flights(twice).sum() == 0
+    expect twice.json_at("freight_saved") == "244.00"
+
+    more = order_in_crates_of(5)
+    expect sea_load(more) == "0 in 0 crate_size"
+    expect flights(more) == [1] + List.filled(9, 0) + [1, 0, 0]
+    expect more.text_at("calendar.10.from") == "2027-11-01"
+  })
+}
+
+test "its size is the reason whatever else applies, but only if something is flown" {
+  with_server_in_january(() => {
+    (id, _) = (add_supply(usual.replace("false", "true")), set_station(100, "2027-01-09"))
+    expect sea_load(order_in_crates_of(72)) == "0 in 0 heated_space"
+    expect sea_load(order_in_crates_of(73)) == "0 in 0 crate_size"
+    for (field, value) in [("shelf_life_days", 365), ("sea_freight", 500)] {
+      change_supply(id, field, value)
+      expect sea_load(order_in_crates_of(1000)) == "0 in 0 crate_size"
+    }
+
+    change_supply(id, "estimated_monthly_use", 0)
+    expect sea_load(admin().get("/order")) == "0 in 0"
+  })
+}
+
 test "crates change neither the flights before the ship nor the outlook" {
   with_server_in_january(() => {
     set_reserve(1000, "2027-04-01", 4)

@@ -38,7 +38,7 @@ pub data SupplyOrder {
   reserve_limited_by: ReserveLimit?,
 }
 
-pub type Limit = expiry | heated_space | sea_freight
+pub type Limit = expiry | heated_space | sea_freight | crate_size
 
 // The ship's arrival cuts its month in two. The flight has to land by `from`.
 pub data Month { from: Date, through: Date, heated_litres: Litres, flight: List<Cargo> }
@@ -147,6 +147,8 @@ fn limit(line: Line, cheapest: Int) -> Limit {
     line.goods.must_not_freeze
       and any other: Line { other.goods == line.goods and other.saving() > line.saving() }
   }
+
+  if line.goods.demand.has_oversized_crate(line.split.air_cases_with_no_ship) { return :crate_size }
 
   is_held_back = line.goods.must_not_freeze and line.split.sea_cases < cheapest
   if is_held_back and Line(line.goods, cheapest).saving() > line.saving() { return :heated_space }

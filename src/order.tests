@@ -82,9 +82,13 @@ test "an order has the model's flights, litres and freight, and is refused only 
 // One quantity of a supply by sea, and all of the year's freight that it leads to.
 data Way { life: Life, freight: Int }
 
-// Returns every number of crates that would be used before it expires, from none up. It tries more
-// than the whole year and its reserve could use, at any price, and so doesn't rely on the program's
-// limit.
+fn is_crate_too_large(supply: Stocked, unshipped: Life) -> Bool {
+  supply.cases_per_crate > 2 * flown(unshipped.year)
+}
+
+// Returns every number of crates that would be used before it expires, from none up, unless the
+// crate is too large to go. It tries more than the whole year and its reserve could use, at any
+// price, and so doesn't rely on the program's limit.
 fn ways(supply: Stocked, dates: Dates) -> List<Way> {
   end = model.after(dates.following_ship_on, 7 * supply.for_model(dates.today).reserve_weeks())
   need =
@@ -96,6 +100,7 @@ fn ways(supply: Stocked, dates: Dates) -> List<Way> {
     if life.wastes_sea_goods { break }
     freight = cases * supply.sea_freight + flown(life.year) * supply.air_freight
     allowed.push(Way { life, freight })
+    if is_crate_too_large(supply, allowed[0].life) { break }
   }
 
   allowed
@@ -111,7 +116,9 @@ fn check_quantity(line: SupplyOrder, supply: Stocked, choices: [Way]) -> Bool {
   expect supply.must_not_freeze or not wants_room
 
   could_take_more = line.sea_crates + 1 < choices.size
-  reason: Limit = if wants_room {
+  reason: Limit = if is_crate_too_large(supply, choices[0].life) {
+    :crate_size
+  } else if wants_room {
     :heated_space
   } else if could_take_more or supply.sea_freight >= supply.air_freight {
     :sea_freight

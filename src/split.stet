@@ -34,6 +34,11 @@ pub fn Split.air_cases_saved(self) -> Int {
   @air_cases_with_no_ship - @year.sum(balance => balance.air_cases)
 }
 
+// Such a crate would stock the shelf for years, so the supply doesn't go by sea.
+pub fn Demand.has_oversized_crate(self, air_cases_with_no_ship: Size) -> Bool {
+  @cases_per_crate > 2 * air_cases_with_no_ship
+}
+
 // Ships as many crates as would hold the cases that would otherwise be flown, and would be used in
 // time, up to `allowed` cases.
 pub fn split(demand: Demand, allowed: Int) -> Split {
@@ -49,7 +54,8 @@ pub fn split(demand: Demand, allowed: Int) -> Split {
   by_air = year_by_air(demand, left)
   air_cases_with_no_ship = by_air.sum(balance => balance.air_cases)
   in_time = used_in_time(demand, left, air_cases_with_no_ship.round_up(crate))
-  most_by_sea = in_time - in_time % crate
+  is_oversized = demand.has_oversized_crate(air_cases_with_no_ship)
+  most_by_sea = if is_oversized { 0 } else { in_time - in_time % crate }
   sea_cases = min(allowed - allowed % crate, most_by_sea)
 
   var stock = copy left
@@ -126,7 +132,7 @@ pub spec fn can_use_up(cases: Int, left: [Lot], demand: Demand) -> Bool {
 }
 
 // The limit is the fewest crates that hold all of the cases that would otherwise be flown, unless
-// one more crate couldn't be used up.
+// one more crate couldn't be used up. It's none if a crate is more than twice those cases.
 pub spec fn knows_most_by_sea(split: Split, demand: Demand) -> Bool {
   flown = split.with_no_ship.sum(balance => balance.air_cases)
   crate = demand.cases_per_crate
@@ -134,6 +140,10 @@ pub spec fn knows_most_by_sea(split: Split, demand: Demand) -> Bool {
     and split.air_cases_with_no_ship == flown
     and split.most_by_sea % crate == 0
     and split.sea_cases <= split.most_by_sea < flown + crate
-    and (split.most_by_sea >= flown
-      or not can_use_up(split.most_by_sea + crate, split.left.lots, demand))
+    and if crate > 2 * flown {
+      split.most_by_sea == 0
+    } else {
+      split.most_by_sea >= flown
+        or not can_use_up(split.most_by_sea + crate, split.left.lots, demand)
+    }
 }
