@@ -108,3 +108,55 @@ pub fn Candidate.most_that_fit(self, offer: Offer, free: [Int]) -> Int? {
 
   if most >= offer.least { most - most % @cases_per_crate } else { none }
 }
+
+// Returns its quantities in parts that can be ranked apart, each saving no more for a litre than
+// the one before. A first crate may hold cases that need no extra room, and a last one may hold
+// cases that spare no flight, so those two have parts of their own. Each part starts at the
+// quantity where the one before ends, and counts its saving and its room from there.
+pub fn Candidate.parts(self) -> List<Candidate> {
+  (least, most) = (@offers[0].least, @cheapest())
+  if @cases_per_crate == 1 or @case_saving <= 0 or least == most { return [self] }
+
+  // If more may fit where fewer don't, no quantity can be made to wait for a smaller one.
+  if @may_free.any(volume => volume > 0) { return [self] }
+
+  second = @within(least + @cases_per_crate, most)[0].least
+  var first = @step(least, second)
+  if second == most { return [first] }
+
+  middle = @within(second, most - @cases_per_crate)
+  var last = @step(middle[middle.size - 1].most, most)
+
+  // Flights that shift could otherwise put these out of order.
+  first.case_saving = max(first.case_saving, @case_saving)
+  last.case_saving = min(last.case_saving, @case_saving)
+  [first, Candidate { ..self, offers: from_the_least(middle) }, last]
+}
+
+// Returns a choice of just two quantities. Its `case_saving` is for each case of extra room in the
+// ship's month, rounded up.
+fn Candidate.step(self, fewer: Int, more: Int) -> Candidate {
+  offers = from_the_least(@within(fewer, fewer) + @within(more, more))
+  case_saving = offers[1].saving.ceil_div(offers[1].extra_cases(more, 0))
+  Candidate { ..self, case_saving, offers }
+}
+
+fn Candidate.within(self, fewest: Int, most: Int) -> List<Offer> {
+  @offers.filter(offer => offer.most >= fewest and offer.least <= most).map(offer => {
+    least = max(offer.least, fewest)
+    Offer { ..offer, least, most: min(offer.most, most), saving: @saving(offer, least) }
+  })
+}
+
+// Returns what these save and hold beyond what the least of them does.
+fn from_the_least(offers: [Offer]) -> List<Offer> {
+  start = offers[0]
+  offers.map(offer => Offer {
+    ..offer,
+    saving: offer.saving - start.saving,
+    shift: List.filled_by(
+      offer.shift.size,
+      month => offer.shift[month] - start.extra_cases(start.least, month),
+    ),
+  })
+}

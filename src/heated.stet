@@ -28,10 +28,17 @@ pub fn share(all: [Candidate], free: [Int], effort: Int = usual_effort) -> Share
 }
 
 fn search(all: [Candidate], free: [Int], effort: Int) -> Search {
-  var ranked = List
-    .filled_by(all.size, at => at)
-    .filter(at => all[at].cheapest() > 0)
-    .map(at => Ranked.new(at, all[at], free))
+  var ranked = List<Ranked>()
+  for at, candidate in all {
+    if candidate.cheapest() == 0 { continue }
+    var after = 0
+    for part in candidate.parts() {
+      ranked.push(Ranked.new(at, after, part, free))
+      after = part.cheapest()
+    }
+  }
+
+  // The sort is stable, so each supply's parts stay in order.
   ranked.sort_with((a, b) => saves_more_per_litre(a.candidate, b.candidate))
 
   var state = Search { free: copy free, cases: List.filled(all.size, 0), effort }
@@ -49,11 +56,12 @@ fn plain_saving(candidate: Candidate, offer: Offer, cases: Int) -> Int {
   offer.extra_cases(cases, 0) * max(candidate.case_saving, 0)
 }
 
+// One part of a supply's quantities, which is only open once the supply has `after` cases.
 // A quantity that fits saves at most `base` plus its plain saving, and at most `base` plus `gain`.
 // A plain saving of `gain` takes at least `gain_volume` in the ship's month.
-data Ranked { at: Int, candidate: Candidate, base: Int, gain: Int, gain_volume: Int }
+data Ranked { at: Int, after: Int, candidate: Candidate, base: Int, gain: Int, gain_volume: Int }
 
-fn Ranked.new(at: Int, candidate: Candidate, free: [Int]) -> Ranked {
+fn Ranked.new(at: Int, after: Int, candidate: Candidate, free: [Int]) -> Ranked {
   var base = 0, best = 0
   for offer in candidate.offers {
     most = candidate.most_that_fit(offer, free) else continue
@@ -63,7 +71,7 @@ fn Ranked.new(at: Int, candidate: Candidate, free: [Int]) -> Ranked {
 
   gain = best - base
   gain_volume = if gain == 0 { 0 } else { gain * candidate.case_volume / candidate.case_saving }
-  Ranked { at, candidate, base, gain, gain_volume }
+  Ranked { at, after, candidate, base, gain, gain_volume }
 }
 
 data Search {
@@ -83,12 +91,20 @@ fn Search.visit(edit self, rest: [Ranked], saved: Int) {
   claim terminates
 
   if rest.is_empty() {
-    (@best_cases, @best_saving) = (@cases, saved)
+    // The bounds count on parts that may turn out to be closed, so this one may have lost.
+    if @is_beaten_by(saved) { (@best_cases, @best_saving) = (@cases, saved) }
     @effort -= @cases.size
     return
   }
 
-  Ranked { at, candidate, base, .. } = rest[0]
+  Ranked { at, after, candidate, base, .. } = rest[0]
+  if @cases[at] < after {
+    @effort -= 1
+
+    // allow(deep-input): as below.
+    return @visit(rest[1..], saved - base)
+  }
+
   for offer in reverse candidate.offers {
     most = candidate.most_that_fit(offer, @free) else {
       @effort -= @free.size
@@ -112,8 +128,9 @@ fn Search.visit(edit self, rest: [Ranked], saved: Int) {
       @cases[at] = cases
       for month, edit volume in @free { volume -= candidate.extra_volume(offer, cases, month) }
 
-      // allow(deep-input): it goes one level deeper for each supply, and the catalogue has a limit.
+      // allow(deep-input): it goes up to three levels deeper for a supply, and the catalogue has a limit.
       @visit(rest[1..], saved + saving)
+      @cases[at] = after
       for month, edit volume in @free { volume += candidate.extra_volume(offer, cases, month) }
       @effort -= 3 * @free.size
     }

@@ -120,6 +120,84 @@ fn saving_if_it_fits(samples: [Sample], cases: [Int], free: [Room]) -> Int? {
   saving
 }
 
+// ## Crates
+
+// Goods that keep. `at_once` cases would be flown on the ship's day, and `flown` in all.
+data Crated { crate: CrateSize, volume: Int, sea: Int, air: Int, at_once: Int, flown: Int }
+
+fn Crated.saving(self, cases: Int) -> Int { min(cases, @flown) * @air - cases * @sea }
+
+fn Crated.room(self, cases: Int) -> Int { max(cases - @at_once, 0) * @volume }
+
+fn Crated.candidate(self) -> Candidate {
+  var offers: List<Offer> = [
+    Offer { least: 0, most: @flown, saving: 0, shift: [0], needed_by: [@at_once] },
+  ]
+  filled = @flown.round_up(@crate)
+  if filled > @flown {
+    offers.push(Offer { ..offers[0], least: filled, most: filled, saving: @saving(filled) })
+  }
+
+  Candidate(@volume, @air - @sea, offers, @crate)
+}
+
+fn any_crated(edit rng: random.Rng) -> Crated {
+  (sea, at_once) = (rng.below(10), rng.below(8))
+  Crated {
+    crate: 1 + rng.below(10),
+    volume: 1 + rng.below(5),
+    sea,
+    air: sea + 1 + rng.below(50),
+    at_once,
+    flown: at_once + rng.below(30),
+  }
+}
+
+// Works out the best saving for every amount of room, adding one supply at a time.
+fn best_in_crates(all: [Crated], room: Int) -> Int {
+  var best = List.filled(room + 1, 0)
+  for each in all {
+    for space in reverse 0..=room {
+      var most = best[space]
+      for crates in 1..=each.flown / each.crate + 1 {
+        cases = crates * each.crate
+        if each.room(cases) > space { break }
+        most = max(most, best[space - each.room(cases)] + each.saving(cases))
+      }
+
+      best[space] = most
+    }
+  }
+
+  best[room]
+}
+
+test "a last crate that barely pays doesn't take the room of one that saves more" {
+  all = [
+    Crated { crate: 10, volume: 1, sea: 9, air: 100, at_once: 0, flown: 21 },
+    Crated { crate: 10, volume: 1, sea: 9, air: 50, at_once: 0, flown: 10 },
+  ]
+
+  expect share(all.map(each => each.candidate()), [30], effort: 0).cases == [20, 10]
+}
+
+test "forty supplies in crates get the best shares, and giving up costs less than one crate's saving" (
+  seed: u32,
+) {
+  var rng = random.new(seed)
+  all = List.filled_by(40, _ => any_crated(edit rng))
+  (wanted, room) = (all.map(each => each.candidate()), rng.below(2000))
+  best = best_in_crates(all, room)
+  for shares in [share(wanted, [room]), share(wanted, [room], effort: 0)] {
+    saving = List.filled_by(40, at => all[at].saving(shares.cases[at])).sum()
+    expect List.filled_by(40, at => all[at].room(shares.cases[at])).sum() <= room
+    expect saving == best or not shares.is_best
+    expect all.any(each => saving + each.crate * (each.air - each.sea) > best)
+  }
+
+  expect share(wanted, [room]).is_best
+}
+
 // ## Flights that shift
 
 // What one quantity of a supply saves, and the extra room that it takes in each of two months.
@@ -165,6 +243,9 @@ test "however flights shift, shares fit and pay, and are the best if they say so
 }
 
 test "so do shares in crates" (seed: u32) { check_erratic(seed, largest_crate: 4) }
+
+// With this seed, the search reaches a worse answer after the best, through parts that are closed.
+test "a later, worse answer doesn't replace the best" { check_erratic(0, largest_crate: 4) }
 
 fn check_erratic(seed: u32, largest_crate: Int) {
   var rng = random.new(seed)
