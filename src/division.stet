@@ -5,7 +5,9 @@ import ./candidates { Candidate, Offer }
 import ./heated
 import ./runs { Run }
 import ./shelf { Balance }
-import ./split { Demand, Split, knows_most_by_sea, meets_need, ships_nothing_to_expire }
+import ./split {
+  Demand, Split, knows_most_by_sea, meets_need, ships_nothing_to_expire, ships_whole_crates,
+}
 
 pub data Goods {
   demand: Demand,
@@ -36,6 +38,7 @@ pub type Line { pub readonly goods: Goods, pub readonly split: Split }
   claim meets_need(@split, @goods.demand)
   claim ships_nothing_to_expire(@split, @goods.demand)
   claim knows_most_by_sea(@split, @goods.demand)
+  claim ships_whole_crates(@split, @goods.demand)
   claim @split.sea_cases == 0 or is_cheaper_than_flying(@split, @goods)
 
 spec fn is_cheaper_than_flying(planned: Split, goods: Goods) -> Bool {

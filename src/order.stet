@@ -51,6 +51,12 @@ pub fn build(stock: Inventory) -> Order {
     every month in result.calendar { month.heated_litres <= stock.station.heated_litres }
   }
 
+  claim if succeeds {
+    result.supplies.size == stock.items.size and every at, entry in result.supplies {
+      entry.sea_cases == entry.sea_crates * stock.items[at].details.cases_per_crate
+    }
+  }
+
   (today, ship) = (stock.today.day_number(), stock.station.ship_on.day_number())
   before = months.between(today, ship, [0; 12])
   periods = before + months.between(ship, stock.station.following_ship_on.day_number(), [0; 12])
@@ -147,6 +153,8 @@ fn limit(line: Line, cheapest: Int) -> Limit {
     line.goods.must_not_freeze
       and any other: Line { other.goods == line.goods and other.saving() > line.saving() }
   }
+
+  claim (result is :crate_size) == (crate > 2 * line.split.air_cases_with_no_ship)
 
   if line.goods.demand.has_oversized_crate(line.split.air_cases_with_no_ship) { return :crate_size }
 

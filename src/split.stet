@@ -47,6 +47,7 @@ pub fn split(demand: Demand, allowed: Int) -> Split {
   claim meets_need(result, demand)
   claim ships_nothing_to_expire(result, demand)
   claim knows_most_by_sea(result, demand)
+  claim ships_whole_crates(result, demand)
 
   (packing, crate) = (demand.packing, demand.cases_per_crate)
   var left = demand.stock
@@ -114,6 +115,12 @@ pub spec fn meets_need(split: Split, demand: Demand) -> Bool {
 
 pub spec fn ships_nothing_to_expire(split: Split, demand: Demand) -> Bool {
   split.sea_cases == 0 or can_use_up(split.sea_cases, split.left.lots, demand)
+}
+
+// Nor do they stock the shelf for years.
+pub spec fn ships_whole_crates(split: Split, demand: Demand) -> Bool {
+  split.sea_cases % demand.cases_per_crate == 0
+    and split.sea_cases <= 2 * split.air_cases_with_no_ship
 }
 
 // From some day until they expire, there's enough need for these cases and for what's used before
