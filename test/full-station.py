@@ -1,8 +1,9 @@
 #!/usr/bin/env python3
 """Fills the built server's catalogue, asks for the longest order, and lives through it day by day.
 
-It does that with no reserve, and then with more than the heated space can hold. It works out the
-forecast and the flights itself. From the server it takes only the lots on hand and the cases by sea.
+It does that with no reserve, then with more than the heated space can hold, and then in crates. It
+works out the forecast and the flights itself. From the server it takes only the lots on hand and the
+cases by sea.
 Its dates follow the real clock, so src/order.tests tries other days of the year."""
 import calendar
 import http.client
@@ -263,6 +264,11 @@ def check(supplies, outlook, order, space):
         assert line["units_left_at_ship"] == shelf.units(), line
         flown_with_no_ship, _ = shelf.copy().live_through(year)
 
+        assert line["sea_cases"] == line["sea_crates"] * supply["cases_per_crate"], line
+        assert line["sea_cases"] <= 2 * sum(flown_with_no_ship), line
+        is_too_large = 0 < 2 * sum(flown_with_no_ship) < supply["cases_per_crate"]
+        assert (line.get("sea_limited_by") == "crate_size") == is_too_large, line
+
         shelf = shelf.copy()
         shelf.receive(line["sea_cases"], ship, by_sea=True)
         flown, held = shelf.live_through(year)
@@ -314,6 +320,12 @@ try:
     # A third week would take tens of thousands of litres more.
     settle(supplies, station_weeks=6, lowered_to=2)
     order_and_check(supplies, int(litres_with_no_ship(supplies)) + 1000, reserve_weeks=6)
+
+    for supply in supplies:
+        crate = {"cases_per_crate": rng.choice([2, 5, 12, 50, 1000])}
+        supply.update(call("PATCH", f"/supplies/{supply['id']}", crate))
+    settle(supplies, station_weeks=0, lowered_to=0)
+    order_and_check(supplies, 1_000_000, reserve_weeks=0)
 finally:
     server.terminate()
     server.wait()
