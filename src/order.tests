@@ -1,5 +1,4 @@
 // Checks whole orders against the model, which knows nothing of how they're worked out.
-import arrays
 import random
 import ./model { Dates, Life, Stretch }
 import ./stations { Price, Stocked, When, busy_supply, inventory, litres, lived, long_year, peak }
@@ -164,7 +163,10 @@ test "no other order that fits costs less, unless the order says that one may" (
   slack: Room,
 ) {
   _ = check_saving(all, when, slack)
-  _ = check_saving(arrays.map(all, supply => Stocked { ..supply, cases_per_crate: 1 }), when, slack)
+
+  var loose = all
+  for edit supply in loose { supply.cases_per_crate = 1 }
+  _ = check_saving(loose, when, slack)
 }
 
 test "nor does one at a busy station" (seed: u32) {
