@@ -47,3 +47,61 @@ otherwise, today is 2027-01-09, the ship comes today, and a case has 10 units an
 5. **Expired stock that's still in the store takes no room.** There are 150 heated litres, and 10
    expired cases haven't been written off. The order ships 10 more cases today, and says 150 litres.
    Should it say that it counts on their being thrown out?
+
+## 2027-01-09, a second look
+
+One bug found. Unless it says otherwise, today is 2027-01-09, the ship comes today, and a supply has
+10 units a case, keeps, and has an estimate of 30 a month and no stock.
+
+### Bug: one more litre of heated space can nearly double the freight
+
+The input is eight supplies that must not freeze, added in this order, and `heated_litres` 646.
+
+| Supply | Litres a case | Sea | Air | Cases to the crate | Right `sea_cases` | The program's |
+|-|-|-|-|-|-|-|
+| Saline | 15 | 9 | 140 | 36 | 36 | 0 |
+| Insulin | 1 | 9 | 140 | 1 | 34 | 36 |
+| Six others, alike | 4 | 9 | 15 | 1 | 3 each | 36, 36, 36, 27, 3, 3 |
+
+The right order costs **4,042**, and takes 646 litres at most. The program's costs **7,758**. It flies
+all of the saline, which would save 8.73 a litre, and gives that room to goods that save 1.50. With
+645 litres, the program itself ships the saline, for 4,173. Of the eleven sizes of store from 637 to
+647 litres, eight get an order of over 7,700, and the other three cost 5,221 or less.
+
+SPEC.md and rule 4 give the space to the goods that save the most, and the ticket asks for the least
+freight. The order does say `is_best_use_of_space: false`, which the owner allowed where it can't be
+sure. I still count it as a bug, since that flag reads the same for a loss of 0.01% as for this one,
+and a manager has no way to the better order but to understate the space. Question 3 above puts the
+loss at 3%, so don't settle it on that figure. I built this station on purpose, and drawn ones, below,
+lost far less. It went wrong too with 6 to 20 lesser supplies of mixed sizes that save alike per litre.
+
+### Also tried, with nothing wrong
+
+- 882 drawn stations of 6 to 40 heated supplies, in crates of up to 48, against an exact knapsack.
+  All 865 orders that said they were the best were so, and the others cost at most 0.03% more.
+- 1,500 supplies with drawn receipts, removals, undoings and changes of shelf life, out of order of
+  date, from eight callers at once. A separate model agreed on every refusal, lot and forecast.
+- Landing 911 orders' ships and setting the next one. The year's flights and litres stayed the same,
+  but for one order that was refused, as rule 2 asks, for a month after the next ship.
+- 2,000 supplies with 120,000 emptied lots and 1.2 million removals: 1 to 5 s an order. Saved orders
+  of up to 43 MB read back byte for byte.
+- 24 callers racing for the limits on lots, supplies and monthly use, or sharing an `Idempotency-Key`.
+  Patches at the same time, a key reused for another request or by another person, odd patches, and
+  paging.
+- Killing the server during 3,000 keyed removals, and sending them all again. Each counted once.
+
+### For the owner to decide
+
+These keep the rules in NOTES.md. The worst is first.
+
+6. **An emergency drug can drop out of the order.** It has 1 unit a case, a shelf life of 365 days, an
+   estimate of 1 and 13 weeks' reserve. Two came each January 1 from 2023 to 2026, good through that
+   year, and the only use was one on 2023-09-10. All have now expired. None is shipped or flown, and
+   the order says `basis: history` and `reserve_weeks: 13`. Should a supply have a least stock?
+7. **A gap in recording use is forecast as no need.** 400 came on 2026-01-01, and 30 were used on the
+   15th of January, February and March. Nobody recorded any more until today, when the other 310
+   were entered as used. April to December are forecast at 0 despite the estimate, with
+   `basis: history`, so 9 cases are ordered where 36 would be used. Should such months be flagged?
+8. **A supply that's never used is ordered in full every year.** It has a shelf life of 400 days. 360
+   came each January from 2024 to 2026, and all were written off as expired. The order ships 36 more
+   cases, with `basis: estimate`. Should years on the shelf with no use count as history?
