@@ -1184,6 +1184,50 @@ test "a change of crate leaves a saved order as it was" {
   })
 }
 
+// ## A large crate in a tight space
+
+// `lesser` has each further supply's litres and air freight.
+fn add_saline_insulin_and(lesser: [(Int, Int)]) {
+  heated = usual.replace("false", "true")
+  _ = add_supply(with_crate(heated.replace("Gloves", "Saline"), "36"))
+  for at, (litres, air_freight) in [(1, 140)] + lesser {
+    id = add_supply(heated.replace("Gloves", if at == 0 { "Insulin" } else { "Other {at}" }))
+    change_supply(id, "case_litres", litres)
+    change_supply(id, "air_freight", air_freight)
+  }
+}
+
+fn order_with_litres(heated_litres: Int) -> Reply {
+  _ = set_station(heated_litres, "2027-01-09")
+  admin().get("/order")
+}
+
+fn of_each_supply(order: Reply, field: Str) -> List<Int> {
+  List.filled_by(order.int_at("supplies.size"), at => order.int_at("supplies.{at}.{field}"))
+}
+
+test "a better supply gives up two cases to make room for a crate" {
+  with_server_in_january(() => {
+    add_saline_insulin_and([(4, 15); 6])
+    order = order_with_litres(646)
+    expect freight_in_all(order) == 4042
+    expect of_each_supply(order, "sea_cases") == [36, 34, 3, 3, 3, 3, 3, 3]
+
+    for (litres, freight) in [(617, 7800), (618, 7710), (645, 4173), (647, 3911), (648, 3780)] {
+      expect freight_in_all(order_with_litres(litres)) == Money(freight)
+    }
+  })
+}
+
+test "so it does if the lesser supplies come in several sizes" {
+  with_server_in_january(() => {
+    add_saline_insulin_and([(2, 12), (2, 12), (2, 12), (4, 15), (4, 15), (4, 15), (6, 18), (6, 18)])
+    order = order_with_litres(664)
+    expect freight_in_all(order) == 4987
+    expect of_each_supply(order, "sea_cases") == [36, 34, 3, 3, 3, 3, 3, 3, 3, 3]
+  })
+}
+
 // ## Against a plain list of records
 
 const first_day = Date { year: 2027, month: 3, day: 1 }
