@@ -129,9 +129,11 @@ fn Crated.saving(self, cases: Int) -> Int { min(cases, @flown) * @air - cases * 
 
 fn Crated.room(self, cases: Int) -> Int { max(cases - @at_once, 0) * @volume }
 
-fn Crated.candidate(self) -> Candidate {
+// With `months` of 2, `at_once` is what's flown by the second, and half of it by the first.
+fn Crated.candidate(self, months: Int = 1) -> Candidate {
+  needed_by = List.filled_by(months, month => @at_once * (month + 1) / months)
   var offers: List<Offer> = [
-    Offer { least: 0, most: @flown, saving: 0, shift: [0], needed_by: [@at_once] },
+    Offer { least: 0, most: @flown, saving: 0, shift: List.filled(months, 0), needed_by },
   ]
   filled = @flown.round_up(@crate)
   if filled > @flown {
@@ -196,6 +198,47 @@ test "forty supplies in crates get the best shares, and giving up costs less tha
   }
 
   expect share(wanted, [room]).is_best
+}
+
+// ## Large crates
+
+// Returns a station with nearly the room for its best small cases and some of its large crates. Its
+// lesser supplies all save the same for a litre, so there are countless ways to fill a gap with
+// them.
+fn crowded(edit rng: random.Rng) -> (List<Crated>, Int) {
+  small = Crated { crate: 1, volume: 1, sea: 9, air: 140, at_once: 3, flown: 36 }
+  better = List.filled_by(1 + rng.below(6), _ => Crated { ..small, volume: 1 + rng.below(3) })
+  kinds = List.filled_by(1 + rng.below(3), _ => Crated {
+    ..small,
+    crate: 12 + rng.below(37),
+    volume: 10 + rng.below(10),
+    air: 120 + rng.below(40),
+  })
+
+  large = List.filled_by(1 + rng.below(12), _ => kinds[rng.below(kinds.size)])
+  lesser = List.filled_by(6 + rng.below(15), _ => {
+    half = 1 + rng.below(4)
+    Crated { ..small, volume: 2 * half, air: 9 + 3 * half }
+  })
+
+  wanted = better.sum(each => each.room(36))
+    + large[rng.below(large.size)..].sum(each => each.room(each.crate))
+  var all = better + large + lesser
+  rng.shuffle(edit all)
+  (all, wanted - rng.below(30 * better.size))
+}
+
+test "large crates get the room that they deserve, whichever month is tight" (seed: u32) {
+  var rng = random.new(seed)
+  (all, room) = crowded(edit rng)
+  best = best_in_crates(all, room)
+
+  ways: List<List<Int>> = [[room], [100_000, room]]
+  for free in ways {
+    cases = share(all.map(each => each.candidate(free.size)), free, effort: 5_000_000).cases
+    expect List.filled_by(all.size, at => all[at].room(cases[at])).sum() <= room
+    expect List.filled_by(all.size, at => all[at].saving(cases[at])).sum() == best
+  }
 }
 
 // ## Flights that shift
