@@ -281,6 +281,28 @@ fn fit(chosen: [Way], free: [Int]) -> Bool {
   [0, 1].all(month => chosen.sum(way => way.volumes[month]) <= free[month])
 }
 
+test "a supply's steps lead through each quantity that saves more than any fewer" (seed: u32) {
+  var rng = random.new(seed)
+  (wanted, ways) = erratic(edit rng, 1 + rng.below(4))
+  var cases = wanted.offers[0].least
+  var way = ways[cases / wanted.cases_per_crate], reached: List<Way> = [way]
+  for steps in wanted.steps() {
+    expect steps.first == cases
+    for _ in 0..steps.count {
+      cases += steps.each.cases
+      way.saving += steps.each.saving
+      for month in 0..2 { way.volumes[month] += steps.each.volumes[month] }
+      expect way == ways[cases / wanted.cases_per_crate]
+      reached.push(way)
+    }
+  }
+
+  for crates in wanted.offers[0].least / wanted.cases_per_crate..ways.size {
+    pays = ways[..crates].all(fewer => fewer.saving < ways[crates].saving)
+    expect reached.has(ways[crates]) or not pays
+  }
+}
+
 test "however flights shift, shares fit and pay, and are the best if they say so" (seed: u32) {
   check_erratic(seed, largest_crate: 1)
 }
