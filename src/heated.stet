@@ -1,8 +1,11 @@
 // Shares the heated space among the supplies that want it, so as to save the most freight.
 //
 // This is a knapsack with a limit for each month, since the flights' goods need room too. It's
-// searched by branch and bound, starting from the goods that save the most for each litre.
-import ./candidates { Candidate, Offer }
+// searched by branch and bound, starting from the goods that save the most for each litre. That's
+// quick, and settles most stations. But it tries the least goods first when it goes back, so if it
+// gives up, src/branches takes over for the large choices that it may never have got back to.
+import ./branches { Outcome }
+import ./candidates { Candidate, Offer, saves_more_per_litre }
 
 // `is_best` is false if the search couldn't rule out every other way.
 pub data Shares { cases: List<Int>, is_best: Bool }
@@ -14,17 +17,22 @@ const usual_effort = 50_000_000
 pub fn share(all: [Candidate], free: [Int], effort: Int = usual_effort) -> Shares {
   require not free.is_empty(), free.all(volume => volume >= 0)
 
-  found = search(all, free, effort)
-  cases = found.best_cases
+  found = solve(all, free, effort)
+  cases = found.cases
   if cases == all.map(each => each.cheapest()) { return Shares { cases, is_best: true } }
-  if found.gave_up { return Shares { cases, is_best: false } }
 
   // The search doesn't count on one supply's cases making room for another's. If they can, its
   // answer is only known to be the best if all of that room would save no more.
   roomier = List.filled_by(free.size, month => free[month] + all.sum(each => each.may_free[month]))
-  if roomier == free { return Shares { cases, is_best: true } }
-  rival = search(all, roomier, effort)
-  Shares { cases, is_best: not rival.gave_up and rival.best_saving == found.best_saving }
+  ceiling = if roomier == free { found.ceiling } else { solve(all, roomier, effort).ceiling }
+  Shares { cases, is_best: ceiling == found.saving }
+}
+
+fn solve(all: [Candidate], free: [Int], effort: Int) -> Outcome {
+  found = search(all, free, effort)
+  if found.gave_up { return branches.improve(all, free, found.best_cases, effort) }
+  saving = branches.saving(all, found.best_cases)
+  Outcome { cases: found.best_cases, saving, ceiling: saving }
 }
 
 fn search(all: [Candidate], free: [Int], effort: Int) -> Search {
@@ -44,10 +52,6 @@ fn search(all: [Candidate], free: [Int], effort: Int) -> Search {
   var state = Search { free: copy free, cases: List.filled(all.size, 0), effort }
   state.visit(ranked, ranked.sum(each => each.base))
   state
-}
-
-fn saves_more_per_litre(one: Candidate, other: Candidate) -> Bool {
-  one.case_saving * other.case_volume > other.case_saving * one.case_volume
 }
 
 // Returns what the cases that need room in the ship's month would save, if each replaced just one

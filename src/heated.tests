@@ -74,6 +74,17 @@ test "no other way that fits saves more" (samples: [Sample; 4], free: [Room; 3])
   expect saving_if_it_fits(samples, shares.cases, free) == best_saving(samples, free)
 }
 
+test "the second search finds the best by itself, and knows it" (
+  samples: [Sample; 4],
+  free: [Room; 3],
+) {
+  wanted = drawn(samples)
+  least = wanted.map(each => each.offers[0].least)
+  found = branches.improve(wanted, free.map(room => Int(room)), least, usual_effort)
+  expect saving_if_it_fits(samples, found.cases, free) == found.saving
+  expect found.saving == best_saving(samples, free) and found.ceiling == found.saving
+}
+
 type Effort = Int where 0 <= it <= 200
 
 test "a search that gives up says so, and leaves no room for one more case" (
@@ -231,8 +242,20 @@ fn crowded(edit rng: random.Rng) -> (List<Crated>, Int) {
 test "large crates get the room that they deserve, whichever month is tight" (seed: u32) {
   var rng = random.new(seed)
   (all, room) = crowded(edit rng)
-  best = best_in_crates(all, room)
+  check_crowded(all, room)
+}
 
+test "one crate gets it at every size of store" {
+  insulin = Crated { crate: 1, volume: 1, sea: 9, air: 140, at_once: 3, flown: 36 }
+  all = [Crated { ..insulin, crate: 36, volume: 15 }, insulin]
+    + List.filled(6, Crated { ..insulin, volume: 4, air: 15 })
+  for litres in 610..660 {
+    check_crowded(all, litres - all.sum(each => 3 * each.volume))
+  }
+}
+
+fn check_crowded(all: [Crated], room: Int) {
+  best = best_in_crates(all, room)
   ways: List<List<Int>> = [[room], [100_000, room]]
   for free in ways {
     cases = share(all.map(each => each.candidate(free.size)), free, effort: 5_000_000).cases
