@@ -1206,12 +1206,17 @@ fn of_each_supply(order: Reply, field: Str) -> List<Int> {
   List.filled_by(order.int_at("supplies.size"), at => order.int_at("supplies.{at}.{field}"))
 }
 
+fn above_best(order: Reply) -> Money {
+  json.decode<Money>(order.json_at("freight_above_best_at_most"))
+}
+
 test "a better supply gives up two cases to make room for a crate" {
   with_server_in_january(() => {
     add_saline_insulin_and([(4, 15); 6])
     order = order_with_litres(646)
     expect freight_in_all(order) == 4042
     expect of_each_supply(order, "sea_cases") == [36, 34, 3, 3, 3, 3, 3, 3]
+    expect above_best(order) < 300
 
     for (litres, freight) in [(617, 7800), (618, 7710), (645, 4173), (647, 3911), (648, 3780)] {
       expect freight_in_all(order_with_litres(litres)) == Money(freight)
@@ -1225,6 +1230,30 @@ test "so it does if the lesser supplies come in several sizes" {
     order = order_with_litres(664)
     expect freight_in_all(order) == 4987
     expect of_each_supply(order, "sea_cases") == [36, 34, 3, 3, 3, 3, 3, 3, 3, 3]
+    expect above_best(order) < 300
+  })
+}
+
+test "an order with room to spare is nothing above the best, and says so once it's saved" {
+  with_server_in_january(() => {
+    add_saline_insulin_and([(4, 15); 6])
+    order = order_with_litres(2000)
+    expect of_each_supply(order, "sea_cases") == [36; 8] and freight_in_all(order) == 2592
+    expect order.json_at("is_best_use_of_space") == "true" and above_best(order) == 0
+    expect admin().get("/orders/{admin().post("/orders", "").int_at("id")}").body == order.body
+  })
+}
+
+test "an order that was saved without that figure reads back as it was" {
+  stored: List<Sql> = [
+    """
+      insert into saved_order (made_on, ship_on, saved_by, document)
+      values ('2026-07-01', '2026-08-01', 1, '\{"is_best_use_of_space":false}')
+      """,
+  ]
+
+  test_db.run(main, database.Migrations.steps[..14], inserts: stored, () => {
+    expect admin().get("/orders/1").body == `{"is_best_use_of_space":false}`
   })
 }
 
