@@ -140,14 +140,19 @@ fn check_saving(all: [Stocked; 2], when: When, slack: Int) -> Order {
   if not order.is_best_use_of_space {
     expect wants_room.has(true)
     expect all.any(supply => supply.must_not_freeze and outlasts_the_ship(supply, dates))
-    return order
   }
 
   freight = List.filled_by(2, at => choices[at][order.supplies[at].sea_crates].freight).sum()
+  with_room_to_spare = choices.sum(all_ways => {
+    all_ways.map(way => way.freight).min() else panic("shipping nothing is one")
+  })
+
+  expect order.is_best_use_of_space == (above_best(order) == 0)
+  expect 0 <= above_best(order) <= Money(freight - with_room_to_spare)
   for one in choices[0] {
     for other in choices[1] {
       if peak(all, [one.life, other.life]) <= space {
-        expect one.freight + other.freight >= freight
+        expect Money(freight - one.freight - other.freight) <= above_best(order)
       }
     }
   }
@@ -155,9 +160,13 @@ fn check_saving(all: [Stocked; 2], when: When, slack: Int) -> Order {
   order
 }
 
+fn above_best(order: Order) -> Money {
+  json.parse(json.encode(order)).at("freight_above_best_at_most").decode<Money>()
+}
+
 type Room = Int where 0 <= it <= 60
 
-test "no other order that fits costs less, unless the order says that one may" (
+test "no other order that fits costs less, by more than the order says that one may" (
   all: [Stocked; 2],
   when: When,
   slack: Room,
@@ -199,6 +208,38 @@ test "nor does one in crates" (seed: u32) {
 
     _ = check_saving(all, long_year(edit rng), rng.below(100))
   }
+}
+
+// It keeps, comes in crates, and is used most in winter.
+fn winter_supply(edit rng: random.Rng) -> Stocked {
+  var supply = Stocked {
+    ..busy_supply(edit rng),
+    shelf_life_days: none,
+    lots: [(0, 0), (0, 0)],
+    must_not_freeze: true,
+    cases_per_crate: 1 + rng.below(12),
+  }
+
+  for month, edit need in supply.by_month {
+    need = rng.below(if month < 2 { 13 } else { 5 })
+  }
+
+  supply
+}
+
+// The best order isn't known here, but any that fits a smaller store is a rival.
+test "a large station with a winter peak is close to the best, and says how close" (seed: u32) {
+  var rng = random.new(seed)
+  all = List.filled_by(120, _ => winter_supply(edit rng))
+  dates = When { start: 90, wait: 0, gap: 200 }.dates()
+  space = peak(all, all.map(supply => lived(supply, dates, 0))) + rng.below(500)
+  orders = [space, space + 25, 1_000_000].map(litres => build(inventory(all, dates, litres)))
+  [smaller, order, roomy] = orders else panic("there are three")
+  check_figures(order, all, dates)
+
+  expect smaller.freight_saved - order.freight_saved <= above_best(order)
+  expect above_best(order) <= roomy.freight_saved - order.freight_saved
+  expect above_best(order) * 100 < order.freight_saved
 }
 
 // A first case by sea would be used in time, but there would be just as many flights. A second
