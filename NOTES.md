@@ -12,9 +12,9 @@ None.
    hand, the ship's load and each flight all count.
 3. Sea and air quantities are whole cases, and with our stock they cover every month's projected
    need. Expired goods cover nothing.
-4. The heated space goes to the goods that save the most freight. An order that says
-   `is_best_use_of_space: true` has no cheaper rival that keeps these rules and has the same
-   reserves, in any supply.
+4. The heated space goes to the goods that save the most freight. No rival that keeps these rules and
+   has the same reserves is cheaper than an order by more than its `freight_above_best_at_most`.
+   That's 0 just when `is_best_use_of_space` is true, and never more than room to spare would save.
 5. The books match the shelf: no unit is taken twice, and a request that's sent again counts once.
 6. Only our own people see or change the records, and only a manager changes the supplies, the
    station's settings or the accounts. An account has at most one token that works, and one that has

@@ -100,7 +100,7 @@ pub data Division {
   lines: List<Line>,
   cheapest: List<Int>,  // Each supply's cases by sea, if there were room to spare.
   heated_volumes: List<Int>,
-  is_best: Bool,
+  most_missed: Size,  // No other division that fits is cheaper by more than this.
 }
 
 // Even with nothing on the ship, the fullest month takes this much.
@@ -142,7 +142,7 @@ pub fn divide(all: [Goods], space: Size, ship_month: Size, months: Size) -> Divi
   lines = List.filled_by(all.size, at => Line(all[at], sea_cases[at]))
   volumes = heated_volumes(lines, months)
   if volumes.any(volume => volume > space) { panic("the search misjudged the room") }
-  Division { lines, cheapest, heated_volumes: volumes, is_best: shares.is_best }
+  Division { lines, cheapest, heated_volumes: volumes, most_missed: shares.most_missed }
 }
 
 // This and `offer` are for a line that has nothing on the ship.

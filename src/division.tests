@@ -47,7 +47,7 @@ test "a case stays off the ship if it would keep old stock on the shelf in a ful
   expect shipped(divide(all, 10, 0, 4)) == [2, 0]
 
   tight = divide(all, 9, 0, 4)
-  expect shipped(tight) == [0, 0] and tight.is_best
+  expect shipped(tight) == [0, 0] and tight.most_missed == 0
 }
 
 test "the room that such a case leaves goes to another supply" {
@@ -71,7 +71,7 @@ fn spares_two_flights(case_saving: Int, sea_freight: Size) -> Goods {
 test "a case that spares two flights gets the room before one that saves more on one" {
   all = [spares_two_flights(2, 0), goods([0, 0, 1, 0], 1, 3), goods([1, 0, 0, 0], 1, 0)]
   tight = divide(all, 3, 0, 4)
-  expect shipped(tight) == [1, 0, 0] and tight.is_best
+  expect shipped(tight) == [1, 0, 0] and tight.most_missed == 0
 
   roomy = divide(all, 4, 0, 4)
   expect shipped(roomy) == [1, 1, 0] and roomy.lines[0].split.air_cases_saved() == 2
@@ -89,7 +89,7 @@ test "millions of cases stop where more would only push old stock past its date"
   expect shipped(divide([bulk], 99_000_000, 0, 12)) == [5_000_000]
 
   tight = divide([bulk], 7_654_321, 0, 12)
-  expect shipped(tight) == [2_654_321] and tight.is_best
+  expect shipped(tight) == [2_654_321] and tight.most_missed == 0
 }
 
 test "a case isn't shipped if it would save one flight and add another" {
@@ -130,7 +130,7 @@ fn every_line(wanted: Goods) -> List<Line> {
     .map(cases => Line(wanted, cases))
 }
 
-test "goods that fit by air get an order, and no other that fits saves more" (
+test "goods that fit by air get an order, and no other that fits saves more than it allows" (
   samples: [(Sample, Small, Small); 2],
   slack: Slack,
 ) {
@@ -138,13 +138,14 @@ test "goods that fit by air get an order, and no other that fits saves more" (
   space = peak(all.map(each => Line(each, 0))) + slack
   division = divide(all, space, 2, 6)
   expect peak(division.lines) <= space
-  if not division.is_best { return }
 
   seconds = every_line(all[1])
   for first in every_line(all[0]) {
     for second in seconds {
       other = [first, second]
-      if peak(other) <= space { expect saving(other) <= saving(division.lines) }
+      if peak(other) <= space {
+        expect saving(other) <= saving(division.lines) + division.most_missed
+      }
     }
   }
 }

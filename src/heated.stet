@@ -7,8 +7,8 @@
 import ./branches { Outcome }
 import ./candidates { Candidate, Offer, saves_more_per_litre }
 
-// `is_best` is false if the search couldn't rule out every other way.
-pub data Shares { cases: List<Int>, is_best: Bool }
+// No other way that fits saves more than these do by over `most_missed`.
+pub data Shares { cases: List<Int>, most_missed: Size }
 
 // This many steps take a fraction of a second.
 const usual_effort = 50_000_000
@@ -19,13 +19,13 @@ pub fn share(all: [Candidate], free: [Int], effort: Int = usual_effort) -> Share
 
   found = solve(all, free, effort)
   cases = found.cases
-  if cases == all.map(each => each.cheapest()) { return Shares { cases, is_best: true } }
+  if cases == all.map(each => each.cheapest()) { return Shares { cases, most_missed: 0 } }
 
-  // The search doesn't count on one supply's cases making room for another's. If they can, its
-  // answer is only known to be the best if all of that room would save no more.
+  // The search doesn't count on one supply's cases making room for another's. If they can, the
+  // ceiling is what could be saved with all of that room.
   roomier = List.filled_by(free.size, month => free[month] + all.sum(each => each.may_free[month]))
   ceiling = if roomier == free { found.ceiling } else { solve(all, roomier, effort).ceiling }
-  Shares { cases, is_best: ceiling == found.saving }
+  Shares { cases, most_missed: ceiling - found.saving }
 }
 
 fn solve(all: [Candidate], free: [Int], effort: Int) -> Outcome {

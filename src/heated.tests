@@ -17,13 +17,13 @@ fn candidate(
 
 test "the space goes to what saves the most for each litre, and not for each case" {
   wanted = [candidate(10, 50, 9, [0]), candidate(2, 30, 4, [0])]
-  expect share(wanted, [28]) == Shares { cases: [2, 4], is_best: true }
+  expect share(wanted, [28]) == Shares { cases: [2, 4], most_missed: 0 }
 }
 
 test "two lesser cases beat a better one that would leave a gap" {
   wanted = [candidate(6, 7, 1, [0]), candidate(5, 5, 2, [0])]
-  expect share(wanted, [10]) == Shares { cases: [0, 2], is_best: true }
-  expect share(wanted, [10], effort: 0) == Shares { cases: [1, 0], is_best: false }
+  expect share(wanted, [10]) == Shares { cases: [0, 2], most_missed: 0 }
+  expect share(wanted, [10], effort: 0) == Shares { cases: [1, 0], most_missed: 4 }
 }
 
 test "room is left for a later month's flights" {
@@ -39,7 +39,7 @@ test "a crate only needs room for the cases that wouldn't be flown on the ship's
   expect [0, 6, 7, 16, 17].map(room => share(wanted, [room]).cases[0]) == [10, 10, 20, 20, 30]
 }
 
-expect share([], [5]) == Shares { cases: [], is_best: true }
+expect share([], [5]) == Shares { cases: [], most_missed: 0 }
 
 type Small = Int where 1 <= it <= 9
 type Cases = Int where 0 <= it <= 4
@@ -70,7 +70,7 @@ fn best_saving(samples: [Sample; 4], free: [Room]) -> Int {
 
 test "no other way that fits saves more" (samples: [Sample; 4], free: [Room; 3]) {
   shares = share(drawn(samples), free.map(room => Int(room)))
-  expect shares.is_best
+  expect shares.most_missed == 0
   expect saving_if_it_fits(samples, shares.cases, free) == best_saving(samples, free)
 }
 
@@ -87,7 +87,7 @@ test "the second search finds the best by itself, and knows it" (
 
 type Effort = Int where 0 <= it <= 200
 
-test "a search that gives up says so, and leaves no room for one more case" (
+test "a search that gives up says what it may have missed, and leaves no room for one more case" (
   samples: [Sample; 4],
   free: [Room; 3],
   effort: Effort,
@@ -95,7 +95,7 @@ test "a search that gives up says so, and leaves no room for one more case" (
   shares = share(drawn(samples), free.map(room => Int(room)), effort)
   saving = saving_if_it_fits(samples, shares.cases, free) else panic("it doesn't fit")
   best = best_saving(samples, free)
-  expect saving == best or not shares.is_best
+  expect best - saving <= shares.most_missed
 
   for at in 0..4 {
     var more = copy shares.cases
@@ -204,11 +204,11 @@ test "forty supplies in crates get the best shares, and giving up costs less tha
   for shares in [share(wanted, [room]), share(wanted, [room], effort: 0)] {
     saving = List.filled_by(40, at => all[at].saving(shares.cases[at])).sum()
     expect List.filled_by(40, at => all[at].room(shares.cases[at])).sum() <= room
-    expect saving == best or not shares.is_best
+    expect best - saving <= shares.most_missed
     expect all.any(each => saving + each.crate * (each.air - each.sea) > best)
   }
 
-  expect share(wanted, [room]).is_best
+  expect share(wanted, [room]).most_missed == 0
 }
 
 // ## Large crates
@@ -326,7 +326,7 @@ test "a supply's steps lead through each quantity that saves more than any fewer
   }
 }
 
-test "however flights shift, shares fit and pay, and are the best if they say so" (seed: u32) {
+test "however flights shift, shares fit and pay, and miss no more than they say" (seed: u32) {
   check_erratic(seed, largest_crate: 1)
 }
 
@@ -335,12 +335,16 @@ test "so do shares in crates" (seed: u32) { check_erratic(seed, largest_crate: 4
 // With this seed, the search reaches a worse answer after the best, through parts that are closed.
 test "a later, worse answer doesn't replace the best" { check_erratic(0, largest_crate: 4) }
 
-fn check_erratic(seed: u32, largest_crate: Int) {
+test "so do those of a search that gives up" (seed: u32) {
+  check_erratic(seed, largest_crate: 4, effort: 0)
+}
+
+fn check_erratic(seed: u32, largest_crate: Int, effort: Int = usual_effort) {
   var rng = random.new(seed)
   for _ in 0..100 {
     all = List.filled_by(3, _ => erratic(edit rng, 1 + rng.below(largest_crate)))
     free = [rng.below(25 * largest_crate), rng.below(15 * largest_crate)]
-    shares = share(all.map(each => each.0), free)
+    shares = share(all.map(each => each.0), free, effort)
     crates = List.filled_by(3, at => shares.cases[at] / all[at].0.cases_per_crate)
     chosen = List.filled_by(3, at => all[at].1[crates[at]])
     expect fit(chosen, free)
@@ -349,17 +353,17 @@ fn check_erratic(seed: u32, largest_crate: Int) {
       expect ways[..crates[at]].all(fewer => fewer.saving < chosen[at].saving)
     }
 
-    if not shares.is_best {
+    if shares.most_missed > 0 and effort == usual_effort {
       expect all.any(each => each.0.may_free[1] > 0)
-      continue
     }
 
-    saving = chosen.sum(way => way.saving)
+    ceiling = chosen.sum(way => way.saving) + shares.most_missed
+    expect ceiling <= all.sum(each => each.1.map(way => way.saving).max() else panic("none is one"))
     for first in all[0].1 {
       for second in all[1].1 {
         for third in all[2].1 {
           other = [first, second, third]
-          if fit(other, free) { expect other.sum(way => way.saving) <= saving }
+          if fit(other, free) { expect other.sum(way => way.saving) <= ceiling }
         }
       }
     }
@@ -374,6 +378,21 @@ test "shares aren't called the best if a case that saves nothing would make room
 
   makes_room = Candidate(1, 5, offers, 1)
   wanted = [makes_room, candidate(1, 9, 1, [0, 0])]
-  expect share(wanted, [2, 0]) == Shares { cases: [0, 0], is_best: false }
-  expect share(wanted, [0, 0]) == Shares { cases: [0, 0], is_best: true }
+  expect share(wanted, [2, 0]) == Shares { cases: [0, 0], most_missed: 9 }
+  expect share(wanted, [0, 0]) == Shares { cases: [0, 0], most_missed: 0 }
+}
+
+test "however flights shift, the second search ends, and agrees with the first if none frees room" (
+  seed: u32,
+) {
+  var rng = random.new(seed)
+  for _ in 0..100 {
+    all = List.filled_by(3, _ => erratic(edit rng, 1 + rng.below(4)).0)
+    free = [rng.below(100), rng.below(60)]
+    found = branches.improve(all, free, all.map(each => each.offers[0].least), usual_effort)
+    expect found.ceiling == found.saving
+    if all.all(each => each.may_free[1] == 0) {
+      expect found.saving == solve(all, free, usual_effort).saving
+    }
+  }
 }

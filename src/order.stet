@@ -18,6 +18,7 @@ pub data Order is Json {
   air_freight: Money,
   freight_saved: Money,        // Compared with flying everything.
   is_best_use_of_space: Bool,  // False if a better one may exist.
+  freight_above_best_at_most: Money,
   supplies: List<SupplyOrder>,
   calendar: List<Month>,
 }
@@ -57,6 +58,10 @@ pub fn build(stock: Inventory) -> Order {
     }
   }
 
+  claim if succeeds {
+    result.is_best_use_of_space == (result.freight_above_best_at_most == 0)
+  }
+
   (today, ship) = (stock.today.day_number(), stock.station.ship_on.day_number())
   before = months.between(today, ship, [0; 12])
   periods = before + months.between(ship, stock.station.following_ship_on.day_number(), [0; 12])
@@ -93,7 +98,8 @@ pub fn build(stock: Inventory) -> Order {
     sea_freight,
     air_freight: calendar.sum(month => month.flight.sum(cargo => cargo.freight)),
     freight_saved,
-    is_best_use_of_space: divided.is_best,
+    is_best_use_of_space: divided.most_missed == 0,
+    freight_above_best_at_most: Money.units(divided.most_missed),
     supplies: List.filled_by(
       all.size,
       at => supply_order(stock.items[at], settled[at], divided.lines[at], divided.cheapest[at]),

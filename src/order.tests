@@ -147,21 +147,17 @@ fn check_saving(all: [Stocked; 2], when: When, slack: Int) -> Order {
     all_ways.map(way => way.freight).min() else panic("shipping nothing is one")
   })
 
-  expect order.is_best_use_of_space == (above_best(order) == 0)
-  expect 0 <= above_best(order) <= Money(freight - with_room_to_spare)
+  expect order.is_best_use_of_space == (order.freight_above_best_at_most == 0)
+  expect 0 <= order.freight_above_best_at_most <= Money(freight - with_room_to_spare)
   for one in choices[0] {
     for other in choices[1] {
       if peak(all, [one.life, other.life]) <= space {
-        expect Money(freight - one.freight - other.freight) <= above_best(order)
+        expect Money(freight - one.freight - other.freight) <= order.freight_above_best_at_most
       }
     }
   }
 
   order
-}
-
-fn above_best(order: Order) -> Money {
-  json.parse(json.encode(order)).at("freight_above_best_at_most").decode<Money>()
 }
 
 type Room = Int where 0 <= it <= 60
@@ -228,8 +224,8 @@ fn winter_supply(edit rng: random.Rng) -> Stocked {
 }
 
 // The best order isn't known here, but any that fits a smaller store is a rival.
-test "a large station with a winter peak is close to the best, and says how close" (seed: u32) {
-  var rng = random.new(seed)
+test "a large station with a winter peak is close to the best, and says how close" {
+  var rng = random.new(each(0..12))
   all = List.filled_by(120, _ => winter_supply(edit rng))
   dates = When { start: 90, wait: 0, gap: 200 }.dates()
   space = peak(all, all.map(supply => lived(supply, dates, 0))) + rng.below(500)
@@ -237,9 +233,9 @@ test "a large station with a winter peak is close to the best, and says how clos
   [smaller, order, roomy] = orders else panic("there are three")
   check_figures(order, all, dates)
 
-  expect smaller.freight_saved - order.freight_saved <= above_best(order)
-  expect above_best(order) <= roomy.freight_saved - order.freight_saved
-  expect above_best(order) * 100 < order.freight_saved
+  expect smaller.freight_saved - order.freight_saved <= order.freight_above_best_at_most
+  expect order.freight_above_best_at_most <= roomy.freight_saved - order.freight_saved
+  expect order.freight_above_best_at_most * 100 < order.freight_saved
 }
 
 // A first case by sea would be used in time, but there would be just as many flights. A second

@@ -292,6 +292,8 @@ def check(supplies, outlook, order, space):
     assert litres == [month["heated_litres"] for month in shown_months]
     assert (order["sea_freight"], order["air_freight"]) == (sea_freight, air_freight)
     assert order["freight_saved"] == freight_with_no_ship - sea_freight - air_freight
+    assert order["is_best_use_of_space"] == (order["freight_above_best_at_most"] == 0)
+    assert 0 <= order["freight_above_best_at_most"] < order["freight_saved"] / 100
 
 
 def order_and_check(supplies, space, reserve_weeks):
