@@ -1257,6 +1257,52 @@ test "an order that was saved without that figure reads back as it was" {
   })
 }
 
+// ## Forecasts of zero
+
+// The ship comes today. The supply is like `usual`, but has no estimate.
+fn add_unestimated() -> Int {
+  _ = set_station(1000, "2027-01-09")
+  add_supply(usual.replace(`, "estimated_monthly_use": 30`, ""))
+}
+
+// Returns the id of a supply that was all used in January and February 2026.
+fn add_one_that_ran_out(in_january: Int, in_february: Int) -> Int {
+  id = add_unestimated()
+  _ = receive(admin(), id, "2026-01-01", in_january + in_february)
+  _ = remove(admin(), id, "used", "2026-01-15", in_january)
+  _ = remove(admin(), id, "used", "2026-02-20", in_february)
+  id
+}
+
+test "a new supply that ran out is ordered for the whole year" {
+  with_server_in_january(() => {
+    id = add_one_that_ran_out(100, 100)
+    expect forecast_of(id) == json.encode(List.filled(12, 100))
+
+    order = admin().get("/order")
+    expect order.text_at("supplies.0.basis") == "history" and sea_load(order) == "120 in 120"
+  })
+}
+
+test "its quieter month is raised to the average, and its busier one keeps its figure" {
+  with_server_in_january(() => {
+    id = add_one_that_ran_out(50, 151)
+    expect forecast_of(id) == "[101,151,101,101,101,101,101,101,101,101,101,101]"
+    expect sea_load(admin().get("/order")) == "127 in 127"
+  })
+}
+
+test "an estimate stands in for its empty months, even one of 0" {
+  with_server_in_january(() => {
+    id = add_one_that_ran_out(100, 100)
+    for (estimate, cases) in [(30, 50), (0, 20)] {
+      change_supply(id, "estimated_monthly_use", estimate)
+      expect forecast_of(id) == json.encode(List.filled(2, 100) + List.filled(10, estimate))
+      expect admin().get("/order").int_at("supplies.0.sea_cases") == cases
+    }
+  })
+}
+
 // ## Against a plain list of records
 
 const first_day = Date { year: 2027, month: 3, day: 1 }
