@@ -152,6 +152,11 @@ pub fn forecast(lots: [Shelved], uses: [Use], estimate: Int?, today: Date) -> (L
     max(need_in(at + 1, on_record, estimate), need_in(at + 1, beyond_doubt, estimate))
   })
 
+  if estimate is none and beyond_doubt.is_empty() {
+    least = least_that_covers(on_record.filter(entry => entry.1 > 0))
+    return (by_month.map(need => max(need, least)), on_record.size)
+  }
+
   (by_month, on_record.size)
 }
 

@@ -37,6 +37,9 @@ fn needs(months: [MonthOnRecord], estimate: MonthlyUse?) -> [MonthlyUse; 12] {
     is_enough(need, at + 1, months.filter(month => not month.is_doubtful), estimate)
   }
 
+  // An empty shelf never passes for no need.
+  claim every need in result { need > 0 or has_grounds_for_zero(months, estimate) }
+
   sure = months.filter(month => not month.is_doubtful)
   var by_month: [MonthlyUse; 12] = [0; 12]
   for at in 0..12 {
@@ -62,6 +65,14 @@ spec fn is_enough(need: Int, of_year: Int, months: [MonthOnRecord], estimate: Mo
   if not same.is_empty() { return same.sum(month => month.units) <= need * same.size }
   if estimate is some(units) { return units <= need }
   months.sum(month => month.units) <= need * months.size
+}
+
+// A manager said so, or a month went by with no use though there was stock, or there's nothing to
+// go by.
+spec fn has_grounds_for_zero(months: [MonthOnRecord], estimate: MonthlyUse?) -> Bool {
+  estimate == 0
+    or months.any(month => month.units == 0 and not month.is_doubtful)
+    or (estimate is none and months.all(month => month.units == 0))
 }
 
 table basis(months_on_record: Int, has_estimate: Bool) -> Basis {
