@@ -56,6 +56,8 @@ The forecast
   or else zero.
 - That's worked out twice, with and without the doubtful months, and each calendar month takes the
   larger figure. `basis` counts the doubtful months too.
+- If there's no estimate and every month is doubtful, no calendar month gets less than the average of
+  the months that had any use, rounded up.
 - A month is doubtful if it has the first recorded use, or a day with no lot on the shelf. A lot is
   there from its receipt through its last good day or the day that its last unit was removed,
   whichever is sooner. That goes by the records' own dates, as they stand after any undoing.

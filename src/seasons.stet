@@ -37,13 +37,18 @@ fn needs(months: [MonthOnRecord], estimate: MonthlyUse?) -> [MonthlyUse; 12] {
     is_enough(need, at + 1, months.filter(month => not month.is_doubtful), estimate)
   }
 
+  claim if estimate is none and months.all(month => month.is_doubtful) {
+    every need in result { covers_months_of_use(need, months) }
+  }
+
   // An empty shelf never passes for no need.
   claim every need in result { need > 0 or has_grounds_for_zero(months, estimate) }
 
   sure = months.filter(month => not month.is_doubtful)
+  stand_in = if sure.is_empty() { estimate else average_when_used(months) } else { estimate }
   var by_month: [MonthlyUse; 12] = [0; 12]
   for at in 0..12 {
-    by_month[at] = max(need_in(at + 1, months, estimate), need_in(at + 1, sure, estimate))
+    by_month[at] = max(need_in(at + 1, months, estimate), need_in(at + 1, sure, stand_in))
   }
 
   by_month
@@ -53,6 +58,10 @@ fn needs(months: [MonthOnRecord], estimate: MonthlyUse?) -> [MonthlyUse; 12] {
 // or else the average of those that are.
 fn need_in(of_year: Int, months: [MonthOnRecord], estimate: MonthlyUse?) -> MonthlyUse {
   claim is_enough(result, of_year, months, estimate)
+  claim result > 0
+    or estimate == 0
+    or months.any(month => month.units == 0)
+    or (estimate is none and months.is_empty())
 
   same_month = months.filter(month => month.of_year == of_year).map(month => month.units)
   average(same_month) else estimate else average(months.map(month => month.units)) else 0
@@ -65,6 +74,18 @@ spec fn is_enough(need: Int, of_year: Int, months: [MonthOnRecord], estimate: Mo
   if not same.is_empty() { return same.sum(month => month.units) <= need * same.size }
   if estimate is some(units) { return units <= need }
   months.sum(month => month.units) <= need * months.size
+}
+
+fn average_when_used(months: [MonthOnRecord]) -> MonthlyUse? {
+  claim covers_months_of_use(result else 0, months)
+  claim (result else 0) > 0 or months.all(month => month.units == 0)
+
+  average(months.filter(month => month.units > 0).map(month => month.units))
+}
+
+spec fn covers_months_of_use(need: Int, months: [MonthOnRecord]) -> Bool {
+  used = months.filter(month => month.units > 0)
+  used.sum(month => month.units) <= need * used.size
 }
 
 // A manager said so, or a month went by with no use though there was stock, or there's nothing to
