@@ -1303,6 +1303,48 @@ test "an estimate stands in for its empty months, even one of 0" {
   })
 }
 
+// Returns the id of a drug that came each year and has all expired, but for one unit that was used.
+fn add_emergency_drug(used_on: Str) -> Int {
+  id = add_unestimated()
+  for (field, value) in [
+    ("units_per_case", 1),
+    ("shelf_life_days", 365),
+    ("estimated_monthly_use", 1),
+    ("reserve_weeks", 13),
+  ] {
+    change_supply(id, field, value)
+  }
+
+  for year in 2023..=2026 { _ = receive(admin(), id, "{year}-01-01", 2, "{year}-12-31") }
+  expect remove(admin(), id, "used", used_on, 1).status() == 201
+  id
+}
+
+test "a drug that was last used before its history began is ordered as if it never had been" {
+  used_on = each("2023-09-10", "2023-12-31")
+  with_server_in_january(() => {
+    id = add_emergency_drug(used_on)
+    expect forecast_of(id) == json.encode(List.filled(12, 1))
+
+    order = admin().get("/order")
+    expect order.text_at("supplies.0.basis") == "estimate" and sea_load(order) == "12 in 12 expiry"
+    expect flights(order) == [0, 0, 0, 0, 0, 0, 0, 0, 0, 0, 2, 1, 0]
+    expect freight_in_all(order) == 528
+
+    _ = admin().patch("/supplies/{id}", `{"estimated_monthly_use": null}`)
+    unestimated = admin().get("/order")
+    expect unestimated.text_at("supplies.0.basis") == "nothing" and freight_in_all(unestimated) == 0
+  })
+}
+
+test "one use in the first of the 36 months is history" {
+  with_server_in_january(() => {
+    id = add_emergency_drug("2024-01-01")
+    expect admin().get("/supplies/{id}/forecast").body
+      == `{"basis":"history","by_month":[1,0,0,0,0,0,0,0,0,0,0,0]}`
+  })
+}
+
 // ## Against a plain list of records
 
 const first_day = Date { year: 2027, month: 3, day: 1 }
