@@ -130,7 +130,7 @@ pub data Use { on: Date, units: Int }
 // A lot is on the shelf from its receipt through each of `last_days`.
 pub data Shelved { received_on: Date, last_days: List<Date> }
 
-// Returns each calendar month's need from January, and how many months are on record.
+// Returns each calendar month's need from January, and how many months of history it rests on.
 pub fn forecast(lots: [Shelved], uses: [Use], estimate: Int?, today: Date) -> (List<Int>, Int) {
   var on_record = List<(Int, Int)>(), beyond_doubt = List<(Int, Int)>()
   for year in today.year - 3..=today.year {
@@ -147,6 +147,8 @@ pub fn forecast(lots: [Shelved], uses: [Use], estimate: Int?, today: Date) -> (L
       }
     }
   }
+
+  if on_record.all(entry => entry.1 == 0) { return (List.filled(12, estimate else 0), 0) }
 
   by_month = List.filled_by(12, at => {
     max(need_in(at + 1, on_record, estimate), need_in(at + 1, beyond_doubt, estimate))

@@ -27,6 +27,11 @@ pub const discontinued = Forecast { basis: :discontinued, by_month: [0; 12] }
 
 // A doubtful month's use may be short of its need, so it can raise a forecast but not lower it.
 pub fn forecast(history: History?, estimate: MonthlyUse?, today: Date) -> Forecast {
+  // A supply only drops out of the order if a manager said so, or its basis warns of it.
+  claim result.by_month.any(need => need > 0)
+    or (result.basis is :estimate and estimate == 0)
+    or (result.basis is :nothing and estimate is none)
+
   months = if history is some(known) { known.whole_months(today) } else { [] }
   Forecast { basis: basis(months.size, estimate is not none), by_month: needs(months, estimate) }
 }
