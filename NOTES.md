@@ -19,8 +19,8 @@ None.
 6. Only our own people see or change the records, and only a manager changes the supplies, the
    station's settings or the accounts. An account has at most one token that works, and one that has
    been ended opens nothing.
-7. No forecast is lower than it would be with the doubtful months left out, unless the supply is
-   discontinued.
+7. No forecast is lower than it would be from all of the months of history, or with the doubtful ones
+   left out, unless the supply is discontinued.
 8. After any month's deliveries, each supply would last through that month and the reserve that the
    order states, even if nothing more came.
 9. Asking for a reserve never gets an order refused, and never breaks rule 1 or 2.
@@ -52,6 +52,8 @@ The forecast
 - A calendar month's need is its average use over the last 36 whole months, rounded up. Expired and
   lost stock isn't use.
 - History starts with the first whole month of stock, or the month of the first use if that's later.
+- If no month of its history has any use, a supply is forecast as if it had never been used, and its
+  `basis` is `estimate` or `nothing`.
 - A calendar month with no history gets the estimate, or else the average of the other months,
   or else zero.
 - That's worked out twice, with and without the doubtful months, and each calendar month takes the

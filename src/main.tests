@@ -725,7 +725,11 @@ test "records at the ends of the calendar don't stop an order" {
     expect receive(admin(), id, "0000-01-01", 1, "9999-12-31").status() == 400
     expect receive(admin(), id, "0001-01-01", 21, "9999-12-31").status() == 201
     expect remove(admin(), id, "used", "0001-01-01", 1).status() == 201
-    expect admin().get("/order").int_at("supplies.0.units_left_at_ship") == 20
+
+    // The 20 that are left cover two of the five months before the ship.
+    shown = admin().get("/order")
+    expect shown.int_at("supplies.0.air_cases_before_ship") == 3
+    expect shown.int_at("supplies.0.units_left_at_ship") == 0
   })
 }
 

@@ -32,7 +32,8 @@ pub fn forecast(history: History?, estimate: MonthlyUse?, today: Date) -> Foreca
     or (result.basis is :estimate and estimate == 0)
     or (result.basis is :nothing and estimate is none)
 
-  months = if history is some(known) { known.whole_months(today) } else { [] }
+  var months = if history is some(known) { known.whole_months(today) } else { [] }
+  if months.all(month => month.units == 0) { months.clear() }
   Forecast { basis: basis(months.size, estimate is not none), by_month: needs(months, estimate) }
 }
 
@@ -45,6 +46,9 @@ fn needs(months: [MonthOnRecord], estimate: MonthlyUse?) -> [MonthlyUse; 12] {
   claim if estimate is none and months.all(month => month.is_doubtful) {
     every need in result { covers_months_of_use(need, months) }
   }
+
+  // Any use at all keeps the supply in the order.
+  claim every month in months { month.units == 0 or result[month.of_year - 1] > 0 }
 
   // An empty shelf never passes for no need.
   claim every need in result { need > 0 or has_grounds_for_zero(months, estimate) }
@@ -108,7 +112,8 @@ table basis(months_on_record: Int, has_estimate: Bool) -> Basis {
   _      | false => :nothing
 }
 
-data MonthOnRecord { of_year: Int, units: MonthlyUse, is_doubtful: Bool }
+type MonthOfYear = Int where 1 <= it <= 12
+data MonthOnRecord { of_year: MonthOfYear, units: MonthlyUse, is_doubtful: Bool }
 
 // Returns the recent months whose use is all on record. Part of a month would pass for a quiet
 // one, and so would the months before anyone recorded use.

@@ -118,6 +118,9 @@ def forecast(supply, start):
 
     first = max(month_number(supply["first_received_on"] - DAY) + 1, min(supply["used"]))
     on_record = range(max(first, month_number(start) - 36), month_number(start))
+    if not any(supply["used"][each] for each in on_record):
+        return needs(supply, [])
+
     sure = [
         each for each in on_record
         if each != min(supply["used"]) and month_start(each + 1) - DAY <= supply["stocked_through"]
