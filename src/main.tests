@@ -1244,6 +1244,7 @@ test "an order with room to spare is nothing above the best, and says so once it
     order = order_with_litres(2000)
     expect of_each_supply(order, "sea_cases") == [36; 8] and freight_in_all(order) == 2592
     expect order.json_at("is_best_use_of_space") == "true" and above_best(order) == 0
+    expect of_each_supply(order, "months_forecast_at_zero") == [0; 8]
     expect admin().get("/orders/{admin().post("/orders", "").int_at("id")}").body == order.body
   })
 }
@@ -1267,6 +1268,10 @@ test "an order that was saved without that figure reads back as it was" {
 fn add_unestimated() -> Int {
   _ = set_station(1000, "2027-01-09")
   add_supply(usual.replace(`, "estimated_monthly_use": 30`, ""))
+}
+
+fn months_at_zero() -> Int {
+  admin().get("/order").int_at("supplies.0.months_forecast_at_zero")
 }
 
 // Returns the id of a supply that was all used in January and February 2026.
@@ -1299,10 +1304,11 @@ test "its quieter month is raised to the average, and its busier one keeps its f
 test "an estimate stands in for its empty months, even one of 0" {
   with_server_in_january(() => {
     id = add_one_that_ran_out(100, 100)
-    for (estimate, cases) in [(30, 50), (0, 20)] {
+    for (estimate, cases, at_zero) in [(30, 50, 0), (0, 20, 10)] {
       change_supply(id, "estimated_monthly_use", estimate)
       expect forecast_of(id) == json.encode(List.filled(2, 100) + List.filled(10, estimate))
       expect admin().get("/order").int_at("supplies.0.sea_cases") == cases
+      expect months_at_zero() == at_zero
     }
   })
 }
@@ -1338,6 +1344,7 @@ test "a drug that was last used before its history began is ordered as if it nev
     _ = admin().patch("/supplies/{id}", `{"estimated_monthly_use": null}`)
     unestimated = admin().get("/order")
     expect unestimated.text_at("supplies.0.basis") == "nothing" and freight_in_all(unestimated) == 0
+    expect months_at_zero() == 12
   })
 }
 
@@ -1346,6 +1353,29 @@ test "one use in the first of the 36 months is history" {
     id = add_emergency_drug("2024-01-01")
     expect admin().get("/supplies/{id}/forecast").body
       == `{"basis":"history","by_month":[1,0,0,0,0,0,0,0,0,0,0,0]}`
+    expect months_at_zero() == 11
+  })
+}
+
+test "a gap in the records shows in the order, until the use is entered in its own months" {
+  with_server_in_january(() => {
+    (id, _) = (add_supply(usual), set_station(1000, "2027-01-09"))
+    _ = receive(admin(), id, "2026-01-01", 400)
+    for month in 1..=3 { _ = remove(admin(), id, "used", "2026-0{month}-15", 30) }
+    all_at_once = remove(admin(), id, "used", "2027-01-09", 310).int_at("id")
+    expect forecast_of(id) == "[30,30,30,0,0,0,0,0,0,0,0,0]"
+    expect admin().get("/order").int_at("supplies.0.sea_cases") == 9 and months_at_zero() == 9
+
+    _ = admin().delete("/removals/{all_at_once}")
+    for month in 4..=12 {
+      _ = remove(admin(), id, "used", "2026-{month.zero_pad(2)}-15", 30)
+    }
+
+    _ = remove(admin(), id, "used", "2027-01-09", 40)
+    expect admin().get("/order").int_at("supplies.0.sea_cases") == 36 and months_at_zero() == 0
+
+    _ = admin().patch("/supplies/{id}", `{"is_discontinued": true}`)
+    expect months_at_zero() == 12
   })
 }
 
