@@ -1453,7 +1453,7 @@ fn undo_any_removal(edit kept: Books, edit rng: random.Rng) {
 const masks_estimate = 999
 
 fn compare_books(kept: Books, ids: [Int]) {
-  outlook = admin().get("/outlook")
+  (outlook, order) = (admin().get("/outlook"), admin().get("/order"))
   for at, id in ids {
     (stock, lots) = (admin().get("/supplies/{id}/stock"), kept.open_lots(id))
     expect stock.int_at("lots.size") == lots.size
@@ -1470,6 +1470,8 @@ fn compare_books(kept: Books, ids: [Int]) {
     expect stock.int_at("usable") == kept.usable(id, first_day)
     expect outlook.int_at("supplies.{at}.on_hand") == kept.usable(id, first_day)
     expect outlook.int_at("supplies.{at}.to_use") == by_month.sum()
+    expect order.int_at("supplies.{at}.months_forecast_at_zero")
+      == by_month.count(need => need == 0)
   }
 }
 

@@ -263,6 +263,7 @@ def check(supplies, outlook, order, space):
             reserve = (each["reserve_weeks"], each.get("reserve_limited_by"))
             assert reserve == (supply["weeks"], supply["limit"]), each
         shelf = shelf_on(start, supply)
+        assert line["months_forecast_at_zero"] == shelf.by_month.count(0), line
         flown_before, held_before = check_outlook(shelf, before, shown)
         assert line["units_left_at_ship"] == shelf.units(), line
         flown_with_no_ship, _ = shelf.copy().live_through(year)
