@@ -628,12 +628,14 @@ test "the order ships what it can, and flies what would expire or not fit" {
     stock_the_station(130)
     shown = add_nurse("ann").get("/order")
     expect shown.json_at("supplies.0")
-      == `{"supply_id":1,"name":"Gloves","basis":"estimate","units_per_case":100,`
-        + `"units_left_at_ship":250,"units_needed_in_year":1200,"sea_cases":10,"sea_crates":10,`
+      == `{"supply_id":1,"name":"Gloves","basis":"estimate","months_forecast_at_zero":0,`
+        + `"units_per_case":100,"units_left_at_ship":250,"units_needed_in_year":1200,`
+        + `"sea_cases":10,"sea_crates":10,`
         + `"air_cases_before_ship":0,"air_cases_after_ship":0,"reserve_weeks":0}`
     expect shown.json_at("supplies.1")
-      == `{"supply_id":2,"name":"Saline","basis":"estimate","units_per_case":10,`
-        + `"units_left_at_ship":0,"units_needed_in_year":240,"sea_cases":10,"sea_crates":10,`
+      == `{"supply_id":2,"name":"Saline","basis":"estimate","months_forecast_at_zero":0,`
+        + `"units_per_case":10,"units_left_at_ship":0,"units_needed_in_year":240,`
+        + `"sea_cases":10,"sea_crates":10,`
         + `"air_cases_before_ship":2,"air_cases_after_ship":14,"sea_limited_by":"heated_space",`
         + `"reserve_weeks":0}`
     expect shown.int_at("supplies.2.sea_cases") == 4

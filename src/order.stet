@@ -27,6 +27,7 @@ pub data SupplyOrder {
   supply_id: Int,
   name: Text,
   basis: Basis,
+  months_forecast_at_zero: Int,  // These may be a quiet season, or a gap in the records.
   units_per_case: Int,
   units_left_at_ship: Int,
   units_needed_in_year: Int,
@@ -134,6 +135,7 @@ fn supply_order(item: Item, reserve: Reserve, line: Line, cheapest: Int) -> Supp
     supply_id: item.id,
     name: item.details.name,
     basis: item.forecast.basis,
+    months_forecast_at_zero: item.forecast.by_month.count(need => need == 0),
     units_per_case: item.details.units_per_case,
     units_left_at_ship: line.split.left.units(),
     units_needed_in_year: line.split.year.sum(balance => balance.need),
