@@ -2,7 +2,10 @@
 
 ## Open questions about the spec
 
-None.
+Should the months that had use also stand in when the only sure months had none? A supply with no
+estimate is used in January, stocked but unused in February, runs out in March and is empty since.
+February is its one sure month, so April to December are forecast at zero. For now that stands, and
+`months_forecast_at_zero` shows it.
 
 ## Rules that must always hold
 

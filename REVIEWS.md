@@ -1,5 +1,8 @@
 # Reviews
 
+The bug and questions 1, 3, 6 and 7 below have since been dealt with. The owner settled the other
+questions as the program stands, and README.md gives them as limits.
+
 ## 2027-01-09, after crates
 
 No bug found.
