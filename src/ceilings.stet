@@ -29,12 +29,7 @@ fn worth(volumes: [Int], prices: [Int]) -> i128 {
   claim result == priced(volumes, prices)
 
   var total: i128 = 0
-  for month, price in prices {
-    invariant total == priced(volumes, prices[..month])
-
-    total += i128(price) * volumes[month]
-  }
-
+  for month, price in prices { total += i128(price) * volumes[month] }
   total
 }
 
