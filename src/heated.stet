@@ -2,12 +2,12 @@
 //
 // This is a knapsack with a limit for each month, since the flights' goods need room too. It's
 // searched by branch and bound, starting from the goods that save the most for each litre. That's
-// quick, and settles most stations. But it tries the least goods first when it goes back, so if it
-// gives up, src/branches takes over for the large choices that it may never have got back to.
+// quick, and settles most stations. But it rethinks the lesser goods first, and may give up before
+// it gets back to a large crate. Then src/branches takes over.
 import ./branches { Outcome }
 import ./candidates { Candidate, Offer, saves_more_per_litre }
 
-// No other way that fits saves more than these do by over `most_missed`.
+// Any other way that fits saves at most `most_missed` more than these cases do.
 pub data Shares { cases: List<Int>, most_missed: Size }
 
 // This many steps take a fraction of a second.

@@ -32,10 +32,13 @@ pub fn forecast(history: History?, estimate: MonthlyUse?, today: Date) -> Foreca
     or (result.basis is :estimate and estimate == 0)
     or (result.basis is :nothing and estimate is none)
 
-  var months = if history is some(known) { known.whole_months(today) } else { [] }
-  if months.all(month => month.units == 0) { months.clear() }
-  Forecast { basis: basis(months.size, estimate is not none), by_month: needs(months, estimate) }
+  months = if history is some(known) { known.whole_months(today) } else { [] }
+  counted = if has_use(months) { months.size } else { 0 }
+  Forecast { basis: basis(counted, estimate is not none), by_month: needs(months, estimate) }
 }
+
+// A history with no use at all counts for nothing.
+fn has_use(months: [MonthOnRecord]) -> Bool { months.any(month => month.units > 0) }
 
 fn needs(months: [MonthOnRecord], estimate: MonthlyUse?) -> [MonthlyUse; 12] {
   claim every at, need in result { is_enough(need, at + 1, months, estimate) }
@@ -52,6 +55,8 @@ fn needs(months: [MonthOnRecord], estimate: MonthlyUse?) -> [MonthlyUse; 12] {
 
   // An empty shelf never passes for no need.
   claim every need in result { need > 0 or has_grounds_for_zero(months, estimate) }
+
+  if not has_use(months) { return [estimate else 0; 12] }
 
   sure = months.filter(month => not month.is_doubtful)
   stand_in = if sure.is_empty() { estimate else average_when_used(months) } else { estimate }
