@@ -12,10 +12,13 @@ import server/test_db
 import ./amounts { Money }
 import ./books { Books, Receipt, Removal }
 import ./picking { Reason }
+import ./scenes/helpers {
+  add_estimated, add_person, add_supply, admin, admin_token, change_supply, flights, forecast_of,
+  freight_in_all, of_each_supply, receive, remove, sea_load, set_station, station_body, usable,
+  with_field, with_token,
+}
 
 with scenarios
-
-const admin_token: Str = "the admin's token for tests"
 
 // The test database accepts any client, so its password is empty.
 with Keys, KeyChecks =
@@ -33,21 +36,9 @@ fn with_server_in_january(scene: fn()) {
 
 // ## Accounts
 
-fn with_token(name: Str, token: Str) -> TestClient {
-  as_user(name).with_header("authorization", "Bearer {token}")
-}
-
-fn admin() -> TestClient { with_token("admin", admin_token) }
-
-fn add_nurse(name: Str) -> TestClient {
-  body = json.object().text("name", name).text("role", "nurse").finish()
-  id = admin().post("/accounts", body).int_at("id")
-  with_token(name, admin().post("/accounts/{id}/token", "").text_at("token"))
-}
-
 test "only a manager hands out tokens, and a new token ends the last one" {
   with_server(() => {
-    ann = add_nurse("ann")
+    ann = add_person("ann")
     expect anonymous().post("/accounts/2/token", "").status() == 401
     expect ann.post("/accounts/2/token", "").status() == 403
     expect admin().post("/accounts/2/token", "").status() == 201
@@ -87,7 +78,7 @@ test "a manager sees every account, a page at a time, and whether it has a token
       == `[{"id":1,"name":"admin","role":"manager","has_token":true},`
         + `{"id":2,"name":"Ann","role":"nurse","has_token":false}]`
 
-    _ = add_nurse("Bo")
+    _ = add_person("Bo")
     ann = with_token("ann", admin().post("/accounts/2/token", "").text_at("token"))
     expect ann.get("/accounts").status() == 403 and anonymous().get("/accounts").status() == 401
 
@@ -101,7 +92,7 @@ test "a manager sees every account, a page at a time, and whether it has a token
 
 test "an ended token opens nothing, and the account and its records stay" {
   with_server(() => {
-    (ann, bo, id) = (add_nurse("ann"), add_nurse("bo"), add_supply(gloves))
+    (ann, bo, id) = (add_person("ann"), add_person("bo"), add_supply(gloves))
     receiver = ann.with_header("idempotency-key", "k")
     expect receive(receiver, id, "2027-03-01", 100).status() == 201
     expect ann.delete("/accounts/2/token").status() == 403
@@ -117,15 +108,9 @@ test "an ended token opens nothing, and the account and its records stay" {
   })
 }
 
-fn add_manager(name: Str) -> TestClient {
-  body = json.object().text("name", name).text("role", "manager").finish()
-  id = admin().post("/accounts", body).int_at("id")
-  with_token(name, admin().post("/accounts/{id}/token", "").text_at("token"))
-}
-
 test "a token that's ended just as its owner renews it stays ended" {
   with_server(() => {
-    mo = add_manager("mo")
+    mo = add_person("mo", "manager")
     statuses = simulate(only: [], () => tasks.map_index(2, i => {
       if i == 0 {
         mo.post("/accounts/2/token", "").status()
@@ -159,11 +144,9 @@ const saline: Str = """
    "shelf_life_days": 540, "sea_freight": 8, "air_freight": 120}
   """
 
-fn add_supply(details: Str) -> Int { admin().post("/supplies", details).int_at("id") }
-
 test "a manager adds a supply, once" {
   with_server(() => {
-    expect add_nurse("ann").post("/supplies", saline).status() == 403
+    expect add_person("ann").post("/supplies", saline).status() == 403
     added = admin().post("/supplies", saline)
     expect added.status() == 201 and added.json_at("case_litres") == "12.50"
     expect admin().post("/supplies", saline).text_at("code") == "name_taken"
@@ -184,7 +167,7 @@ test "a supply that can't be planned for is refused" {
 
 test "a nurse reads the supplies, and a manager changes only the fields that are sent" {
   with_server(() => {
-    (ann, _, id) = (add_nurse("ann"), add_supply(gloves), add_supply(saline))
+    (ann, _, id) = (add_person("ann"), add_supply(gloves), add_supply(saline))
     expect ann.patch("/supplies/{id}", `{"air_freight": 1}`).status() == 403
     expect admin().patch("/supplies/{id}", `{"units_per_case": 0}`).status() == 400
     expect admin().patch("/supplies/{id}", `{"name": "Gloves"}`).status() == 409
@@ -199,17 +182,9 @@ test "a nurse reads the supplies, and a manager changes only the fields that are
 
 // ## Receipts
 
-fn receive(client: TestClient, id: Int, on: Str, units: Int, expires_on: Str? = none) -> Reply {
-  var body = json.object().text("via", "ship").text("on", on).int("units", units)
-  if expires_on is some(date) { body = body.text("expires_on", date) }
-  client.post("/supplies/{id}/receipts", body.finish())
-}
-
-fn usable(id: Int) -> Int { admin().get("/supplies/{id}/stock").int_at("usable") }
-
 test "receipts add to the stock, which is usable through its expiry date" {
   with_server(() => {
-    (ann, id) = (add_nurse("ann"), add_supply(saline))
+    (ann, id) = (add_person("ann"), add_supply(saline))
     expect receive(ann, id, "2026-08-15", 30, "2027-03-01").int_at("recorded_by") == 2
     expect receive(ann, id, "2026-08-15", 4, "2027-02-28").status() == 201
 
@@ -232,7 +207,7 @@ test "a receipt needs a supply, a day that has come, and an expiry date if the s
 
 test "an emergency flight adds to the stock, and is listed with what it cost" {
   with_server(() => {
-    (ann, id) = (add_nurse("ann"), add_supply(gloves))
+    (ann, id) = (add_person("ann"), add_supply(gloves))
     _ = receive(ann, id, "2026-08-15", 100)
     flight = `{"via": "emergency_flight", "on": "2027-02-10", "units": 200, "freight_paid": 1850}`
     expect ann.post("/supplies/{id}/receipts", flight).status() == 201
@@ -245,14 +220,9 @@ test "an emergency flight adds to the stock, and is listed with what it cost" {
 
 // ## Removals
 
-fn remove(client: TestClient, id: Int, reason: Str, on: Str, units: Int) -> Reply {
-  body = json.object().text("reason", reason).text("on", on).int("units", units).finish()
-  client.post("/supplies/{id}/removals", body)
-}
-
 test "use comes out of the lot that expires soonest, unless it names one" {
   with_server(() => {
-    (ann, id) = (add_nurse("ann"), add_supply(saline))
+    (ann, id) = (add_person("ann"), add_supply(saline))
     later = receive(ann, id, "2026-08-15", 30, "2028-01-31").int_at("id")
     _ = receive(ann, id, "2026-09-15", 10, "2027-06-30")
 
@@ -273,7 +243,7 @@ test "use comes out of the lot that expires soonest, unless it names one" {
 
 test "stock is used between its receipt and its expiry, and written off after that" {
   with_server(() => {
-    (ann, id) = (add_nurse("ann"), add_supply(saline))
+    (ann, id) = (add_person("ann"), add_supply(saline))
     _ = receive(ann, id, "2026-08-15", 10, "2027-01-31")
     expect remove(ann, id, "used", "2026-08-14", 1).text_at("code") == "not_in_stock"
     expect remove(ann, id, "used", "2027-02-01", 1).text_at("code") == "not_in_stock"
@@ -289,7 +259,7 @@ test "stock is used between its receipt and its expiry, and written off after th
 
 test "when three nurses reach for the last two boxes at once, two get one" {
   with_server(() => {
-    (nurses, id) = ([add_nurse("ann"), add_nurse("bo"), add_nurse("cy")], add_supply(gloves))
+    (nurses, id) = ([add_person("ann"), add_person("bo"), add_person("cy")], add_supply(gloves))
     _ = receive(admin(), id, "2026-08-15", 200)
     statuses = tasks.map_index(3, i => remove(nurses[i], id, "used", "2027-03-01", 100).status())
     expect statuses.sorted() == [201, 201, 409] and usable(id) == 0
@@ -299,7 +269,7 @@ test "when three nurses reach for the last two boxes at once, two get one" {
 // This runs many times, and loses a different reply inside `simulate` each time.
 test "use that's sent again counts once, even if a reply is lost" {
   with_server(() => {
-    (ann, id) = (add_nurse("ann").with_header("idempotency-key", "k"), add_supply(gloves))
+    (ann, id) = (add_person("ann").with_header("idempotency-key", "k"), add_supply(gloves))
     _ = receive(admin(), id, "2026-08-15", 100)
     _ = simulate(only: [:lost_reply], () => remove(ann, id, "used", "2027-03-01", 30))
     expect remove(ann, id, "used", "2027-03-01", 30).status() == 201
@@ -326,7 +296,7 @@ test "the database refuses books that don't add up" {
 
 test "a record is undone by whoever made it or by a manager, and the stock goes back" {
   with_server(() => {
-    (ann, bo, id) = (add_nurse("ann"), add_nurse("bo"), add_supply(saline))
+    (ann, bo, id) = (add_person("ann"), add_person("bo"), add_supply(saline))
     first = receive(ann, id, "2026-08-15", 10, "2027-06-30").int_at("id")
     _ = receive(ann, id, "2026-08-15", 10, "2028-06-30")
     removal = remove(ann, id, "used", "2027-02-01", 15).int_at("id")
@@ -344,7 +314,7 @@ test "a record is undone by whoever made it or by a manager, and the stock goes 
 
 test "a removal that two people undo at once is put back once" {
   with_server(() => {
-    (people, id) = ([add_nurse("ann"), admin()], add_supply(gloves))
+    (people, id) = ([add_person("ann"), admin()], add_supply(gloves))
     _ = receive(admin(), id, "2026-08-15", 100)
     _ = remove(admin(), id, "used", "2027-02-01", 50)
     removal = remove(people[0], id, "used", "2027-02-02", 20).int_at("id")
@@ -355,7 +325,7 @@ test "a removal that two people undo at once is put back once" {
 
 test "a receipt that's undone just as it's used goes one way or the other" {
   with_server(() => {
-    (ann, id) = (add_nurse("ann"), add_supply(gloves))
+    (ann, id) = (add_person("ann"), add_supply(gloves))
     receipt = receive(admin(), id, "2026-08-15", 100).int_at("id")
     statuses = simulate(only: [], () => tasks.map_index(2, i => {
       if i == 0 {
@@ -371,7 +341,7 @@ test "a receipt that's undone just as it's used goes one way or the other" {
 
 test "a receipt or an undoing that's sent again counts once" {
   with_server(() => {
-    (ann, id) = (add_nurse("ann"), add_supply(gloves))
+    (ann, id) = (add_person("ann"), add_supply(gloves))
     receiver = ann.with_header("idempotency-key", "receive")
     _ = tasks.map_index(2, _ => receive(receiver, id, "2026-08-15", 100))
     expect receive(receiver, id, "2026-08-15", 100).status() == 201 and usable(id) == 100
@@ -425,8 +395,6 @@ test "the forecast comes from use, and not from what expired or was lost" {
   })
 }
 
-fn forecast_of(id: Int) -> Text { admin().get("/supplies/{id}/forecast").json_at("by_month") }
-
 // The gloves came on 2026-01-01, and were used on the 15th of each month from January to June.
 fn use_gloves_until_june(id: Int, received: Int, in_june: Int, expires_on: Str? = none) {
   expect receive(admin(), id, "2026-01-01", received, expires_on).status() == 201
@@ -443,7 +411,7 @@ test "months with an empty shelf get the estimate, in the outlook and the order 
     expect admin().get("/supplies/{id}/forecast").body
       == `{"basis":"history","by_month":[100,100,100,100,100,100,90,90,90,90,90,90]}`
 
-    _ = set_station(0, "2028-01-01")
+    set_station(0, "2028-01-01")
     expect admin().get("/outlook").int_at("supplies.0.to_use") == 1140 - 100 * 8 / 31
     expect admin().get("/order").int_at("supplies.0.units_needed_in_year") == 1140
   })
@@ -517,23 +485,16 @@ test "a month's use can't outgrow what a forecast can hold" {
 
 // ## The station
 
-fn set_station(heated_litres: Int, ship_on: Str) -> Reply {
-  admin().put(
-    "/station",
-    json.object().int("heated_litres", heated_litres).text("ship_on", ship_on).finish(),
-  )
-}
-
 test "a manager sets the heated space and the ships' dates" {
   with_server(() => {
-    ann = add_nurse("ann")
+    ann = add_person("ann")
     expect ann.get("/station").status() == 404
     expect ann.put("/station", `{"heated_litres": 1, "ship_on": "2027-08-01"}`).status() == 403
-    expect set_station(500, "2027-08-01").status() == 200
-    expect set_station(400, "2028-02-29").status() == 200
+    set_station(500, "2027-08-01")
+    set_station(400, "2028-02-29")
 
     for date in ["2027-02-28", "2207-08-01"] {
-      expect set_station(1, date).text_at("field") == "ship_on"
+      expect admin().put("/station", station_body(1, date)).text_at("field") == "ship_on"
     }
 
     backward = `{"heated_litres": 1, "ship_on": "2027-08-01", "following_ship_on": "2027-08-01"}`
@@ -547,17 +508,10 @@ test "a manager sets the heated space and the ships' dates" {
 
 // ## The outlook
 
-fn add_estimated(details: Str, monthly_use: Int) -> Int {
-  id = add_supply(details)
-  _ = admin()
-    .patch("/supplies/{id}", json.object().int("estimated_monthly_use", monthly_use).finish())
-  id
-}
-
 test "the outlook says what will be used, expire, be flown and be left by the ship's day" {
   with_server(() => {
     (gloves_id, saline_id) = (add_estimated(gloves, 62), add_estimated(saline, 15))
-    _ = set_station(1000, "2027-08-16")
+    set_station(1000, "2027-08-16")
     _ = receive(admin(), gloves_id, "2026-08-15", 500)
     _ = receive(admin(), saline_id, "2026-08-15", 20, "2028-01-01")
     _ = receive(admin(), saline_id, "2026-08-15", 50, "2027-04-30")
@@ -576,7 +530,8 @@ test "the outlook says what will be used, expire, be flown and be left by the sh
 
 test "undated stock expires once its supply is given a shelf life" {
   with_server(() => {
-    (id, _) = (add_estimated(gloves, 100), set_station(1000, "2027-08-01"))
+    id = add_estimated(gloves, 100)
+    set_station(1000, "2027-08-01")
     _ = receive(admin(), id, "2025-08-01", 5000)
     _ = receive(admin(), id, "2027-01-01", 900)
     expect admin().patch("/supplies/{id}", `{"shelf_life_days": 181}`).status() == 200
@@ -598,7 +553,7 @@ test "undated stock expires once its supply is given a shelf life" {
 test "there's no outlook without a ship to come" {
   with_server(() => {
     expect admin().get("/outlook").text_at("code") == "no_ship"
-    _ = set_station(1000, "2027-03-01")
+    set_station(1000, "2027-03-01")
     expect admin().get("/outlook").status() == 200
 
     kill()
@@ -617,7 +572,7 @@ const test_strips: Str = """
 
 // The ship comes on 2027-08-01. The gloves outlast that, and the others run out just then.
 fn stock_the_station(heated_litres: Int) {
-  _ = set_station(heated_litres, "2027-08-01")
+  set_station(heated_litres, "2027-08-01")
   _ = receive(admin(), add_estimated(gloves, 100), "2026-08-01", 750)
   _ = receive(admin(), add_estimated(saline, 20), "2026-08-01", 80, "2028-01-01")
   _ = receive(admin(), add_estimated(test_strips, 50), "2027-03-01", 250, "2027-07-31")
@@ -626,7 +581,7 @@ fn stock_the_station(heated_litres: Int) {
 test "the order ships what it can, and flies what would expire or not fit" {
   with_server(() => {
     stock_the_station(130)
-    shown = add_nurse("ann").get("/order")
+    shown = add_person("ann").get("/order")
     expect shown.json_at("supplies.0")
       == `{"supply_id":1,"name":"Gloves","basis":"estimate","months_forecast_at_zero":0,`
         + `"units_per_case":100,"units_left_at_ship":250,"units_needed_in_year":1200,`
@@ -673,7 +628,7 @@ test "the ship's goods are used before stock that keeps longer, and so go by sea
       ("2027-05-19", 1000, 0, 16, 2240, "sea_freight"),
       ("2027-05-18", 1000, 0, 16, 2240, "expiry"),
     ] {
-      _ = set_station(heated_litres, "2027-01-09")
+      set_station(heated_litres, "2027-01-09")
       receipt = receive(admin(), id, "2027-01-09", 80, expires_on).int_at("id")
       shown = admin().get("/order")
       expect shown.int_at("supplies.0.sea_cases") == by_sea
@@ -713,7 +668,7 @@ test "an order that can't fit is refused, with the space that it would take" {
 
 test "a station with no supplies, whose ship comes today, gets an empty order" {
   with_server(() => {
-    _ = set_station(0, "2027-03-01")
+    set_station(0, "2027-03-01")
     shown = admin().get("/order")
     expect shown.int_at("supplies.size") == 0 and shown.int_at("calendar.size") == 12
   })
@@ -721,7 +676,8 @@ test "a station with no supplies, whose ship comes today, gets an empty order" {
 
 test "records at the ends of the calendar don't stop an order" {
   with_server(() => {
-    (id, _) = (add_estimated(saline, 10), set_station(1000, "2027-08-01"))
+    id = add_estimated(saline, 10)
+    set_station(1000, "2027-08-01")
 
     // There's no year 0.
     expect receive(admin(), id, "0000-01-01", 1, "9999-12-31").status() == 400
@@ -737,7 +693,7 @@ test "records at the ends of the calendar don't stop an order" {
 
 test "a saved order stays as it was, through new records and a restart" {
   with_server(() => {
-    ann = add_nurse("ann")
+    ann = add_person("ann")
     stock_the_station(130)
     drafted = ann.get("/order").body
     expect ann.post("/orders", "").status() == 403
@@ -755,27 +711,13 @@ test "a saved order stays as it was, through new records and a restart" {
 
 // ## The reserve
 
-// `weeks` is JSON.
-fn with_reserve(body: Str, weeks: Str) -> Text {
-  body.replace(`}`, `, "reserve_weeks": ` + weeks + `}`)
-}
-
-fn station_with(heated_litres: Int, ship_on: Str, weeks: Str) -> Text {
-  body = json.object().int("heated_litres", heated_litres).text("ship_on", ship_on).finish()
-  with_reserve(body, weeks)
-}
-
-fn set_reserve(heated_litres: Int, ship_on: Str, weeks: Int) {
-  reply = admin().put("/station", station_with(heated_litres, ship_on, "{weeks}"))
-  expect reply.int_at("reserve_weeks") == weeks
-}
-
 test "the station's reserve starts at 0, and stays as it was if it's left out" {
   with_server(() => {
-    expect set_station(1000, "2027-04-01").int_at("reserve_weeks") == 0
+    expect admin().put("/station", station_body(1000, "2027-04-01")).int_at("reserve_weeks") == 0
     for weeks in [13, 0, 4] {
-      set_reserve(1000, "2027-04-01", weeks)
-      expect set_station(1000, "2027-05-01").int_at("reserve_weeks") == weeks
+      set_station(1000, "2027-04-01", reserve_weeks: weeks)
+      expect admin().put("/station", station_body(1000, "2027-05-01")).int_at("reserve_weeks")
+        == weeks
       expect admin().get("/station").int_at("reserve_weeks") == weeks
       expect admin().get("/order").int_at("station.reserve_weeks") == weeks
     }
@@ -784,12 +726,12 @@ test "the station's reserve starts at 0, and stays as it was if it's left out" {
 
 test "a reserve isn't lost if the ship's date is moved just as it's set" {
   with_server(() => {
-    _ = set_station(1000, "2027-04-01")
+    set_station(1000, "2027-04-01")
     _ = simulate(only: [], () => tasks.map_index(2, i => {
       if i == 0 {
-        set_reserve(1000, "2027-04-01", 4)
+        set_station(1000, "2027-04-01", reserve_weeks: 4)
       } else {
-        expect set_station(1000, "2027-05-01").status() == 200
+        set_station(1000, "2027-05-01")
       }
     }))
 
@@ -799,7 +741,10 @@ test "a reserve isn't lost if the ship's date is moved just as it's set" {
 
 test "a supply's own reserve stays until it's patched, and null clears it" {
   with_server(() => {
-    expect admin().post("/supplies", with_reserve(gloves, "0")).int_at("reserve_weeks") == 0
+    expect admin()
+        .post("/supplies", with_field(gloves, "reserve_weeks", "0"))
+        .int_at("reserve_weeks")
+      == 0
     expect admin().patch("/supplies/1", `{"reserve_weeks": 13}`).int_at("reserve_weeks") == 13
     expect admin().patch("/supplies/1", `{"air_freight": 50}`).int_at("reserve_weeks") == 13
     expect admin().get("/supplies").int_at("items.0.reserve_weeks") == 13
@@ -810,15 +755,17 @@ test "a supply's own reserve stays until it's patched, and null clears it" {
 
 test "a reserve is 0 to 13 whole weeks, and only a manager sets one" {
   with_server(() => {
-    (ann, id) = (add_nurse("ann"), add_supply(gloves))
+    (ann, id) = (add_person("ann"), add_supply(gloves))
+    station = station_body(1000, "2027-04-01")
     for bad in ["14", "-1", "1.5", `"4"`, "true"] {
-      expect admin().put("/station", station_with(1000, "2027-04-01", bad)).status() == 400
-      expect admin().post("/supplies", with_reserve(saline, bad)).status() == 400
-      expect admin().patch("/supplies/{id}", with_reserve(gloves, bad)).status() == 400
+      expect admin().put("/station", with_field(station, "reserve_weeks", bad)).status() == 400
+      expect admin().post("/supplies", with_field(saline, "reserve_weeks", bad)).status() == 400
+      expect admin().patch("/supplies/{id}", with_field(gloves, "reserve_weeks", bad)).status()
+        == 400
     }
 
-    expect admin().put("/station", station_with(1000, "2027-04-01", "null")).status() == 400
-    expect ann.put("/station", station_with(1000, "2027-04-01", "4")).status() == 403
+    expect admin().put("/station", with_field(station, "reserve_weeks", "null")).status() == 400
+    expect ann.put("/station", with_field(station, "reserve_weeks", "4")).status() == 403
     expect ann.patch("/supplies/{id}", `{"reserve_weeks": 6}`).status() == 403
   })
 }
@@ -841,23 +788,6 @@ const usual: Str = """
    "sea_freight": 9, "air_freight": 140, "estimated_monthly_use": 30}
   """
 
-fn change_supply(id: Int, field: Str, value: Int) {
-  expect admin().patch("/supplies/{id}", json.object().int(field, value).finish()).status() == 200
-}
-
-// Returns the cases on each month's flight, at a station with one supply.
-fn flights(order: Reply) -> List<Int> {
-  List.filled_by(order.int_at("calendar.size"), month => {
-    flight = "calendar.{month}.flight"
-    if order.int_at("{flight}.size") == 0 { 0 } else { order.int_at("{flight}.0.cases") }
-  })
-}
-
-fn freight_in_all(order: Reply) -> Money {
-  json.decode<Money>(order.json_at("sea_freight"))
-    + json.decode<Money>(order.json_at("air_freight"))
-}
-
 // Returns a supply's weeks in an order or an outlook, and what limited them, if anything did.
 fn reserve_in(shown: Reply, at: Int) -> Text {
   weeks = shown.int_at("supplies.{at}.reserve_weeks")
@@ -868,7 +798,7 @@ fn reserve_in(shown: Reply, at: Int) -> Text {
 
 test "a flight before the ship brings the reserve, and doesn't count on the ship" {
   with_server_in_january(() => {
-    set_reserve(1000, "2027-04-01", 4)
+    set_station(1000, "2027-04-01", reserve_weeks: 4)
     id = add_supply(usual)
     _ = receive(admin(), id, "2027-01-09", 60)
     order = admin().get("/order")
@@ -891,7 +821,7 @@ test "the ship carries the reserve that runs past the following one" {
   with_server_in_january(() => {
     _ = add_supply(usual)
     for (weeks, by_sea, saved) in [(0, 36, "4716.00"), (4, 39, "5109.00")] {
-      set_reserve(1000, "2027-01-09", weeks)
+      set_station(1000, "2027-01-09", reserve_weeks: weeks)
       order = admin().get("/order")
       expect order.int_at("supplies.0.sea_cases") == by_sea and flights(order).sum() == 0
       expect order.int_at("supplies.0.units_needed_in_year") == 360
@@ -909,7 +839,7 @@ test "the ship carries no reserve that would expire" {
       (0, [0, 0, 0, 0, 2], 23, 3337),
       (4, [0, 0, 0, 1, 4], 26, 3757),
     ] {
-      set_reserve(1000, "2027-01-09", weeks)
+      set_station(1000, "2027-01-09", reserve_weeks: weeks)
       order = admin().get("/order")
       expect order.int_at("supplies.0.sea_cases") == 13
       expect order.text_at("supplies.0.sea_limited_by") == "expiry"
@@ -921,7 +851,7 @@ test "the ship carries no reserve that would expire" {
 
 test "stock that will have expired is no reserve" {
   with_server_in_january(() => {
-    set_reserve(1000, "2027-04-01", 4)
+    set_station(1000, "2027-04-01", reserve_weeks: 4)
     id = add_supply(usual)
     change_supply(id, "shelf_life_days", 540)
     _ = receive(admin(), id, "2027-01-09", 100, "2027-02-10")
@@ -934,7 +864,7 @@ test "stock that will have expired is no reserve" {
 
 test "a reserve is at most the shelf life less 31 days, in whole weeks" {
   with_server_in_january(() => {
-    set_reserve(1000, "2027-01-09", 4)
+    set_station(1000, "2027-01-09", reserve_weeks: 4)
     id = add_supply(usual)
     for (days, reserve, by_sea, by_air) in [
       (59, "4", 6, 35),
@@ -953,7 +883,7 @@ fn add_gloves_saline_and_insulin() {
   heated = usual.replace("false", "true")
   _ = add_supply(usual)
   _ = add_supply(heated.replace("Gloves", "Saline"))
-  insulin = add_estimated(with_reserve(heated.replace("Gloves", "Insulin"), "8"), 10)
+  insulin = add_estimated(with_field(heated.replace("Gloves", "Insulin"), "reserve_weeks", "8"), 10)
   change_supply(insulin, "case_litres", 1)
 }
 
@@ -968,7 +898,7 @@ test "heated goods give up the station's reserve and then their own, until they 
       (63, ["4", "0 heated_space", "5 heated_space"], [36, 3, 1], 10_020),
       (62, ["4", "0 heated_space", "1 heated_space"], [36, 3, 1], 9880),
     ] {
-      set_reserve(litres, "2027-04-01", 4)
+      set_station(litres, "2027-04-01", reserve_weeks: 4)
       (order, outlook) = (admin().get("/order"), admin().get("/outlook"))
       for at, reserve in reserves {
         expect reserve_in(order, at) == reserve and reserve_in(outlook, at) == reserve
@@ -985,7 +915,7 @@ test "heated goods give up the station's reserve and then their own, until they 
 test "if no reserve fits, the order is refused, the outlook goes on, and the settings stay" {
   with_server_in_january(() => {
     add_gloves_saline_and_insulin()
-    set_reserve(61, "2027-04-01", 4)
+    set_station(61, "2027-04-01", reserve_weeks: 4)
     refused = admin().get("/order")
     expect refused.status() == 409 and refused.text_at("code") == "too_little_heated_space"
     expect refused.text_at("error").contains("take 62.00 litres")
@@ -1000,12 +930,13 @@ test "if no reserve fits, the order is refused, the outlook goes on, and the set
 
 test "a supply's own reserve replaces the station's, and neither changes a saved order" {
   with_server_in_january(() => {
-    (id, _) = (add_supply(usual), set_station(1000, "2027-04-01"))
+    id = add_supply(usual)
+    set_station(1000, "2027-04-01")
     saved = "/orders/{admin().post("/orders", "").int_at("id")}"
     before = admin().get(saved).body
 
-    set_reserve(1000, "2027-04-01", 4)
-    _ = set_station(1000, "2027-05-01")
+    set_station(1000, "2027-04-01", reserve_weeks: 4)
+    set_station(1000, "2027-05-01")
     change_supply(id, "reserve_weeks", 6)
     expect reserve_in(admin().get("/order"), 0) == "6"
     _ = admin().patch("/supplies/{id}", `{"reserve_weeks": null}`)
@@ -1016,15 +947,13 @@ test "a supply's own reserve replaces the station's, and neither changes a saved
 
 // ## Crates
 
-// `cases` is JSON.
-fn with_crate(body: Str, cases: Str) -> Text {
-  body.replace(`}`, `, "cases_per_crate": ` + cases + `}`)
-}
-
 test "a crate is one case unless a manager says otherwise, and stays until it's patched" {
   with_server(() => {
     expect admin().post("/supplies", gloves).int_at("cases_per_crate") == 1
-    expect admin().post("/supplies", with_crate(saline, "1000")).int_at("cases_per_crate") == 1000
+    expect admin()
+        .post("/supplies", with_field(saline, "cases_per_crate", "1000"))
+        .int_at("cases_per_crate")
+      == 1000
     expect admin().patch("/supplies/1", `{"cases_per_crate": 10}`).int_at("cases_per_crate") == 10
     expect admin().patch("/supplies/1", `{"name": "Mitts"}`).int_at("cases_per_crate") == 10
     expect admin().get("/supplies/1").int_at("cases_per_crate") == 10
@@ -1034,10 +963,11 @@ test "a crate is one case unless a manager says otherwise, and stays until it's 
 
 test "a crate is 1 to 1,000 whole cases, and only a manager sets it" {
   with_server(() => {
-    (ann, id) = (add_nurse("ann"), add_supply(with_crate(gloves, "10")))
+    (ann, id) = (add_person("ann"), add_supply(with_field(gloves, "cases_per_crate", "10")))
     for bad in ["0", "-1", "1001", "2.5", "null", `"4"`, "true"] {
-      expect admin().post("/supplies", with_crate(saline, bad)).status() == 400
-      expect admin().patch("/supplies/{id}", with_crate(gloves, bad)).status() == 400
+      expect admin().post("/supplies", with_field(saline, "cases_per_crate", bad)).status() == 400
+      expect admin().patch("/supplies/{id}", with_field(gloves, "cases_per_crate", bad)).status()
+        == 400
     }
 
     expect ann.patch("/supplies/{id}", `{"cases_per_crate": 12}`).status() == 403
@@ -1055,14 +985,6 @@ test "a supply from before there were crates has one case to the crate" {
   })
 }
 
-// Returns the first supply's cases and crates by sea, and what limited them, if anything did.
-fn sea_load(order: Reply) -> Text {
-  shipped = "{order.int_at("supplies.0.sea_cases")} in {order.int_at("supplies.0.sea_crates")}"
-  line = order.json_at("supplies.0")
-  limit = json.parse(line).at("sea_limited_by").opt_text() else return shipped
-  "{shipped} {limit}"
-}
-
 fn order_in_crates_of(cases: Int) -> Reply {
   change_supply(1, "cases_per_crate", cases)
   admin().get("/order")
@@ -1070,7 +992,8 @@ fn order_in_crates_of(cases: Int) -> Reply {
 
 test "a need that fills its crates goes by sea as it is" {
   with_server_in_january(() => {
-    (_, _) = (add_supply(usual), set_station(1000, "2027-01-09"))
+    _ = add_supply(usual)
+    set_station(1000, "2027-01-09")
     (loose, crated) = (admin().get("/order"), order_in_crates_of(12))
     expect sea_load(loose) == "36 in 36" and sea_load(crated) == "36 in 3"
     for order in [loose, crated] {
@@ -1081,7 +1004,8 @@ test "a need that fills its crates goes by sea as it is" {
 
 test "an order rounds up or down to whole crates, whichever costs less" {
   with_server_in_january(() => {
-    (_, _) = (add_supply(usual), set_station(1000, "2027-01-09"))
+    _ = add_supply(usual)
+    set_station(1000, "2027-01-09")
     up = order_in_crates_of(10)
     expect sea_load(up) == "40 in 4" and flights(up).sum() == 0
     expect up.json_at("sea_freight") == "360.00" and up.json_at("freight_saved") == "4680.00"
@@ -1096,7 +1020,7 @@ test "an order rounds up or down to whole crates, whichever costs less" {
 
 test "in a tie it takes fewer crates" {
   with_server_in_january(() => {
-    _ = set_station(1000, "2027-01-09")
+    set_station(1000, "2027-01-09")
     change_supply(add_supply(usual), "sea_freight", 20)
     tied = order_in_crates_of(7)
     expect sea_load(tied) == "35 in 5 sea_freight" and freight_in_all(tied) == Money(840)
@@ -1110,7 +1034,8 @@ test "in a tie it takes fewer crates" {
 
 test "a crate of more than twice what would be flown doesn't go by sea" {
   with_server_in_january(() => {
-    (id, _) = (add_supply(usual), set_station(1000, "2027-01-09"))
+    id = add_supply(usual)
+    set_station(1000, "2027-01-09")
     change_supply(id, "estimated_monthly_use", 1)
     twice = order_in_crates_of(4)
     expect sea_load(twice) == "4 in 1" and flights(twice).sum() == 0
@@ -1125,7 +1050,8 @@ test "a crate of more than twice what would be flown doesn't go by sea" {
 
 test "its size is the reason whatever else applies, but only if something is flown" {
   with_server_in_january(() => {
-    (id, _) = (add_supply(usual.replace("false", "true")), set_station(100, "2027-01-09"))
+    id = add_supply(usual.replace("false", "true"))
+    set_station(100, "2027-01-09")
     expect sea_load(order_in_crates_of(72)) == "0 in 0 heated_space"
     expect sea_load(order_in_crates_of(73)) == "0 in 0 crate_size"
     for (field, value) in [("shelf_life_days", 365), ("sea_freight", 500)] {
@@ -1140,7 +1066,7 @@ test "its size is the reason whatever else applies, but only if something is flo
 
 test "crates change neither the flights before the ship nor the outlook" {
   with_server_in_january(() => {
-    set_reserve(1000, "2027-04-01", 4)
+    set_station(1000, "2027-04-01", reserve_weeks: 4)
     _ = receive(admin(), add_supply(usual), "2027-01-09", 60)
     loose = admin().get("/outlook")
     order = order_in_crates_of(10)
@@ -1152,7 +1078,7 @@ test "crates change neither the flights before the ship nor the outlook" {
 
 test "crates carry the reserve too" {
   with_server_in_january(() => {
-    set_reserve(1000, "2027-01-09", 4)
+    set_station(1000, "2027-01-09", reserve_weeks: 4)
     _ = add_supply(usual)
     (exact, up) = (order_in_crates_of(13), order_in_crates_of(12))
     expect sea_load(exact) == "39 in 3" and flights(exact).sum() == 0
@@ -1163,16 +1089,17 @@ test "crates carry the reserve too" {
 
 test "the last crate stays off if the rest of it would expire, or wouldn't fit in the heated space" {
   with_server_in_january(() => {
-    (id, _) = (add_supply(usual.replace("false", "true")), set_station(600, "2027-01-09"))
+    id = add_supply(usual.replace("false", "true"))
+    set_station(600, "2027-01-09")
     roomy = order_in_crates_of(10)
     expect sea_load(roomy) == "40 in 4" and roomy.json_at("calendar.0.heated_litres") == "600.00"
     expect roomy.json_at("calendar.12.heated_litres") == "75.00"
 
-    _ = set_station(599, "2027-01-09")
+    set_station(599, "2027-01-09")
     expect sea_load(admin().get("/order")) == "30 in 3 heated_space"
 
     // The four hundredth glove is needed on 2028-02-17.
-    _ = set_station(600, "2027-01-09")
+    set_station(600, "2027-01-09")
     for (days, shipped) in [(405, "40 in 4"), (404, "30 in 3 expiry")] {
       change_supply(id, "shelf_life_days", days)
       expect sea_load(admin().get("/order")) == shipped
@@ -1182,7 +1109,8 @@ test "the last crate stays off if the rest of it would expire, or wouldn't fit i
 
 test "a change of crate leaves a saved order as it was" {
   with_server_in_january(() => {
-    (_, _) = (add_supply(usual), set_station(1000, "2027-01-09"))
+    _ = add_supply(usual)
+    set_station(1000, "2027-01-09")
     saved = "/orders/{admin().post("/orders", "").int_at("id")}"
     before = admin().get(saved)
     expect sea_load(before) == "36 in 36" and sea_load(order_in_crates_of(10)) == "40 in 4"
@@ -1195,7 +1123,7 @@ test "a change of crate leaves a saved order as it was" {
 // `lesser` has each further supply's litres and air freight.
 fn add_saline_insulin_and(lesser: [(Int, Int)]) {
   heated = usual.replace("false", "true")
-  _ = add_supply(with_crate(heated.replace("Gloves", "Saline"), "36"))
+  _ = add_supply(with_field(heated.replace("Gloves", "Saline"), "cases_per_crate", "36"))
   for at, (litres, air_freight) in [(1, 140)] + lesser {
     id = add_supply(heated.replace("Gloves", if at == 0 { "Insulin" } else { "Other {at}" }))
     change_supply(id, "case_litres", litres)
@@ -1204,12 +1132,8 @@ fn add_saline_insulin_and(lesser: [(Int, Int)]) {
 }
 
 fn order_with_litres(heated_litres: Int) -> Reply {
-  _ = set_station(heated_litres, "2027-01-09")
+  set_station(heated_litres, "2027-01-09")
   admin().get("/order")
-}
-
-fn of_each_supply(order: Reply, field: Str) -> List<Int> {
-  List.filled_by(order.int_at("supplies.size"), at => order.int_at("supplies.{at}.{field}"))
 }
 
 fn above_best(order: Reply) -> Money {
@@ -1268,7 +1192,7 @@ test "an order that was saved without that figure reads back as it was" {
 
 // The ship comes today. The supply is like `usual`, but has no estimate.
 fn add_unestimated() -> Int {
-  _ = set_station(1000, "2027-01-09")
+  set_station(1000, "2027-01-09")
   add_supply(usual.replace(`, "estimated_monthly_use": 30`, ""))
 }
 
@@ -1361,7 +1285,8 @@ test "one use in the first of the 36 months is history" {
 
 test "a gap in the records shows in the order, until the use is entered in its own months" {
   with_server_in_january(() => {
-    (id, _) = (add_supply(usual), set_station(1000, "2027-01-09"))
+    id = add_supply(usual)
+    set_station(1000, "2027-01-09")
     _ = receive(admin(), id, "2026-01-01", 400)
     for month in 1..=3 { _ = remove(admin(), id, "used", "2026-0{month}-15", 30) }
     all_at_once = remove(admin(), id, "used", "2027-01-09", 310).int_at("id")
@@ -1481,7 +1406,7 @@ test "the stock, the forecast and the outlook agree with a plain list of records
   set_time_limit(120s)
   with_server(() => {
     ids = [add_supply(gloves), add_estimated(gloves.replace("Gloves", "Masks"), masks_estimate)]
-    _ = set_station(1000, "2028-03-01")
+    set_station(1000, "2028-03-01")
     var kept = Books {}, rng = random.new(seed)
     for step in 1..=66 {
       supply_id = ids[rng.below(2)]
@@ -1501,8 +1426,8 @@ test "the stock, the forecast and the outlook agree with a plain list of records
 // ## Access
 
 fn set_up_station(name: Str) -> Customer {
-  (nurse, id) = (add_nurse(name), add_supply(gloves.replace("Gloves", name)))
-  _ = set_station(1000, "2027-08-01")
+  (nurse, id) = (add_person(name), add_supply(gloves.replace("Gloves", name)))
+  set_station(1000, "2027-08-01")
   for _ in 0..2 { _ = receive(nurse, id, "2027-01-01", 100) }
   _ = remove(nurse, id, "used", "2027-02-01", 10)
   _ = receive(nurse, id, "2027-01-01", 100, "2027-01-31")
