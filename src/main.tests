@@ -13,9 +13,10 @@ import ./amounts { Money }
 import ./books { Books, Receipt, Removal }
 import ./picking { Reason }
 import ./scenes/helpers {
-  add_estimated, add_person, add_supply, admin, admin_token, change_supply, flights, forecast_of,
-  freight_in_all, of_each_supply, receive, remove, sea_load, set_station, station_body, usable,
-  with_field, with_token,
+  NewSupply, insulin, gloves, saline, test_strips, usual, usual_heated, without_field, add_person,
+  add_supply, admin, admin_token, change_supply, flights, forecast_of, freight_in_all,
+  of_each_supply, receive, remove, sea_load, set_station, station_body, usable, with_field,
+  with_token,
 }
 
 with scenarios
@@ -134,34 +135,30 @@ test "the admin's token can't be ended, and nor can an unknown account's" {
 
 // ## Supplies
 
-const gloves: Str = """
-  \{"name": "Gloves", "units_per_case": 100, "case_litres": 20, "must_not_freeze": false,
-   "sea_freight": 5, "air_freight": 40}
-  """
-
-const saline: Str = """
-  \{"name": "Saline", "units_per_case": 10, "case_litres": 12.5, "must_not_freeze": true,
-   "shelf_life_days": 540, "sea_freight": 8, "air_freight": 120}
-  """
-
 test "a manager adds a supply, once" {
   with_server(() => {
-    expect add_person("ann").post("/supplies", saline).status() == 403
-    added = admin().post("/supplies", saline)
+    expect add_person("ann").post("/supplies", saline.body()).status() == 403
+    added = admin().post("/supplies", saline.body())
     expect added.status() == 201 and added.json_at("case_litres") == "12.50"
-    expect admin().post("/supplies", saline).text_at("code") == "name_taken"
-    expect admin().post("/supplies", gloves).int_at("units_per_case") == 100
+    expect admin().post("/supplies", saline.body()).text_at("code") == "name_taken"
+    expect admin().post("/supplies", gloves.body()).int_at("units_per_case") == 100
   })
 }
 
 test "a supply that can't be planned for is refused" {
   with_server(() => {
-    for (good, bad) in [(": 10,", ": 0,"), ("12.5", "0"), ("540", "30"), ("120", "-1")] {
-      expect admin().post("/supplies", saline.replace(good, bad)).status() == 400
+    for bad in [
+      NewSupply { ..saline, units_per_case: 0 },
+      NewSupply { ..saline, case_litres: 0.0 },
+      NewSupply { ..saline, shelf_life_days: 30 },
+      NewSupply { ..saline, air_freight: -1 },
+    ] {
+      expect admin().post("/supplies", bad.body()).status() == 400
     }
 
     // A default here could leave saline out in the cold.
-    expect admin().post("/supplies", saline.replace(`"must_not_freeze": true,`, "")).status() == 400
+    expect admin().post("/supplies", without_field(saline.body(), "must_not_freeze")).status()
+      == 400
   })
 }
 
@@ -172,9 +169,12 @@ test "a nurse reads the supplies, and a manager changes only the fields that are
     expect admin().patch("/supplies/{id}", `{"units_per_case": 0}`).status() == 400
     expect admin().patch("/supplies/{id}", `{"name": "Gloves"}`).status() == 409
     expect admin().patch("/supplies/{id}", `{"air_freight": 99.5}`).status() == 200
+    change_supply(id, "units_per_case", 1)
+    change_supply(id, "case_litres", 4)
 
     shown = ann.get("/supplies/{id}")
     expect shown.json_at("air_freight") == "99.50" and shown.int_at("shelf_life_days") == 540
+    expect shown.int_at("units_per_case") == 1 and shown.json_at("case_litres") == "4.00"
     expect ann.get("/supplies").int_at("items.size") == 2
     expect ann.get("/supplies/99").status() == 404 and anonymous().get("/supplies").status() == 401
   })
@@ -226,8 +226,9 @@ test "use comes out of the lot that expires soonest, unless it names one" {
     later = receive(ann, id, "2026-08-15", 30, "2028-01-31").int_at("id")
     _ = receive(ann, id, "2026-09-15", 10, "2027-06-30")
 
-    named = `{"reason": "lost", "on": "2027-02-01", "units": 5, "receipt_id": ID}`
-    expect ann.post("/supplies/{id}/removals", named.replace("ID", "{later}")).status() == 201
+    loss = `{"reason": "lost", "on": "2027-02-01", "units": 5}`
+    named = with_field(loss, "receipt_id", "{later}")
+    expect ann.post("/supplies/{id}/removals", named).status() == 201
     expect remove(ann, id, "used", "2027-02-02", 12).status() == 201
 
     stock = ann.get("/supplies/{id}/stock")
@@ -237,7 +238,7 @@ test "use comes out of the lot that expires soonest, unless it names one" {
 
     // That lot isn't gloves.
     other = "/supplies/{add_supply(gloves)}/removals"
-    expect ann.post(other, named.replace("ID", "{later}")).status() == 409
+    expect ann.post(other, named).status() == 409
   })
 }
 
@@ -406,7 +407,7 @@ fn use_gloves_until_june(id: Int, received: Int, in_june: Int, expires_on: Str? 
 
 test "months with an empty shelf get the estimate, in the outlook and the order too" {
   with_server_in_january(() => {
-    id = add_estimated(gloves, 90)
+    id = add_supply(gloves.estimated_at(90))
     use_gloves_until_june(id, 600, 100)
     expect admin().get("/supplies/{id}/forecast").body
       == `{"basis":"history","by_month":[100,100,100,100,100,100,90,90,90,90,90,90]}`
@@ -427,7 +428,8 @@ test "with no estimate they get the average of the sure months, and a busy one k
 
 test "a month with no use is a quiet one for as long as anything good is on the shelf" {
   with_server_in_january(() => {
-    (keeps, expires) = (add_estimated(gloves, 90), add_estimated(test_strips, 90))
+    (keeps, expires) =
+      (add_supply(gloves.estimated_at(90)), add_supply(test_strips.estimated_at(90)))
     use_gloves_until_june(keeps, 601, 100)
     use_gloves_until_june(expires, 601, 100, "2026-09-30")
     expect forecast_of(keeps) == "[100,100,100,100,100,100,0,0,0,0,0,0]"
@@ -437,7 +439,7 @@ test "a month with no use is a quiet one for as long as anything good is on the 
 
 test "one day with an empty shelf makes a month doubtful, by the records' dates as they stand" {
   with_server_in_january(() => {
-    id = add_estimated(gloves, 90)
+    id = add_supply(gloves.estimated_at(90))
     _ = receive(admin(), id, "2026-08-01", 30)
     _ = remove(admin(), id, "used", "2026-08-01", 10)
 
@@ -462,7 +464,7 @@ test "one day with an empty shelf makes a month doubtful, by the records' dates 
 
 test "a few days' records at the start don't pass for a whole month's use" {
   with_server_in_january(() => {
-    id = add_estimated(gloves.replace("Gloves", "Swabs"), 300)
+    id = add_supply(NewSupply { ..gloves, name: "Swabs", estimated_monthly_use: 300 })
     _ = receive(admin(), id, "2026-11-01", 5000)
     for date in 29..=31 { _ = remove(admin(), id, "used", "2026-12-{date}", 10) }
     expect forecast_of(id) == json.encode(List.filled(12, 300))
@@ -510,7 +512,8 @@ test "a manager sets the heated space and the ships' dates" {
 
 test "the outlook says what will be used, expire, be flown and be left by the ship's day" {
   with_server(() => {
-    (gloves_id, saline_id) = (add_estimated(gloves, 62), add_estimated(saline, 15))
+    (gloves_id, saline_id) =
+      (add_supply(gloves.estimated_at(62)), add_supply(saline.estimated_at(15)))
     set_station(1000, "2027-08-16")
     _ = receive(admin(), gloves_id, "2026-08-15", 500)
     _ = receive(admin(), saline_id, "2026-08-15", 20, "2028-01-01")
@@ -530,7 +533,7 @@ test "the outlook says what will be used, expire, be flown and be left by the sh
 
 test "undated stock expires once its supply is given a shelf life" {
   with_server(() => {
-    id = add_estimated(gloves, 100)
+    id = add_supply(gloves.estimated_at(100))
     set_station(1000, "2027-08-01")
     _ = receive(admin(), id, "2025-08-01", 5000)
     _ = receive(admin(), id, "2027-01-01", 900)
@@ -565,17 +568,12 @@ test "there's no outlook without a ship to come" {
 
 // ## The order
 
-const test_strips: Str = """
-  \{"name": "Test strips", "units_per_case": 50, "case_litres": 2, "must_not_freeze": false,
-   "shelf_life_days": 122, "sea_freight": 1, "air_freight": 15}
-  """
-
 // The ship comes on 2027-08-01. The gloves outlast that, and the others run out just then.
 fn stock_the_station(heated_litres: Int) {
   set_station(heated_litres, "2027-08-01")
-  _ = receive(admin(), add_estimated(gloves, 100), "2026-08-01", 750)
-  _ = receive(admin(), add_estimated(saline, 20), "2026-08-01", 80, "2028-01-01")
-  _ = receive(admin(), add_estimated(test_strips, 50), "2027-03-01", 250, "2027-07-31")
+  _ = receive(admin(), add_supply(gloves.estimated_at(100)), "2026-08-01", 750)
+  _ = receive(admin(), add_supply(saline.estimated_at(20)), "2026-08-01", 80, "2028-01-01")
+  _ = receive(admin(), add_supply(test_strips.estimated_at(50)), "2027-03-01", 250, "2027-07-31")
 }
 
 test "the order ships what it can, and flies what would expire or not fit" {
@@ -611,14 +609,9 @@ test "the order ships what it can, and flies what would expire or not fit" {
   })
 }
 
-const short_lived_saline: Str = """
-  \{"name": "Saline", "units_per_case": 10, "case_litres": 15, "must_not_freeze": true,
-   "shelf_life_days": 130, "sea_freight": 9, "air_freight": 140, "estimated_monthly_use": 20}
-  """
-
 test "the ship's goods are used before stock that keeps longer, and so go by sea" {
   with_server_in_january(() => {
-    id = add_supply(short_lived_saline)
+    id = add_supply(NewSupply { ..usual_heated, shelf_life_days: 130, estimated_monthly_use: 20 })
 
     // The ship's goods are good through 2027-05-18.
     for (expires_on, heated_litres, by_sea, by_air, freight, reason) in [
@@ -676,7 +669,7 @@ test "a station with no supplies, whose ship comes today, gets an empty order" {
 
 test "records at the ends of the calendar don't stop an order" {
   with_server(() => {
-    id = add_estimated(saline, 10)
+    id = add_supply(saline.estimated_at(10))
     set_station(1000, "2027-08-01")
 
     // There's no year 0.
@@ -741,10 +734,8 @@ test "a reserve isn't lost if the ship's date is moved just as it's set" {
 
 test "a supply's own reserve stays until it's patched, and null clears it" {
   with_server(() => {
-    expect admin()
-        .post("/supplies", with_field(gloves, "reserve_weeks", "0"))
-        .int_at("reserve_weeks")
-      == 0
+    added = admin().post("/supplies", NewSupply { ..gloves, reserve_weeks: 0 }.body())
+    expect added.int_at("reserve_weeks") == 0
     expect admin().patch("/supplies/1", `{"reserve_weeks": 13}`).int_at("reserve_weeks") == 13
     expect admin().patch("/supplies/1", `{"air_freight": 50}`).int_at("reserve_weeks") == 13
     expect admin().get("/supplies").int_at("items.0.reserve_weeks") == 13
@@ -759,9 +750,10 @@ test "a reserve is 0 to 13 whole weeks, and only a manager sets one" {
     station = station_body(1000, "2027-04-01")
     for bad in ["14", "-1", "1.5", `"4"`, "true"] {
       expect admin().put("/station", with_field(station, "reserve_weeks", bad)).status() == 400
-      expect admin().post("/supplies", with_field(saline, "reserve_weeks", bad)).status() == 400
-      expect admin().patch("/supplies/{id}", with_field(gloves, "reserve_weeks", bad)).status()
-        == 400
+      new = with_field(saline.body(), "reserve_weeks", bad)
+      expect admin().post("/supplies", new).status() == 400
+      changed = with_field(gloves.body(), "reserve_weeks", bad)
+      expect admin().patch("/supplies/{id}", changed).status() == 400
     }
 
     expect admin().put("/station", with_field(station, "reserve_weeks", "null")).status() == 400
@@ -782,11 +774,6 @@ test "a station and a supply from before there were reserves have none" {
     expect admin().get("/order").int_at("supplies.0.sea_cases") == 36
   })
 }
-
-const usual: Str = """
-  \{"name": "Gloves", "units_per_case": 10, "case_litres": 15, "must_not_freeze": false,
-   "sea_freight": 9, "air_freight": 140, "estimated_monthly_use": 30}
-  """
 
 // Returns a supply's weeks in an order or an outlook, and what limited them, if anything did.
 fn reserve_in(shown: Reply, at: Int) -> Text {
@@ -834,7 +821,7 @@ test "the ship carries the reserve that runs past the following one" {
 
 test "the ship carries no reserve that would expire" {
   with_server_in_january(() => {
-    change_supply(add_supply(usual), "shelf_life_days", 130)
+    _ = add_supply(NewSupply { ..usual, shelf_life_days: 130 })
     for (weeks, through_may, by_air, freight) in [
       (0, [0, 0, 0, 0, 2], 23, 3337),
       (4, [0, 0, 0, 1, 4], 26, 3757),
@@ -852,8 +839,7 @@ test "the ship carries no reserve that would expire" {
 test "stock that will have expired is no reserve" {
   with_server_in_january(() => {
     set_station(1000, "2027-04-01", reserve_weeks: 4)
-    id = add_supply(usual)
-    change_supply(id, "shelf_life_days", 540)
+    id = add_supply(NewSupply { ..usual, shelf_life_days: 540 })
     _ = receive(admin(), id, "2027-01-09", 100, "2027-02-10")
     expect flights(admin().get("/order"))[..3] == [2, 3, 3]
     outlook = admin().get("/outlook")
@@ -880,11 +866,9 @@ test "a reserve is at most the shelf life less 31 days, in whole weeks" {
 }
 
 fn add_gloves_saline_and_insulin() {
-  heated = usual.replace("false", "true")
   _ = add_supply(usual)
-  _ = add_supply(heated.replace("Gloves", "Saline"))
-  insulin = add_estimated(with_field(heated.replace("Gloves", "Insulin"), "reserve_weeks", "8"), 10)
-  change_supply(insulin, "case_litres", 1)
+  _ = add_supply(usual_heated)
+  _ = add_supply(NewSupply { ..insulin, estimated_monthly_use: 10, reserve_weeks: 8 })
 }
 
 test "heated goods give up the station's reserve and then their own, until they fit" {
@@ -949,11 +933,9 @@ test "a supply's own reserve replaces the station's, and neither changes a saved
 
 test "a crate is one case unless a manager says otherwise, and stays until it's patched" {
   with_server(() => {
-    expect admin().post("/supplies", gloves).int_at("cases_per_crate") == 1
-    expect admin()
-        .post("/supplies", with_field(saline, "cases_per_crate", "1000"))
-        .int_at("cases_per_crate")
-      == 1000
+    expect admin().post("/supplies", gloves.body()).int_at("cases_per_crate") == 1
+    crated = admin().post("/supplies", NewSupply { ..saline, cases_per_crate: 1000 }.body())
+    expect crated.int_at("cases_per_crate") == 1000
     expect admin().patch("/supplies/1", `{"cases_per_crate": 10}`).int_at("cases_per_crate") == 10
     expect admin().patch("/supplies/1", `{"name": "Mitts"}`).int_at("cases_per_crate") == 10
     expect admin().get("/supplies/1").int_at("cases_per_crate") == 10
@@ -963,11 +945,12 @@ test "a crate is one case unless a manager says otherwise, and stays until it's 
 
 test "a crate is 1 to 1,000 whole cases, and only a manager sets it" {
   with_server(() => {
-    (ann, id) = (add_person("ann"), add_supply(with_field(gloves, "cases_per_crate", "10")))
+    (ann, id) = (add_person("ann"), add_supply(NewSupply { ..gloves, cases_per_crate: 10 }))
     for bad in ["0", "-1", "1001", "2.5", "null", `"4"`, "true"] {
-      expect admin().post("/supplies", with_field(saline, "cases_per_crate", bad)).status() == 400
-      expect admin().patch("/supplies/{id}", with_field(gloves, "cases_per_crate", bad)).status()
-        == 400
+      new = with_field(saline.body(), "cases_per_crate", bad)
+      expect admin().post("/supplies", new).status() == 400
+      changed = with_field(gloves.body(), "cases_per_crate", bad)
+      expect admin().patch("/supplies/{id}", changed).status() == 400
     }
 
     expect ann.patch("/supplies/{id}", `{"cases_per_crate": 12}`).status() == 403
@@ -1021,7 +1004,7 @@ test "an order rounds up or down to whole crates, whichever costs less" {
 test "in a tie it takes fewer crates" {
   with_server_in_january(() => {
     set_station(1000, "2027-01-09")
-    change_supply(add_supply(usual), "sea_freight", 20)
+    _ = add_supply(NewSupply { ..usual, sea_freight: 20 })
     tied = order_in_crates_of(7)
     expect sea_load(tied) == "35 in 5 sea_freight" and freight_in_all(tied) == Money(840)
 
@@ -1034,9 +1017,8 @@ test "in a tie it takes fewer crates" {
 
 test "a crate of more than twice what would be flown doesn't go by sea" {
   with_server_in_january(() => {
-    id = add_supply(usual)
+    _ = add_supply(usual.estimated_at(1))
     set_station(1000, "2027-01-09")
-    change_supply(id, "estimated_monthly_use", 1)
     twice = order_in_crates_of(4)
     expect sea_load(twice) == "4 in 1" and flights(twice).sum() == 0
     expect twice.json_at("freight_saved") == "244.00"
@@ -1050,7 +1032,7 @@ test "a crate of more than twice what would be flown doesn't go by sea" {
 
 test "its size is the reason whatever else applies, but only if something is flown" {
   with_server_in_january(() => {
-    id = add_supply(usual.replace("false", "true"))
+    id = add_supply(usual_heated)
     set_station(100, "2027-01-09")
     expect sea_load(order_in_crates_of(72)) == "0 in 0 heated_space"
     expect sea_load(order_in_crates_of(73)) == "0 in 0 crate_size"
@@ -1089,7 +1071,7 @@ test "crates carry the reserve too" {
 
 test "the last crate stays off if the rest of it would expire, or wouldn't fit in the heated space" {
   with_server_in_january(() => {
-    id = add_supply(usual.replace("false", "true"))
+    id = add_supply(usual_heated)
     set_station(600, "2027-01-09")
     roomy = order_in_crates_of(10)
     expect sea_load(roomy) == "40 in 4" and roomy.json_at("calendar.0.heated_litres") == "600.00"
@@ -1122,12 +1104,11 @@ test "a change of crate leaves a saved order as it was" {
 
 // `lesser` has each further supply's litres and air freight.
 fn add_saline_insulin_and(lesser: [(Int, Int)]) {
-  heated = usual.replace("false", "true")
-  _ = add_supply(with_field(heated.replace("Gloves", "Saline"), "cases_per_crate", "36"))
-  for at, (litres, air_freight) in [(1, 140)] + lesser {
-    id = add_supply(heated.replace("Gloves", if at == 0 { "Insulin" } else { "Other {at}" }))
-    change_supply(id, "case_litres", litres)
-    change_supply(id, "air_freight", air_freight)
+  _ = add_supply(NewSupply { ..usual_heated, cases_per_crate: 36 })
+  _ = add_supply(insulin)
+  for at, (litres, air_freight) in lesser {
+    name = "Other {at + 1}"
+    _ = add_supply(NewSupply { ..usual_heated, name, case_litres: F64(litres), air_freight })
   }
 }
 
@@ -1190,19 +1171,14 @@ test "an order that was saved without that figure reads back as it was" {
 
 // ## Forecasts of zero
 
-// The ship comes today. The supply is like `usual`, but has no estimate.
-fn add_unestimated() -> Int {
-  set_station(1000, "2027-01-09")
-  add_supply(usual.replace(`, "estimated_monthly_use": 30`, ""))
-}
-
 fn months_at_zero() -> Int {
   admin().get("/order").int_at("supplies.0.months_forecast_at_zero")
 }
 
 // Returns the id of a supply that was all used in January and February 2026.
 fn add_one_that_ran_out(in_january: Int, in_february: Int) -> Int {
-  id = add_unestimated()
+  set_station(1000, "2027-01-09")
+  id = add_supply(NewSupply { ..usual, estimated_monthly_use: none })
   _ = receive(admin(), id, "2026-01-01", in_january + in_february)
   _ = remove(admin(), id, "used", "2026-01-15", in_january)
   _ = remove(admin(), id, "used", "2026-02-20", in_february)
@@ -1241,15 +1217,14 @@ test "an estimate stands in for its empty months, even one of 0" {
 
 // Returns the id of a drug that came each year and has all expired, but for one unit that was used.
 fn add_emergency_drug(used_on: Str) -> Int {
-  id = add_unestimated()
-  for (field, value) in [
-    ("units_per_case", 1),
-    ("shelf_life_days", 365),
-    ("estimated_monthly_use", 1),
-    ("reserve_weeks", 13),
-  ] {
-    change_supply(id, field, value)
-  }
+  set_station(1000, "2027-01-09")
+  id = add_supply(NewSupply {
+    ..usual,
+    units_per_case: 1,
+    shelf_life_days: 365,
+    estimated_monthly_use: 1,
+    reserve_weeks: 13,
+  })
 
   for year in 2023..=2026 { _ = receive(admin(), id, "{year}-01-01", 2, "{year}-12-31") }
   expect remove(admin(), id, "used", used_on, 1).status() == 201
@@ -1405,7 +1380,8 @@ fn compare_books(kept: Books, ids: [Int]) {
 test "the stock, the forecast and the outlook agree with a plain list of records" (seed: u32) {
   set_time_limit(120s)
   with_server(() => {
-    ids = [add_supply(gloves), add_estimated(gloves.replace("Gloves", "Masks"), masks_estimate)]
+    masks = NewSupply { ..gloves, name: "Masks", estimated_monthly_use: masks_estimate }
+    ids = [add_supply(gloves), add_supply(masks)]
     set_station(1000, "2028-03-01")
     var kept = Books {}, rng = random.new(seed)
     for step in 1..=66 {
@@ -1426,7 +1402,7 @@ test "the stock, the forecast and the outlook agree with a plain list of records
 // ## Access
 
 fn set_up_station(name: Str) -> Customer {
-  (nurse, id) = (add_person(name), add_supply(gloves.replace("Gloves", name)))
+  (nurse, id) = (add_person(name), add_supply(NewSupply { ..gloves, name }))
   set_station(1000, "2027-08-01")
   for _ in 0..2 { _ = receive(nurse, id, "2027-01-01", 100) }
   _ = remove(nurse, id, "used", "2027-02-01", 10)

@@ -1,7 +1,24 @@
 // What the scenes have in common: the people, what they send, and how to read the replies.
-import json
+import json { Json }
 import server/scenarios { Reply, TestClient, as_user }
 import ../amounts { Money }
+
+// ## Bodies
+
+// Returns this body with one field set to `value`, which is any JSON, and so may be a wrong one.
+pub fn with_field(body: Str, field: Str, value: Str) -> Text {
+  var fields = tree(body)
+  expect fields.put(field, tree(value))
+  fields.json()
+}
+
+pub fn without_field(body: Str, field: Str) -> Text {
+  var fields = tree(body)
+  expect fields.remove(field) is not none
+  fields.json()
+}
+
+fn tree(text: Str) -> json.Tree { json.Tree.read_json(text) else panic("that's JSON") }
 
 // ## People
 
@@ -21,27 +38,78 @@ pub fn add_person(name: Str, role: Str = "nurse") -> TestClient {
 
 // ## Supplies
 
-pub fn add_supply(details: Str) -> Int { admin().post("/supplies", details).int_at("id") }
+// What a manager sends to add a supply. A field that's none is left out. This isn't the program's
+// own type, so that a change to the API fails a test.
+pub data NewSupply is Json {
+  name: Text,
+  units_per_case: Int,
+  case_litres: F64,
+  must_not_freeze: Bool,
+  shelf_life_days: Int? = none,
+  sea_freight: Int,
+  air_freight: Int,
+  estimated_monthly_use: Int? = none,
+  reserve_weeks: Int? = none,
+  cases_per_crate: Int? = none,
+}
 
-pub fn add_estimated(details: Str, monthly_use: Int) -> Int {
-  id = add_supply(details)
-  _ = admin()
-    .patch("/supplies/{id}", json.object().int("estimated_monthly_use", monthly_use).finish())
-  id
+pub fn NewSupply.body(self) -> Text { json.encode(self) }
+
+pub fn NewSupply.estimated_at(self, monthly_use: Int) -> NewSupply {
+  NewSupply { ..self, estimated_monthly_use: monthly_use }
+}
+
+pub const gloves = NewSupply {
+  name: "Gloves",
+  units_per_case: 100,
+  case_litres: 20.0,
+  must_not_freeze: false,
+  sea_freight: 5,
+  air_freight: 40,
+}
+
+pub const saline = NewSupply {
+  name: "Saline",
+  units_per_case: 10,
+  case_litres: 12.5,
+  must_not_freeze: true,
+  shelf_life_days: 540,
+  sea_freight: 8,
+  air_freight: 120,
+}
+
+pub const test_strips = NewSupply {
+  name: "Test strips",
+  units_per_case: 50,
+  case_litres: 2.0,
+  must_not_freeze: false,
+  shelf_life_days: 122,
+  sea_freight: 1,
+  air_freight: 15,
+}
+
+// Most of the scenes about an order vary this one. A year of it is 36 cases.
+pub const usual = NewSupply {
+  name: "Gloves",
+  units_per_case: 10,
+  case_litres: 15.0,
+  must_not_freeze: false,
+  sea_freight: 9,
+  air_freight: 140,
+  estimated_monthly_use: 30,
+}
+
+pub const usual_heated = NewSupply { ..usual, name: "Saline", must_not_freeze: true }
+
+pub const insulin = NewSupply { ..usual_heated, name: "Insulin", case_litres: 1.0 }
+
+pub fn add_supply(supply: NewSupply) -> Int {
+  admin().post("/supplies", supply.body()).int_at("id")
 }
 
 pub fn change_supply(id: Int, field: Str, value: Int) {
   expect admin().patch("/supplies/{id}", json.object().int(field, value).finish()).status() == 200
 }
-
-// Returns this body with one field set to `value`, which is any JSON, and so may be a wrong one.
-pub fn with_field(body: Str, field: Str, value: Str) -> Text {
-  var fields = tree(body)
-  expect fields.put(field, tree(value))
-  fields.json()
-}
-
-fn tree(text: Str) -> json.Tree { json.Tree.read_json(text) else panic("that's JSON") }
 
 // ## The station
 
