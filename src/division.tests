@@ -50,7 +50,7 @@ test "a case stays off the ship if it would keep old stock on the shelf in a ful
   expect shipped(tight) == [0, 0] and tight.most_missed == 0
 }
 
-test "the room that such a case leaves goes to another supply" {
+test "the room that's left by a case that stays off the ship goes to another supply" {
   outlasting = Goods {
     ..goods([1], 1, 5),
     demand: demand([], [2, 7, 0, 0], 2, 39, [Lot { units: 2, good_through: 90 }]),
@@ -77,7 +77,7 @@ test "a case that spares two flights gets the room before one that saves more on
   expect shipped(roomy) == [1, 1, 0] and roomy.lines[0].split.air_cases_saved() == 2
 }
 
-test "such a case goes by sea even if that's dearer than one flight, but not than two" {
+test "a case that spares two flights goes by sea if that's dearer than one, but not than both" {
   must_not_freeze = each(true, false)
   expect shipped(divide([Goods { ..spares_two_flights(-1, 5), must_not_freeze }], 9, 0, 4)) == [1]
   expect shipped(divide([Goods { ..spares_two_flights(-4, 8), must_not_freeze }], 9, 0, 4)) == [0]

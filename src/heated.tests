@@ -68,7 +68,10 @@ fn best_saving(samples: [Sample; 4], free: [Room]) -> Int {
   best
 }
 
-test "no other way that fits saves more" (samples: [Sample; 4], free: [Room; 3]) {
+test "no other shares that fit save more than those that are chosen" (
+  samples: [Sample; 4],
+  free: [Room; 3],
+) {
   shares = share(drawn(samples), free.map(room => Int(room)))
   expect shares.most_missed == 0
   expect saving_if_it_fits(samples, shares.cases, free) == best_saving(samples, free)
@@ -245,7 +248,7 @@ test "large crates get the room that they deserve, whichever month is tight" (se
   check_crowded(all, room)
 }
 
-test "one crate gets it at every size of store" {
+test "one large crate gets the room that it deserves at every size of store" {
   insulin = Crated { crate: 1, volume: 1, sea: 9, air: 140, at_once: 3, flown: 36 }
   all = [Crated { ..insulin, crate: 36, volume: 15 }, insulin]
     + List.filled(6, Crated { ..insulin, volume: 4, air: 15 })
@@ -330,12 +333,18 @@ test "however flights shift, shares fit and pay, and miss no more than they say"
   check_erratic(seed, largest_crate: 1)
 }
 
-test "so do shares in crates" (seed: u32) { check_erratic(seed, largest_crate: 4) }
+test "however flights shift, shares in crates fit and pay, and miss no more than they say" (
+  seed: u32,
+) {
+  check_erratic(seed, largest_crate: 4)
+}
 
 // With this seed, the search reaches a worse answer after the best, through parts that are closed.
 test "a later, worse answer doesn't replace the best" { check_erratic(0, largest_crate: 4) }
 
-test "so do those of a search that gives up" (seed: u32) {
+test "when the searches give up, shares still fit and pay, and miss no more than they say" (
+  seed: u32,
+) {
   check_erratic(seed, largest_crate: 4, effort: 0)
 }
 

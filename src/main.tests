@@ -418,7 +418,7 @@ test "months with an empty shelf get the estimate, in the outlook and the order 
   })
 }
 
-test "with no estimate they get the average of the sure months, and a busy one keeps its figure" {
+test "with no estimate, empty months get the sure months' average, and a busy one keeps its figure" {
   with_server_in_january(() => {
     id = add_supply(gloves)
     use_gloves_until_june(id, 750, 250)
@@ -1001,7 +1001,7 @@ test "an order rounds up or down to whole crates, whichever costs less" {
   })
 }
 
-test "in a tie it takes fewer crates" {
+test "in a tie for freight, an order takes fewer crates" {
   with_server_in_january(() => {
     set_station(1000, "2027-01-09")
     _ = add_supply(NewSupply { ..usual, sea_freight: 20 })
@@ -1030,7 +1030,7 @@ test "a crate of more than twice what would be flown doesn't go by sea" {
   })
 }
 
-test "its size is the reason whatever else applies, but only if something is flown" {
+test "an oversized crate is the reason for flights whatever else applies, if there are any" {
   with_server_in_january(() => {
     id = add_supply(usual_heated)
     set_station(100, "2027-01-09")
@@ -1058,7 +1058,7 @@ test "crates change neither the flights before the ship nor the outlook" {
   })
 }
 
-test "crates carry the reserve too" {
+test "whole crates by sea carry the reserve as well as the year's use" {
   with_server_in_january(() => {
     set_station(1000, "2027-01-09", reserve_weeks: 4)
     _ = add_supply(usual)
@@ -1135,7 +1135,7 @@ test "a better supply gives up two cases to make room for a crate" {
   })
 }
 
-test "so it does if the lesser supplies come in several sizes" {
+test "a better supply makes room for a crate when the lesser ones come in several sizes" {
   with_server_in_january(() => {
     add_saline_insulin_and([(2, 12), (2, 12), (2, 12), (4, 15), (4, 15), (4, 15), (6, 18), (6, 18)])
     order = order_with_litres(664)
@@ -1156,7 +1156,7 @@ test "an order with room to spare is nothing above the best, and says so once it
   })
 }
 
-test "an order that was saved without that figure reads back as it was" {
+test "an order that was saved before there was freight_above_best_at_most reads back as it was" {
   stored: List<Sql> = [
     """
       insert into saved_order (made_on, ship_on, saved_by, document)
@@ -1195,7 +1195,7 @@ test "a new supply that ran out is ordered for the whole year" {
   })
 }
 
-test "its quieter month is raised to the average, and its busier one keeps its figure" {
+test "a new supply that ran out has its quieter month raised to the average, and keeps its busier" {
   with_server_in_january(() => {
     id = add_one_that_ran_out(50, 151)
     expect forecast_of(id) == "[101,151,101,101,101,101,101,101,101,101,101,101]"
@@ -1203,7 +1203,7 @@ test "its quieter month is raised to the average, and its busier one keeps its f
   })
 }
 
-test "an estimate stands in for its empty months, even one of 0" {
+test "an estimate, even one of 0, stands in for the empty months of a new supply that ran out" {
   with_server_in_january(() => {
     id = add_one_that_ran_out(100, 100)
     for (estimate, cases, at_zero) in [(30, 50, 0), (0, 20, 10)] {

@@ -174,7 +174,7 @@ test "no other order that fits costs less, by more than the order says that one 
   _ = check_saving(loose, when, slack)
 }
 
-test "nor does one at a busy station" (seed: u32) {
+test "at a busy station, no rival is cheaper by more than the order says" (seed: u32) {
   var rng = random.new(seed)
   for _ in 0..50 {
     all = [busy_supply(edit rng), busy_supply(edit rng)]
@@ -182,7 +182,7 @@ test "nor does one at a busy station" (seed: u32) {
   }
 }
 
-test "nor does one with the same reserves" (seed: u32) {
+test "no rival with the same reserves is cheaper by more than the order says" (seed: u32) {
   var rng = random.new(seed)
   for _ in 0..20 {
     var all = [busy_supply(edit rng), busy_supply(edit rng)]
@@ -191,7 +191,7 @@ test "nor does one with the same reserves" (seed: u32) {
   }
 }
 
-test "nor does one in crates" (seed: u32) {
+test "with supplies in crates, no rival is cheaper by more than the order says" (seed: u32) {
   var rng = random.new(seed)
   for _ in 0..40 {
     var all = [busy_supply(edit rng), busy_supply(edit rng)]

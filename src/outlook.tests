@@ -20,7 +20,9 @@ test "the outlook has the model's figures" (supply: Stocked, when: When) {
   check_line(build(stations.inventory([supply], dates, 1_000_000)).supplies[0], supply, dates)
 }
 
-test "it has the first reserves that fit, or none for heated goods if nothing does" (seed: u32) {
+test "the outlook has the first reserves that fit, or none for heated goods if nothing does" (
+  seed: u32,
+) {
   var rng = random.new(seed)
   for _ in 0..5 {
     tight = stations.tight(edit rng)

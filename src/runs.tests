@@ -46,7 +46,9 @@ test "each case in a run replaces the earliest flown case, and is held until the
 }
 
 // Flights only shift where busy months lie beside quiet ones, in which flown goods expire.
-test "so does each one of a seasonal supply with long-dated stock" (seed: u32) {
+test "runs match every quantity's projection, for a seasonal supply with long-dated stock" (
+  seed: u32,
+) {
   var rng = random.new(seed)
   for _ in 0..100 {
     year = List.filled_by(12, _ => MonthlyUse(rng.below(if rng.below(2) == 0 { 2 } else { 60 })))
@@ -56,7 +58,7 @@ test "so does each one of a seasonal supply with long-dated stock" (seed: u32) {
 }
 
 // With a reserve, flights land while the ship's goods and the old stock are still on the shelf.
-test "so does each one with a reserve, whether or not old stock outlasts the ship's goods" (
+test "runs match every quantity's projection with a reserve, however long old stock keeps" (
   seed: u32,
 ) {
   var rng = random.new(seed)

@@ -19,7 +19,7 @@ test "the last case goes by sea only if next year will finish it in time" {
   expect split(demand([], [6, 6], 10, 99), 99).sea_cases == 1
 }
 
-test "so does the last crate, and part of one is never shipped" {
+test "the last crate goes by sea only if it's finished in time, and part of one never does" {
   in_threes = Demand { ..demand([], [10, 10, 10, 10], 10, 180), cases_per_crate: 3 }
   expect [2, 5, 99].map(allowed => Int(split(in_threes, allowed).sea_cases)) == [0, 3, 6]
   expect split(
