@@ -45,15 +45,32 @@ test "each case in a run replaces the earliest flown case, and is held until the
   check_runs(sample.demand())
 }
 
-// Flights only shift where busy months lie beside quiet ones, in which flown goods expire.
+// Flights only shift where busy months lie beside quiet ones, in which flown goods expire. These
+// goods keep for less than `spare_days` beyond a month and the reserve.
+fn seasonal(
+  edit rng: random.Rng,
+  lots: [Lot],
+  spare_days: Int,
+  weeks: ReserveWeeks = 0,
+  months_before: Int = 0,
+) -> Demand {
+  year = List.filled_by(12, _ => MonthlyUse(rng.below(if rng.below(2) == 0 { 2 } else { 60 })))
+  shelf_life = 31 + 7 * weeks + rng.below(spare_days)
+  demand(year[..months_before], year, 1 + rng.below(12), shelf_life, lots, weeks)
+}
+
+// Each lot has fewer than `units`, and expires within `days`.
+fn old_stock(edit rng: random.Rng, lots: Int, units: Int, days: Int) -> List<Lot> {
+  List.filled_by(lots, _ => Lot { units: rng.below(units), good_through: rng.below(days) })
+}
+
 test "runs match every quantity's projection, for a seasonal supply with long-dated stock" (
   seed: u32,
 ) {
   var rng = random.new(seed)
   for _ in 0..100 {
-    year = List.filled_by(12, _ => MonthlyUse(rng.below(if rng.below(2) == 0 { 2 } else { 60 })))
-    lots = List.filled_by(4, _ => Lot { units: rng.below(30), good_through: rng.below(450) })
-    check_runs(demand([], year, 1 + rng.below(12), 31 + rng.below(200), lots))
+    lots = old_stock(edit rng, lots: 4, units: 30, days: 450)
+    check_runs(seasonal(edit rng, lots, spare_days: 200))
   }
 }
 
@@ -63,12 +80,10 @@ test "runs match every quantity's projection with a reserve, however long old st
 ) {
   var rng = random.new(seed)
   for _ in 0..100 {
-    year = List.filled_by(12, _ => MonthlyUse(rng.below(if rng.below(2) == 0 { 2 } else { 60 })))
-    lots =
-      List.filled_by(rng.below(5), _ => Lot { units: rng.below(60), good_through: rng.below(500) })
+    lots = old_stock(edit rng, lots: rng.below(5), units: 60, days: 500)
     weeks = ReserveWeeks(1 + rng.below(13))
-    shelf_life = 31 + 7 * weeks + rng.below(if rng.below(2) == 0 { 20 } else { 200 })
-    check_runs(demand(year[..rng.below(3)], year, 1 + rng.below(12), shelf_life, lots, weeks))
+    spare_days = if rng.below(2) == 0 { 20 } else { 200 }
+    check_runs(seasonal(edit rng, lots, spare_days, weeks, months_before: rng.below(3)))
   }
 }
 
@@ -77,11 +92,9 @@ test "every number of crates is in a run, until more would leave the flights as 
 ) {
   var rng = random.new(seed)
   for _ in 0..100 {
-    year = List.filled_by(12, _ => MonthlyUse(rng.below(if rng.below(2) == 0 { 2 } else { 60 })))
-    lots =
-      List.filled_by(rng.below(5), _ => Lot { units: rng.below(60), good_through: rng.below(500) })
+    lots = old_stock(edit rng, lots: rng.below(5), units: 60, days: 500)
     weeks = ReserveWeeks(rng.below(2) * rng.below(14))
-    loose = demand([], year, 1 + rng.below(12), 31 + 7 * weeks + rng.below(400), lots, weeks)
+    loose = seasonal(edit rng, lots, spare_days: 400, weeks: weeks)
     check_crates(Demand { ..loose, cases_per_crate: 2 + rng.below(20) })
   }
 }
