@@ -2,6 +2,7 @@
 import json { Json }
 import server/scenarios { Reply, TestClient, as_user }
 import ../amounts { Money }
+import ../main { admin_token }
 
 // ## Bodies
 
@@ -21,8 +22,6 @@ pub fn without_field(body: Str, field: Str) -> Text {
 fn tree(text: Str) -> json.Tree { json.Tree.read_json(text) else panic("that's JSON") }
 
 // ## People
-
-pub const admin_token: Str = "the admin's token for tests"
 
 pub fn with_token(name: Str, token: Str) -> TestClient {
   as_user(name).with_header("authorization", "Bearer {token}")
