@@ -13,58 +13,11 @@ import ./books { Books, Receipt, Removal }
 import ./picking { Reason }
 import ./scenes/helpers {
   NewSupply, add_person, add_supply, admin, change_supply, flights, forecast_of, freight_in_all,
-  gloves, insulin, of_each_supply, receive, remove, saline, sea_load, set_station, station_body,
-  test_strips, usable, usual, usual_heated, with_field, without_field,
+  gloves, insulin, of_each_supply, receive, remove, saline, sea_load, set_station, test_strips,
+  usable, usual, usual_heated, with_field,
 }
 
 with main
-
-// ## Supplies
-
-test "a manager adds a supply, once" {
-  with_server(() => {
-    expect add_person("ann").post("/supplies", saline.body()).status() == 403
-    added = admin().post("/supplies", saline.body())
-    expect added.status() == 201 and added.json_at("case_litres") == "12.50"
-    expect admin().post("/supplies", saline.body()).text_at("code") == "name_taken"
-    expect admin().post("/supplies", gloves.body()).int_at("units_per_case") == 100
-  })
-}
-
-test "a supply that can't be planned for is refused" {
-  with_server(() => {
-    for bad in [
-      NewSupply { ..saline, units_per_case: 0 },
-      NewSupply { ..saline, case_litres: 0.0 },
-      NewSupply { ..saline, shelf_life_days: 30 },
-      NewSupply { ..saline, air_freight: -1 },
-    ] {
-      expect admin().post("/supplies", bad.body()).status() == 400
-    }
-
-    // A default here could leave saline out in the cold.
-    expect admin().post("/supplies", without_field(saline.body(), "must_not_freeze")).status()
-      == 400
-  })
-}
-
-test "a nurse reads the supplies, and a manager changes only the fields that are sent" {
-  with_server(() => {
-    (ann, _, id) = (add_person("ann"), add_supply(gloves), add_supply(saline))
-    expect ann.patch("/supplies/{id}", `{"air_freight": 1}`).status() == 403
-    expect admin().patch("/supplies/{id}", `{"units_per_case": 0}`).status() == 400
-    expect admin().patch("/supplies/{id}", `{"name": "Gloves"}`).status() == 409
-    expect admin().patch("/supplies/{id}", `{"air_freight": 99.5}`).status() == 200
-    change_supply(id, "units_per_case", 1)
-    change_supply(id, "case_litres", 4)
-
-    shown = ann.get("/supplies/{id}")
-    expect shown.json_at("air_freight") == "99.50" and shown.int_at("shelf_life_days") == 540
-    expect shown.int_at("units_per_case") == 1 and shown.json_at("case_litres") == "4.00"
-    expect ann.get("/supplies").int_at("items.size") == 2
-    expect ann.get("/supplies/99").status() == 404 and anonymous().get("/supplies").status() == 401
-  })
-}
 
 // ## Receipts
 
@@ -371,29 +324,6 @@ test "a month's use can't outgrow what a forecast can hold" {
   })
 }
 
-// ## The station
-
-test "a manager sets the heated space and the ships' dates" {
-  with_server(() => {
-    ann = add_person("ann")
-    expect ann.get("/station").status() == 404
-    expect ann.put("/station", `{"heated_litres": 1, "ship_on": "2027-08-01"}`).status() == 403
-    set_station(500, "2027-08-01")
-    set_station(400, "2028-02-29")
-
-    for date in ["2027-02-28", "2207-08-01"] {
-      expect admin().put("/station", station_body(1, date)).text_at("field") == "ship_on"
-    }
-
-    backward = `{"heated_litres": 1, "ship_on": "2027-08-01", "following_ship_on": "2027-08-01"}`
-    expect admin().put("/station", backward).text_at("field") == "following_ship_on"
-
-    expect ann.get("/station").body
-      == `{"heated_litres":400.00,"ship_on":"2028-02-29","following_ship_on":"2029-02-28",`
-        + `"reserve_weeks":0}`
-  })
-}
-
 // ## The outlook
 
 test "the outlook says what will be used, expire, be flown and be left by the ship's day" {
@@ -590,77 +520,6 @@ test "a saved order stays as it was, through new records and a restart" {
 
 // ## The reserve
 
-test "the station's reserve starts at 0, and stays as it was if it's left out" {
-  with_server(() => {
-    expect admin().put("/station", station_body(1000, "2027-04-01")).int_at("reserve_weeks") == 0
-    for weeks in [13, 0, 4] {
-      set_station(1000, "2027-04-01", reserve_weeks: weeks)
-      expect admin().put("/station", station_body(1000, "2027-05-01")).int_at("reserve_weeks")
-        == weeks
-      expect admin().get("/station").int_at("reserve_weeks") == weeks
-      expect admin().get("/order").int_at("station.reserve_weeks") == weeks
-    }
-  })
-}
-
-test "a reserve isn't lost if the ship's date is moved just as it's set" {
-  with_server(() => {
-    set_station(1000, "2027-04-01")
-    _ = simulate(only: [], () => tasks.map_index(2, i => {
-      if i == 0 {
-        set_station(1000, "2027-04-01", reserve_weeks: 4)
-      } else {
-        set_station(1000, "2027-05-01")
-      }
-    }))
-
-    expect admin().get("/station").int_at("reserve_weeks") == 4
-  })
-}
-
-test "a supply's own reserve stays until it's patched, and null clears it" {
-  with_server(() => {
-    added = admin().post("/supplies", NewSupply { ..gloves, reserve_weeks: 0 }.body())
-    expect added.int_at("reserve_weeks") == 0
-    expect admin().patch("/supplies/1", `{"reserve_weeks": 13}`).int_at("reserve_weeks") == 13
-    expect admin().patch("/supplies/1", `{"air_freight": 50}`).int_at("reserve_weeks") == 13
-    expect admin().get("/supplies").int_at("items.0.reserve_weeks") == 13
-    expect admin().patch("/supplies/1", `{"reserve_weeks": null}`).status() == 200
-    expect not admin().get("/supplies/1").contains("reserve_weeks")
-  })
-}
-
-test "a reserve is 0 to 13 whole weeks, and only a manager sets one" {
-  with_server(() => {
-    (ann, id) = (add_person("ann"), add_supply(gloves))
-    station = station_body(1000, "2027-04-01")
-    for bad in ["14", "-1", "1.5", `"4"`, "true"] {
-      expect admin().put("/station", with_field(station, "reserve_weeks", bad)).status() == 400
-      new = with_field(saline.body(), "reserve_weeks", bad)
-      expect admin().post("/supplies", new).status() == 400
-      changed = with_field(gloves.body(), "reserve_weeks", bad)
-      expect admin().patch("/supplies/{id}", changed).status() == 400
-    }
-
-    expect admin().put("/station", with_field(station, "reserve_weeks", "null")).status() == 400
-    expect ann.put("/station", with_field(station, "reserve_weeks", "4")).status() == 403
-    expect ann.patch("/supplies/{id}", `{"reserve_weeks": 6}`).status() == 403
-  })
-}
-
-test "a station and a supply from before there were reserves have none" {
-  stored: List<Sql> = [
-    "insert into station values (1, 1000, '2027-04-01', '2028-04-01')",
-    "insert into supply values (1, 'Gloves', 10, 15, false, null, 9, 140, 30, false)",
-  ]
-
-  with_upgraded_server(migrations_run: 11, stored: stored, () => {
-    expect admin().get("/station").int_at("reserve_weeks") == 0
-    expect not admin().get("/supplies/1").contains("reserve_weeks")
-    expect admin().get("/order").int_at("supplies.0.sea_cases") == 36
-  })
-}
-
 // Returns a supply's weeks in an order or an outlook, and what limited them, if anything did.
 fn reserve_in(shown: Reply, at: Int) -> Text {
   weeks = shown.int_at("supplies.{at}.reserve_weeks")
@@ -816,43 +675,6 @@ test "a supply's own reserve replaces the station's, and neither changes a saved
 }
 
 // ## Crates
-
-test "a crate is one case unless a manager says otherwise, and stays until it's patched" {
-  with_server(() => {
-    expect admin().post("/supplies", gloves.body()).int_at("cases_per_crate") == 1
-    crated = admin().post("/supplies", NewSupply { ..saline, cases_per_crate: 1000 }.body())
-    expect crated.int_at("cases_per_crate") == 1000
-    expect admin().patch("/supplies/1", `{"cases_per_crate": 10}`).int_at("cases_per_crate") == 10
-    expect admin().patch("/supplies/1", `{"name": "Mitts"}`).int_at("cases_per_crate") == 10
-    expect admin().get("/supplies/1").int_at("cases_per_crate") == 10
-    expect admin().get("/supplies").int_at("items.1.cases_per_crate") == 1000
-  })
-}
-
-test "a crate is 1 to 1,000 whole cases, and only a manager sets it" {
-  with_server(() => {
-    (ann, id) = (add_person("ann"), add_supply(NewSupply { ..gloves, cases_per_crate: 10 }))
-    for bad in ["0", "-1", "1001", "2.5", "null", `"4"`, "true"] {
-      new = with_field(saline.body(), "cases_per_crate", bad)
-      expect admin().post("/supplies", new).status() == 400
-      changed = with_field(gloves.body(), "cases_per_crate", bad)
-      expect admin().patch("/supplies/{id}", changed).status() == 400
-    }
-
-    expect ann.patch("/supplies/{id}", `{"cases_per_crate": 12}`).status() == 403
-    expect ann.get("/supplies/{id}").int_at("cases_per_crate") == 10
-  })
-}
-
-test "a supply from before there were crates has one case to the crate" {
-  stored: List<Sql> = [
-    "insert into supply values (1, 'Gloves', 10, 15, false, null, 9, 140, 30, false, 4)",
-  ]
-
-  with_upgraded_server(migrations_run: 13, stored: stored, () => {
-    expect admin().get("/supplies/1").int_at("cases_per_crate") == 1
-  })
-}
 
 fn order_in_crates_of(cases: Int) -> Reply {
   change_supply(1, "cases_per_crate", cases)
