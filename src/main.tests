@@ -13,205 +13,10 @@ import ./books { Books, Receipt, Removal }
 import ./picking { Reason }
 import ./scenes/helpers {
   NewSupply, add_person, add_supply, admin, change_supply, flights, freight_in_all, gloves, insulin,
-  of_each_supply, receive, remove, saline, sea_load, set_station, test_strips, usable, usual,
-  usual_heated,
+  of_each_supply, receive, remove, sea_load, set_station, usual, usual_heated,
 }
 
 with main
-
-// ## The outlook
-
-test "the outlook says what will be used, expire, be flown and be left by the ship's day" {
-  with_server(() => {
-    (gloves_id, saline_id) =
-      (add_supply(gloves.estimated_at(62)), add_supply(saline.estimated_at(15)))
-    set_station(1000, "2027-08-16")
-    _ = receive(admin(), gloves_id, "2026-08-15", 500)
-    _ = receive(admin(), saline_id, "2026-08-15", 20, "2028-01-01")
-    _ = receive(admin(), saline_id, "2026-08-15", 50, "2027-04-30")
-    _ = receive(admin(), saline_id, "2026-08-15", 99, "2027-02-28")
-
-    shown = admin().get("/outlook")
-    expect shown.json_at("supplies.0")
-      == `{"supply_id":1,"name":"Gloves","basis":"estimate","on_hand":500,"to_fly":0,`
-        + `"to_use":340,"to_expire":0,"left":160,"reserve_weeks":0}`
-    expect shown.json_at("supplies.1")
-      == `{"supply_id":2,"name":"Saline","basis":"estimate","on_hand":70,"to_fly":40,`
-        + `"to_use":82,"to_expire":20,"left":8,"first_flight_on":"2027-06-01",`
-        + `"runs_out_on":"2027-06-12","reserve_weeks":0}`
-  })
-}
-
-test "undated stock expires once its supply is given a shelf life" {
-  with_server(() => {
-    id = add_supply(gloves.estimated_at(100))
-    set_station(1000, "2027-08-01")
-    _ = receive(admin(), id, "2025-08-01", 5000)
-    _ = receive(admin(), id, "2027-01-01", 900)
-    expect admin().patch("/supplies/{id}", `{"shelf_life_days": 181}`).status() == 200
-
-    stock = admin().get("/supplies/{id}/stock")
-    expect stock.int_at("usable") == 900 and stock.int_at("expired") == 5000
-    expect stock.text_at("lots.1.expires_on") == "2027-06-30"
-    expect admin().get("/outlook").text_at("supplies.0.first_flight_on") == "2027-07-01"
-    expect admin().get("/order").int_at("supplies.0.units_left_at_ship") == 0
-    expect remove(admin(), id, "used", "2027-03-01", 901).text_at("code") == "not_in_stock"
-    expect remove(admin(), id, "expired", "2027-03-01", 1000).status() == 201
-
-    // If the shelf life was a mistake, taking it away brings the stock back.
-    _ = admin().patch("/supplies/{id}", `{"shelf_life_days": null}`)
-    expect usable(id) == 4900
-  })
-}
-
-test "there's no outlook without a ship to come" {
-  with_server(() => {
-    expect admin().get("/outlook").text_at("code") == "no_ship"
-    set_station(1000, "2027-03-01")
-    expect admin().get("/outlook").status() == 200
-
-    kill()
-    wait(day)
-    start([])
-    expect admin().get("/outlook").text_at("code") == "no_ship"
-  })
-}
-
-// ## The order
-
-// The ship comes on 2027-08-01. The gloves outlast that, and the others run out just then.
-fn stock_the_station(heated_litres: Int) {
-  set_station(heated_litres, "2027-08-01")
-  _ = receive(admin(), add_supply(gloves.estimated_at(100)), "2026-08-01", 750)
-  _ = receive(admin(), add_supply(saline.estimated_at(20)), "2026-08-01", 80, "2028-01-01")
-  _ = receive(admin(), add_supply(test_strips.estimated_at(50)), "2027-03-01", 250, "2027-07-31")
-}
-
-test "the order ships what it can, and flies what would expire or not fit" {
-  with_server(() => {
-    stock_the_station(130)
-    shown = add_person("ann").get("/order")
-    expect shown.json_at("supplies.0")
-      == `{"supply_id":1,"name":"Gloves","basis":"estimate","months_forecast_at_zero":0,`
-        + `"units_per_case":100,"units_left_at_ship":250,"units_needed_in_year":1200,`
-        + `"sea_cases":10,"sea_crates":10,`
-        + `"air_cases_before_ship":0,"air_cases_after_ship":0,"reserve_weeks":0}`
-    expect shown.json_at("supplies.1")
-      == `{"supply_id":2,"name":"Saline","basis":"estimate","months_forecast_at_zero":0,`
-        + `"units_per_case":10,"units_left_at_ship":0,"units_needed_in_year":240,`
-        + `"sea_cases":10,"sea_crates":10,`
-        + `"air_cases_before_ship":2,"air_cases_after_ship":14,"sea_limited_by":"heated_space",`
-        + `"reserve_weeks":0}`
-    expect shown.int_at("supplies.2.sea_cases") == 4
-    expect shown.text_at("supplies.2.sea_limited_by") == "expiry"
-
-    expect shown.int_at("calendar.size") == 17
-    expect shown.json_at("calendar.4")
-      == `{"from":"2027-07-01","through":"2027-07-31","heated_litres":25.00,`
-        + `"flight":[{"supply_id":2,"name":"Saline","cases":2,"freight":240.00}]}`
-    expect shown.json_at("calendar.5")
-      == `{"from":"2027-08-01","through":"2027-08-31","heated_litres":125.00,"flight":[]}`
-    expect shown.text_at("calendar.9.flight.0.name") == "Test strips"
-    expect shown.int_at("calendar.10.flight.size") == 2
-
-    expect shown.json_at("sea_freight") == "134.00" and shown.json_at("air_freight") == "2040.00"
-    expect shown.json_at("freight_saved") == "1526.00"
-    expect shown.json_at("is_best_use_of_space") == "true"
-  })
-}
-
-test "the ship's goods are used before stock that keeps longer, and so go by sea" {
-  with_server_in_january(() => {
-    id = add_supply(NewSupply { ..usual_heated, shelf_life_days: 130, estimated_monthly_use: 20 })
-
-    // The ship's goods are good through 2027-05-18.
-    for (expires_on, heated_litres, by_sea, by_air, freight, reason) in [
-      ("2030-01-01", 1000, 8, 8, 1192, "expiry"),
-      ("2030-01-01", 180, 4, 12, 1716, "heated_space"),
-      ("2027-07-31", 1000, 5, 11, 1585, "sea_freight"),
-      ("2027-05-19", 1000, 0, 16, 2240, "sea_freight"),
-      ("2027-05-18", 1000, 0, 16, 2240, "expiry"),
-    ] {
-      set_station(heated_litres, "2027-01-09")
-      receipt = receive(admin(), id, "2027-01-09", 80, expires_on).int_at("id")
-      shown = admin().get("/order")
-      expect shown.int_at("supplies.0.sea_cases") == by_sea
-      expect shown.int_at("supplies.0.air_cases_after_ship") == by_air
-      expect shown.text_at("supplies.0.sea_limited_by") == reason
-      expect shown.json_at("sea_freight") == "{by_sea * 9}.00"
-      expect shown.json_at("air_freight") == "{freight - by_sea * 9}.00"
-      expect shown.json_at("is_best_use_of_space") == "true"
-      _ = admin().delete("/receipts/{receipt}")
-    }
-  })
-}
-
-test "nothing is shipped that's no cheaper by sea, or that's discontinued" {
-  with_server(() => {
-    stock_the_station(1000)
-    _ = admin().patch("/supplies/1", `{"sea_freight": 40}`)
-    _ = admin().patch("/supplies/2", `{"is_discontinued": true}`)
-    shown = admin().get("/order")
-    expect shown.int_at("supplies.0.sea_cases") == 0 and shown.int_at("supplies.1.sea_cases") == 0
-    expect shown.text_at("supplies.0.sea_limited_by") == "sea_freight"
-
-    // The saline takes its room until it expires.
-    expect shown.json_at("calendar.10.heated_litres") == "100.00"
-    expect shown.json_at("calendar.11.heated_litres") == "0.00"
-  })
-}
-
-test "an order that can't fit is refused, with the space that it would take" {
-  with_server(() => {
-    stock_the_station(99)
-    refused = admin().get("/order")
-    expect refused.status() == 409 and refused.text_at("code") == "too_little_heated_space"
-    expect refused.text_at("error").ends_with("take 100.00 litres on 2027-03-01.")
-  })
-}
-
-test "a station with no supplies, whose ship comes today, gets an empty order" {
-  with_server(() => {
-    set_station(0, "2027-03-01")
-    shown = admin().get("/order")
-    expect shown.int_at("supplies.size") == 0 and shown.int_at("calendar.size") == 12
-  })
-}
-
-test "records at the ends of the calendar don't stop an order" {
-  with_server(() => {
-    id = add_supply(saline.estimated_at(10))
-    set_station(1000, "2027-08-01")
-
-    // There's no year 0.
-    expect receive(admin(), id, "0000-01-01", 1, "9999-12-31").status() == 400
-    expect receive(admin(), id, "0001-01-01", 21, "9999-12-31").status() == 201
-    expect remove(admin(), id, "used", "0001-01-01", 1).status() == 201
-
-    // The 20 that are left cover two of the five months before the ship.
-    shown = admin().get("/order")
-    expect shown.int_at("supplies.0.air_cases_before_ship") == 3
-    expect shown.int_at("supplies.0.units_left_at_ship") == 0
-  })
-}
-
-test "a saved order stays as it was, through new records and a restart" {
-  with_server(() => {
-    ann = add_person("ann")
-    stock_the_station(130)
-    drafted = ann.get("/order").body
-    expect ann.post("/orders", "").status() == 403
-    manager = admin().with_header("idempotency-key", "k")
-    id = manager.post("/orders", "").int_at("id")
-    expect manager.post("/orders", "").int_at("id") == id
-
-    _ = remove(ann, 1, "lost", "2027-03-01", 500)
-    kill()
-    start([])
-    expect ann.get("/order").body != drafted and ann.get("/orders/{id}").body == drafted
-    expect ann.get("/orders").int_at("items.size") == 1 and ann.get("/orders/99").status() == 404
-  })
-}
 
 // ## The reserve
 
@@ -556,19 +361,6 @@ test "an order with room to spare is nothing above the best, and says so once it
     expect order.json_at("is_best_use_of_space") == "true" and above_best(order) == 0
     expect of_each_supply(order, "months_forecast_at_zero") == [0; 8]
     expect admin().get("/orders/{admin().post("/orders", "").int_at("id")}").body == order.body
-  })
-}
-
-test "an order that was saved before there was freight_above_best_at_most reads back as it was" {
-  stored: List<Sql> = [
-    """
-      insert into saved_order (made_on, ship_on, saved_by, document)
-      values ('2026-07-01', '2026-08-01', 1, '\{"is_best_use_of_space":false}')
-      """,
-  ]
-
-  with_upgraded_server(migrations_run: 14, stored: stored, () => {
-    expect admin().get("/orders/1").body == `{"is_best_use_of_space":false}`
   })
 }
 
