@@ -1,7 +1,7 @@
 // A plain list of the station's records, from NOTES.md, to compare the server's books with.
 import time { Date }
-import ./model { Shelved, Use }
-import ./picking { Reason }
+import ../model { Shelved, Use }
+import ../picking { Reason }
 
 pub data Receipt { id: Int, supply_id: Int, on: Date, expires_on: Date?, units: Int }
 
