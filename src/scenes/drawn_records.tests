@@ -2,10 +2,9 @@
 import json
 import random
 import time { Date }
-import server/scenarios
-import ./books { Books, Receipt, Removal }
 import ../main { with_server }
 import ../picking { Reason }
+import ./books { Books, Receipt, Removal }
 import ./helpers { NewSupply, add_supply, admin, gloves, receive, remove, set_station }
 
 with main

@@ -1,6 +1,5 @@
 // Forecasts from the records, and what they lead to in an order.
 import json
-import server/scenarios
 import ../main { with_server, with_server_in_january }
 import ./helpers {
   NewSupply, add_supply, admin, change_supply, flights, forecast_of, freight_in_all, gloves,
@@ -78,6 +77,21 @@ test "a month with no use is a quiet one for as long as anything good is on the 
     use_gloves_until_june(expires, 601, 100, "2026-09-30")
     expect forecast_of(keeps) == "[100,100,100,100,100,100,0,0,0,0,0,0]"
     expect forecast_of(expires) == "[100,100,100,100,100,100,0,0,0,90,90,90]"
+  })
+}
+
+test "if the only sure month had no use, the empty months stay at zero until there's an estimate" {
+  with_server_in_january(() => {
+    set_station(1000, "2027-01-09")
+    id = add_supply(NewSupply { ..usual, estimated_monthly_use: none })
+    _ = receive(admin(), id, "2026-01-01", 200)
+    for on in ["2026-01-15", "2026-03-10"] { _ = remove(admin(), id, "used", on, 100) }
+    expect forecast_of(id) == "[100,0,100,0,0,0,0,0,0,0,0,0]"
+    expect months_at_zero() == 10 and sea_load(admin().get("/order")) == "20 in 20"
+
+    change_supply(id, "estimated_monthly_use", 100)
+    expect forecast_of(id) == "[100,0,100,100,100,100,100,100,100,100,100,100]"
+    expect months_at_zero() == 1 and sea_load(admin().get("/order")) == "110 in 110"
   })
 }
 
@@ -193,6 +207,20 @@ test "a drug that was last used before its history began is ordered as if it nev
     unestimated = admin().get("/order")
     expect unestimated.text_at("supplies.0.basis") == "nothing" and freight_in_all(unestimated) == 0
     expect months_at_zero() == 12
+  })
+}
+
+test "a supply that has only ever expired keeps its estimate" {
+  with_server_in_january(() => {
+    set_station(1000, "2027-01-09")
+    id = add_supply(NewSupply { ..usual, shelf_life_days: 365 })
+    for year in 2024..=2026 {
+      _ = receive(admin(), id, "{year}-01-01", 360, "{year}-12-31")
+      expect remove(admin(), id, "expired", "{year}-12-31", 360).status() == 201
+    }
+
+    order = admin().get("/order")
+    expect order.text_at("supplies.0.basis") == "estimate" and sea_load(order) == "36 in 36"
   })
 }
 

@@ -52,6 +52,22 @@ test "a better supply makes room for a crate when the lesser ones come in severa
   })
 }
 
+test "an order that isn't sure to be the best says how far above it may be, to the cent" {
+  with_server_in_january(() => {
+    add_saline_insulin_and([(4, 15); 6])
+    for (litres, freight, is_best, at_most) in [
+      (610, 7812, "false", "1.50"),
+      (612, 7812, "false", "4.50"),
+      (613, 7806, "true", "0.00"),
+    ] {
+      order = order_with_litres(litres)
+      expect freight_in_all(order) == Money(freight)
+      expect order.json_at("is_best_use_of_space") == is_best
+      expect order.json_at("freight_above_best_at_most") == at_most
+    }
+  })
+}
+
 test "an order with room to spare is nothing above the best, and says so once it's saved" {
   with_server_in_january(() => {
     add_saline_insulin_and([(4, 15); 6])

@@ -3,8 +3,8 @@ import sql
 import server/scenarios { kill, start }
 import ../main { with_server, with_server_in_january, with_upgraded_server }
 import ./helpers {
-  NewSupply, add_person, add_supply, admin, gloves, receive, remove, saline, set_station,
-  test_strips, usual_heated,
+  NewSupply, add_person, add_supply, admin, flights, freight_in_all, gloves, receive, remove,
+  saline, set_station, test_strips, usual_heated,
 }
 
 with main
@@ -88,6 +88,21 @@ test "nothing is shipped that's no cheaper by sea, or that's discontinued" {
     // The saline takes its room until it expires.
     expect shown.json_at("calendar.10.heated_litres") == "100.00"
     expect shown.json_at("calendar.11.heated_litres") == "0.00"
+  })
+}
+
+test "expired stock takes no heated space, whether or not it has been written off" {
+  with_server_in_january(() => {
+    set_station(150, "2027-01-09")
+    id = add_supply(NewSupply { ..usual_heated, shelf_life_days: 365 })
+    _ = receive(admin(), id, "2026-01-01", 100, "2026-12-31")
+    order = admin().get("/order")
+    expect order.int_at("supplies.0.sea_cases") == 10
+    expect order.json_at("calendar.0.heated_litres") == "150.00"
+    expect flights(order).sum() == 26 and freight_in_all(order) == 3730
+
+    expect remove(admin(), id, "expired", "2027-01-09", 100).status() == 201
+    expect admin().get("/order").body == order.body
   })
 }
 

@@ -1,11 +1,10 @@
 // Recording what comes in and goes out, and undoing mistakes.
 import tasks
 import server/db
-import server/scenarios
 import server/test_db
-import ../main { with_server }
+import ../main { with_server, with_server_in_january }
 import ./helpers {
-  add_person, add_supply, admin, gloves, receive, remove, saline, usable, with_field,
+  add_person, add_supply, admin, gloves, receive, remove, saline, usable, usual, with_field,
 }
 
 with main
@@ -85,6 +84,22 @@ test "stock is used between its receipt and its expiry, and written off after th
     expect remove(ann, id, "used", "2027-01-31", 4).status() == 201
     expect remove(ann, id, "expired", "2027-02-01", 6).status() == 201
     expect ann.get("/supplies/{id}/stock").int_at("lots.size") == 0
+  })
+}
+
+test "a receipt or a removal may be dated tomorrow, but no later" {
+  with_server_in_january(() => {
+    id = add_supply(usual)
+    expect receive(admin(), id, "2027-01-10", 100).status() == 201
+    expect remove(admin(), id, "used", "2027-01-10", 30).status() == 201
+    expect usable(id) == 70
+
+    for refused in [
+      receive(admin(), id, "2027-01-11", 100),
+      remove(admin(), id, "used", "2027-01-11", 30),
+    ] {
+      expect refused.status() == 400 and refused.text_at("code") == "in_future"
+    }
   })
 }
 

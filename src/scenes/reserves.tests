@@ -4,8 +4,8 @@ import server/scenarios { Reply }
 import ../amounts { Money }
 import ../main { with_server_in_january }
 import ./helpers {
-  NewSupply, add_supply, admin, change_supply, flights, freight_in_all, insulin, receive,
-  set_station, usual, usual_heated,
+  NewSupply, add_supply, admin, change_supply, flights, freight_in_all, insulin, of_each_supply,
+  receive, set_station, usual, usual_heated,
 }
 
 with main
@@ -126,6 +126,23 @@ test "heated goods give up the station's reserve and then their own, until they 
           == 10 * order.int_at("supplies.{at}.air_cases_before_ship")
       }
 
+      expect freight_in_all(order) == Money(freight)
+    }
+  })
+}
+
+test "reserves take their room before a crate does, and the station's is cut before a supply's own" {
+  with_server_in_january(() => {
+    _ = add_supply(NewSupply { ..usual_heated, cases_per_crate: 10 })
+    _ = add_supply(NewSupply { ..insulin, reserve_weeks: 8 })
+    for (litres, saline_reserve, by_sea, freight) in [
+      (200, "4", [10, 42], 4528),
+      (100, "3 heated_space", [0, 12], 9768),
+    ] {
+      set_station(litres, "2027-01-09", reserve_weeks: 4)
+      order = admin().get("/order")
+      expect reserve_in(order, 0) == saline_reserve and reserve_in(order, 1) == "8"
+      expect of_each_supply(order, "sea_cases") == by_sea
       expect freight_in_all(order) == Money(freight)
     }
   })

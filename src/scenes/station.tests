@@ -1,10 +1,9 @@
 // The station's settings. A supply's reserve has the same limits, so it's tried here too.
 import sql
 import tasks
-import server/scenarios
-import ../main { with_server, with_upgraded_server }
+import ../main { with_server, with_server_in_january, with_upgraded_server }
 import ./helpers {
-  add_person, add_supply, admin, gloves, saline, set_station, station_body, with_field,
+  add_person, add_supply, admin, gloves, saline, set_station, station_body, usual, with_field,
 }
 
 with main
@@ -27,6 +26,26 @@ test "a manager sets the heated space and the ships' dates" {
     expect ann.get("/station").body
       == `{"heated_litres":400.00,"ship_on":"2028-02-29","following_ship_on":"2029-02-28",`
         + `"reserve_weeks":0}`
+  })
+}
+
+test "each ship may be up to two years away, and the order covers all of the time between them" {
+  with_server_in_january(() => {
+    set_station(1000, "2029-01-09")
+    late = admin().put("/station", station_body(1000, "2029-01-10"))
+    expect late.status() == 400 and late.text_at("field") == "ship_on"
+
+    today = station_body(1000, "2027-01-09")
+    later = admin().put("/station", with_field(today, "following_ship_on", `"2029-01-10"`))
+    expect later.status() == 400 and later.text_at("field") == "following_ship_on"
+    latest = admin().put("/station", with_field(today, "following_ship_on", `"2029-01-09"`))
+    expect latest.status() == 200
+
+    _ = add_supply(usual)
+    order = admin().get("/order")
+    expect order.int_at("supplies.0.units_needed_in_year") == 720
+    expect order.int_at("supplies.0.sea_cases") == 72 and order.json_at("sea_freight") == "648.00"
+    expect order.text_at("calendar.{order.int_at("calendar.size") - 1}.through") == "2029-01-08"
   })
 }
 
