@@ -1,8 +1,8 @@
 // Divides all of the supplies between the ship and flights, within the heated space.
 // Volumes are in hundredths of a litre, and savings in cents. Months count from this one, and the
 // one that the ship comes in counts as two unless it comes at the start.
-import ./candidates { Candidate, Offer }
 import ./heated
+import ./heated/candidates { Candidate, Offer }
 import ./runs { Run }
 import ./shelf { Balance }
 import ./split {

@@ -3,9 +3,9 @@
 // This is a knapsack with a limit for each month, since the flights' goods need room too. It's
 // searched by branch and bound, starting from the goods that save the most for each litre. That's
 // quick, and settles most stations. But it rethinks the lesser goods first, and may give up before
-// it gets back to a large crate. Then src/branches takes over.
-import ./branches { Outcome }
-import ./candidates { Candidate, Offer, saves_more_per_litre }
+// it gets back to a large crate. Then src/heated/second takes over.
+import ./heated/candidates { Candidate, Offer, Outcome, saves_more_per_litre, total_saving }
+import ./heated/second/by_doubt
 
 // Any other way that fits saves at most `most_missed` more than these cases do.
 pub data Shares { cases: List<Int>, most_missed: Size }
@@ -30,8 +30,8 @@ pub fn share(all: [Candidate], free: [Int], effort: Int = usual_effort) -> Share
 
 fn solve(all: [Candidate], free: [Int], effort: Int) -> Outcome {
   found = search(all, free, effort)
-  if found.gave_up { return branches.improve(all, free, found.best_cases, effort) }
-  saving = branches.saving(all, found.best_cases)
+  if found.gave_up { return by_doubt.improve(all, free, found.best_cases, effort) }
+  saving = total_saving(all, found.best_cases)
   Outcome { cases: found.best_cases, saving, ceiling: saving }
 }
 

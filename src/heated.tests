@@ -1,6 +1,7 @@
 import random
 import ./amounts { CrateSize }
-import ./candidates { Offer }
+import ./heated/candidates { Offer }
+import ./heated/second/loads
 
 // Each case replaces one flown case. `flown_by` is how many have come by each month, with no ship.
 fn candidate(
@@ -83,7 +84,7 @@ test "the second search finds the best by itself, and knows it" (
 ) {
   wanted = drawn(samples)
   least = wanted.map(each => each.offers[0].least)
-  found = branches.improve(wanted, free.map(room => Int(room)), least, usual_effort)
+  found = by_doubt.improve(wanted, free.map(room => Int(room)), least, usual_effort)
   expect saving_if_it_fits(samples, found.cases, free) == found.saving
   expect found.saving == best_saving(samples, free) and found.ceiling == found.saving
 }
@@ -312,7 +313,7 @@ test "a supply's steps lead through each quantity that saves more than any fewer
   (wanted, ways) = erratic(edit rng, 1 + rng.below(4))
   var cases = wanted.offers[0].least
   var way = ways[cases / wanted.cases_per_crate], reached: List<Way> = [way]
-  for steps in wanted.steps() {
+  for steps in loads.steps(wanted) {
     expect steps.first == cases
     for _ in 0..steps.count {
       cases += steps.each.cases
@@ -398,7 +399,7 @@ test "however flights shift, the second search ends, and agrees with the first i
   for _ in 0..100 {
     all = List.filled_by(3, _ => erratic(edit rng, 1 + rng.below(4)).0)
     free = [rng.below(100), rng.below(60)]
-    found = branches.improve(all, free, all.map(each => each.offers[0].least), usual_effort)
+    found = by_doubt.improve(all, free, all.map(each => each.offers[0].least), usual_effort)
     expect found.ceiling == found.saving
     if all.all(each => each.may_free[1] == 0) {
       expect found.saving == solve(all, free, usual_effort).saving

@@ -1,6 +1,6 @@
 // The quantities of one supply that are worth shipping, with what each saves and the room it takes.
 // Months count from the ship's.
-import ./amounts { CrateSize }
+import ../amounts { CrateSize }
 
 // From `least` to `most` cases by sea. Each after the least takes the place of one flown case.
 pub data Offer {
@@ -113,65 +113,21 @@ pub fn Candidate.most_that_fit(self, offer: Offer, free: [Int]) -> Int? {
   if most >= offer.least { most - most % @cases_per_crate } else { none }
 }
 
-// One quantity that's worth shipping, with the extra room that it takes in each month.
-pub data Load { cases: Int, saving: Int, volumes: List<Int> }
-
-// Returns its largest load of at most `limit` cases.
-pub fn Candidate.load(self, limit: Int) -> Load {
+// Returns the last of its offers that starts at `limit` cases or fewer.
+pub fn Candidate.offer_up_to(self, limit: Int) -> read Offer {
   require limit >= @offers[0].least
 
-  offer = @offers.last_where(offer => offer.least <= limit) else panic("the first is one")
-  cases = min(offer.most, limit - limit % @cases_per_crate)
-  volumes = List.filled_by(offer.shift.size, month => @extra_volume(offer, cases, month))
-  Load { cases, saving: @saving(offer, cases), volumes }
+  @offers.last_where(offer => offer.least <= limit) else panic("the first is one")
 }
 
-// Returns its largest load that fits in the place of `held` and the room that's `free` beside it.
-pub fn Candidate.grown(self, held: Load, free: [Int]) -> Load {
-  room = List.filled_by(free.size, month => held.volumes[month] + free[month])
-  for offer in reverse @offers {
-    if @most_that_fit(offer, room) is some(most) { return @load(most) }
-  }
+// `cases` has one of each candidate's quantities. No shares that fit save more than `ceiling`,
+// unless they count on cases that make room.
+pub data Outcome { cases: List<Int>, saving: Int, ceiling: Int }
 
-  panic("what's held fits in its own place")
-}
-
-// From `first` cases, each of the next `count` loads adds this much to the one before.
-pub data Steps { first: Int, count: Int, each: Load }
-
-// Returns the steps from its least load up through all of the others.
-pub fn Candidate.steps(self) -> List<Steps> {
-  crate = @cases_per_crate
-  var steps = List<Steps>(), from = @load(@offers[0].least)
-  for offer in @offers {
-    // An offer's crates are alike, except where they begin to need room in one more month.
-    turns = offer.needed_by.flat_map(cases => [cases - cases % crate, cases.round_up(crate)])
-    for cases in (turns + [offer.least, offer.most]).sorted() {
-      if cases <= from.cases or cases < offer.least or cases > offer.most { continue }
-      to = @load(cases)
-      count = if cases == offer.least { 1 } else { (cases - from.cases) / crate }
-      steps.push(Steps { first: from.cases, count, each: share_of_growth(from, to, count) })
-      from = to
-    }
-  }
-
-  steps
-}
-
-fn share_of_growth(from: Load, to: Load, count: Int) -> Load {
-  Load {
-    cases: (to.cases - from.cases) / count,
-    saving: (to.saving - from.saving) / count,
-    volumes: List.filled_by(
-      to.volumes.size,
-      month => (to.volumes[month] - from.volumes[month]) / count,
-    ),
-  }
-}
-
-// Returns how many of these lie between two loads' cases.
-pub fn Steps.between(self, fewest: Int, most: Int) -> Int {
-  max(min(most, @first + @count * @each.cases) - max(fewest, @first), 0) / @each.cases
+pub fn total_saving(all: [Candidate], cases: [Int]) -> Int {
+  var total = 0
+  for at, each in all { total += each.saving(each.offer_up_to(cases[at]), cases[at]) }
+  total
 }
 
 // Returns its quantities in parts that can be ranked apart, each saving no more for a litre than

@@ -1,22 +1,18 @@
-// Improves on some shares of the heated space, by settling first what's most in doubt.
+// The second search, which improves on the first one's shares by settling what's most in doubt.
 //
 // The best shares in fractions give a ceiling, and rounding them down gives real ones. The supply
 // that loses the most by that is then tried with more cases, and with no more. So a large crate is
 // decided at once, wherever it ranks, and small change is left until last.
-import ./candidates { Candidate, Load, Steps, saves_more_per_litre }
+import ../candidates { Candidate, Outcome, saves_more_per_litre, total_saving }
 import ./ceilings { Item }
 import ./fractions
-
-// No shares that fit save more than `ceiling`, unless they count on cases that make room.
-pub data Outcome { cases: List<Int>, saving: Int, ceiling: Int }
-
-pub fn saving(all: [Candidate], cases: [Int]) -> Int { saved_by(loads(all, cases)) }
+import ./loads { Load, Steps }
 
 // It keeps `cases` unless others save more.
 pub fn improve(all: [Candidate], free: [Int], cases: [Int], effort: Int) -> Outcome {
   var ranked = List.filled_by(all.size, at => at)
   ranked.sort_with((a, b) => saves_more_per_litre(all[a], all[b]))
-  steps = all.map(each => each.steps())
+  steps = all.map(each => loads.steps(each))
   var tree = Tree {
     all,
     steps,
@@ -24,11 +20,11 @@ pub fn improve(all: [Candidate], free: [Int], cases: [Int], effort: Int) -> Outc
     free,
     effort,
     cases: copy cases,
-    saving: saving(all, cases),
+    saving: total_saving(all, cases),
   }
 
   (fewest, most) = (all.map(each => each.offers[0].least), all.map(each => each.cheapest()))
-  var next: Branch? = Branch { fewest, most, ceiling: saving(all, most) }
+  var next: Branch? = Branch { fewest, most, ceiling: total_saving(all, most) }
   var waiting = Heap<Branch>()
   while next.take() is some(branch) {
     // Going on with more cases reaches shares that hold several large crates, which would otherwise
@@ -69,14 +65,16 @@ fn Tree.fork(edit self, take branch: Branch) -> (Branch, Branch)? {
   if branch.ceiling <= @saving { return none }
   @effort -= 10 * (@all.size + 10) * (@free.size + 10)
 
-  least = loads(@all, branch.fewest)
+  least = loads_of(@all, branch.fewest)
   room = try room_left(@free, least)
-  for at, edit most in branch.most { most = min(most, @all[at].grown(least[at], room).cases) }
+  for at, edit most in branch.most {
+    most = min(most, loads.grown(@all[at], least[at], room).cases)
+  }
 
   wishes = @in_fractions(edit branch, least, room)
   rounded = List.filled_by(@all.size, at => {
     cases = wishes[at].cases + fractions.tolerance
-    @all[at].load(cases.to_int_clamped(branch.fewest[at], branch.most[at]))
+    loads.up_to(@all[at], cases.to_int_clamped(branch.fewest[at], branch.most[at]))
   })
 
   @fill(rounded)
@@ -119,7 +117,7 @@ fn Tree.in_fractions(edit self, edit branch: Branch, least: [Load], room: [Int])
 fn Tree.fill(edit self, take held: List<Load>) {
   var left = room_left(@free, held) else return
   for at in @ranked {
-    grown = @all[at].grown(held[at], left)
+    grown = loads.grown(@all[at], held[at], left)
     for month, edit volume in left { volume -= grown.volumes[month] - held[at].volumes[month] }
     held[at] = grown
   }
@@ -131,7 +129,7 @@ fn Tree.fill(edit self, take held: List<Load>) {
 
 // In the first half this supply has at most `limit` cases, and in the second it has more.
 fn Tree.halves(self, branch: Branch, at: Int, limit: Int) -> (Branch, Branch) {
-  cases = @all[at].load(limit).cases
+  cases = loads.up_to(@all[at], limit).cases
   onward = @steps[at].last_where(steps => steps.first <= cases) else panic("it may have more")
   var fewer = branch, more = branch
   more.fewest[at] = cases + onward.each.cases
@@ -145,8 +143,8 @@ fn Tree.halves(self, branch: Branch, at: Int, limit: Int) -> (Branch, Branch) {
   (fewer, more)
 }
 
-fn loads(all: [Candidate], cases: [Int]) -> List<Load> {
-  List.filled_by(all.size, at => all[at].load(cases[at]))
+fn loads_of(all: [Candidate], cases: [Int]) -> List<Load> {
+  List.filled_by(all.size, at => loads.up_to(all[at], cases[at]))
 }
 
 fn saved_by(held: [Load]) -> Int { held.sum(load => load.saving) }
