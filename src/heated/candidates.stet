@@ -1,4 +1,5 @@
-// The quantities of one supply that are worth shipping, with what each saves and the room it takes.
+// What both searches for the heated space start from, and what they end with. A candidate has the
+// quantities of one supply that are worth shipping, with what each saves and the room it takes.
 // Months count from the ship's.
 import ../amounts { CrateSize }
 
@@ -24,14 +25,14 @@ fn Offer.in_crates(self, cases_per_crate: CrateSize, case_saving: Int) -> Offer?
   Offer { ..self, least, most, saving: @saving + (least - @least) * case_saving }
 }
 
-pub type Candidate {
-  pub readonly cases_per_crate: CrateSize,  // Its offers only stand for the multiples of this.
-  pub readonly case_volume: Int,
-  pub readonly case_saving: Int,  // For each case that goes by sea and not by air.
+pub data Candidate {
+  cases_per_crate: CrateSize,  // Its offers only stand for the multiples of this.
+  case_volume: Int,
+  case_saving: Int,  // For each case that goes by sea and not by air.
   // Each of their quantities saves more than any smaller one, and the least takes no extra room.
-  pub readonly offers: List<Offer>,
+  offers: List<Offer>,
   // For each month, the most room that shipping more can free, by shifting the flights.
-  pub readonly may_free: List<Int>,
+  may_free: List<Int>,
 } where case_volume > 0
 
 // `all` has every quantity that may be shipped, from none up.
@@ -128,56 +129,4 @@ pub fn total_saving(all: [Candidate], cases: [Int]) -> Int {
   var total = 0
   for at, each in all { total += each.saving(each.offer_up_to(cases[at]), cases[at]) }
   total
-}
-
-// Returns its quantities in parts that can be ranked apart, each saving no more for a litre than
-// the one before. A first crate may hold cases that need no extra room, and a last one may hold
-// cases that spare no flight, so those two have parts of their own. Each part starts at the
-// quantity where the one before ends, and counts its saving and its room from there.
-pub fn Candidate.parts(self) -> List<Candidate> {
-  (least, most) = (@offers[0].least, @cheapest())
-  if @cases_per_crate == 1 or @case_saving <= 0 or least == most { return [self] }
-
-  // If more may fit where fewer don't, no quantity can be made to wait for a smaller one.
-  if @may_free.any(volume => volume > 0) { return [self] }
-
-  second = @within(least + @cases_per_crate, most)[0].least
-  var first = @step(least, second)
-  if second == most { return [first] }
-
-  middle = @within(second, most - @cases_per_crate)
-  var last = @step(middle[middle.size - 1].most, most)
-
-  // Flights that shift could otherwise put these out of order.
-  first.case_saving = max(first.case_saving, @case_saving)
-  last.case_saving = min(last.case_saving, @case_saving)
-  [first, Candidate { ..self, offers: from_the_least(middle) }, last]
-}
-
-// Returns a choice of just two quantities. Its `case_saving` is for each case of extra room in the
-// ship's month, rounded up.
-fn Candidate.step(self, fewer: Int, more: Int) -> Candidate {
-  offers = from_the_least(@within(fewer, fewer) + @within(more, more))
-  case_saving = offers[1].saving.ceil_div(offers[1].extra_cases(more, 0))
-  Candidate { ..self, case_saving, offers }
-}
-
-fn Candidate.within(self, fewest: Int, most: Int) -> List<Offer> {
-  @offers.filter(offer => offer.most >= fewest and offer.least <= most).map(offer => {
-    least = max(offer.least, fewest)
-    Offer { ..offer, least, most: min(offer.most, most), saving: @saving(offer, least) }
-  })
-}
-
-// Returns what these save and hold beyond what the least of them does.
-fn from_the_least(offers: [Offer]) -> List<Offer> {
-  start = offers[0]
-  offers.map(offer => Offer {
-    ..offer,
-    saving: offer.saving - start.saving,
-    shift: List.filled_by(
-      offer.shift.size,
-      month => offer.shift[month] - start.extra_cases(start.least, month),
-    ),
-  })
 }
