@@ -90,10 +90,6 @@ fn largest_drop(all: [Offer], month: Int) -> Int {
 // Returns the quantity with the least freight, or in a tie the smallest.
 pub fn Candidate.cheapest(self) -> Int { @offers[@offers.size - 1].most }
 
-pub fn saves_more_per_litre(one: Candidate, other: Candidate) -> Bool {
-  one.case_saving * other.case_volume > other.case_saving * one.case_volume
-}
-
 pub fn Candidate.saving(self, offer: Offer, cases: Int) -> Int {
   offer.saving + (cases - offer.least) * @case_saving
 }

@@ -1,6 +1,6 @@
 // The first search, which goes depth first through the goods in order of their saving for a litre.
-import ../candidates { Candidate, Offer, saves_more_per_litre }
-import ./parts
+import ../candidates { Candidate, Offer }
+import ./parts { Part }
 
 // Unless it gave up, no shares that fit save more, but for any that count on cases that make room.
 pub data Found { cases: List<Int>, gave_up: Bool }
@@ -12,40 +12,40 @@ pub fn search(all: [Candidate], free: [Int], effort: Int) -> Found {
     var after = 0
     for part in parts.of(candidate) {
       ranked.push(Ranked.new(at, after, part, free))
-      after = part.cheapest()
+      after = part.candidate.cheapest()
     }
   }
 
   // The sort is stable, so each supply's parts stay in order.
-  ranked.sort_with((a, b) => saves_more_per_litre(a.candidate, b.candidate))
+  ranked.sort_with((a, b) => a.part.ranks_before(b.part))
 
   var state = Search { free: copy free, cases: List.filled(all.size, 0), effort }
   state.visit(ranked, ranked.sum(each => each.base))
   Found { cases: state.best_cases, gave_up: state.gave_up }
 }
 
-// Returns what the cases that need room in the ship's month would save, if each replaced just one
-// flown case.
-fn plain_saving(candidate: Candidate, offer: Offer, cases: Int) -> Int {
-  offer.extra_cases(cases, 0) * max(candidate.case_saving, 0)
+// Returns what the cases that need room in the ship's month would save, at the part's rate.
+fn plain_saving(part: Part, offer: Offer, cases: Int) -> Int {
+  offer.extra_cases(cases, 0) * max(part.rate, 0)
 }
 
 // One part of a supply's quantities, which is only open once the supply has `after` cases.
 // A quantity that fits saves at most `base` plus its plain saving, and at most `base` plus `gain`.
 // A plain saving of `gain` takes at least `gain_volume` in the ship's month.
-data Ranked { at: Int, after: Int, candidate: Candidate, base: Int, gain: Int, gain_volume: Int }
+data Ranked { at: Int, after: Int, part: Part, base: Int, gain: Int, gain_volume: Int }
 
-fn Ranked.new(at: Int, after: Int, candidate: Candidate, free: [Int]) -> Ranked {
+fn Ranked.new(at: Int, after: Int, part: Part, free: [Int]) -> Ranked {
+  candidate = part.candidate
   var base = 0, best = 0
   for offer in candidate.offers {
     most = candidate.most_that_fit(offer, free) else continue
     best = candidate.saving(offer, most)
-    base = max(base, best - plain_saving(candidate, offer, most))
+    base = max(base, best - plain_saving(part, offer, most))
   }
 
   gain = best - base
-  gain_volume = if gain == 0 { 0 } else { gain * candidate.case_volume / candidate.case_saving }
-  Ranked { at, after, candidate, base, gain, gain_volume }
+  gain_volume = if gain == 0 { 0 } else { gain * candidate.case_volume / part.rate }
+  Ranked { at, after, part, base, gain, gain_volume }
 }
 
 data Search {
@@ -71,7 +71,7 @@ fn Search.visit(edit self, rest: [Ranked], saved: Int) {
     return
   }
 
-  Ranked { at, after, candidate, base, .. } = rest[0]
+  Ranked { at, after, part, base, .. } = rest[0]
   if @cases[at] < after {
     @effort -= 1
 
@@ -79,6 +79,7 @@ fn Search.visit(edit self, rest: [Ranked], saved: Int) {
     return @visit(rest[1..], saved - base)
   }
 
+  candidate = part.candidate
   for offer in reverse candidate.offers {
     most = candidate.most_that_fit(offer, @free) else {
       @effort -= @free.size
@@ -95,7 +96,7 @@ fn Search.visit(edit self, rest: [Ranked], saved: Int) {
       cases = most - dropped * candidate.cases_per_crate
       room = @free[0] - candidate.extra_volume(offer, cases, 0)
       by_others = saved + @most_saved_by(rest[1..], room)
-      if not @is_beaten_by(by_others + plain_saving(candidate, offer, cases)) { return }
+      if not @is_beaten_by(by_others + plain_saving(part, offer, cases)) { return }
       saving = candidate.saving(offer, cases) - base
       if not @is_beaten_by(by_others + saving) { break }
 
@@ -117,7 +118,7 @@ fn Search.most_saved_by(edit self, rest: [Ranked], room: Int) -> Int {
   for each in rest {
     @effort -= 1
     if each.gain_volume > left {
-      return saving + left * each.candidate.case_saving / each.candidate.case_volume
+      return saving + left * each.part.rate / each.part.candidate.case_volume
     }
 
     saving += each.gain

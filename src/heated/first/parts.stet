@@ -1,16 +1,24 @@
 // Cuts a supply's quantities into parts, for the first search to rank.
 import ../candidates { Candidate, Offer }
 
+// Some of a supply's quantities. It's ranked as if each case of extra room in the ship's month
+// saved `rate`, which is the candidate's `case_saving` except in a first or a last crate.
+pub data Part { candidate: Candidate, rate: Int }
+
+pub fn Part.ranks_before(self, other: Part) -> Bool {
+  @rate * other.candidate.case_volume > other.rate * @candidate.case_volume
+}
+
 // Returns its quantities in parts that can be ranked apart, each saving no more for a litre than
 // the one before. A first crate may hold cases that need no extra room, and a last one may hold
 // cases that spare no flight, so those two have parts of their own. Each part starts at the
 // quantity where the one before ends, and counts its saving and its room from there.
-pub fn of(whole: Candidate) -> List<Candidate> {
+pub fn of(whole: Candidate) -> List<Part> {
   (least, most) = (whole.offers[0].least, whole.cheapest())
-  if whole.cases_per_crate == 1 or whole.case_saving <= 0 or least == most { return [whole] }
+  if whole.cases_per_crate == 1 or whole.case_saving <= 0 or least == most { return [plain(whole)] }
 
   // If more may fit where fewer don't, no quantity can be made to wait for a smaller one.
-  if whole.may_free.any(volume => volume > 0) { return [whole] }
+  if whole.may_free.any(volume => volume > 0) { return [plain(whole)] }
 
   second = within(whole, least + whole.cases_per_crate, most)[0].least
   var first = choice_of_two(whole, least, second)
@@ -20,17 +28,18 @@ pub fn of(whole: Candidate) -> List<Candidate> {
   var last = choice_of_two(whole, middle[middle.size - 1].most, most)
 
   // Flights that shift could otherwise put these out of order.
-  first.case_saving = max(first.case_saving, whole.case_saving)
-  last.case_saving = min(last.case_saving, whole.case_saving)
-  [first, Candidate { ..whole, offers: from_the_least(middle) }, last]
+  first.rate = max(first.rate, whole.case_saving)
+  last.rate = min(last.rate, whole.case_saving)
+  [first, plain(Candidate { ..whole, offers: from_the_least(middle) }), last]
 }
 
-// Returns a choice of just two quantities. Its `case_saving` is for each case of extra room in the
-// ship's month, rounded up.
-fn choice_of_two(whole: Candidate, fewer: Int, more: Int) -> Candidate {
+fn plain(take candidate: Candidate) -> Part { Part { rate: candidate.case_saving, candidate } }
+
+// The rate is rounded up, since the search's bounds rest on it.
+fn choice_of_two(whole: Candidate, fewer: Int, more: Int) -> Part {
   offers = from_the_least(within(whole, fewer, fewer) + within(whole, more, more))
-  case_saving = offers[1].saving.ceil_div(offers[1].extra_cases(more, 0))
-  Candidate { ..whole, case_saving, offers }
+  rate = offers[1].saving.ceil_div(offers[1].extra_cases(more, 0))
+  Part { candidate: Candidate { ..whole, offers }, rate }
 }
 
 fn within(whole: Candidate, fewest: Int, most: Int) -> List<Offer> {

@@ -3,7 +3,7 @@
 // The best shares in fractions give a ceiling, and rounding them down gives real ones. The supply
 // that loses the most by that is then tried with more cases, and with no more. So a large crate is
 // decided at once, wherever it ranks, and small change is left until last.
-import ../candidates { Candidate, Outcome, saves_more_per_litre, total_saving }
+import ../candidates { Candidate, Outcome, total_saving }
 import ./ceilings { Item }
 import ./fractions
 import ./loads { Load, Steps }
@@ -41,6 +41,10 @@ pub fn improve(all: [Candidate], free: [Int], cases: [Int], effort: Int) -> Outc
 
   untried = max(next?.ceiling else 0, waiting.peek()?.ceiling else 0)
   Outcome { cases: tree.cases, saving: tree.saving, ceiling: max(tree.saving, untried) }
+}
+
+fn saves_more_per_litre(one: Candidate, other: Candidate) -> Bool {
+  one.case_saving * other.case_volume > other.case_saving * one.case_volume
 }
 
 // The shares in which each supply has from `fewest` to `most` cases. None saves more than
