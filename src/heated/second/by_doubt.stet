@@ -67,7 +67,7 @@ data Tree {
 // Looks for better shares in this branch. Returns its two halves, if it may have better ones still.
 fn Tree.fork(edit self, take branch: Branch) -> (Branch, Branch)? {
   if branch.ceiling <= @saving { return none }
-  @effort -= 10 * (@all.size + 10) * (@free.size + 10)
+  @effort -= fork_effort(@all.size, @free.size)
 
   least = loads_of(@all, branch.fewest)
   room = try room_left(@free, least)
@@ -87,6 +87,16 @@ fn Tree.fork(edit self, take branch: Branch) -> (Branch, Branch)? {
   undecided = @ranked.filter(at => branch.fewest[at] < branch.most[at])
   doubted = try undecided.max_by(at => wishes[at].saving - F64(rounded[at].saving))
   @halves(branch, doubted, min(rounded[doubted].cases, branch.most[doubted] - 1))
+}
+
+// A fork goes through each supply's months many times over, besides the work that the fractions
+// count for themselves. Every pass also sets up lists, so even a tiny station's forks use up the
+// budget. These figures are only rough, but they decide where a hard station's search stops.
+fn fork_effort(supplies: Int, months: Int) -> Int {
+  passes = 10
+  setting_up_a_pass = 10    // It costs as much as this many more supplies.
+  setting_up_a_supply = 10  // It costs as much as this many more months.
+  passes * (supplies + setting_up_a_pass) * (months + setting_up_a_supply)
 }
 
 // What a supply would ship and save if crates and cases could be split.
