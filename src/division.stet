@@ -1,5 +1,5 @@
 // Divides all of the supplies between the ship and flights, within the heated space.
-// Volumes are in hundredths of a litre, and savings in cents. Months count from this one, and the
+// Volumes are in hundredths of a litre, and money in cents. Months count from this one, and the
 // one that the ship comes in counts as two unless it comes at the start.
 import ./heated
 import ./heated/candidates { Candidate, Offer }
@@ -13,13 +13,16 @@ pub data Goods {
   demand: Demand,
   must_not_freeze: Bool,
   case_volume: Size,
-  case_saving: Int,  // Air freight less sea freight.
-  sea_freight: Size = 0,
+  sea_freight: Size,  // For one case, as is air_freight.
+  air_freight: Size,
 }
+
+// What a case saves if it goes by sea in the place of one that's flown.
+pub fn Goods.case_saving(self) -> Int { @air_freight - @sea_freight }
 
 // What these cases by sea save, compared with flying everything.
 fn Goods.saving(self, sea_cases: Int, air_cases_saved: Int) -> Int {
-  (@sea_freight + @case_saving) * air_cases_saved - @sea_freight * sea_cases
+  @air_freight * air_cases_saved - @sea_freight * sea_cases
 }
 
 // An open case takes as much room as any.
@@ -42,9 +45,9 @@ pub type Line { pub readonly goods: Goods, pub readonly split: Split }
   claim @split.sea_cases == 0 or is_cheaper_than_flying(@split, @goods)
 
 spec fn is_cheaper_than_flying(planned: Split, goods: Goods) -> Bool {
-  air_freight = goods.sea_freight + goods.case_saving
-  planned.sea_cases * goods.sea_freight + planned.year.sum(month => month.air_cases) * air_freight
-    < planned.air_cases_with_no_ship * air_freight
+  flown = planned.year.sum(month => month.air_cases)
+  planned.sea_cases * goods.sea_freight + flown * goods.air_freight
+    < planned.air_cases_with_no_ship * goods.air_freight
 }
 
 // A quantity by sea has to save freight.
@@ -148,7 +151,7 @@ pub fn divide(all: [Goods], space: Size, ship_month: Size, months: Size) -> Divi
 // This and `offer` are for a line that has nothing on the ship.
 fn Line.candidate(self) -> Candidate {
   offers = runs.find(@goods.demand, @split).map(run => @offer(run))
-  Candidate(@goods.case_volume, @goods.case_saving, offers, @goods.demand.cases_per_crate)
+  Candidate(@goods.case_volume, @goods.case_saving(), offers, @goods.demand.cases_per_crate)
 }
 
 fn Line.offer(self, run: Run) -> Offer {

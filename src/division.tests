@@ -2,9 +2,15 @@ import ./amounts { MonthlyUse }
 import ./samples { Sample, demand }
 import ./shelf { Lot }
 
-// One unit to a case, which keeps.
-fn goods(year: [MonthlyUse], case_volume: Size, case_saving: Int, lots: [Lot] = []) -> Goods {
-  Goods { demand: demand([], year, 1, none, lots), must_not_freeze: true, case_volume, case_saving }
+// One unit to a case, which keeps and goes free by sea.
+fn goods(year: [MonthlyUse], case_volume: Size, air_freight: Size, lots: [Lot] = []) -> Goods {
+  Goods {
+    demand: demand([], year, 1, none, lots),
+    must_not_freeze: true,
+    case_volume,
+    sea_freight: 0,
+    air_freight,
+  }
 }
 
 fn shipped(division: Division) -> List<Int> {
@@ -60,16 +66,16 @@ test "the room that's left by a case that stays off the ship goes to another sup
   expect shipped(divide(all, 9, 0, 4)) == [0, 0, 1]
 }
 
-fn spares_two_flights(case_saving: Int, sea_freight: Size) -> Goods {
+fn spares_two_flights(sea_freight: Size, air_freight: Size) -> Goods {
   Goods {
-    ..goods([1], 1, case_saving),
+    ..goods([1], 1, air_freight),
     demand: demand([], [1, 5, 0, 1], 4, 79, [Lot { units: 1, good_through: 240 }]),
     sea_freight,
   }
 }
 
 test "a case that spares two flights gets the room before one that saves more on one" {
-  all = [spares_two_flights(2, 0), goods([0, 0, 1, 0], 1, 3), goods([1, 0, 0, 0], 1, 0)]
+  all = [spares_two_flights(0, 2), goods([0, 0, 1, 0], 1, 3), goods([1, 0, 0, 0], 1, 0)]
   tight = divide(all, 3, 0, 4)
   expect shipped(tight) == [1, 0, 0] and tight.most_missed == 0
 
@@ -79,8 +85,8 @@ test "a case that spares two flights gets the room before one that saves more on
 
 test "a case that spares two flights goes by sea if that's dearer than one, but not than both" {
   must_not_freeze = each(true, false)
-  expect shipped(divide([Goods { ..spares_two_flights(-1, 5), must_not_freeze }], 9, 0, 4)) == [1]
-  expect shipped(divide([Goods { ..spares_two_flights(-4, 8), must_not_freeze }], 9, 0, 4)) == [0]
+  expect shipped(divide([Goods { ..spares_two_flights(5, 4), must_not_freeze }], 9, 0, 4)) == [1]
+  expect shipped(divide([Goods { ..spares_two_flights(8, 4), must_not_freeze }], 9, 0, 4)) == [0]
 }
 
 test "millions of cases stop where more would only push old stock past its date" {
@@ -94,7 +100,7 @@ test "millions of cases stop where more would only push old stock past its date"
 
 test "a case isn't shipped if it would save one flight and add another" {
   outlasting = Goods {
-    ..goods([1], 1, 5),
+    ..goods([1], 1, 6),
     demand: demand([], [1, 7, 3, 1, 1, 3], 4, 40, [Lot { units: 3, good_through: 240 }]),
     sea_freight: 1,
   }
@@ -107,11 +113,12 @@ type Small = Int where 1 <= it <= 9
 type Slack = Int where 0 <= it <= 60
 
 fn sampled(samples: [(Sample, Small, Small)]) -> List<Goods> {
-  samples.map(((sample, case_volume, case_saving)) => Goods {
+  samples.map(((sample, case_volume, air_freight)) => Goods {
     demand: sample.demand(),
     must_not_freeze: true,
     case_volume,
-    case_saving,
+    sea_freight: 0,
+    air_freight,
   })
 }
 

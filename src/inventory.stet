@@ -64,7 +64,7 @@ pub fn goods(item: Item, today: Date, station: Station, reserve_weeks: ReserveWe
   claim result.must_not_freeze == item.details.must_not_freeze
     and result.case_volume == item.details.case_litres.units
     and result.sea_freight == item.details.sea_freight.units
-    and result.sea_freight + result.case_saving == item.details.air_freight.units
+    and result.air_freight == item.details.air_freight.units
 
   // Use after the following ship only matters for the last reserve, and for telling whether this
   // one's goods will expire.
@@ -88,8 +88,8 @@ pub fn goods(item: Item, today: Date, station: Station, reserve_weeks: ReserveWe
     },
     must_not_freeze: item.details.must_not_freeze,
     case_volume: item.details.case_litres.units,
-    case_saving: item.details.air_freight.units - item.details.sea_freight.units,
     sea_freight: item.details.sea_freight.units,
+    air_freight: item.details.air_freight.units,
   }
 }
 

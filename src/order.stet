@@ -168,7 +168,7 @@ fn limit(line: Line, cheapest: Int) -> Limit {
 
   is_held_back = line.goods.must_not_freeze and line.split.sea_cases < cheapest
   if is_held_back and Line(line.goods, cheapest).saving() > line.saving() { return :heated_space }
-  if line.goods.case_saving <= 0 { return :sea_freight }
+  if line.goods.case_saving() <= 0 { return :sea_freight }
 
   one_more = line.split.sea_cases + line.goods.demand.cases_per_crate
   in_time = split.used_in_time(line.goods.demand, line.split.left, one_more)
