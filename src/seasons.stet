@@ -25,47 +25,54 @@ pub data Forecast is Json { basis: Basis, by_month: [MonthlyUse; 12] }
 
 pub const discontinued = Forecast { basis: :discontinued, by_month: [0; 12] }
 
-// A doubtful month's use may be short of its need, so it can raise a forecast but not lower it.
 pub fn forecast(history: History?, estimate: MonthlyUse?, today: Date) -> Forecast {
   // A supply only drops out of the order if a manager said so, or its basis warns of it.
   claim result.by_month.any(need => need > 0)
     or (result.basis is :estimate and estimate == 0)
     or (result.basis is :nothing and estimate is none)
 
-  months = if history is some(known) { known.whole_months(today) } else { [] }
-  counted = if has_use(months) { months.size } else { 0 }
-  Forecast { basis: basis(counted, estimate is not none), by_month: needs(months, estimate) }
+  from_months(if history is some(known) { known.whole_months(today) } else { [] }, estimate)
 }
 
-// A history with no use at all counts for nothing.
-fn has_use(months: [MonthOnRecord]) -> Bool { months.any(month => month.units > 0) }
-
-fn needs(months: [MonthOnRecord], estimate: MonthlyUse?) -> [MonthlyUse; 12] {
-  claim every at, need in result { is_enough(need, at + 1, months, estimate) }
-  claim every at, need in result {
+fn from_months(months: [MonthOnRecord], estimate: MonthlyUse?) -> Forecast {
+  claim every at, need in result.by_month { is_enough(need, at + 1, months, estimate) }
+  claim every at, need in result.by_month {
     is_enough(need, at + 1, months.filter(month => not month.is_doubtful), estimate)
   }
 
   claim if estimate is none and months.all(month => month.is_doubtful) {
-    every need in result { covers_months_of_use(need, months) }
+    every need in result.by_month { covers_months_of_use(need, months) }
   }
 
   // Any use at all keeps the supply in the order.
-  claim every month in months { month.units == 0 or result[month.of_year - 1] > 0 }
+  claim every month in months { month.units == 0 or result.by_month[month.of_year - 1] > 0 }
 
   // An empty shelf never passes for no need.
-  claim every need in result { need > 0 or has_grounds_for_zero(months, estimate) }
+  claim every need in result.by_month { need > 0 or has_grounds_for_zero(months, estimate) }
 
-  if not has_use(months) { return [estimate else 0; 12] }
+  // A history with no use at all counts as none.
+  if months.all(month => month.units == 0) { return without_history(estimate) }
 
+  // If every month is doubtful and there's no estimate, no month gets less than the average of
+  // those that had use.
   sure = months.filter(month => not month.is_doubtful)
-  stand_in = if sure.is_empty() { estimate else average_when_used(months) } else { estimate }
+  floor = if sure.is_empty() and estimate is none { average_when_used(months) } else { 0 }
+
+  // A doubtful month's use may be short of its need, so it can raise a forecast but not lower it.
   var by_month: [MonthlyUse; 12] = [0; 12]
   for at in 0..12 {
-    by_month[at] = max(need_in(at + 1, months, estimate), need_in(at + 1, sure, stand_in))
+    need = max(need_in(at + 1, months, estimate), need_in(at + 1, sure, estimate))
+    by_month[at] = max(need, floor)
   }
 
-  by_month
+  Forecast { basis: if months.size >= 12 { :history } else { :part_of_a_year }, by_month }
+}
+
+fn without_history(estimate: MonthlyUse?) -> Forecast {
+  match estimate {
+    some(units) => Forecast { basis: :estimate, by_month: [units; 12] }
+    none => Forecast { basis: :nothing, by_month: [0; 12] }
+  }
 }
 
 // A calendar month gets its average over the years. One that isn't among these gets the estimate,
@@ -90,11 +97,12 @@ spec fn is_enough(need: Int, of_year: Int, months: [MonthOnRecord], estimate: Mo
   months.sum(month => month.units) <= need * months.size
 }
 
-fn average_when_used(months: [MonthOnRecord]) -> MonthlyUse? {
-  claim covers_months_of_use(result else 0, months)
-  claim (result else 0) > 0 or months.all(month => month.units == 0)
+// Returns 0 if no month had any use.
+fn average_when_used(months: [MonthOnRecord]) -> MonthlyUse {
+  claim covers_months_of_use(result, months)
+  claim result > 0 or months.all(month => month.units == 0)
 
-  average(months.filter(month => month.units > 0).map(month => month.units))
+  average(months.filter(month => month.units > 0).map(month => month.units)) else 0
 }
 
 spec fn covers_months_of_use(need: Int, months: [MonthOnRecord]) -> Bool {
@@ -108,13 +116,6 @@ spec fn has_grounds_for_zero(months: [MonthOnRecord], estimate: MonthlyUse?) -> 
   estimate == 0
     or months.any(month => month.units == 0 and not month.is_doubtful)
     or (estimate is none and months.all(month => month.units == 0))
-}
-
-table basis(months_on_record: Int, has_estimate: Bool) -> Basis {
-  12..   | _     => :history
-  1..=11 | _     => :part_of_a_year
-  _      | true  => :estimate
-  _      | false => :nothing
 }
 
 type MonthOfYear = Int where 1 <= it <= 12

@@ -30,7 +30,9 @@ pub data Details is Json, Row {
   shelf_life_days: ShelfLife? = none,  // From the day that it's delivered. None if it keeps.
   sea_freight: Freight,                // For one case, as is air_freight.
   air_freight: Freight,
-  estimated_monthly_use: MonthlyUse? = none,  // For months that have no history yet.
+  // A calendar month gets at least this if it has no history, or only doubtful months. Every month
+  // gets it if the history has no use at all.
+  estimated_monthly_use: MonthlyUse? = none,
   is_discontinued: Bool = false,
   reserve_weeks: ReserveWeeks? = none,  // In place of the station's.
   cases_per_crate: CrateSize = 1,
