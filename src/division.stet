@@ -37,7 +37,8 @@ pub fn Goods.volumes_by_air(self) -> List<Int> {
   balances.map(balance => @cases_held(balance) * @case_volume)
 }
 
-pub type Line { pub readonly goods: Goods, pub readonly split: Split }
+// One supply's goods, and how they're to come.
+pub type Plan { pub readonly goods: Goods, pub readonly split: Split }
   claim meets_need(@split, @goods.demand)
   claim ships_nothing_to_expire(@split, @goods.demand)
   claim knows_most_by_sea(@split, @goods.demand)
@@ -51,7 +52,7 @@ spec fn is_cheaper_than_flying(planned: Split, goods: Goods) -> Bool {
 }
 
 // A quantity by sea has to save freight.
-pub fn Line.new(take goods: Goods, sea_cases: Int) -> Line {
+pub fn Plan.new(take goods: Goods, sea_cases: Int) -> Plan {
   claim result.goods == goods
 
   planned = split.split(goods.demand, sea_cases)
@@ -59,40 +60,40 @@ pub fn Line.new(take goods: Goods, sea_cases: Int) -> Line {
     panic("flying these cases would cost no more")
   }
 
-  Line { goods, split: planned }
+  Plan { goods, split: planned }
 }
 
-pub fn Line.saving(self) -> Int { @goods.saving(@split.sea_cases, @split.air_cases_saved()) }
+pub fn Plan.saving(self) -> Int { @goods.saving(@split.sea_cases, @split.air_cases_saved()) }
 
-pub fn Line.balance(self, month: Size) -> read Balance {
+pub fn Plan.balance(self, month: Size) -> read Balance {
   ship_month = @split.before.size
   if month < ship_month { @split.before[month] } else { @split.year[month - ship_month] }
 }
 
 // The shelf is fullest just after a month's deliveries.
-fn Line.heated_volume(self, month: Size) -> Int {
+fn Plan.heated_volume(self, month: Size) -> Int {
   claim result == room_taken(self, month)
 
   if not @goods.must_not_freeze { return 0 }
   @goods.cases_held(@balance(month)) * @goods.case_volume
 }
 
-spec fn room_taken(line: Line, month: Int) -> Int {
-  balance = (line.split.before + line.split.year).get(month) else return 0
-  per_case = line.goods.demand.packing.units_per_case
+spec fn room_taken(plan: Plan, month: Int) -> Int {
+  balance = (plan.split.before + plan.split.year).get(month) else return 0
+  per_case = plan.goods.demand.packing.units_per_case
   cases = (balance.opening + per_case - 1) / per_case + balance.air_cases
-  if line.goods.must_not_freeze { cases * line.goods.case_volume } else { 0 }
+  if plan.goods.must_not_freeze { cases * plan.goods.case_volume } else { 0 }
 }
 
 // Returns the heated space that's taken in each month.
-fn heated_volumes(lines: [Line], months: Size) -> List<Int> {
+fn heated_volumes(plans: [Plan], months: Size) -> List<Int> {
   claim result.size == months
-  claim every month, volume in result { volume == lines.sum(line => room_taken(line, month)) }
+  claim every month, volume in result { volume == plans.sum(plan => room_taken(plan, month)) }
 
   var volumes = List<Int>()
   for month in 0..months {
     var volume = 0
-    for line in lines { volume += line.heated_volume(month) }
+    for plan in plans { volume += plan.heated_volume(month) }
     volumes.push(volume)
   }
 
@@ -100,7 +101,7 @@ fn heated_volumes(lines: [Line], months: Size) -> List<Int> {
 }
 
 pub data Division {
-  lines: List<Line>,
+  plans: List<Plan>,
   cheapest: List<Int>,  // Each supply's cases by sea, if there were room to spare.
   heated_volumes: List<Int>,
   most_missed: Size,  // No other division that fits is cheaper by more than this.
@@ -116,16 +117,16 @@ pub fn divide(all: [Goods], space: Size, ship_month: Size, months: Size) -> Divi
   })
 
   claim if succeeds {
-    result.lines.size == all.size and every at, line in result.lines { line.goods == all[at] }
+    result.plans.size == all.size and every at, plan in result.plans { plan.goods == all[at] }
   }
 
   claim if succeeds {
     result.heated_volumes.size == months and every month, volume in result.heated_volumes {
-      volume == result.lines.sum(line => room_taken(line, month)) and volume <= space
+      volume == result.plans.sum(plan => room_taken(plan, month)) and volume <= space
     }
   }
 
-  by_air = all.map(goods => Line(goods, 0))
+  by_air = all.map(goods => Plan(goods, 0))
   least = heated_volumes(by_air, months)
   fullest = least.find_max_by(volume => volume) else panic("the ship's month is one")
   if least[fullest] > space {
@@ -133,7 +134,7 @@ pub fn divide(all: [Goods], space: Size, ship_month: Size, months: Size) -> Divi
   }
 
   // Goods that may freeze need no room, so they get their cheapest quantity.
-  wanted = by_air.map(line => line.candidate())
+  wanted = by_air.map(plan => plan.candidate())
   cheapest = wanted.map(each => each.cheapest())
   var sea_cases = copy cheapest
 
@@ -142,19 +143,19 @@ pub fn divide(all: [Goods], space: Size, ship_month: Size, months: Size) -> Divi
   shares = heated.share(indoors.map(at => wanted[at]), free)
   for nth, at in indoors { sea_cases[at] = shares.cases[nth] }
 
-  lines = List.filled_by(all.size, at => Line(all[at], sea_cases[at]))
-  volumes = heated_volumes(lines, months)
+  plans = List.filled_by(all.size, at => Plan(all[at], sea_cases[at]))
+  volumes = heated_volumes(plans, months)
   if volumes.any(volume => volume > space) { panic("the search misjudged the room") }
-  Division { lines, cheapest, heated_volumes: volumes, most_missed: shares.most_missed }
+  Division { plans, cheapest, heated_volumes: volumes, most_missed: shares.most_missed }
 }
 
-// This and `offer` are for a line that has nothing on the ship.
-fn Line.candidate(self) -> Candidate {
+// This and `offer` are for a plan that has nothing on the ship.
+fn Plan.candidate(self) -> Candidate {
   offers = runs.find(@goods.demand, @split).map(run => @offer(run))
   Candidate(@goods.case_volume, @goods.case_saving(), offers, @goods.demand.cases_per_crate)
 }
 
-fn Line.offer(self, run: Run) -> Offer {
+fn Plan.offer(self, run: Run) -> Offer {
   var shift = List<Int>(), needed_by = List<Int>(), flown = 0
   for month, balance in run.year {
     flown += balance.air_cases

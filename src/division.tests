@@ -14,7 +14,7 @@ fn goods(year: [MonthlyUse], case_volume: Size, air_freight: Size, lots: [Lot] =
 }
 
 fn shipped(division: Division) -> List<Int> {
-  division.lines.map(line => Int(line.split.sea_cases))
+  division.plans.map(plan => Int(plan.split.sea_cases))
 }
 
 test "the heated space goes to what saves most, and goods that may freeze take none of it" {
@@ -80,7 +80,7 @@ test "a case that spares two flights gets the room before one that saves more on
   expect shipped(tight) == [1, 0, 0] and tight.most_missed == 0
 
   roomy = divide(all, 4, 0, 4)
-  expect shipped(roomy) == [1, 1, 0] and roomy.lines[0].split.air_cases_saved() == 2
+  expect shipped(roomy) == [1, 1, 0] and roomy.plans[0].split.air_cases_saved() == 2
 }
 
 test "a case that spares two flights goes by sea if that's dearer than one, but not than both" {
@@ -122,19 +122,19 @@ fn sampled(samples: [(Sample, Small, Small)]) -> List<Goods> {
   })
 }
 
-fn peak(lines: [Line]) -> Int {
-  heated_volumes(lines, 6).max() else panic("there are six months")
+fn peak(plans: [Plan]) -> Int {
+  heated_volumes(plans, 6).max() else panic("there are six months")
 }
 
-fn saving(lines: [Line]) -> Int { lines.sum(line => line.saving()) }
+fn saving(plans: [Plan]) -> Int { plans.sum(plan => plan.saving()) }
 
 // These goods go free by sea, so any quantity that spares a flight may be shipped.
-fn every_line(wanted: Goods) -> List<Line> {
+fn every_plan(wanted: Goods) -> List<Plan> {
   most = split.split(wanted.demand, 0).most_by_sea
   List
     .filled_by(most + 1, cases => cases)
     .filter(cases => cases == 0 or split.split(wanted.demand, cases).air_cases_saved() > 0)
-    .map(cases => Line(wanted, cases))
+    .map(cases => Plan(wanted, cases))
 }
 
 test "goods that fit by air get an order, and no other that fits saves more than it allows" (
@@ -142,16 +142,16 @@ test "goods that fit by air get an order, and no other that fits saves more than
   slack: Slack,
 ) {
   all = sampled(samples)
-  space = peak(all.map(each => Line(each, 0))) + slack
+  space = peak(all.map(each => Plan(each, 0))) + slack
   division = divide(all, space, 2, 6)
-  expect peak(division.lines) <= space
+  expect peak(division.plans) <= space
 
-  seconds = every_line(all[1])
-  for first in every_line(all[0]) {
+  seconds = every_plan(all[1])
+  for first in every_plan(all[0]) {
     for second in seconds {
       other = [first, second]
       if peak(other) <= space {
-        expect saving(other) <= saving(division.lines) + division.most_missed
+        expect saving(other) <= saving(division.plans) + division.most_missed
       }
     }
   }

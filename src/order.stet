@@ -3,8 +3,8 @@ import error
 import json { Json }
 import time { Date }
 import ./amounts { Litres, Money }
-import ./division { Line }
-import ./inventory { Inventory, Item }
+import ./division { Plan }
+import ./inventory { Inventory, Holding }
 import ./months
 import ./reserves { Reserve, ReserveLimit }
 import ./seasons { Basis }
@@ -20,7 +20,7 @@ pub data Order is Json {
   is_best_use_of_space: Bool,  // False if a better one may exist.
   freight_above_best_at_most: Money,
   supplies: List<SupplyOrder>,
-  calendar: List<Month>,
+  calendar: List<CalendarEntry>,
 }
 
 pub data SupplyOrder {
@@ -43,7 +43,7 @@ pub data SupplyOrder {
 pub type Limit = expiry | heated_space | sea_freight | crate_size
 
 // The ship's arrival cuts its month in two. The flight has to land by `from`.
-pub data Month { from: Date, through: Date, heated_litres: Litres, flight: List<Cargo> }
+pub data CalendarEntry { from: Date, through: Date, heated_litres: Litres, flight: List<Cargo> }
 
 pub data Cargo { supply_id: Int, name: Text, cases: Int, freight: Money }
 
@@ -54,8 +54,8 @@ pub fn build(stock: Inventory) -> Order {
   }
 
   claim if succeeds {
-    result.supplies.size == stock.items.size and every at, entry in result.supplies {
-      entry.sea_cases == entry.sea_crates * stock.items[at].details.cases_per_crate
+    result.supplies.size == stock.holdings.size and every at, entry in result.supplies {
+      entry.sea_cases == entry.sea_crates * stock.holdings[at].details.cases_per_crate
     }
   }
 
@@ -68,8 +68,8 @@ pub fn build(stock: Inventory) -> Order {
   periods = before + months.between(ship, stock.station.following_ship_on.day_number(), [0; 12])
 
   settled = reserves.settle(stock)
-  all = List.filled_by(stock.items.size, at => {
-    inventory.goods(stock.items[at], stock.today, stock.station, settled[at].weeks)
+  all = List.filled_by(stock.holdings.size, at => {
+    inventory.goods(stock.holdings[at], stock.today, stock.station, settled[at].weeks)
   })
 
   divided = division.divide(
@@ -78,19 +78,19 @@ pub fn build(stock: Inventory) -> Order {
     fail too_little_space(Date.from_day_number(periods[e.month].first_day), e.volume)
   }
 
-  calendar = List.filled_by(periods.size, month => Month {
+  calendar = List.filled_by(periods.size, month => CalendarEntry {
     from: Date.from_day_number(periods[month].first_day),
     through: Date.from_day_number(periods[month].last_day),
     heated_litres: Litres.units(divided.heated_volumes[month]),
-    flight: flight(stock.items, divided.lines, month),
+    flight: flight(stock.holdings, divided.plans, month),
   })
 
   var sea_freight: Money = 0, freight_saved: Money = 0
-  for at, line in divided.lines {
-    details = stock.items[at].details
-    freight = Money(details.sea_freight) * line.split.sea_cases
+  for at, plan in divided.plans {
+    details = stock.holdings[at].details
+    freight = Money(details.sea_freight) * plan.split.sea_cases
     sea_freight += freight
-    freight_saved += Money(details.air_freight) * line.split.air_cases_saved() - freight
+    freight_saved += Money(details.air_freight) * plan.split.air_cases_saved() - freight
   }
 
   Order {
@@ -103,7 +103,7 @@ pub fn build(stock: Inventory) -> Order {
     freight_above_best_at_most: Money.units(divided.most_missed),
     supplies: List.filled_by(
       all.size,
-      at => supply_order(stock.items[at], settled[at], divided.lines[at], divided.cheapest[at]),
+      at => supply_order(stock.holdings[at], settled[at], divided.plans[at], divided.cheapest[at]),
     ),
     calendar,
   }
@@ -117,60 +117,60 @@ fn too_little_space(on: Date, volume: Int) -> error.Error {
   )
 }
 
-fn flight(items: [Item], lines: [Line], month: Size) -> List<Cargo> {
+fn flight(holdings: [Holding], plans: [Plan], month: Size) -> List<Cargo> {
   var load = List<Cargo>()
-  for at, item in items {
-    cases = lines[at].balance(month).air_cases
+  for at, holding in holdings {
+    cases = plans[at].balance(month).air_cases
     if cases == 0 { continue }
-    freight = Money(item.details.air_freight) * cases
-    load.push(Cargo { supply_id: item.id, name: item.details.name, cases, freight })
+    freight = Money(holding.details.air_freight) * cases
+    load.push(Cargo { supply_id: holding.id, name: holding.details.name, cases, freight })
   }
 
   load
 }
 
-fn supply_order(item: Item, reserve: Reserve, line: Line, cheapest: Int) -> SupplyOrder {
-  air_cases_after_ship = line.split.year.sum(balance => balance.air_cases)
+fn supply_order(holding: Holding, reserve: Reserve, plan: Plan, cheapest: Int) -> SupplyOrder {
+  air_cases_after_ship = plan.split.year.sum(balance => balance.air_cases)
   SupplyOrder {
-    supply_id: item.id,
-    name: item.details.name,
-    basis: item.forecast.basis,
-    months_forecast_at_zero: item.forecast.by_month.count(need => need == 0),
-    units_per_case: item.details.units_per_case,
-    units_left_at_ship: line.split.left.units(),
-    units_needed_in_year: line.split.year.sum(balance => balance.need),
-    sea_cases: line.split.sea_cases,
-    sea_crates: line.split.sea_cases / item.details.cases_per_crate,
-    air_cases_before_ship: line.split.before.sum(balance => balance.air_cases),
+    supply_id: holding.id,
+    name: holding.details.name,
+    basis: holding.forecast.basis,
+    months_forecast_at_zero: holding.forecast.by_month.count(need => need == 0),
+    units_per_case: holding.details.units_per_case,
+    units_left_at_ship: plan.split.left.units(),
+    units_needed_in_year: plan.split.year.sum(balance => balance.need),
+    sea_cases: plan.split.sea_cases,
+    sea_crates: plan.split.sea_cases / holding.details.cases_per_crate,
+    air_cases_before_ship: plan.split.before.sum(balance => balance.air_cases),
     air_cases_after_ship,
-    sea_limited_by: if air_cases_after_ship > 0 { limit(line, cheapest) } else { none },
+    sea_limited_by: if air_cases_after_ship > 0 { limit(plan, cheapest) } else { none },
     reserve_weeks: reserve.weeks,
     reserve_limited_by: reserve.limited_by,
   }
 }
 
 // `cheapest` is the supply's cases by sea if there were room to spare.
-fn limit(line: Line, cheapest: Int) -> Limit {
+fn limit(plan: Plan, cheapest: Int) -> Limit {
   // Expiry is only blamed if one more crate wouldn't be used up, and space only if room would pay.
-  spec crate = line.goods.demand.cases_per_crate
+  spec crate = plan.goods.demand.cases_per_crate
   claim if result is :expiry {
-    not split.can_use_up(line.split.sea_cases + crate, line.split.left.lots, line.goods.demand)
+    not split.can_use_up(plan.split.sea_cases + crate, plan.split.left.lots, plan.goods.demand)
   }
 
   claim if result is :heated_space {
-    line.goods.must_not_freeze
-      and any other: Line { other.goods == line.goods and other.saving() > line.saving() }
+    plan.goods.must_not_freeze
+      and any other: Plan { other.goods == plan.goods and other.saving() > plan.saving() }
   }
 
-  claim (result is :crate_size) == (crate > 2 * line.split.air_cases_with_no_ship)
+  claim (result is :crate_size) == (crate > 2 * plan.split.air_cases_with_no_ship)
 
-  if line.goods.demand.has_oversized_crate(line.split.air_cases_with_no_ship) { return :crate_size }
+  if plan.goods.demand.has_oversized_crate(plan.split.air_cases_with_no_ship) { return :crate_size }
 
-  is_held_back = line.goods.must_not_freeze and line.split.sea_cases < cheapest
-  if is_held_back and Line(line.goods, cheapest).saving() > line.saving() { return :heated_space }
-  if line.goods.case_saving() <= 0 { return :sea_freight }
+  is_held_back = plan.goods.must_not_freeze and plan.split.sea_cases < cheapest
+  if is_held_back and Plan(plan.goods, cheapest).saving() > plan.saving() { return :heated_space }
+  if plan.goods.case_saving() <= 0 { return :sea_freight }
 
-  one_more = line.split.sea_cases + line.goods.demand.cases_per_crate
-  in_time = split.used_in_time(line.goods.demand, line.split.left, one_more)
+  one_more = plan.split.sea_cases + plan.goods.demand.cases_per_crate
+  in_time = split.used_in_time(plan.goods.demand, plan.split.left, one_more)
   if in_time < one_more { :expiry } else { :sea_freight }
 }

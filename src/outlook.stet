@@ -5,17 +5,17 @@ import server/db
 import server/http
 import server/verbs { Verbs }
 import ./access { Person, User }
-import ./inventory { Inventory, Item }
+import ./inventory { Inventory, Holding }
 import ./reserves { Reserve, ReserveLimit }
 import ./seasons { Basis }
 import ./station { Station }
 
 pub fn add_routes(edit router: http.Router<Person>) { router.read("GET /outlook", show_outlook) }
 
-data Outlook is Json { today: Date, ship_on: Date, supplies: List<Line> }
+data Outlook is Json { today: Date, ship_on: Date, supplies: List<SupplyOutlook> }
 
 // In units: on_hand + to_fly - to_use - to_expire = left.
-data Line is Json {
+data SupplyOutlook is Json {
   supply_id: Int,
   name: Text,
   basis: Basis,
@@ -41,28 +41,33 @@ fn build(stock: Inventory) -> Outlook {
     today: stock.today,
     ship_on: stock.station.ship_on,
     supplies: List.filled_by(
-      stock.items.size,
-      at => line(stock.items[at], stock.today, stock.station, settled[at]),
+      stock.holdings.size,
+      at => supply_outlook(stock.holdings[at], stock.today, stock.station, settled[at]),
     ),
   }
 }
 
-fn line(item: Item, today: Date, station: Station, reserve: Reserve) -> Line {
-  demand = inventory.goods(item, today, station, reserve.weeks).demand
-  var stock = item.stock
+fn supply_outlook(
+  holding: Holding,
+  today: Date,
+  station: Station,
+  reserve: Reserve,
+) -> SupplyOutlook {
+  demand = inventory.goods(holding, today, station, reserve.weeks).demand
+  var stock = holding.stock
   balances = stock.project(demand.before, demand.year + demand.later, demand.packing)
   first_flight = balances.find_where(balance => balance.air_cases > 0)
-  Line {
-    supply_id: item.id,
-    name: item.details.name,
-    basis: item.forecast.basis,
-    on_hand: item.stock.units(),
-    to_fly: balances.sum(balance => balance.air_cases) * item.details.units_per_case,
+  SupplyOutlook {
+    supply_id: holding.id,
+    name: holding.details.name,
+    basis: holding.forecast.basis,
+    on_hand: holding.stock.units(),
+    to_fly: balances.sum(balance => balance.air_cases) * holding.details.units_per_case,
     to_use: balances.sum(balance => balance.need),
     to_expire: balances.sum(balance => balance.expired),
     left: stock.units(),
     first_flight_on: first_flight.map(at => Date.from_day_number(demand.before[at].first_day)),
-    runs_out_on: item.stock.runs_out_on(demand.before).map(day => Date.from_day_number(day)),
+    runs_out_on: holding.stock.runs_out_on(demand.before).map(day => Date.from_day_number(day)),
     reserve_weeks: reserve.weeks,
     reserve_limited_by: reserve.limited_by,
   }

@@ -2,7 +2,7 @@ import random
 import ./model { Dates }
 import ./stations { Stocked, When }
 
-fn check_line(shown: Line, supply: Stocked, dates: Dates) {
+fn check_supply(shown: SupplyOutlook, supply: Stocked, dates: Dates) {
   plain = supply.for_model(dates.today)
   life = model.live(plain, dates, 0)
 
@@ -17,7 +17,7 @@ fn check_line(shown: Line, supply: Stocked, dates: Dates) {
 
 test "the outlook has the model's figures" (supply: Stocked, when: When) {
   dates = when.dates()
-  check_line(build(stations.inventory([supply], dates, 1_000_000)).supplies[0], supply, dates)
+  check_supply(build(stations.inventory([supply], dates, 1_000_000)).supplies[0], supply, dates)
 }
 
 test "the outlook has the first reserves that fit, or none for heated goods if nothing does" (
@@ -27,7 +27,7 @@ test "the outlook has the first reserves that fit, or none for heated goods if n
   for _ in 0..5 {
     tight = stations.tight(edit rng)
     for at, shown in build(tight.stock).supplies {
-      check_line(shown, tight.cut[at], tight.dates)
+      check_supply(shown, tight.cut[at], tight.dates)
       expect shown.reserve_limited_by == tight.limits[at]
     }
   }

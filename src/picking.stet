@@ -9,10 +9,11 @@ pub type Reason = used | expired | lost
 pub Reason is Json
 pub Reason is Row
 
-pub data Lot is Row { id: Int, received_on: Date, expires_on: Date?, remaining: Units }
+// A receipt that has something left.
+pub data OpenLot is Row { id: Int, received_on: Date, expires_on: Date?, remaining: Units }
 
 // On its last day, a lot may be either used or written off.
-fn Lot.can_give(self, reason: Reason, on: Date) -> Bool {
+fn OpenLot.can_give(self, reason: Reason, on: Date) -> Bool {
   if on < @received_on { return false }
   match reason {
     :used | :lost => on <= (@expires_on else on)
@@ -22,7 +23,7 @@ fn Lot.can_give(self, reason: Reason, on: Date) -> Bool {
 
 // Returns how many units to take from each lot, emptying them in order, or none if they don't
 // have enough.
-pub fn pick(lots: [Lot], reason: Reason, on: Date, units: Units) -> List<Int>? {
+pub fn pick(lots: [OpenLot], reason: Reason, on: Date, units: Units) -> List<Int>? {
   claim (result is none) == (available(lots, reason, on) < units)
   claim if result is some(taken) {
     taken.size == lots.size
@@ -60,6 +61,6 @@ pub fn pick(lots: [Lot], reason: Reason, on: Date, units: Units) -> List<Int>? {
   if wanted == 0 { taken } else { none }
 }
 
-spec fn available(lots: [Lot], reason: Reason, on: Date) -> Int {
+spec fn available(lots: [OpenLot], reason: Reason, on: Date) -> Int {
   lots.sum(lot => if lot.can_give(reason, on) { lot.remaining } else { 0 })
 }

@@ -112,9 +112,9 @@ fn list_receipts(user: User, filter: Filter, paging: owned.Wanted<100>) -> Page<
 }
 
 // `expired` is past its date, and is waiting to be written off.
-data Stock is Json { usable: Int, expired: Int, lots: List<Receipt> }
+data StockReport is Json { usable: Int, expired: Int, lots: List<Receipt> }
 
-fn show_stock(user: User, edit tx: Tx, id: Int) -> Stock {
+fn show_stock(user: User, edit tx: Tx, id: Int) -> StockReport {
   _ = supplies.find(user, edit tx, id)
   lots = tx.all<Receipt>(
     "select * from {open_lots(user)} where supply_id = {id} order by expires_on nulls last, id"
@@ -123,5 +123,5 @@ fn show_stock(user: User, edit tx: Tx, id: Int) -> Stock {
   today = dates.today()
   expired =
     lots.filter(lot => lot.expires_on is some(day) and day < today).sum(lot => lot.remaining)
-  Stock { usable: lots.sum(lot => lot.remaining) - expired, expired, lots }
+  StockReport { usable: lots.sum(lot => lot.remaining) - expired, expired, lots }
 }

@@ -45,7 +45,7 @@ fn add_removal(user: User, edit tx: Tx, id: Int, new: NewRemoval) -> Created<Rem
 
   var on_hand = receipts.open_lots(user).where("supply_id = {id}")
   if new.receipt_id is some(receipt_id) { on_hand = on_hand.where("id = {receipt_id}") }
-  lots = tx.all<picking.Lot>("select * from {on_hand} order by expires_on nulls last, id")
+  lots = tx.all<picking.OpenLot>("select * from {on_hand} order by expires_on nulls last, id")
   taken = picking.pick(lots, new.reason, new.on, new.units)
     else fail error.conflict("There wasn't that much such stock on that day.", code: "not_in_stock")
 

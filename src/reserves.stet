@@ -12,12 +12,12 @@ pub data Reserve { weeks: ReserveWeeks, limited_by: ReserveLimit? }
 data Ration { station: ReserveWeeks, own: ReserveWeeks }
 
 pub fn settle(stock: Inventory) -> List<Reserve> {
-  claim result.size == stock.items.size and every at, settled in result {
-    is_accounted_for(settled, stock.items[at].details, stock.station.reserve_weeks)
+  claim result.size == stock.holdings.size and every at, settled in result {
+    is_accounted_for(settled, stock.holdings[at].details, stock.station.reserve_weeks)
   }
 
   ration = first_that_fits(stock)
-  stock.items.map(item => reserve(item.details, stock.station.reserve_weeks, ration))
+  stock.holdings.map(holding => reserve(holding.details, stock.station.reserve_weeks, ration))
 }
 
 // It's no more than was asked for, and if it's less, it gives a reason that applies to this supply.
@@ -67,17 +67,19 @@ data Room { weeks: ReserveWeeks?, volumes: List<Int> }
 // leaves no reserve, and is taken whether or not it fits. It's for the order to refuse that.
 fn first_that_fits(stock: Inventory) -> Ration {
   station = stock.station
-  indoors =
-    List.filled_by(stock.items.size, at => at).filter(at => stock.items[at].details.must_not_freeze)
+  indoors = List
+    .filled_by(stock.holdings.size, at => at)
+    .filter(at => stock.holdings[at].details.must_not_freeze)
   var rooms = indoors.map(_ => Room { weeks: none, volumes: [] })
   for ration in rations(station.reserve_weeks) {
-    weeks = indoors.map(at => reserve(stock.items[at].details, station.reserve_weeks, ration).weeks)
+    weeks =
+      indoors.map(at => reserve(stock.holdings[at].details, station.reserve_weeks, ration).weeks)
     if weeks.all(each => each == 0) { break }
 
     // A supply is only projected again if this step cuts it.
     for nth, at in indoors {
       if rooms[nth].weeks == weeks[nth] { continue }
-      goods = inventory.goods(stock.items[at], stock.today, station, weeks[nth])
+      goods = inventory.goods(stock.holdings[at], stock.today, station, weeks[nth])
       rooms[nth] = Room { weeks: weeks[nth], volumes: goods.volumes_by_air() }
     }
 

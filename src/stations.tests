@@ -2,7 +2,7 @@
 import random
 import time { Date }
 import ./amounts { Litres, Money, MonthlyUse, ReserveWeeks }
-import ./inventory { Inventory, Item }
+import ./inventory { Inventory, Holding }
 import ./model { Dates, Life, Thing, after }
 import ./reserves { ReserveLimit }
 import ./samples { CaseSize, Few, ShortLife, SmallCrate }
@@ -76,11 +76,11 @@ pub fn peak(all: [Stocked], lives: [Life]) -> Int {
   litres(all, lives).max() else panic("the year has a day")
 }
 
-fn Stocked.item(self, id: Int, today: Date) -> Item {
+fn Stocked.holding(self, id: Int, today: Date) -> Holding {
   lots = @lots.map(((units, days)) => Lot { units, good_through: today.day_number() + days })
   var by_month: [MonthlyUse; 12] = [0; 12]
   for at, need in @by_month { by_month[at] = need }
-  Item {
+  Holding {
     id,
     details: Details {
       name: "Supply {id}",
@@ -106,7 +106,7 @@ pub fn inventory(all: [Stocked], dates: Dates, heated_litres: Int) -> Inventory 
       ship_on: dates.ship_on,
       following_ship_on: dates.following_ship_on,
     },
-    items: List.filled_by(all.size, at => all[at].item(at + 1, dates.today)),
+    holdings: List.filled_by(all.size, at => all[at].holding(at + 1, dates.today)),
   }
 }
 
