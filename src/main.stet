@@ -14,7 +14,7 @@ import ./access { Person, Role }
 import ./accounts
 import ./database
 import ./forecasts
-import ./orders
+import ./order_routes
 import ./outlook
 import ./receipts
 import ./removals
@@ -34,7 +34,7 @@ fn add_routes(edit router: http.Router<Person>) {
   forecasts.add_routes(edit router)
   station.add_routes(edit router)
   outlook.add_routes(edit router)
-  orders.add_routes(edit router)
+  order_routes.add_routes(edit router)
   router.health("/healthz", () => true)
 }
 

@@ -1,7 +1,9 @@
 // Checks whole orders against the model, which knows nothing of how they're worked out.
 import random
 import ./model { Dates, Life, Stretch }
-import ./stations { Price, Stocked, When, busy_supply, inventory, litres, lived, long_year, peak }
+import ./small_stations {
+  Price, Stocked, When, busy_supply, inventory, litres, lived, long_year, peak,
+}
 
 fn flown(stretches: [Stretch]) -> Int { stretches.sum(stretch => stretch.cases_flown) }
 
@@ -276,7 +278,7 @@ test "an order has the first reserves that fit, and is refused only if it would 
 ) {
   var rng = random.new(seed)
   for _ in 0..5 {
-    tight = stations.tight(edit rng)
+    tight = small_stations.tight(edit rng)
     if not tight.fits {
       _ = build(tight.stock) catch e {
         (_, values) = e.sentence() else panic("it says how much space it would take")

@@ -1,6 +1,6 @@
 import random
 import ./model { Dates }
-import ./stations { Stocked, When }
+import ./small_stations { Stocked, When }
 
 fn check_supply(shown: SupplyOutlook, supply: Stocked, dates: Dates) {
   plain = supply.for_model(dates.today)
@@ -17,7 +17,11 @@ fn check_supply(shown: SupplyOutlook, supply: Stocked, dates: Dates) {
 
 test "the outlook has the model's figures" (supply: Stocked, when: When) {
   dates = when.dates()
-  check_supply(build(stations.inventory([supply], dates, 1_000_000)).supplies[0], supply, dates)
+  check_supply(
+    build(small_stations.inventory([supply], dates, 1_000_000)).supplies[0],
+    supply,
+    dates,
+  )
 }
 
 test "the outlook has the first reserves that fit, or none for heated goods if nothing does" (
@@ -25,7 +29,7 @@ test "the outlook has the first reserves that fit, or none for heated goods if n
 ) {
   var rng = random.new(seed)
   for _ in 0..5 {
-    tight = stations.tight(edit rng)
+    tight = small_stations.tight(edit rng)
     for at, shown in build(tight.stock).supplies {
       check_supply(shown, tight.cut[at], tight.dates)
       expect shown.reserve_limited_by == tight.limits[at]
