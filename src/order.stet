@@ -6,6 +6,7 @@ import ./amounts { Litres, Money }
 import ./division { Plan }
 import ./inventory { Inventory, Holding }
 import ./months
+import ./planning
 import ./reserves { Reserve, ReserveLimit }
 import ./seasons { Basis }
 import ./split
@@ -48,14 +49,14 @@ pub data CalendarEntry { from: Date, through: Date, heated_litres: Litres, fligh
 pub data Cargo { supply_id: Int, name: Text, cases: Int, freight: Money }
 
 // Fails with 409 if the goods that must not freeze can't be made to fit.
-pub fn build(stock: Inventory) -> Order {
+pub fn build(inventory: Inventory) -> Order {
   claim if succeeds {
-    every month in result.calendar { month.heated_litres <= stock.station.heated_litres }
+    every month in result.calendar { month.heated_litres <= inventory.station.heated_litres }
   }
 
   claim if succeeds {
-    result.supplies.size == stock.holdings.size and every at, entry in result.supplies {
-      entry.sea_cases == entry.sea_crates * stock.holdings[at].details.cases_per_crate
+    result.supplies.size == inventory.holdings.size and every at, entry in result.supplies {
+      entry.sea_cases == entry.sea_crates * inventory.holdings[at].details.cases_per_crate
     }
   }
 
@@ -63,17 +64,17 @@ pub fn build(stock: Inventory) -> Order {
     result.is_best_use_of_space == (result.freight_above_best_at_most == 0)
   }
 
-  (today, ship) = (stock.today.day_number(), stock.station.ship_on.day_number())
+  (today, ship) = (inventory.today.day_number(), inventory.station.ship_on.day_number())
   before = months.between(today, ship, [0; 12])
-  periods = before + months.between(ship, stock.station.following_ship_on.day_number(), [0; 12])
+  periods = before + months.between(ship, inventory.station.following_ship_on.day_number(), [0; 12])
 
-  settled = reserves.settle(stock)
-  all = List.filled_by(stock.holdings.size, at => {
-    inventory.goods(stock.holdings[at], stock.today, stock.station, settled[at].weeks)
+  settled = reserves.settle(inventory)
+  all = List.filled_by(inventory.holdings.size, at => {
+    planning.goods(inventory.holdings[at], inventory.today, inventory.station, settled[at].weeks)
   })
 
   divided = division.divide(
-    all, stock.station.heated_litres.units, before.size, periods.size,
+    all, inventory.station.heated_litres.units, before.size, periods.size,
   ) catch e {
     fail too_little_space(Date.from_day_number(periods[e.month].first_day), e.volume)
   }
@@ -82,20 +83,20 @@ pub fn build(stock: Inventory) -> Order {
     from: Date.from_day_number(periods[month].first_day),
     through: Date.from_day_number(periods[month].last_day),
     heated_litres: Litres.units(divided.heated_volumes[month]),
-    flight: flight(stock.holdings, divided.plans, month),
+    flight: flight(inventory.holdings, divided.plans, month),
   })
 
   var sea_freight: Money = 0, freight_saved: Money = 0
   for at, plan in divided.plans {
-    details = stock.holdings[at].details
+    details = inventory.holdings[at].details
     freight = Money(details.sea_freight) * plan.split.sea_cases
     sea_freight += freight
     freight_saved += Money(details.air_freight) * plan.split.air_cases_saved() - freight
   }
 
   Order {
-    made_on: stock.today,
-    station: stock.station,
+    made_on: inventory.today,
+    station: inventory.station,
     sea_freight,
     air_freight: calendar.sum(month => month.flight.sum(cargo => cargo.freight)),
     freight_saved,
@@ -103,7 +104,12 @@ pub fn build(stock: Inventory) -> Order {
     freight_above_best_at_most: Money.units(divided.most_missed),
     supplies: List.filled_by(
       all.size,
-      at => supply_order(stock.holdings[at], settled[at], divided.plans[at], divided.cheapest[at]),
+      at => supply_order(
+        inventory.holdings[at],
+        settled[at],
+        divided.plans[at],
+        divided.cheapest[at],
+      ),
     ),
     calendar,
   }

@@ -280,7 +280,7 @@ test "an order has the first reserves that fit, and is refused only if it would 
   for _ in 0..5 {
     tight = small_stations.tight(edit rng)
     if not tight.fits {
-      _ = build(tight.stock) catch e {
+      _ = build(tight.inventory) catch e {
         (_, values) = e.sentence() else panic("it says how much space it would take")
         least = peak(
           tight.cut,
@@ -293,7 +293,7 @@ test "an order has the first reserves that fit, and is refused only if it would 
       panic("it doesn't fit")
     }
 
-    order = build(tight.stock)
+    order = build(tight.inventory)
     check_figures(order, tight.cut, tight.dates)
     expect order.supplies.map(line => line.reserve_limited_by) == tight.limits
   }

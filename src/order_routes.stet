@@ -21,8 +21,8 @@ pub fn add_routes(edit router: http.Router<Person>) {
 }
 
 fn draft(user: User, request: http.Request) -> Order {
-  stock = db.snapshot(tx => inventory.load(user, edit tx))
-  request.compute(() => order.build(stock))
+  loaded = db.snapshot(tx => inventory.load(user, edit tx))
+  request.compute(() => order.build(loaded))
 }
 
 // This runs before the transaction that saves it, so that nobody's records wait for the search.

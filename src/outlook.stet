@@ -6,6 +6,7 @@ import server/http
 import server/verbs { Verbs }
 import ./access { Person, User }
 import ./inventory { Inventory, Holding }
+import ./planning
 import ./reserves { Reserve, ReserveLimit }
 import ./seasons { Basis }
 import ./station { Station }
@@ -31,18 +32,18 @@ data SupplyOutlook is Json {
 }
 
 fn show_outlook(user: User, request: http.Request) -> Outlook {
-  stock = db.snapshot(tx => inventory.load(user, edit tx))
-  request.compute(() => build(stock))
+  loaded = db.snapshot(tx => inventory.load(user, edit tx))
+  request.compute(() => build(loaded))
 }
 
-fn build(stock: Inventory) -> Outlook {
-  settled = reserves.settle(stock)
+fn build(inventory: Inventory) -> Outlook {
+  settled = reserves.settle(inventory)
   Outlook {
-    today: stock.today,
-    ship_on: stock.station.ship_on,
+    today: inventory.today,
+    ship_on: inventory.station.ship_on,
     supplies: List.filled_by(
-      stock.holdings.size,
-      at => supply_outlook(stock.holdings[at], stock.today, stock.station, settled[at]),
+      inventory.holdings.size,
+      at => supply_outlook(inventory.holdings[at], inventory.today, inventory.station, settled[at]),
     ),
   }
 }
@@ -53,7 +54,7 @@ fn supply_outlook(
   station: Station,
   reserve: Reserve,
 ) -> SupplyOutlook {
-  demand = inventory.goods(holding, today, station, reserve.weeks).demand
+  demand = planning.goods(holding, today, station, reserve.weeks).demand
   var stock = holding.stock
   balances = stock.project(demand.before, demand.year + demand.later, demand.packing)
   first_flight = balances.find_where(balance => balance.air_cases > 0)

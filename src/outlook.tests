@@ -30,7 +30,7 @@ test "the outlook has the first reserves that fit, or none for heated goods if n
   var rng = random.new(seed)
   for _ in 0..5 {
     tight = small_stations.tight(edit rng)
-    for at, shown in build(tight.stock).supplies {
+    for at, shown in build(tight.inventory).supplies {
       check_supply(shown, tight.cut[at], tight.dates)
       expect shown.reserve_limited_by == tight.limits[at]
     }

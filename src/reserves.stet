@@ -1,6 +1,7 @@
 // Settles the weeks of reserve that each supply really gets, for both the order and the outlook.
 import ./amounts { ReserveWeeks, max_reserve_weeks }
 import ./inventory { Inventory }
+import ./planning
 import ./supplies { Details }
 
 pub type ReserveLimit = shelf_life | heated_space
@@ -11,13 +12,15 @@ pub data Reserve { weeks: ReserveWeeks, limited_by: ReserveLimit? }
 // The most that goods that must not freeze may have, by the station's figure and by their own.
 data Ration { station: ReserveWeeks, own: ReserveWeeks }
 
-pub fn settle(stock: Inventory) -> List<Reserve> {
-  claim result.size == stock.holdings.size and every at, settled in result {
-    is_accounted_for(settled, stock.holdings[at].details, stock.station.reserve_weeks)
+pub fn settle(inventory: Inventory) -> List<Reserve> {
+  claim result.size == inventory.holdings.size and every at, settled in result {
+    is_accounted_for(settled, inventory.holdings[at].details, inventory.station.reserve_weeks)
   }
 
-  ration = first_that_fits(stock)
-  stock.holdings.map(holding => reserve(holding.details, stock.station.reserve_weeks, ration))
+  ration = first_that_fits(inventory)
+  inventory.holdings.map(
+    holding => reserve(holding.details, inventory.station.reserve_weeks, ration)
+  )
 }
 
 // It's no more than was asked for, and if it's less, it gives a reason that applies to this supply.
@@ -65,21 +68,22 @@ data Room { weeks: ReserveWeeks?, volumes: List<Int> }
 
 // A smaller reserve can move a flight into a fuller month, so no step may be skipped. The last
 // leaves no reserve, and is taken whether or not it fits. It's for the order to refuse that.
-fn first_that_fits(stock: Inventory) -> Ration {
-  station = stock.station
+fn first_that_fits(inventory: Inventory) -> Ration {
+  station = inventory.station
   indoors = List
-    .filled_by(stock.holdings.size, at => at)
-    .filter(at => stock.holdings[at].details.must_not_freeze)
+    .filled_by(inventory.holdings.size, at => at)
+    .filter(at => inventory.holdings[at].details.must_not_freeze)
   var rooms = indoors.map(_ => Room { weeks: none, volumes: [] })
   for ration in rations(station.reserve_weeks) {
-    weeks =
-      indoors.map(at => reserve(stock.holdings[at].details, station.reserve_weeks, ration).weeks)
+    weeks = indoors.map(
+      at => reserve(inventory.holdings[at].details, station.reserve_weeks, ration).weeks
+    )
     if weeks.all(each => each == 0) { break }
 
     // A supply is only projected again if this step cuts it.
     for nth, at in indoors {
       if rooms[nth].weeks == weeks[nth] { continue }
-      goods = inventory.goods(stock.holdings[at], stock.today, station, weeks[nth])
+      goods = planning.goods(inventory.holdings[at], inventory.today, station, weeks[nth])
       rooms[nth] = Room { weeks: weeks[nth], volumes: goods.volumes_by_air() }
     }
 

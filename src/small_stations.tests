@@ -137,7 +137,7 @@ pub fn long_year(edit rng: random.Rng) -> When {
 // A station whose heated space is just enough for some step of cuts, or a litre short. `cut` has
 // its supplies with the reserves that they should get as their own.
 pub data Tight {
-  stock: Inventory,
+  inventory: Inventory,
   dates: Dates,
   fits: Bool,
   cut: List<Stocked>,
@@ -157,13 +157,13 @@ pub fn tight(edit rng: random.Rng) -> Tight {
   first = peaks.find_where(taken => taken <= space)
   cut = steps[first else (steps.size - 1)]
 
-  var stock = inventory(all, dates, space)
-  stock.station.reserve_weeks = station_weeks
+  var made = inventory(all, dates, space)
+  made.station.reserve_weeks = station_weeks
   limits = List.filled_by(
     3,
     at => limit(steps[0][at].for_model(dates.today), cut[at].for_model(dates.today)),
   )
-  Tight { stock, dates, fits: first is not none, cut, limits }
+  Tight { inventory: made, dates, fits: first is not none, cut, limits }
 }
 
 // Returns the supplies as they're asked for and after each step, each with a figure of its own.
