@@ -63,6 +63,8 @@ pub fn Plan.new(take goods: Goods, sea_cases: Int) -> Plan {
   Plan { goods, split: planned }
 }
 
+pub fn Plan.sea_freight(self) -> Int { @split.sea_cases * @goods.sea_freight }
+
 pub fn Plan.saving(self) -> Int { @goods.saving(@split.sea_cases, @split.air_cases_saved()) }
 
 pub fn Plan.balance(self, month: Size) -> read Balance {

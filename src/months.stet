@@ -34,6 +34,17 @@ pub fn between(start: Day, end: Day, by_month: [MonthlyUse; 12]) -> List<Period>
   periods
 }
 
+pub data Span { from: Date, through: Date }
+
+// Returns just the dates of those months. They're the same for any forecast, so it uses one of
+// zero.
+pub fn spans(start: Date, end: Date) -> List<Span> {
+  between(start.day_number(), end.day_number(), by_month: [0; 12]).map(period => Span {
+    from: Date.from_day_number(period.first_day),
+    through: Date.from_day_number(period.last_day),
+  })
+}
+
 // No day is skipped or counted twice, and each has its own calendar month's forecast. Only `start`
 // and `end` cut a month.
 pub spec fn is_calendar(

@@ -64,42 +64,32 @@ pub fn build(inventory: Inventory) -> Order {
     result.is_best_use_of_space == (result.freight_above_best_at_most == 0)
   }
 
-  (today, ship) = (inventory.today.day_number(), inventory.station.ship_on.day_number())
-  before = months.between(today, ship, [0; 12])
-  periods = before + months.between(ship, inventory.station.following_ship_on.day_number(), [0; 12])
+  station = inventory.station
+  before = months.spans(inventory.today, station.ship_on)
+  spans = before + months.spans(station.ship_on, station.following_ship_on)
 
   settled = reserves.settle(inventory)
   all = List.filled_by(inventory.holdings.size, at => {
-    planning.goods(inventory.holdings[at], inventory.today, inventory.station, settled[at].weeks)
+    planning.goods(inventory.holdings[at], inventory.today, station, settled[at].weeks)
   })
 
-  divided = division.divide(
-    all, inventory.station.heated_litres.units, before.size, periods.size,
-  ) catch e {
-    fail too_little_space(Date.from_day_number(periods[e.month].first_day), e.volume)
+  divided = division.divide(all, station.heated_litres.units, before.size, spans.size) catch e {
+    fail too_little_space(spans[e.month].from, e.volume)
   }
 
-  calendar = List.filled_by(periods.size, month => CalendarEntry {
-    from: Date.from_day_number(periods[month].first_day),
-    through: Date.from_day_number(periods[month].last_day),
+  calendar = List.filled_by(spans.size, month => CalendarEntry {
+    from: spans[month].from,
+    through: spans[month].through,
     heated_litres: Litres.units(divided.heated_volumes[month]),
     flight: flight(inventory.holdings, divided.plans, month),
   })
 
-  var sea_freight: Money = 0, freight_saved: Money = 0
-  for at, plan in divided.plans {
-    details = inventory.holdings[at].details
-    freight = Money(details.sea_freight) * plan.split.sea_cases
-    sea_freight += freight
-    freight_saved += Money(details.air_freight) * plan.split.air_cases_saved() - freight
-  }
-
   Order {
     made_on: inventory.today,
-    station: inventory.station,
-    sea_freight,
+    station,
+    sea_freight: Money.units(divided.plans.sum(plan => plan.sea_freight())),
     air_freight: calendar.sum(month => month.flight.sum(cargo => cargo.freight)),
-    freight_saved,
+    freight_saved: Money.units(divided.plans.sum(plan => plan.saving())),
     is_best_use_of_space: divided.most_missed == 0,
     freight_above_best_at_most: Money.units(divided.most_missed),
     supplies: List.filled_by(
