@@ -102,9 +102,11 @@ fn heated_volumes(plans: [Plan], months: Size) -> List<Int> {
   volumes
 }
 
+// `cheapest` is the cases that the supply would ship if there were room to spare.
+pub data Allotment { plan: Plan, cheapest: Int }
+
 pub data Division {
-  plans: List<Plan>,
-  cheapest: List<Int>,  // Each supply's cases by sea, if there were room to spare.
+  allotments: List<Allotment>,  // One for each supply, in the order that they were given.
   heated_volumes: List<Int>,
   most_missed: Size,  // No other division that fits is cheaper by more than this.
 }
@@ -119,12 +121,13 @@ pub fn divide(all: [Goods], space: Size, ship_month: Size, months: Size) -> Divi
   })
 
   claim if succeeds {
-    result.plans.size == all.size and every at, plan in result.plans { plan.goods == all[at] }
+    result.allotments.size == all.size
+      and every at, each in result.allotments { each.plan.goods == all[at] }
   }
 
   claim if succeeds {
     result.heated_volumes.size == months and every month, volume in result.heated_volumes {
-      volume == result.plans.sum(plan => room_taken(plan, month)) and volume <= space
+      volume == result.allotments.sum(each => room_taken(each.plan, month)) and volume <= space
     }
   }
 
@@ -148,7 +151,21 @@ pub fn divide(all: [Goods], space: Size, ship_month: Size, months: Size) -> Divi
   plans = List.filled_by(all.size, at => Plan(all[at], sea_cases[at]))
   volumes = heated_volumes(plans, months)
   if volumes.any(volume => volume > space) { panic("the search misjudged the room") }
-  Division { plans, cheapest, heated_volumes: volumes, most_missed: shares.most_missed }
+
+  allotments = allot(plans, cheapest)
+  Division { allotments, heated_volumes: volumes, most_missed: shares.most_missed }
+}
+
+fn allot(take plans: List<Plan>, cheapest: [Int]) -> List<Allotment> {
+  claim result.map(each => each.plan) == old plans
+  claim every month: Int {
+    result.sum(each => room_taken(each.plan, month))
+      == (old plans).sum(plan => room_taken(plan, month))
+  }
+
+  var allotments = List<Allotment>()
+  for at, plan in take plans { allotments.push(Allotment { plan, cheapest: cheapest[at] }) }
+  allotments
 }
 
 // This and `offer` are for a plan that has nothing on the ship.

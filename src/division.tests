@@ -13,8 +13,10 @@ fn goods(year: [MonthlyUse], case_volume: Size, air_freight: Size, lots: [Lot] =
   }
 }
 
+fn Division.plans(self) -> List<Plan> { @allotments.map(each => each.plan) }
+
 fn shipped(division: Division) -> List<Int> {
-  division.plans.map(plan => Int(plan.split.sea_cases))
+  division.plans().map(plan => Int(plan.split.sea_cases))
 }
 
 test "the heated space goes to what saves most, and goods that may freeze take none of it" {
@@ -80,7 +82,7 @@ test "a case that spares two flights gets the room before one that saves more on
   expect shipped(tight) == [1, 0, 0] and tight.most_missed == 0
 
   roomy = divide(all, 4, 0, 4)
-  expect shipped(roomy) == [1, 1, 0] and roomy.plans[0].split.air_cases_saved() == 2
+  expect shipped(roomy) == [1, 1, 0] and roomy.plans()[0].split.air_cases_saved() == 2
 }
 
 test "a case that spares two flights goes by sea if that's dearer than one, but not than both" {
@@ -144,14 +146,14 @@ test "goods that fit by air get an order, and no other that fits saves more than
   all = sampled(samples)
   space = peak(all.map(each => Plan(each, 0))) + slack
   division = divide(all, space, 2, 6)
-  expect peak(division.plans) <= space
+  expect peak(division.plans()) <= space
 
   seconds = every_plan(all[1])
   for first in every_plan(all[0]) {
     for second in seconds {
       other = [first, second]
       if peak(other) <= space {
-        expect saving(other) <= saving(division.plans) + division.most_missed
+        expect saving(other) <= saving(division.plans()) + division.most_missed
       }
     }
   }

@@ -3,11 +3,11 @@ import error
 import json { Json }
 import time { Date }
 import ./amounts { Litres, Money }
-import ./division { Plan }
+import ./division { Allotment, Plan }
 import ./inventory { Inventory, Holding }
-import ./months
+import ./months { Span }
 import ./planning
-import ./reserves { Reserve, ReserveLimit }
+import ./reserves { Reserve, ReserveLimit, Settled }
 import ./seasons { Basis }
 import ./split
 import ./station { Station }
@@ -69,39 +69,37 @@ pub fn build(inventory: Inventory) -> Order {
   spans = before + months.spans(station.ship_on, station.following_ship_on)
 
   settled = reserves.settle(inventory)
-  all = List.filled_by(inventory.holdings.size, at => {
-    planning.goods(inventory.holdings[at], inventory.today, station, settled[at].weeks)
-  })
-
+  all = settled.map(
+    each => planning.goods(each.holding, inventory.today, station, each.reserve.weeks)
+  )
   divided = division.divide(all, station.heated_litres.units, before.size, spans.size) catch e {
     fail too_little_space(spans[e.month].from, e.volume)
   }
 
-  calendar = List.filled_by(spans.size, month => CalendarEntry {
-    from: spans[month].from,
-    through: spans[month].through,
-    heated_litres: Litres.units(divided.heated_volumes[month]),
-    flight: flight(inventory.holdings, divided.plans, month),
-  })
-
+  decisions = List.filled_by(settled.size, at => Decision(settled[at], divided.allotments[at]))
+  calendar = calendar_of(decisions, spans, divided.heated_volumes)
   Order {
     made_on: inventory.today,
     station,
-    sea_freight: Money.units(divided.plans.sum(plan => plan.sea_freight())),
-    air_freight: calendar.sum(month => month.flight.sum(cargo => cargo.freight)),
-    freight_saved: Money.units(divided.plans.sum(plan => plan.saving())),
+    sea_freight: Money.units(decisions.sum(each => each.plan.sea_freight())),
+    air_freight: calendar.sum(month => month.flight.sum(each => each.freight)),
+    freight_saved: Money.units(decisions.sum(each => each.plan.saving())),
     is_best_use_of_space: divided.most_missed == 0,
     freight_above_best_at_most: Money.units(divided.most_missed),
-    supplies: List.filled_by(
-      all.size,
-      at => supply_order(
-        inventory.holdings[at],
-        settled[at],
-        divided.plans[at],
-        divided.cheapest[at],
-      ),
-    ),
+    supplies: decisions.map(supply_order),
     calendar,
+  }
+}
+
+// All that has been decided about one supply.
+data Decision { holding: read Holding, reserve: Reserve, plan: read Plan, cheapest: Int }
+
+fn Decision.new(settled: Settled, allotment: Allotment) -> Decision {
+  Decision {
+    holding: settled.holding,
+    reserve: settled.reserve,
+    plan: allotment.plan,
+    cheapest: allotment.cheapest,
   }
 }
 
@@ -113,19 +111,26 @@ fn too_little_space(on: Date, volume: Int) -> error.Error {
   )
 }
 
-fn flight(holdings: [Holding], plans: [Plan], month: Size) -> List<Cargo> {
-  var load = List<Cargo>()
-  for at, holding in holdings {
-    cases = plans[at].balance(month).air_cases
-    if cases == 0 { continue }
-    freight = Money(holding.details.air_freight) * cases
-    load.push(Cargo { supply_id: holding.id, name: holding.details.name, cases, freight })
-  }
-
-  load
+fn calendar_of(decisions: [Decision], spans: [Span], heated_volumes: [Int]) -> List<CalendarEntry> {
+  List.filled_by(spans.size, month => CalendarEntry {
+    from: spans[month].from,
+    through: spans[month].through,
+    heated_litres: Litres.units(heated_volumes[month]),
+    flight: decisions.filter_map(decision => cargo(decision, month)),
+  })
 }
 
-fn supply_order(holding: Holding, reserve: Reserve, plan: Plan, cheapest: Int) -> SupplyOrder {
+// Returns none if none of this supply is flown in this month.
+fn cargo(decision: Decision, month: Size) -> Cargo? {
+  Decision { holding, plan, .. } = decision
+  cases = plan.balance(month).air_cases
+  if cases == 0 { return none }
+  freight = Money.units(cases * plan.goods.air_freight)
+  Cargo { supply_id: holding.id, name: holding.details.name, cases, freight }
+}
+
+fn supply_order(decision: Decision) -> SupplyOrder {
+  Decision { holding, reserve, plan, cheapest } = decision
   air_cases_after_ship = plan.split.year.sum(balance => balance.air_cases)
   SupplyOrder {
     supply_id: holding.id,

@@ -5,11 +5,10 @@ import server/db
 import server/http
 import server/verbs { Verbs }
 import ./access { Person, User }
-import ./inventory { Inventory, Holding }
+import ./inventory { Inventory }
 import ./planning
-import ./reserves { Reserve, ReserveLimit }
+import ./reserves { ReserveLimit, Settled }
 import ./seasons { Basis }
-import ./station { Station }
 
 pub fn add_routes(edit router: http.Router<Person>) { router.read("GET /outlook", show_outlook) }
 
@@ -37,24 +36,16 @@ fn show_outlook(user: User, request: http.Request) -> Outlook {
 }
 
 fn build(inventory: Inventory) -> Outlook {
-  settled = reserves.settle(inventory)
   Outlook {
     today: inventory.today,
     ship_on: inventory.station.ship_on,
-    supplies: List.filled_by(
-      inventory.holdings.size,
-      at => supply_outlook(inventory.holdings[at], inventory.today, inventory.station, settled[at]),
-    ),
+    supplies: reserves.settle(inventory).map(settled => supply_outlook(settled, inventory)),
   }
 }
 
-fn supply_outlook(
-  holding: Holding,
-  today: Date,
-  station: Station,
-  reserve: Reserve,
-) -> SupplyOutlook {
-  demand = planning.goods(holding, today, station, reserve.weeks).demand
+fn supply_outlook(settled: Settled, inventory: Inventory) -> SupplyOutlook {
+  Settled { holding, reserve } = settled
+  demand = planning.goods(holding, inventory.today, inventory.station, reserve.weeks).demand
   var stock = holding.stock
   balances = stock.project(demand.before, demand.year + demand.later, demand.packing)
   first_flight = balances.find_where(balance => balance.air_cases > 0)

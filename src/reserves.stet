@@ -1,6 +1,6 @@
 // Settles the weeks of reserve that each supply really gets, for both the order and the outlook.
 import ./amounts { ReserveWeeks, max_reserve_weeks }
-import ./inventory { Inventory }
+import ./inventory { Holding, Inventory }
 import ./planning
 import ./supplies { Details }
 
@@ -12,15 +12,22 @@ pub data Reserve { weeks: ReserveWeeks, limited_by: ReserveLimit? }
 // The most that goods that must not freeze may have, by the station's figure and by their own.
 data Ration { station: ReserveWeeks, own: ReserveWeeks }
 
-pub fn settle(inventory: Inventory) -> List<Reserve> {
+// A supply, and the reserve that it gets.
+pub data Settled { holding: read Holding, reserve: Reserve }
+
+pub fn settle(inventory: Inventory) -> List<Settled> {
   claim result.size == inventory.holdings.size and every at, settled in result {
-    is_accounted_for(settled, inventory.holdings[at].details, inventory.station.reserve_weeks)
+    settled.holding == inventory.holdings[at]
+      and is_accounted_for(
+        settled.reserve, settled.holding.details, inventory.station.reserve_weeks,
+      )
   }
 
   ration = first_that_fits(inventory)
-  inventory.holdings.map(
-    holding => reserve(holding.details, inventory.station.reserve_weeks, ration)
-  )
+  inventory.holdings.map(holding => Settled {
+    holding,
+    reserve: reserve(holding.details, inventory.station.reserve_weeks, ration),
+  })
 }
 
 // It's no more than was asked for, and if it's less, it gives a reason that applies to this supply.
@@ -69,21 +76,18 @@ data Room { weeks: ReserveWeeks?, volumes: List<Int> }
 // A smaller reserve can move a flight into a fuller month, so no step may be skipped. The last
 // leaves no reserve, and is taken whether or not it fits. It's for the order to refuse that.
 fn first_that_fits(inventory: Inventory) -> Ration {
-  station = inventory.station
-  indoors = List
-    .filled_by(inventory.holdings.size, at => at)
-    .filter(at => inventory.holdings[at].details.must_not_freeze)
+  (station, holdings) = (inventory.station, inventory.holdings[..])
+  indoors =
+    List.filled_by(holdings.size, at => at).filter(at => holdings[at].details.must_not_freeze)
   var rooms = indoors.map(_ => Room { weeks: none, volumes: [] })
   for ration in rations(station.reserve_weeks) {
-    weeks = indoors.map(
-      at => reserve(inventory.holdings[at].details, station.reserve_weeks, ration).weeks
-    )
+    weeks = indoors.map(at => reserve(holdings[at].details, station.reserve_weeks, ration).weeks)
     if weeks.all(each => each == 0) { break }
 
     // A supply is only projected again if this step cuts it.
     for nth, at in indoors {
       if rooms[nth].weeks == weeks[nth] { continue }
-      goods = planning.goods(inventory.holdings[at], inventory.today, station, weeks[nth])
+      goods = planning.goods(holdings[at], inventory.today, station, weeks[nth])
       rooms[nth] = Room { weeks: weeks[nth], volumes: goods.volumes_by_air() }
     }
 
