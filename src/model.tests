@@ -1,6 +1,6 @@
 // Slow, plain models of one supply's shelf and forecast. The shelf goes a day and a unit at a time
-// on the real calendar. They're written from SPEC.md and NOTES.md, and must share no code with the
-// program.
+// on the real calendar. They're written from SPEC.md, README.md and NOTES.md, and must share no
+// code with the program.
 import time { Date }
 
 pub data Thing { good_through: Date, came_by_sea: Bool = false }
